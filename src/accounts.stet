@@ -1,21 +1,74 @@
-// Logging in and out.
-import server/http { Anyone, NoLimit, Request, Response, SignedIn }
+// The lab's people. Nobody joins by themselves: an admin adds them.
+import json { Json }
+import server/account
+import server/http { Anyone, Created, NoLimit, Reply, Request, Response, SignedIn }
 import server/members
 import server/verbs { Verbs }
+import ./access { Admin, Role }
+import ./paging { Listing, PageSize }
 import ./state { database }
 
 pub fn add_routes(edit router: http.Router<Text>) {
   router.write("POST /logout", log_out)
+  router.read("GET /members", list)
+  router.write("DELETE /members/:id", remove)
 
-  // Hashing a password needs a longer time limit.
-  router.with(members.slow, group => { group.write("POST /login", log_in) })
+  // These hash a password, so they get a longer time limit.
+  router.with(members.slow, group => {
+    group.write("POST /login", log_in)
+    group.write("POST /members", add)
+    group.write("POST /password", change_password)
+  })
+}
+
+data MemberView is Json { id: Text, name: Text, role: Role }
+
+fn view(member: members.Member) -> MemberView {
+  role = Role.all.first_where(role => role.rank == member.role) else panic("a rank is a Role's")
+  MemberView { id: member.id, name: member.name, role }
 }
 
 // server/members limits the rate of logins itself.
 fn log_in(_: Anyone<NoLimit>, request: Request) -> Response {
-  members.log_in_by_name(request, database)
+  members.log_in(request, members.login_in(request, "name"), database, (_, member) => {
+    http.json_of(200, view(member))
+  })
 }
 
 fn log_out(caller: SignedIn<Text>, request: Request) -> Response {
   members.log_out(request, caller, database)
+}
+
+data NewPassword is Json { password: account.Password, new_password: account.Password }
+
+fn change_password(caller: SignedIn<Text>, request: Request, form: NewPassword) -> Response {
+  members.new_password(request, caller, form.password, form.new_password, database, (_, member) => {
+    http.json_of(200, view(member))
+  })
+}
+
+data NewMember is Json { name: Text, password: Text, role: Role }
+
+fn add(caller: Admin, request: Request, new: NewMember) -> Response {
+  password = members.hash_password(new.password, database)
+  database.write(request, caller, (_, tx) => {
+    member = members.add_account(edit tx, new.name, password, database)
+    members.set_role(edit tx, member.id, new.role.rank, members.as_staff(caller), database)
+    Created(MemberView { id: member.id, name: member.name, role: new.role }).respond()
+  })
+}
+
+data Wanted is http.Query { from: Text = "", limit: PageSize = paging.default_size }
+
+fn list(_: Admin, wanted: Wanted) -> Listing<MemberView> {
+  page = database.members().list(wanted.from, wanted.limit)
+  Listing { items: page.items.map(member => view(member)), next: page.next }
+}
+
+// The runs that they reported stay, as evidence.
+fn remove(caller: Admin, request: Request, id: Str) -> Response {
+  database.write(request, caller, (_, tx) => {
+    members.remove_account(edit tx, id, members.as_staff(caller), database)
+    http.empty(204)
+  })
 }

@@ -29,3 +29,42 @@ test "a tag is registered once, in one spelling, and survives a crash" with scen
     expect register(admin, "LENS-1", "body").status() == 409
   })
 }
+
+fn add_member(admin: TestClient, name: Str, role: Str) -> Reply {
+  body = json.object().put("name", name).put("password", "{name} password").put("role", role)
+  admin.post("/members", body.finish())
+}
+
+fn hire(admin: TestClient, name: Str, role: Str) -> TestClient {
+  expect add_member(admin, name, role).status() == 201
+  log_in(name)
+}
+
+test "only an admin adds and removes people" with scenarios {
+  with_server(() => {
+    admin = log_in("admin")
+    id = add_member(admin, "佐藤", "engineer").text_at("id")
+    sato = log_in("佐藤")
+    expect add_member(admin, "佐藤", "operator").status() == 409
+    expect add_member(sato, "mole", "admin").status() == 403
+    expect register(sato, "LENS-1", "lens").status() == 403
+    expect sato.delete("/members/{id}").status() == 403
+    expect admin.get("/members").contains(`"name":"佐藤","role":"engineer"`)
+
+    expect admin.delete("/members/{id}").status() == 204
+    expect sato.post("/logout", "").status() == 401
+    expect admin.get("/members").int_at("items.size") == 1
+  })
+}
+
+test "a member replaces the password that the admin gave them" with scenarios {
+  with_server(() => {
+    ito = hire(log_in("admin"), "ito", "operator")
+    expect ito.post("/password", `{"password":"a guess","new_password":"ito's own"}`).status()
+      == 403
+    changed = ito.post("/password", `{"password":"ito password","new_password":"ito's own"}`)
+    expect changed.status() == 200
+    expect anonymous().post("/login", `{"name":"ito","password":"ito password"}`).status() == 401
+    expect anonymous().post("/login", `{"name":"ito","password":"ito's own"}`).status() == 200
+  })
+}
