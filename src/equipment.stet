@@ -13,3 +13,32 @@ fn is_tag(text: Str) -> Bool {
 pub type Model = Text where 1 <= it.char_count() <= 80
 
 pub data Component { kind: Kind, model: Model }
+
+// A set of equipment, which is what one run of a test uses.
+pub data Rig { bench: Tag, body: Tag, lens: Tag, card: Tag }
+
+pub fn Rig.part(self, kind: Kind) -> Tag {
+  match kind {
+    :bench => @bench
+    :body => @body
+    :lens => @lens
+    :card => @card
+  }
+}
+
+pub fn Rig.has(self, tag: Str) -> Bool {
+  @bench == tag or @body == tag or @lens == tag or @card == tag
+}
+
+pub fn Rig.shares_with(self, other: Rig) -> Bool {
+  other.has(@bench) or other.has(@body) or other.has(@lens) or other.has(@card)
+}
+
+pub fn Rig.replacing(self, kind: Kind, tag: Tag) -> Rig {
+  match kind {
+    :bench => Rig { ..self, bench: tag }
+    :body => Rig { ..self, body: tag }
+    :lens => Rig { ..self, lens: tag }
+    :card => Rig { ..self, card: tag }
+  }
+}

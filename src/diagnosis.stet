@@ -1,0 +1,167 @@
+// What a test's runs show, and which retry would show more.
+//
+// A failure is retried on other equipment altogether. If that fails too, the firmware is blamed. If
+// it passes, its components are moved into the failing set one after another, until that passes.
+// The component that came out last is then put back, and is the culprit if the failure returns.
+//
+// Nothing here remembers how far that has got. It's worked out from the runs each time, so it
+// carries on from whatever is left when some of them are discarded.
+import ./equipment { Kind, Rig, Tag }
+
+pub type Outcome = pass | fail
+
+// A run whose outcome still counts. Lists of them are in the order that they were reported.
+pub data Trial { rig: Rig, outcome: Outcome }
+
+// The next run that a test needs.
+pub type Step =
+  | first_run
+  | exchange_all(failed: Rig, failed_since: List<Rig>)
+  | exchange_one(Rig)
+  | put_back(Rig)
+
+pub type Finding =
+  | unsettled(Step)
+  | passed
+  | firmware_fault(first: Size, second: Size)  // the positions of the two failures
+  | inconclusive
+
+// Replacing only the `kind` of the trial at `failure` led to the trial at `pass`.
+pub data Swap { kind: Kind, failure: Size, pass: Size }
+
+pub fn finding(trials: [Trial]) -> Finding {
+  // Firmware is blamed only after failures on two sets that share no equipment, and then always.
+  claim if result is :firmware_fault(first, second) { fail_apart(trials, first, second) }
+  claim if result is not :firmware_fault(_, _) { none_fail_apart(trials, trials.size) }
+
+  // No failure is passed over, and nothing passes without being run.
+  claim (result is :passed)
+    == (trials.size > 0 and every trial in trials { trial.outcome is :pass })
+
+  if separate_failures(trials) is some((first, second)) { return :firmware_fault(first, second) }
+  if trials.is_empty() { return :unsettled(:first_run) }
+  last_failure = trials.last_where(trial => trial.outcome is :fail) else return :passed
+  last_pass = trials.last_where(trial => trial.outcome is :pass)
+    else return :unsettled(:exchange_all(trials[0].rig, trials[1..].map(trial => trial.rig)))
+
+  if telling_swap(trials) is some(swap) { return :unsettled(:put_back(trials[swap.failure].rig)) }
+  kind = Kind.all.first_where(kind => explains(last_failure.rig.part(kind), trials))
+    else return :inconclusive
+
+  :unsettled(:exchange_one(last_failure.rig.replacing(kind, last_pass.rig.part(kind))))
+}
+
+// Returns the swap that convicts a component, if `latest` put it back and the failure returned. A
+// test that fails now and then by itself would otherwise cost a sound component nearly every time.
+pub fn conviction(earlier: [Trial], latest: Trial) -> Swap? {
+  // A component is convicted only when replacing it alone turned a failure into a pass.
+  claim if result is some(swap) {
+    cures(earlier, swap) and latest.outcome is :fail and latest.rig == earlier[swap.failure].rig
+  }
+
+  swap = try telling_swap(earlier)
+  if latest.outcome is :fail and latest.rig == earlier[swap.failure].rig { swap } else { none }
+}
+
+fn separate_failures(trials: [Trial]) -> (Size, Size)? {
+  claim match result {
+    some((first, second)) => fail_apart(trials, first, second)
+    none => none_fail_apart(trials, trials.size)
+  }
+
+  for second, later in trials {
+    invariant none_fail_apart(trials, second)
+
+    if later.outcome is :pass { continue }
+    for first, earlier in trials[..second] {
+      invariant every done in 0..first { not fail_apart(trials, done, second) }
+
+      if earlier.outcome is :fail and not earlier.rig.shares_with(later.rig) {
+        return (first, second)
+      }
+    }
+  }
+
+  none
+}
+
+// Finds a swap that turned a failure into a pass, of a component that explains every other run too.
+fn telling_swap(trials: [Trial]) -> Swap? {
+  for pass, later in trials {
+    if later.outcome is :fail { continue }
+    for failure, earlier in trials[..pass] {
+      if earlier.outcome is :pass { continue }
+      for kind in Kind.all {
+        is_only_change = earlier.rig.replacing(kind, later.rig.part(kind)) == later.rig
+        if is_only_change and explains(earlier.rig.part(kind), trials) {
+          return Swap { kind, failure, pass }
+        }
+      }
+    }
+  }
+
+  none
+}
+
+// A component explains the pattern if it's in every failure and in no pass.
+fn explains(tag: Tag, trials: [Trial]) -> Bool {
+  trials.all(trial => trial.rig.has(tag) == (trial.outcome is :fail))
+}
+
+// The spec's rules, in terms that share no helper with the code above.
+
+spec fn tag_of(rig: Rig, kind: Kind) -> Tag {
+  match kind {
+    :bench => rig.bench
+    :body => rig.body
+    :lens => rig.lens
+    :card => rig.card
+  }
+}
+
+spec fn fail_apart(trials: [Trial], first: Int, second: Int) -> Bool {
+  0 <= first < second < trials.size
+    and trials[first].outcome is :fail
+    and trials[second].outcome is :fail
+    and every one in Kind.all {
+      every other in Kind.all {
+        tag_of(trials[first].rig, one) != tag_of(trials[second].rig, other)
+      }
+    }
+}
+
+spec fn none_fail_apart(trials: [Trial], end: Int) -> Bool {
+  every second in 0..end {
+    every first in 0..second { not fail_apart(trials, first, second) }
+  }
+}
+
+spec fn cures(trials: [Trial], swap: Swap) -> Bool {
+  swap.failure < swap.pass < trials.size
+    and trials[swap.failure].outcome is :fail
+    and trials[swap.pass].outcome is :pass
+    and every kind in Kind.all {
+      (tag_of(trials[swap.failure].rig, kind) != tag_of(trials[swap.pass].rig, kind))
+        == (kind == swap.kind)
+    }
+}
+
+// The trials come from sound firmware, in a lab where just the components in `broken` fail.
+spec fn caused_by(trials: [Trial], broken: [Text]) -> Bool {
+  every trial in trials {
+    (trial.outcome is :fail) == any kind in Kind.all { broken.has(tag_of(trial.rig, kind)) }
+  }
+}
+
+// However many components are broken, a sound one never takes the blame for them.
+pub proof fn only_broken_equipment_is_convicted(trials: [Trial], latest: Trial, broken: [Text]) {
+  require caused_by(trials, broken)
+  claim if conviction(trials, latest) is some(swap) {
+    broken.has(tag_of(trials[swap.failure].rig, swap.kind))
+  }
+}
+
+pub proof fn one_broken_component_never_blames_firmware(trials: [Trial], broken: Text) {
+  require caused_by(trials, [broken])
+  claim finding(trials) is not :firmware_fault(_, _)
+}

@@ -1,0 +1,90 @@
+// "1211" is bench 1, body 2, lens 1 and card 1.
+fn rig(numbers: Str) -> Rig {
+  Rig {
+    bench: "BENCH-{numbers[0..1]}",
+    body: "BODY-{numbers[1..2]}",
+    lens: "LENS-{numbers[2..3]}",
+    card: "CARD-{numbers[3..4]}",
+  }
+}
+
+fn failed(numbers: Str) -> Trial { Trial { rig: rig(numbers), outcome: :fail } }
+
+fn passed(numbers: Str) -> Trial { Trial { rig: rig(numbers), outcome: :pass } }
+
+expect finding([]) == :unsettled(:first_run)
+expect finding([passed("1111")]) == :passed
+expect finding([failed("1111"), failed("2222")]) == :firmware_fault(0, 1)
+
+test "failures that share even one component don't blame the firmware" {
+  second = each("1222", "2122", "2212", "2221", "1111")
+  expect finding([failed("1111"), failed(second)])
+    == :unsettled(:exchange_all(rig("1111"), [rig(second)]))
+}
+
+test "a component is convicted once it's put back and the failure returns" {
+  trials = [failed("1111"), passed("2222"), failed("2111"), passed("2211")]
+  expect finding(trials[..2]) == :unsettled(:exchange_one(rig("2111")))
+  expect finding(trials[..3]) == :unsettled(:exchange_one(rig("2211")))
+  expect conviction(trials[..3], trials[3]) is none
+  expect finding(trials) == :unsettled(:put_back(rig("2111")))
+  expect conviction(trials, failed("2111")) == Swap { kind: :body, failure: 2, pass: 3 }
+}
+
+test "a failure that doesn't return convicts nothing" {
+  trials = [failed("1111"), passed("2222"), passed("2111")]
+  expect conviction(trials, passed("1111")) is none
+  expect finding([failed("1111"), passed("2222"), passed("2111"), passed("1111")]) == :inconclusive
+}
+
+test "a pass from before the failure isn't a cure" {
+  trials = [passed("2111"), failed("1111")]
+  expect conviction(trials, failed("1111")) is none
+  expect finding(trials) == :unsettled(:exchange_one(rig("2111")))
+}
+
+test "a component that has also passed isn't convicted" {
+  expect conviction([failed("1111"), passed("1222"), passed("2111")], failed("1111")) is none
+}
+
+// Runs what `finding` asks for, until it's settled or a component is convicted, and returns that.
+fn investigate(edit trials: List<Trial>, passes: fn(Rig) -> Bool) -> Tag? {
+  while finding(trials) is :unsettled(step) {
+    next = match step {
+      :first_run => rig("1111")
+      :exchange_all(_, _) => rig("9999")
+      :exchange_one(exact) | :put_back(exact) => exact
+    }
+
+    latest = Trial { rig: next, outcome: if passes(next) { :pass } else { :fail } }
+    swap = conviction(trials, latest)
+    trials.push(latest)
+    if swap is some(found) { return next.part(found.kind) }
+  }
+
+  none
+}
+
+test "whichever of a set's components are broken, one of them is convicted" {
+  mask = each(1..16)
+  broken =
+    Kind.all.filter(kind => ((mask >> Int(kind)) & 1) == 1).map(kind => rig("1111").part(kind))
+  var trials = List<Trial>()
+  culprit = investigate(edit trials, next => not broken.any(tag => next.has(tag)))
+  expect culprit is some(tag) and broken.has(tag)
+}
+
+type Number = Int where 1 <= it <= 3
+
+test "from any runs, and whatever the outcomes, seven more settle it" (
+  start: List<(Number, Number, Number, Number, Outcome)>,
+  outcomes: [Bool; 7],
+) {
+  var trials = start.map(((a, b, c, d, outcome)) => Trial { rig: rig("{a}{b}{c}{d}"), outcome })
+  var count = 0
+  _ = investigate(edit trials, _ => {
+    expect count < 7
+    count += 1
+    outcomes[count - 1]
+  })
+}
