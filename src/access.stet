@@ -1,5 +1,8 @@
 // Who may do what. Everyone who is signed in works in the one lab, and may read all of its data.
 import server/http
+import server/saved_state { Tx }
+import server/verbs
+import ./camera_test { Person }
 
 // Each role includes the ones above it. A member's account stores the rank.
 pub table Role | rank: Int {
@@ -8,4 +11,12 @@ pub table Role | rank: Int {
   admin        | 2
 }
 
+pub type Operator = http.SignedIn<Text>
+pub type Engineer = verbs.HasRole<Text, 1>
 pub type Admin = http.Staff<Text>
+
+// Who is making this change.
+pub fn author(tx: Tx) -> Person {
+  member = tx.members.get(tx.user_id) else panic("the library refuses a removed member's change")
+  Person { id: member.id, name: member.name }
+}

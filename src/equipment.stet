@@ -12,6 +12,14 @@ fn is_tag(text: Str) -> Bool {
 
 pub type Model = Text where 1 <= it.char_count() <= 80
 
+// The models that a test can run on. Where it names none, any component of that kind will do.
+pub data Models {
+  bench: Model? = none,
+  body: Model? = none,
+  lens: Model? = none,
+  card: Model? = none,
+}
+
 pub data Component { kind: Kind, model: Model }
 
 // A set of equipment, which is what one run of a test uses.

@@ -12,10 +12,12 @@ import ./access { Role }
 import ./accounts
 import ./component_routes
 import ./state { database }
+import ./test_routes
 
 fn add_routes(edit router: http.Router<Text>) {
   accounts.add_routes(edit router)
   component_routes.add_routes(edit router)
+  test_routes.add_routes(edit router)
   router.health("/healthz", () => true)
 }
 

@@ -68,3 +68,33 @@ test "a member replaces the password that the admin gave them" with scenarios {
     expect anonymous().post("/login", `{"name":"ito","password":"ito's own"}`).status() == 200
   })
 }
+
+// Returns the new test's id.
+fn queue(engineer: TestClient, name: Str, firmware: Str = "1.0") -> Text {
+  reply =
+    engineer.post("/tests", json.object().put("name", name).put("firmware", firmware).finish())
+  expect reply.status() == 201
+  reply.text_at("id")
+}
+
+test "engineers queue and cancel tests, and everyone can list them" with scenarios {
+  with_server(() => {
+    admin = log_in("admin")
+    (sato, ito) = (hire(admin, "sato", "engineer"), hire(admin, "ito", "operator"))
+    first = queue(sato, "連写")
+    _ = queue(sato, "focus")
+    _ = queue(sato, "focus", firmware: "1.1")
+    expect ito.post("/tests", `{"name":"focus","firmware":"1.0"}`).status() == 403
+    expect sato.post("/tests", `{"name":"","firmware":"1.0"}`).status() == 400
+    expect ito.post("/tests/{first}/cancel", "").status() == 403
+    expect sato.post("/tests/{first}/cancel", "").text_at("status") == "canceled"
+
+    expect ito.get("/tests/{first}").text_at("queued_by") == "sato"
+    expect ito.get("/tests/nothing").status() == 404
+    expect ito.get("/tests?status=canceled").text_at("items.0.name") == "連写"
+    expect ito.get("/tests?firmware=1.0").int_at("items.size") == 2
+    expect ito.get("/tests?firmware=1.0&status=queued").int_at("items.size") == 1
+    next = ito.get("/tests?limit=2").text_at("next")
+    expect ito.get("/tests?from={next}").text_at("items.0.firmware") == "1.1"
+  })
+}

@@ -1,0 +1,77 @@
+// The routes for queueing tests and reading their results.
+import error
+import json { Json }
+import server/http { Created, Reply, Request, Response, SignedIn }
+import server/verbs { Verbs }
+import ./access { Engineer }
+import ./camera_test { Status, Test, Title }
+import ./equipment { Models }
+import ./lab
+import ./paging { Listing, PageSize }
+import ./state { database }
+import ./views { TestView }
+
+pub fn add_routes(edit router: http.Router<Text>) {
+  router.write("POST /tests", queue)
+  router.read("GET /tests", list)
+  router.read("GET /tests/:id", show)
+  router.write("POST /tests/:id/cancel", cancel)
+}
+
+data NewTest is Json { name: Title, firmware: Title, models: Models = Models {} }
+
+fn queue(engineer: Engineer, request: Request, new: NewTest) -> Response {
+  database.write(request, engineer.caller, (state, tx) => {
+    id = tx.new_id()
+    lab.queue(edit state, id, Test {
+      name: new.name,
+      firmware: new.firmware,
+      models: new.models,
+      queued_by: access.author(tx),
+      queued_at: tx.now,
+    })
+
+    Created(views.of_test(state, id)).respond()
+  })
+}
+
+data Wanted is http.Query {
+  firmware: Title? = none,
+  status: Status? = none,
+  from: Text = "",
+  limit: PageSize = paging.default_size,
+}
+
+fn list(_: SignedIn<Text>, request: Request, wanted: Wanted) -> Listing<TestView> {
+  database.read(request, state => {
+    Wanted { from, limit, .. } = wanted
+    page = match (wanted.firmware, wanted.status) {
+      (none, none) => state.tests.all().page(from, limit, (id, _) => views.of_test(state, id))
+      (some(firmware), none) => state.tests
+        .all_with_key(it => it.firmware, firmware)
+        .page(from, limit, (id, _) => views.of_test(state, id))
+      (none, some(status)) => state.tests
+        .all_with_key(it => it.status, status.name)
+        .page(from, limit, (id, _) => views.of_test(state, id))
+      (some(firmware), some(status)) => state.tests
+        .all_with_key(it => it.firmware_and_status, (firmware, status.name))
+        .page(from, limit, (id, _) => views.of_test(state, id))
+    }
+
+    Listing { items: page.items, next: page.next }
+  })
+}
+
+fn show(_: SignedIn<Text>, request: Request, id: Str) -> TestView {
+  database.read(request, state => {
+    if not state.tests.has(id) { fail error.not_found() }
+    views.of_test(state, id)
+  })
+}
+
+fn cancel(engineer: Engineer, request: Request, id: Str) -> Response {
+  database.write(request, engineer.caller, (state, _) => {
+    lab.cancel(edit state, id)
+    http.json_of(200, views.of_test(state, id))
+  })
+}
