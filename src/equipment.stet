@@ -20,6 +20,15 @@ pub data Models {
   card: Model? = none,
 }
 
+pub fn Models.of_kind(self, kind: Kind) -> Model? {
+  match kind {
+    :bench => @bench
+    :body => @body
+    :lens => @lens
+    :card => @card
+  }
+}
+
 pub data Component { kind: Kind, model: Model }
 
 // A set of equipment, which is what one run of a test uses.

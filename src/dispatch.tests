@@ -1,0 +1,86 @@
+// "1211" is bench 1, body 2, lens 1 and card 1.
+fn rig(numbers: Str) -> Rig {
+  Rig {
+    bench: "BENCH-{numbers[0..1]}",
+    body: "BODY-{numbers[1..2]}",
+    lens: "LENS-{numbers[2..3]}",
+    card: "CARD-{numbers[3..4]}",
+  }
+}
+
+// Three free components of each kind, all of model A, after `adjust` has seen each of them.
+fn three_sets(adjust: fn(edit Item)) -> Stock {
+  var stock = Stock()
+  for kind in Kind.all {
+    for numbers in ["1111", "2222", "3333"] {
+      var item = Item { tag: rig(numbers).part(kind), model: "A", availability: :free }
+      adjust(edit item)
+      stock.add(kind, item)
+    }
+  }
+
+  stock
+}
+
+fn with_only(tags: [Str], availability: Availability) -> Stock {
+  three_sets(item => if tags.has(item.tag) { item.availability = availability })
+}
+
+const anything = Models {}
+
+test "a first run takes the free equipment that has rested longest" {
+  stock = three_sets(item => match item.tag[..] {
+    "BENCH-1" => item.availability = :busy
+    "BODY-1" => item.availability = :out_of_service
+    "LENS-1" | "LENS-2" => item.last_used = Moment.from_ms(5)
+    else => {}
+  })
+
+  expect stock.offer(:first_run, anything) == :ready(rig("2231"))
+}
+
+test "a test gets the models that it names" {
+  stock = three_sets(item => if item.tag == "BODY-3" { item.model = "B" })
+  expect stock.offer(:first_run, Models { body: "B" }) == :ready(rig("1311"))
+  expect stock.offer(:first_run, Models { lens: "B", card: "C" }) == :lacks([:lens, :card])
+}
+
+test "a retry shares nothing with the failure, and prefers what passed lately" {
+  stock = three_sets(item => if item.tag[..] is "LENS-1" | "CARD-3" {
+    item.last_passed = Moment.from_ms(5)
+  })
+
+  expect stock.offer(:exchange_all(rig("1111"), []), anything) == :ready(rig("2223"))
+}
+
+test "a retry waits for a spare of the same model, and takes another only if there's none" {
+  stock = three_sets(item => {
+    if item.tag == "LENS-2" { item.model = "B" }
+    if item.tag == "LENS-3" { item.availability = :busy }
+  })
+
+  expect stock.offer(:exchange_all(rig("1111"), []), anything) == :wait
+  expect stock.offer(:exchange_all(rig("1121"), []), anything) == :ready(rig("2212"))
+  expect stock.offer(:exchange_all(rig("1121"), []), Models { lens: "B" }) == :ready(rig("2222"))
+}
+
+test "with one bench, the rest is exchanged once, and then the test needs another bench" {
+  stock = with_only(["BENCH-2", "BENCH-3"], :out_of_service)
+  expect stock.offer(:exchange_all(rig("1111"), []), anything) == :ready(rig("1222"))
+  expect stock.offer(:exchange_all(rig("1111"), [rig("1222")]), anything) == :lacks([:bench])
+}
+
+test "an exact set is never varied" {
+  step = each(Step.exchange_one(rig("1232")), Step.put_back(rig("1232")))
+  expect with_only([], :busy).offer(step, anything) == :ready(rig("1232"))
+  expect with_only(["LENS-3"], :busy).offer(step, anything) == :wait
+  expect with_only(["LENS-3"], :out_of_service).offer(step, anything) == :lacks([:lens])
+}
+
+test "a waiting test holds just the components that it's particular about" {
+  var stock = with_only(["LENS-1"], :busy)
+  stock.hold(:first_run, anything)
+  expect stock.offer(:first_run, anything) == :ready(rig("1121"))
+  stock.hold(:put_back(rig("1111")), anything)
+  expect stock.offer(:first_run, anything) == :ready(rig("2222"))
+}
