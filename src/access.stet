@@ -1,8 +1,9 @@
 // Who may do what. Everyone who is signed in works in the one lab, and may read all of its data.
+import error
 import server/http
 import server/saved_state { Tx }
 import server/verbs
-import ./camera_test { Person }
+import ./camera_test { Assignment, Person }
 
 // Each role includes the ones above it. A member's account stores the rank.
 pub table Role | rank: Int {
@@ -19,4 +20,13 @@ pub type Admin = http.Staff<Text>
 pub fn author(tx: Tx) -> Person {
   member = tx.members.get(tx.user_id) else panic("the library refuses a removed member's change")
   Person { id: member.id, name: member.name }
+}
+
+// An admin can release anyone's run, since its equipment is tied up until someone does.
+pub fn check_may_release(tx: Tx, run: Assignment) {
+  if tx.role < Role.admin.rank and run.operator.id != tx.user_id { fail not_yours() }
+}
+
+fn not_yours() -> error.Error {
+  error.forbidden("Another operator has claimed this run.", code: "not_yours")
 }

@@ -43,6 +43,8 @@ pub fn Rig.part(self, kind: Kind) -> Tag {
   }
 }
 
+pub fn Rig.tags(self) -> [Tag; 4] { [@bench, @body, @lens, @card] }
+
 pub fn Rig.has(self, tag: Str) -> Bool {
   @bench == tag or @body == tag or @lens == tag or @card == tag
 }

@@ -1,6 +1,8 @@
 // What people do in the lab. Each of these functions is the whole of one change.
 import error
-import ./camera_test { Status, Test }
+import ./camera_test { Assignment, Person, Status, Test }
+import ./dispatch { Item, Stock }
+import ./equipment { Rig }
 import ./state { State }
 
 // This only limits new tests. A retry or a requeued test always has room.
@@ -16,6 +18,66 @@ pub fn queue(edit state: State, id: Str, take test: Test) {
 
 pub fn cancel(edit state: State, id: Str) {
   var test = error.found(state.tests.get(id))
+  if test.status() is not (:queued | :canceled) {
+    fail error.conflict("Only a queued test can be canceled.", code: "not_queued")
+  }
+
   test.is_canceled = true
   state.tests.put(id, test)
+}
+
+// Starts the oldest queued test whose equipment is free, and returns the test's id.
+pub fn start_run(edit state: State, run_id: Str, operator: Person, now: Moment) -> Text? {
+  (id, rig) = try next_to_run(state)
+  _ = state.tests.update(id, test => {
+    test.running = Assignment { id: run_id, rig, operator, claimed_at: now }
+  })
+
+  id
+}
+
+fn next_to_run(state: State) -> (Text, Rig)? {
+  var available = stock(state), is_holding = false
+  for row in state.tests.all_with_key(it => it.status, Status.queued.name) {
+    test = row.value()
+    match available.offer(:first_run, test.models) {
+      :ready(rig) => return (row.key(), rig)
+      :lacks(_) => {}
+      // Only the oldest waiting test holds anything, or a backlog would idle the whole lab.
+      :wait => if not is_holding {
+        available.hold(:first_run, test.models)
+        is_holding = true
+      }
+    }
+  }
+
+  none
+}
+
+pub fn stock(state: State) -> Stock {
+  var all = Stock()
+  for row in state.components.all() {
+    (tag, component) = (row.key(), row.value())
+    is_busy = state.tests.count_by(it => it.running_with, tag) > 0
+    all.add(component.kind, Item {
+      tag,
+      model: component.model,
+      availability: if is_busy { :busy } else { :free },
+    })
+  }
+
+  all
+}
+
+// Returns a running run, and the id of its test.
+pub fn find_run(state: State, run_id: Str) -> (Text, Assignment) {
+  (id, test) = state.tests.find(it => it.running_run, run_id)
+    else fail error.not_found("No such run is running.")
+
+  (id, test.running else panic("only a running test is in this index"))
+}
+
+// Ends a test's run with no outcome. The test keeps its place in the queue.
+pub fn release(edit state: State, test_id: Str) {
+  _ = state.tests.update(test_id, test => { test.running = none })
 }

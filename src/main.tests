@@ -1,6 +1,7 @@
 // These tests run the real server on a simulated network, disk and clock.
 import json
-import server/scenarios { Reply, TestClient, anonymous, as_user, kill, start }
+import tasks
+import server/scenarios { Reply, TestClient, anonymous, as_user, day, kill, start, wait }
 
 fn with_server(scene: fn()) {
   scenarios.run(main, settings: ["ADMIN_NAME=admin", "ADMIN_PASSWORD=admin password"], scene)
@@ -96,5 +97,76 @@ test "engineers queue and cancel tests, and everyone can list them" with scenari
     expect ito.get("/tests?firmware=1.0&status=queued").int_at("items.size") == 1
     next = ito.get("/tests?limit=2").text_at("next")
     expect ito.get("/tests?from={next}").text_at("items.0.firmware") == "1.1"
+  })
+}
+
+const kinds = ["bench", "body", "lens", "card"]
+
+data People { admin: TestClient, engineer: TestClient, operator: TestClient }
+
+// Registers BENCH-1, BODY-1, LENS-1, CARD-1 and so on, and hires two people.
+fn open_lab(sets: Int) -> People {
+  admin = log_in("admin")
+  for number in 1..=sets {
+    for kind in kinds {
+      expect register(admin, "{kind.upper_ascii()}-{number}", kind).status() == 201
+    }
+  }
+
+  People {
+    admin,
+    engineer: hire(admin, "sato", "engineer"),
+    operator: hire(admin, "ito", "operator"),
+  }
+}
+
+fn equipment_of(run: Reply) -> List<Text> { kinds.map(kind => run.text_at("equipment.{kind}")) }
+
+test "a claim starts the oldest test, whose equipment is taken until it's released" with scenarios {
+  with_server(() => {
+    People { admin, engineer, operator } = open_lab(1)
+    expect operator.post("/runs", "").status() == 204
+    first = queue(engineer, "focus")
+    _ = queue(engineer, "burst")
+
+    run = operator.post("/runs", "")
+    expect run.text_at("test_id") == first
+    expect equipment_of(run) == ["BENCH-1", "BODY-1", "LENS-1", "CARD-1"]
+    expect engineer.post("/tests/{first}/cancel", "").status() == 409
+
+    kill()
+    start([])
+    wait(day)
+    expect operator.post("/runs", "").status() == 204
+    expect operator.get("/runs").text_at("items.0.id") == run.text_at("id")
+
+    release = "/runs/{run.text_at("id")}/release"
+    expect engineer.post(release, "").status() == 403
+    expect each(operator, admin).post(release, "").status() == 204
+    expect operator.post(release, "").status() == 404
+    expect operator.post("/runs", "").text_at("test_id") == first
+  })
+}
+
+test "a test that's canceled, or has no equipment, doesn't hold up the next" with scenarios {
+  with_server(() => {
+    People { engineer, operator, .. } = open_lab(1)
+    _ = engineer.post("/tests", `{"name":"tilt","firmware":"1.0","models":{"lens":"tilt-shift"}}`)
+    _ = engineer.post("/tests/{queue(engineer, "burst")}/cancel", "")
+    _ = queue(engineer, "focus")
+    expect operator.post("/runs", "").text_at("name") == "focus"
+  })
+}
+
+test "operators who claim at the same time get different tests and equipment" with scenarios {
+  with_server(() => {
+    People { admin, engineer, operator } = open_lab(2)
+    for name in ["focus", "burst", "flash"] { _ = queue(engineer, name) }
+
+    clients = [admin, engineer, operator]
+    replies = simulate(only: [], () => tasks.map_index(3, i => clients[i].post("/runs", "")))
+    runs = replies.filter(reply => reply.status() == 201)
+    expect runs.size == 2 and runs[0].text_at("test_id") != runs[1].text_at("test_id")
+    expect Set.of(runs.flat_map(run => equipment_of(run))).size == 8
   })
 }

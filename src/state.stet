@@ -2,7 +2,7 @@
 import server/saved_state { Tx }
 import server/store
 import ./camera_test { Test }
-import ./equipment { Component }
+import ./equipment { Component, Kind, Rig, Tag }
 
 pub const max_components = 2_000
 
@@ -10,6 +10,8 @@ pub data TestIndexes {
   status: store.Index<Text>,
   firmware: store.Index<Text>,
   firmware_and_status: store.Index<(Text, Text)>,
+  running_run: store.Index<Text>,
+  running_with: store.Index<Text>,
 }
 
 pub TestIndexes is store.Indexes<Text, Test> {
@@ -18,12 +20,18 @@ pub TestIndexes is store.Indexes<Text, Test> {
     @status.add(status.name)
     @firmware.add(test.firmware)
     @firmware_and_status.add((test.firmware, status.name))
+    if test.running is some(run) {
+      @running_run.add_unique(run.id)
+
+      // So the store refuses any change that would assign a component to two running tests.
+      for tag in run.rig.tags() { @running_with.add_unique(tag) }
+    }
   }
 }
 
 // Components are kept by tag. Tests are kept by id, which is the order that they were queued in.
 pub type State {
-  pub components: store.Table<Text, Component> = store.Table(),
+  pub components: store.Table<Tag, Component> = store.Table(),
   pub tests: store.Table<Text, Test, store.InMemory, TestIndexes> = store.Table(),
 }
 
@@ -31,11 +39,24 @@ pub State is store.Tables
 
 pub const database = saved_state.Database<State>.new()
 
+fn State.can_assemble(self, rig: Rig) -> Bool {
+  Kind.all.all(kind => @components.get(rig.part(kind))?.kind == kind)
+}
+
 pub State is saved_state.Stored {
   keeps_members = true
 
   fn rules(before: State, after: State, edit tx: Tx) {
-    State { components, tests: _ } = after
+    State { components, tests } = after
+
+    is_equipped = tests.all_new_values(
+      before.tests,
+      test => test.running?.rig,
+      rig => {
+        if rig is some(prescribed) { after.can_assemble(prescribed) } else { true }
+      },
+    )
+    tx.guard_rule("a run is given one registered component of each kind", is_equipped)
 
     tx.guard_rule(
       "the lab has at most 2,000 components",

@@ -1,0 +1,44 @@
+// The routes for bench operators.
+import server/http { Created, Reply, Request, Response, SignedIn }
+import server/verbs { Verbs }
+import ./access { Operator }
+import ./camera_test { Status }
+import ./lab
+import ./paging { Listing, PageSize }
+import ./state { database }
+import ./views { RunView }
+
+pub fn add_routes(edit router: http.Router<Text>) {
+  router.write("POST /runs", claim_next)
+  router.read("GET /runs", list_running)
+  router.write("POST /runs/:id/release", release)
+}
+
+fn claim_next(caller: Operator, request: Request) -> Response {
+  database.write(request, caller, (state, tx) => {
+    run_id = tx.new_id()
+    test_id =
+      lab.start_run(edit state, run_id, access.author(tx), tx.now) else return http.empty(204)
+    run = views.of_test(state, test_id).running else panic("the test has just been started")
+    Created(run).respond()
+  })
+}
+
+data Wanted is http.Query { from: Text = "", limit: PageSize = paging.default_size }
+
+fn list_running(_: SignedIn<Text>, request: Request, wanted: Wanted) -> Listing<RunView> {
+  database.read(request, state => {
+    running = state.tests.all_with_key(it => it.status, Status.running.name)
+    page = running.page(wanted.from, wanted.limit, (id, test) => views.of_running(id, test))
+    Listing { items: page.items, next: page.next }
+  })
+}
+
+fn release(caller: Operator, request: Request, id: Str) -> Response {
+  database.write(request, caller, (state, tx) => {
+    (test_id, run) = lab.find_run(state, id)
+    access.check_may_release(tx, run)
+    lab.release(edit state, test_id)
+    http.empty(204)
+  })
+}
