@@ -22,6 +22,10 @@ pub fn author(tx: Tx) -> Person {
   Person { id: member.id, name: member.name }
 }
 
+pub fn check_may_report(tx: Tx, run: Assignment) {
+  if run.operator.id != tx.user_id { fail not_yours() }
+}
+
 // An admin can release anyone's run, since its equipment is tied up until someone does.
 pub fn check_may_release(tx: Tx, run: Assignment) {
   if tx.role < Role.admin.rank and run.operator.id != tx.user_id { fail not_yours() }

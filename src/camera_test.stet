@@ -1,13 +1,31 @@
 // One test of one firmware build, from the moment that an engineer queues it.
+import ./diagnosis { Finding, Outcome, Step, Trial }
 import ./equipment { Models, Rig }
 
 pub type Title = Text where 1 <= it.char_count() <= 200
+pub type Remarks = Text where it.char_count() <= 2_000
 
 // The name is kept too, since a record outlasts its author's account.
 pub data Person { id: Text, name: Text }
 
+// Why a run was asked for.
+pub type Purpose = first_run | exchange_all | exchange_one | put_back
+
+pub table purpose_of(step: Step) -> Purpose {
+  :first_run          => :first_run
+  :exchange_all(_, _) => :exchange_all
+  :exchange_one(_)    => :exchange_one
+  :put_back(_)        => :put_back
+}
+
 // A run that an operator has claimed, with the equipment that was prescribed for it.
-pub data Assignment { id: Text, rig: Rig, operator: Person, claimed_at: Moment }
+pub data Assignment { id: Text, rig: Rig, purpose: Purpose, operator: Person, claimed_at: Moment }
+
+pub data Report { outcome: Outcome, remarks: Remarks, at: Moment }
+
+pub data Run { assignment: Assignment, report: Report }
+
+pub fn Run.trial(self) -> Trial { Trial { rig: @assignment.rig, outcome: @report.outcome } }
 
 pub data Test {
   name: Title,
@@ -17,11 +35,29 @@ pub data Test {
   queued_at: Moment,
   is_canceled: Bool = false,
   running: Assignment? = none,
+  runs: List<Run> = [],
 }
 
-pub type Status = queued | running | canceled
+pub fn Test.trials(self) -> List<Trial> { @runs.map(run => run.trial()) }
 
+pub fn Test.finding(self) -> Finding { diagnosis.finding(@trials()) }
+
+pub type Status = queued | running | passed | firmware_fault | inconclusive | canceled
+
+// A verdict is never stored, so it can't disagree with the runs.
 pub fn Test.status(self) -> Status {
   if @running is not none { return :running }
-  if @is_canceled { :canceled } else { :queued }
+  if @is_canceled { return :canceled }
+  match @finding() {
+    :unsettled(_) => :queued
+    :passed => :passed
+    :firmware_fault(_, _) => :firmware_fault
+    :inconclusive => :inconclusive
+  }
+}
+
+// Returns the two failures for which the firmware is blamed, if it is.
+pub fn Test.fault_evidence(self) -> (Run, Run)? {
+  :firmware_fault(first, second) = @finding() else return none
+  (@runs[first], @runs[second])
 }

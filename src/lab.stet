@@ -1,6 +1,6 @@
 // What people do in the lab. Each of these functions is the whole of one change.
 import error
-import ./camera_test { Assignment, Person, Status, Test }
+import ./camera_test { Assignment, Person, Purpose, Report, Run, Status, Test }
 import ./dispatch { Item, Stock }
 import ./equipment { Rig }
 import ./state { State }
@@ -28,24 +28,25 @@ pub fn cancel(edit state: State, id: Str) {
 
 // Starts the oldest queued test whose equipment is free, and returns the test's id.
 pub fn start_run(edit state: State, run_id: Str, operator: Person, now: Moment) -> Text? {
-  (id, rig) = try next_to_run(state)
+  (id, rig, purpose) = try next_to_run(state)
   _ = state.tests.update(id, test => {
-    test.running = Assignment { id: run_id, rig, operator, claimed_at: now }
+    test.running = Assignment { id: run_id, rig, purpose, operator, claimed_at: now }
   })
 
   id
 }
 
-fn next_to_run(state: State) -> (Text, Rig)? {
+fn next_to_run(state: State) -> (Text, Rig, Purpose)? {
   var available = stock(state), is_holding = false
   for row in state.tests.all_with_key(it => it.status, Status.queued.name) {
     test = row.value()
-    match available.offer(:first_run, test.models) {
-      :ready(rig) => return (row.key(), rig)
+    :unsettled(step) = test.finding() else panic("a queued test is unsettled")
+    match available.offer(step, test.models) {
+      :ready(rig) => return (row.key(), rig, camera_test.purpose_of(step))
       :lacks(_) => {}
       // Only the oldest waiting test holds anything, or a backlog would idle the whole lab.
       :wait => if not is_holding {
-        available.hold(:first_run, test.models)
+        available.hold(step, test.models)
         is_holding = true
       }
     }
@@ -63,6 +64,8 @@ pub fn stock(state: State) -> Stock {
       tag,
       model: component.model,
       availability: if is_busy { :busy } else { :free },
+      last_used: component.last_used,
+      last_passed: component.last_passed,
     })
   }
 
@@ -80,4 +83,19 @@ pub fn find_run(state: State, run_id: Str) -> (Text, Assignment) {
 // Ends a test's run with no outcome. The test keeps its place in the queue.
 pub fn release(edit state: State, test_id: Str) {
   _ = state.tests.update(test_id, test => { test.running = none })
+}
+
+// Ends a test's run with its outcome.
+pub fn record(edit state: State, test_id: Str, report: Report) {
+  var test = state.tests.get(test_id) else panic("the caller has found this test")
+  assignment = test.running.take() else panic("the caller has found this run")
+  test.runs.push(Run { assignment, report })
+  state.tests.put(test_id, test)
+
+  for tag in assignment.rig.tags() {
+    _ = state.components.update(tag, component => {
+      component.last_used = report.at
+      if report.outcome is :pass { component.last_passed = report.at }
+    })
+  }
 }

@@ -170,3 +170,65 @@ test "operators who claim at the same time get different tests and equipment" wi
     expect Set.of(runs.flat_map(run => equipment_of(run))).size == 8
   })
 }
+
+fn report(operator: TestClient, run: Reply, outcome: Str) -> Reply {
+  operator.post("/runs/{run.text_at("id")}/report", json.object().put("outcome", outcome).finish())
+}
+
+// Claims the next run and reports this outcome, and returns the reply, which shows the test.
+fn run_once(operator: TestClient, outcome: Str) -> Reply {
+  report(operator, operator.post("/runs", ""), outcome)
+}
+
+test "a run is reported once, by the operator who claimed it" with scenarios {
+  with_server(() => {
+    People { admin, engineer, operator } = open_lab(1)
+    id = queue(engineer, "focus")
+    run = operator.post("/runs", "")
+    expect report(admin, run, "fail").status() == 403
+    expect report(operator, run, "maybe").status() == 400
+
+    body = `{"outcome":"pass","remarks":"問題なし"}`
+    expect operator.post("/runs/{run.text_at("id")}/report", body).text_at("status") == "passed"
+    expect report(operator, run, "fail").status() == 404
+    expect engineer.get("/tests/{id}").text_at("runs.0.remarks") == "問題なし"
+    expect engineer.post("/tests/{id}/cancel", "").status() == 409
+    expect operator.post("/runs", "").status() == 204
+  })
+}
+
+test "firmware that fails on two separate sets is reported, with both runs" with scenarios {
+  with_server(() => {
+    People { engineer, operator, .. } = open_lab(2)
+    id = queue(engineer, "focus")
+    expect run_once(operator, "fail").text_at("status") == "queued"
+    expect engineer.get("/faults").int_at("items.size") == 0
+    expect run_once(operator, "fail").text_at("status") == "firmware_fault"
+
+    faults = engineer.get("/faults?firmware=1.0")
+    expect faults.text_at("items.0.test_id") == id
+    for i in 0..2 {
+      expect faults.text_at("items.0.evidence.{i}.outcome") == "fail"
+      for kind in kinds {
+        expect faults.text_at("items.0.evidence.{i}.equipment.{kind}")
+          == "{kind.upper_ascii()}-{i + 1}"
+      }
+    }
+
+    expect engineer.get("/faults?firmware=1.1").int_at("items.size") == 0
+  })
+}
+
+test "a failure that never returns leaves the test inconclusive" with scenarios {
+  with_server(() => {
+    People { engineer, operator, .. } = open_lab(2)
+    id = queue(engineer, "focus")
+    for outcome in ["fail", "pass", "pass", "pass"] { _ = run_once(operator, outcome) }
+
+    shown = engineer.get("/tests/{id}")
+    expect shown.text_at("status") == "inconclusive"
+    for i, purpose in ["first_run", "exchange_all", "exchange_one", "put_back"] {
+      expect shown.text_at("runs.{i}.purpose") == purpose
+    }
+  })
+}

@@ -1,8 +1,10 @@
 // The routes for bench operators.
+import json { Json }
 import server/http { Created, Reply, Request, Response, SignedIn }
 import server/verbs { Verbs }
 import ./access { Operator }
-import ./camera_test { Status }
+import ./camera_test { Remarks, Report, Status }
+import ./diagnosis { Outcome }
 import ./lab
 import ./paging { Listing, PageSize }
 import ./state { database }
@@ -11,6 +13,7 @@ import ./views { RunView }
 pub fn add_routes(edit router: http.Router<Text>) {
   router.write("POST /runs", claim_next)
   router.read("GET /runs", list_running)
+  router.write("POST /runs/:id/report", report)
   router.write("POST /runs/:id/release", release)
 }
 
@@ -31,6 +34,22 @@ fn list_running(_: SignedIn<Text>, request: Request, wanted: Wanted) -> Listing<
     running = state.tests.all_with_key(it => it.status, Status.running.name)
     page = running.page(wanted.from, wanted.limit, (id, test) => views.of_running(id, test))
     Listing { items: page.items, next: page.next }
+  })
+}
+
+data NewReport is Json { outcome: Outcome, remarks: Remarks = "" }
+
+fn report(caller: Operator, request: Request, id: Str, new: NewReport) -> Response {
+  database.write(request, caller, (state, tx) => {
+    (test_id, run) = lab.find_run(state, id)
+    access.check_may_report(tx, run)
+    lab.record(edit state, test_id, Report {
+      outcome: new.outcome,
+      remarks: new.remarks,
+      at: tx.now,
+    })
+
+    http.json_of(200, views.of_test(state, test_id))
   })
 }
 

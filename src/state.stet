@@ -39,6 +39,17 @@ pub State is store.Tables
 
 pub const database = saved_state.Database<State>.new()
 
+// A change may add one report to a test, of the run that its author had claimed.
+fn is_history_kept(earlier: Test?, later: Test, author_id: Str) -> Bool {
+  test = earlier else return later.runs.is_empty()
+  if later.runs.first_items(test.runs.size) != test.runs { return false }
+  match later.runs[test.runs.size..] {
+    [] => true
+    [added] => test.running == added.assignment and added.assignment.operator.id == author_id
+    else => false
+  }
+}
+
 fn State.can_assemble(self, rig: Rig) -> Bool {
   Kind.all.all(kind => @components.get(rig.part(kind))?.kind == kind)
 }
@@ -48,6 +59,12 @@ pub State is saved_state.Stored {
 
   fn rules(before: State, after: State, edit tx: Tx) {
     State { components, tests } = after
+
+    keeps_reports = tests.all_changes(before.tests, (_, earlier, later) => {
+      later is some(test) and is_history_kept(earlier, test, tx.user_id)
+    })
+
+    tx.guard_rule("only its operator reports a run, and no report is changed", keeps_reports)
 
     is_equipped = tests.all_new_values(
       before.tests,

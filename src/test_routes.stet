@@ -8,14 +8,15 @@ import ./camera_test { Status, Test, Title }
 import ./equipment { Models }
 import ./lab
 import ./paging { Listing, PageSize }
-import ./state { database }
-import ./views { TestView }
+import ./state { database, State }
+import ./views { FaultView, TestView }
 
 pub fn add_routes(edit router: http.Router<Text>) {
   router.write("POST /tests", queue)
   router.read("GET /tests", list)
   router.read("GET /tests/:id", show)
   router.write("POST /tests/:id/cancel", cancel)
+  router.read("GET /faults", list_faults)
 }
 
 data NewTest is Json { name: Title, firmware: Title, models: Models = Models {} }
@@ -43,23 +44,35 @@ data Wanted is http.Query {
 }
 
 fn list(_: SignedIn<Text>, request: Request, wanted: Wanted) -> Listing<TestView> {
-  database.read(request, state => {
-    Wanted { from, limit, .. } = wanted
-    page = match (wanted.firmware, wanted.status) {
-      (none, none) => state.tests.all().page(from, limit, (id, _) => views.of_test(state, id))
-      (some(firmware), none) => state.tests
-        .all_with_key(it => it.firmware, firmware)
-        .page(from, limit, (id, _) => views.of_test(state, id))
-      (none, some(status)) => state.tests
-        .all_with_key(it => it.status, status.name)
-        .page(from, limit, (id, _) => views.of_test(state, id))
-      (some(firmware), some(status)) => state.tests
-        .all_with_key(it => it.firmware_and_status, (firmware, status.name))
-        .page(from, limit, (id, _) => views.of_test(state, id))
-    }
+  database.read(request, state => page_of(state, wanted, (id, _) => views.of_test(state, id)))
+}
 
-    Listing { items: page.items, next: page.next }
-  })
+data WantedFaults is http.Query {
+  firmware: Title? = none,
+  from: Text = "",
+  limit: PageSize = paging.default_size,
+}
+
+fn list_faults(_: SignedIn<Text>, request: Request, faults: WantedFaults) -> Listing<FaultView> {
+  WantedFaults { firmware, from, limit } = faults
+  wanted = Wanted { firmware, status: :firmware_fault, from, limit }
+  database.read(request, state => page_of(state, wanted, (id, test) => views.of_fault(id, test)))
+}
+
+fn page_of<T: Owned>(state: State, wanted: Wanted, view: fn(Text, Test) -> T?) -> Listing<T> {
+  Wanted { from, limit, .. } = wanted
+  page = match (wanted.firmware, wanted.status) {
+    (none, none) => state.tests.all().page(from, limit, view)
+    (some(firmware), none) =>
+      state.tests.all_with_key(it => it.firmware, firmware).page(from, limit, view)
+    (none, some(status)) =>
+      state.tests.all_with_key(it => it.status, status.name).page(from, limit, view)
+    (some(firmware), some(status)) => state.tests
+      .all_with_key(it => it.firmware_and_status, (firmware, status.name))
+      .page(from, limit, view)
+  }
+
+  Listing { items: page.items, next: page.next }
 }
 
 fn show(_: SignedIn<Text>, request: Request, id: Str) -> TestView {

@@ -1,6 +1,7 @@
 // What clients are sent. These are apart from the stored types, so that either can change alone.
 import json { Json }
-import ./camera_test { Assignment, Status, Test }
+import ./camera_test { Assignment, Purpose, Run, Status, Test }
+import ./diagnosis { Outcome }
 import ./equipment { Models, Rig }
 import ./state { State }
 
@@ -10,19 +11,33 @@ pub data RunView is Json {
   name: Text,
   firmware: Text,
   equipment: Rig,
+  purpose: Purpose,
   operator: Text,
   claimed_at: Moment,
+  outcome: Outcome? = none,
+  remarks: Text? = none,
+  reported_at: Moment? = none,
 }
 
-pub fn of_assignment(test_id: Str, test: Test, assignment: Assignment) -> RunView {
+fn of_assignment(test_id: Str, test: Test, assignment: Assignment) -> RunView {
   RunView {
     id: assignment.id,
     test_id,
     name: test.name,
     firmware: test.firmware,
     equipment: assignment.rig,
+    purpose: assignment.purpose,
     operator: assignment.operator.name,
     claimed_at: assignment.claimed_at,
+  }
+}
+
+fn of_run(test_id: Str, test: Test, run: Run) -> RunView {
+  RunView {
+    ..of_assignment(test_id, test, run.assignment),
+    outcome: run.report.outcome,
+    remarks: run.report.remarks,
+    reported_at: run.report.at,
   }
 }
 
@@ -40,6 +55,7 @@ pub data TestView is Json {
   queued_at: Moment,
   status: Status,
   running: RunView?,
+  runs: List<RunView>,
 }
 
 pub fn of_test(state: State, id: Str) -> TestView {
@@ -53,5 +69,14 @@ pub fn of_test(state: State, id: Str) -> TestView {
     queued_at: test.queued_at,
     status: test.status(),
     running: of_running(id, test),
+    runs: test.runs.map(run => of_run(id, test, run)),
   }
+}
+
+pub data FaultView is Json { test_id: Text, name: Text, firmware: Text, evidence: List<RunView> }
+
+pub fn of_fault(test_id: Str, test: Test) -> FaultView? {
+  (first, second) = try test.fault_evidence()
+  evidence = [first, second].map(run => of_run(test_id, test, run))
+  FaultView { test_id, name: test.name, firmware: test.firmware, evidence }
 }
