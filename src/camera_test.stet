@@ -1,6 +1,6 @@
 // One test of one firmware build, from the moment that an engineer queues it.
 import ./diagnosis { Finding, Outcome, Step, Trial }
-import ./equipment { Models, Rig }
+import ./equipment { Models, Rig, Tag }
 
 pub type Title = Text where 1 <= it.char_count() <= 200
 pub type Remarks = Text where it.char_count() <= 2_000
@@ -23,7 +23,9 @@ pub data Assignment { id: Text, rig: Rig, purpose: Purpose, operator: Person, cl
 
 pub data Report { outcome: Outcome, remarks: Remarks, at: Moment }
 
-pub data Run { assignment: Assignment, report: Report }
+// A run stops counting, for good, when one of its components is withdrawn. `discarded_for` is that
+// component.
+pub data Run { assignment: Assignment, report: Report, discarded_for: Tag? = none }
 
 pub fn Run.trial(self) -> Trial { Trial { rig: @assignment.rig, outcome: @report.outcome } }
 
@@ -38,7 +40,9 @@ pub data Test {
   runs: List<Run> = [],
 }
 
-pub fn Test.trials(self) -> List<Trial> { @runs.map(run => run.trial()) }
+pub fn Test.counted_runs(self) -> List<Run> { @runs.filter(run => run.discarded_for is none) }
+
+pub fn Test.trials(self) -> List<Trial> { @counted_runs().map(run => run.trial()) }
 
 pub fn Test.finding(self) -> Finding { diagnosis.finding(@trials()) }
 
@@ -59,5 +63,14 @@ pub fn Test.status(self) -> Status {
 // Returns the two failures for which the firmware is blamed, if it is.
 pub fn Test.fault_evidence(self) -> (Run, Run)? {
   :firmware_fault(first, second) = @finding() else return none
-  (@runs[first], @runs[second])
+  counted = @counted_runs()
+  (counted[first], counted[second])
+}
+
+// Stops counting the runs that used a component. If the verdict rested on them, the test is queued
+// again by that alone.
+pub fn Test.discard_runs_with(edit self, tag: Tag) {
+  for edit run in @runs {
+    if run.discarded_for is none and run.assignment.rig.has(tag) { run.discarded_for = tag }
+  }
 }

@@ -1,13 +1,20 @@
 // The routes for the lab's equipment.
 import error
 import json { Json }
-import server/http { Created, Reply, Request, Response }
+import server/http { Created, Reply, Request, Response, SignedIn }
 import server/verbs { Verbs }
 import ./access { Admin }
-import ./equipment { Component, Kind, Model, Tag }
+import ./component { Component }
+import ./equipment { Kind, Model, Tag }
+import ./paging { Listing, PageSize }
 import ./state { database }
+import ./views { ComponentView, StandingName }
 
-pub fn add_routes(edit router: http.Router<Text>) { router.write("POST /components", register) }
+pub fn add_routes(edit router: http.Router<Text>) {
+  router.write("POST /components", register)
+  router.read("GET /components", list)
+  router.read("GET /components/:tag", show)
+}
 
 data NewComponent is Json { tag: Tag, kind: Kind, model: Model }
 
@@ -15,6 +22,30 @@ fn register(caller: Admin, request: Request, new: NewComponent) -> Response {
   database.write(request, caller, (state, _) => {
     if state.components.has(new.tag) { fail error.conflict("That tag is in use.", code: "taken") }
     state.components.insert(new.tag, Component { kind: new.kind, model: new.model })
-    Created(new).respond()
+    Created(views.of_component(state, new.tag)).respond()
+  })
+}
+
+data Wanted is http.Query {
+  standing: StandingName? = none,
+  from: Text = "",
+  limit: PageSize = paging.default_size,
+}
+
+fn list(_: SignedIn<Text>, request: Request, wanted: Wanted) -> Listing<ComponentView> {
+  database.read(request, state => {
+    page = state.components.all().page(wanted.from, wanted.limit, (tag, _) => {
+      view = views.of_component(state, tag)
+      if wanted.standing is none or wanted.standing == view.standing { view } else { none }
+    })
+
+    Listing { items: page.items, next: page.next }
+  })
+}
+
+fn show(_: SignedIn<Text>, request: Request, tag: Tag) -> ComponentView {
+  database.read(request, state => {
+    if not state.components.has(tag) { fail error.not_found() }
+    views.of_component(state, tag)
   })
 }

@@ -29,14 +29,6 @@ pub fn Models.of_kind(self, kind: Kind) -> Model? {
   }
 }
 
-// Its times are the epoch until it has been in a reported run.
-pub data Component {
-  kind: Kind,
-  model: Model,
-  last_used: Moment = Moment.epoch(),
-  last_passed: Moment = Moment.epoch(),
-}
-
 // A set of equipment, which is what one run of a test uses.
 pub data Rig { bench: Tag, body: Tag, lens: Tag, card: Tag }
 

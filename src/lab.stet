@@ -1,8 +1,10 @@
 // What people do in the lab. Each of these functions is the whole of one change.
 import error
 import ./camera_test { Assignment, Person, Purpose, Report, Run, Status, Test }
+import ./component { Withdrawal }
+import ./diagnosis
 import ./dispatch { Item, Stock }
-import ./equipment { Rig }
+import ./equipment { Rig, Tag }
 import ./state { State }
 
 // This only limits new tests. A retry or a requeued test always has room.
@@ -58,14 +60,20 @@ fn next_to_run(state: State) -> (Text, Rig, Purpose)? {
 pub fn stock(state: State) -> Stock {
   var all = Stock()
   for row in state.components.all() {
-    (tag, component) = (row.key(), row.value())
+    (tag, part) = (row.key(), row.value())
     is_busy = state.tests.count_by(it => it.running_with, tag) > 0
-    all.add(component.kind, Item {
+    all.add(part.kind, Item {
       tag,
-      model: component.model,
-      availability: if is_busy { :busy } else { :free },
-      last_used: component.last_used,
-      last_passed: component.last_passed,
+      model: part.model,
+      availability: if part.standing is not :in_service {
+        :out_of_service
+      } else if is_busy {
+        :busy
+      } else {
+        :free
+      },
+      last_used: part.last_used,
+      last_passed: part.last_passed,
     })
   }
 
@@ -85,17 +93,36 @@ pub fn release(edit state: State, test_id: Str) {
   _ = state.tests.update(test_id, test => { test.running = none })
 }
 
-// Ends a test's run with its outcome.
+// Ends a test's run with its outcome, and withdraws the component that this convicts, if any.
 pub fn record(edit state: State, test_id: Str, report: Report) {
   var test = state.tests.get(test_id) else panic("the caller has found this test")
   assignment = test.running.take() else panic("the caller has found this run")
-  test.runs.push(Run { assignment, report })
+  (earlier, latest) = (test.counted_runs(), Run { assignment, report })
+  conviction = diagnosis.conviction(test.trials(), latest.trial())
+  test.runs.push(latest)
   state.tests.put(test_id, test)
 
   for tag in assignment.rig.tags() {
-    _ = state.components.update(tag, component => {
-      component.last_used = report.at
-      if report.outcome is :pass { component.last_passed = report.at }
+    _ = state.components.update(tag, part => {
+      part.last_used = report.at
+      if report.outcome is :pass { part.last_passed = report.at }
     })
+  }
+
+  if conviction is some(swap) {
+    withdraw(edit state, assignment.rig.part(swap.kind), Withdrawal {
+      test_id,
+      failure: earlier[swap.failure],
+      pass: earlier[swap.pass],
+      repeat: latest,
+    })
+  }
+}
+
+// The component was in the run that has just ended, so no running test has it.
+fn withdraw(edit state: State, tag: Tag, withdrawal: Withdrawal) {
+  _ = state.components.update(tag, part => { part.standing = :withdrawn(withdrawal) })
+  for id in state.tests.all_with_key(it => it.relies_on, tag).keys() {
+    _ = state.tests.update(id, test => test.discard_runs_with(tag))
   }
 }

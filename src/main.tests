@@ -232,3 +232,61 @@ test "a failure that never returns leaves the test inconclusive" with scenarios 
     }
   })
 }
+
+// Works through the queue, failing each run that has a broken component.
+fn work(operator: TestClient, broken: [Text]) {
+  loop {
+    run = operator.post("/runs", "")
+    if run.status() == 204 { return }
+    outcome = if equipment_of(run).any(tag => broken.has(tag)) { "fail" } else { "pass" }
+    expect report(operator, run, outcome).status() == 200
+    wait(1m)
+  }
+}
+
+test "a faulty component is withdrawn with evidence, and an earlier pass on it is run again"
+    with scenarios {
+  with_server(() => {
+    People { engineer, operator, .. } = open_lab(2)
+    kind = each("bench", "body", "lens", "card")
+    faulty = "{kind.upper_ascii()}-1"
+    (on_first_set, on_second_set) = (queue(engineer, "flash"), queue(engineer, "burst"))
+    work(operator, [])
+    failing = queue(engineer, "focus")
+    work(operator, [faulty])
+
+    withdrawn = engineer.get("/components?standing=withdrawn")
+    expect withdrawn.int_at("items.size") == 1 and withdrawn.text_at("items.0.tag") == faulty
+    shown = engineer.get("/components/{faulty}")
+    for i, outcome in ["fail", "pass", "fail"] {
+      expect shown.text_at("evidence.{i}.outcome") == outcome
+      expect (shown.text_at("evidence.{i}.equipment.{kind}") == faulty) == (outcome == "fail")
+    }
+
+    expect engineer.get("/tests/{failing}").text_at("status") == "passed"
+    expect engineer.get("/tests/{on_second_set}").int_at("runs.size") == 1
+    again = engineer.get("/tests/{on_first_set}")
+    expect again.text_at("runs.0.discarded_for") == faulty
+    expect again.text_at("runs.1.equipment.{kind}") != faulty
+      and again.text_at("status") == "passed"
+  })
+}
+
+test "firmware that was blamed for two faulty components is cleared once they're found"
+    with scenarios {
+  with_server(() => {
+    People { engineer, operator, .. } = open_lab(3)
+    broken: List<Text> = ["LENS-1", "CARD-2"]
+    blamed = queue(engineer, "focus")
+    work(operator, broken)
+    expect engineer.get("/faults").text_at("items.0.test_id") == blamed
+
+    for name in ["burst", "flash"] { _ = queue(engineer, name) }
+    work(operator, broken)
+    expect engineer.get("/faults").int_at("items.size") == 0
+    expect engineer.get("/tests?status=passed").int_at("items.size") == 3
+    for tag in broken {
+      expect engineer.get("/components/{tag}").text_at("standing") == "withdrawn"
+    }
+  })
+}

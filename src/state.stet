@@ -1,8 +1,9 @@
 // The stored data, and the rules that every change to it has to pass.
 import server/saved_state { Tx }
 import server/store
-import ./camera_test { Test }
-import ./equipment { Component, Kind, Rig, Tag }
+import ./camera_test { Run, Test }
+import ./component { Component, Withdrawal }
+import ./equipment { Kind, Rig, Tag }
 
 pub const max_components = 2_000
 
@@ -12,6 +13,7 @@ pub data TestIndexes {
   firmware_and_status: store.Index<(Text, Text)>,
   running_run: store.Index<Text>,
   running_with: store.Index<Text>,
+  relies_on: store.Index<Text>,
 }
 
 pub TestIndexes is store.Indexes<Text, Test> {
@@ -20,6 +22,7 @@ pub TestIndexes is store.Indexes<Text, Test> {
     @status.add(status.name)
     @firmware.add(test.firmware)
     @firmware_and_status.add((test.firmware, status.name))
+    for tag in Set.of(test.trials().flat_map(trial => trial.rig.tags())) { @relies_on.add(tag) }
     if test.running is some(run) {
       @running_run.add_unique(run.id)
 
@@ -42,7 +45,14 @@ pub const database = saved_state.Database<State>.new()
 // A change may add one report to a test, of the run that its author had claimed.
 fn is_history_kept(earlier: Test?, later: Test, author_id: Str) -> Bool {
   test = earlier else return later.runs.is_empty()
-  if later.runs.first_items(test.runs.size) != test.runs { return false }
+  if later.runs.size < test.runs.size { return false }
+  for at, run in test.runs {
+    kept = later.runs[at]
+    if kept != Run { ..run, discarded_for: run.discarded_for else kept.discarded_for } {
+      return false
+    }
+  }
+
   match later.runs[test.runs.size..] {
     [] => true
     [added] => test.running == added.assignment and added.assignment.operator.id == author_id
@@ -51,7 +61,26 @@ fn is_history_kept(earlier: Test?, later: Test, author_id: Str) -> Bool {
 }
 
 fn State.can_assemble(self, rig: Rig) -> Bool {
-  Kind.all.all(kind => @components.get(rig.part(kind))?.kind == kind)
+  Kind.all.all(kind => {
+    @components.get(rig.part(kind)) is some(part)
+      and part.kind == kind
+      and part.standing is :in_service
+  })
+}
+
+// Checks a withdrawal against its test's own record, without help from src/diagnosis.
+fn State.justifies(self, tag: Tag, withdrawal: Withdrawal) -> Bool {
+  test = @tests.get(withdrawal.test_id) else return false
+  failed_at =
+    test.runs.find_where(run => run.assignment == withdrawal.failure.assignment) else return false
+  passed_at =
+    test.runs.find_where(run => run.assignment == withdrawal.pass.assignment) else return false
+  (failure, pass) = (test.runs[failed_at].trial(), test.runs[passed_at].trial())
+  replaced = Kind.all.filter(kind => failure.rig.part(kind) != pass.rig.part(kind))
+  failed_at < passed_at
+    and failure.outcome is :fail
+    and pass.outcome is :pass
+    and replaced.map(kind => failure.rig.part(kind)) == [tag]
 }
 
 pub State is saved_state.Stored {
@@ -73,7 +102,17 @@ pub State is saved_state.Stored {
         if rig is some(prescribed) { after.can_assemble(prescribed) } else { true }
       },
     )
-    tx.guard_rule("a run is given one registered component of each kind", is_equipped)
+    tx.guard_rule("a run is given one component of each kind, all in service", is_equipped)
+
+    has_evidence = components.all_changes(before.components, (tag, earlier, later) => {
+      some(:withdrawn(withdrawal)) = later?.standing else return true
+      earlier?.standing == later?.standing or after.justifies(tag, withdrawal)
+    })
+
+    tx.guard_rule(
+      "a component is withdrawn only if replacing it alone cured a failure",
+      has_evidence,
+    )
 
     tx.guard_rule(
       "the lab has at most 2,000 components",

@@ -1,8 +1,9 @@
 // What clients are sent. These are apart from the stored types, so that either can change alone.
 import json { Json }
 import ./camera_test { Assignment, Purpose, Run, Status, Test }
+import ./component { Withdrawal }
 import ./diagnosis { Outcome }
-import ./equipment { Models, Rig }
+import ./equipment { Kind, Models, Rig, Tag }
 import ./state { State }
 
 pub data RunView is Json {
@@ -17,6 +18,7 @@ pub data RunView is Json {
   outcome: Outcome? = none,
   remarks: Text? = none,
   reported_at: Moment? = none,
+  discarded_for: Text? = none,
 }
 
 fn of_assignment(test_id: Str, test: Test, assignment: Assignment) -> RunView {
@@ -38,6 +40,7 @@ fn of_run(test_id: Str, test: Test, run: Run) -> RunView {
     outcome: run.report.outcome,
     remarks: run.report.remarks,
     reported_at: run.report.at,
+    discarded_for: run.discarded_for,
   }
 }
 
@@ -79,4 +82,33 @@ pub fn of_fault(test_id: Str, test: Test) -> FaultView? {
   (first, second) = try test.fault_evidence()
   evidence = [first, second].map(run => of_run(test_id, test, run))
   FaultView { test_id, name: test.name, firmware: test.firmware, evidence }
+}
+
+pub type StandingName = in_service | withdrawn
+
+pub data ComponentView is Json {
+  tag: Text,
+  kind: Kind,
+  model: Text,
+  standing: StandingName,
+  evidence: List<RunView>?,
+}
+
+pub fn of_component(state: State, tag: Tag) -> ComponentView {
+  part = state.components.get(tag) else panic("the caller has found this component")
+  ComponentView {
+    tag,
+    kind: part.kind,
+    model: part.model,
+    standing: match part.standing {
+      :in_service => :in_service
+      :withdrawn(_) => :withdrawn
+    },
+    evidence: if part.standing is :withdrawn(why) { of_withdrawal(state, why) } else { none },
+  }
+}
+
+fn of_withdrawal(state: State, why: Withdrawal) -> List<RunView> {
+  test = state.tests.get(why.test_id) else panic("a test is never removed")
+  [why.failure, why.pass, why.repeat].map(run => of_run(why.test_id, test, run))
 }
