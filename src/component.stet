@@ -6,7 +6,8 @@ import ./equipment { Kind, Model }
 // failed again when it was put back.
 pub data Withdrawal { test_id: Text, failure: Run, pass: Run, repeat: Run }
 
-pub type Standing = in_service | withdrawn(Withdrawal)
+// A parked component is away, as on loan. It isn't under suspicion, so its results still count.
+pub type Standing = in_service | parked | withdrawn(Withdrawal)
 
 // Its times are the epoch until it has been in a reported run.
 pub data Component {

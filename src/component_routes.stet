@@ -6,6 +6,7 @@ import server/verbs { Verbs }
 import ./access { Admin }
 import ./component { Component }
 import ./equipment { Kind, Model, Tag }
+import ./lab
 import ./paging { Listing, PageSize }
 import ./state { database }
 import ./views { ComponentView, StandingName }
@@ -14,6 +15,8 @@ pub fn add_routes(edit router: http.Router<Text>) {
   router.write("POST /components", register)
   router.read("GET /components", list)
   router.read("GET /components/:tag", show)
+  router.write("POST /components/:tag/park", park)
+  router.write("POST /components/:tag/return", return_to_service)
 }
 
 data NewComponent is Json { tag: Tag, kind: Kind, model: Model }
@@ -47,5 +50,19 @@ fn show(_: SignedIn<Text>, request: Request, tag: Tag) -> ComponentView {
   database.read(request, state => {
     if not state.components.has(tag) { fail error.not_found() }
     views.of_component(state, tag)
+  })
+}
+
+fn park(caller: Admin, request: Request, tag: Tag) -> Response {
+  database.write(request, caller, (state, _) => {
+    lab.park(edit state, tag)
+    http.json_of(200, views.of_component(state, tag))
+  })
+}
+
+fn return_to_service(caller: Admin, request: Request, tag: Tag) -> Response {
+  database.write(request, caller, (state, _) => {
+    lab.return_to_service(edit state, tag)
+    http.json_of(200, views.of_component(state, tag))
   })
 }

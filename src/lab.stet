@@ -126,3 +126,21 @@ fn withdraw(edit state: State, tag: Tag, withdrawal: Withdrawal) {
     _ = state.tests.update(id, test => test.discard_runs_with(tag))
   }
 }
+
+// A run that already has the component goes on.
+pub fn park(edit state: State, tag: Tag) {
+  var part = error.found(state.components.get(tag))
+  if part.standing is :withdrawn(_) {
+    fail error.conflict("That component is withdrawn.", code: "withdrawn")
+  }
+
+  part.standing = :parked
+  state.components.put(tag, part)
+}
+
+// Runs from before a repair stay discarded.
+pub fn return_to_service(edit state: State, tag: Tag) {
+  var part = error.found(state.components.get(tag))
+  part.standing = :in_service
+  state.components.put(tag, part)
+}

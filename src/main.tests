@@ -233,12 +233,13 @@ test "a failure that never returns leaves the test inconclusive" with scenarios 
   })
 }
 
-// Works through the queue, failing each run that has a broken component.
-fn work(operator: TestClient, broken: [Text]) {
+// Works through the queue, failing each run that has a broken component, or whose test finds a bug.
+fn work(operator: TestClient, broken: [Text], finds_bug: Str = "") {
   loop {
     run = operator.post("/runs", "")
     if run.status() == 204 { return }
-    outcome = if equipment_of(run).any(tag => broken.has(tag)) { "fail" } else { "pass" }
+    has_failed = run.text_at("name") == finds_bug or equipment_of(run).any(tag => broken.has(tag))
+    outcome = if has_failed { "fail" } else { "pass" }
     expect report(operator, run, outcome).status() == 200
     wait(1m)
   }
@@ -288,5 +289,58 @@ test "firmware that was blamed for two faulty components is cleared once they're
     for tag in broken {
       expect engineer.get("/components/{tag}").text_at("standing") == "withdrawn"
     }
+  })
+}
+
+test "a parked component isn't handed out, and its results stand" with scenarios {
+  with_server(() => {
+    People { admin, engineer, operator } = open_lab(1)
+    done = queue(engineer, "flash")
+    work(operator, [])
+    expect engineer.post("/components/LENS-1/park", "").status() == 403
+    expect admin.post("/components/LENS-9/park", "").status() == 404
+    expect admin.post("/components/LENS-1/park", "").text_at("standing") == "parked"
+
+    next = queue(engineer, "focus")
+    expect operator.post("/runs", "").status() == 204
+    expect engineer.get("/tests/{next}").json_at("lacks") == `["lens"]`
+    expect engineer.get("/tests/{done}").text_at("status") == "passed"
+
+    expect admin.post("/components/LENS-1/return", "").text_at("standing") == "in_service"
+    expect operator.post("/runs", "").text_at("test_id") == next
+  })
+}
+
+test "a repaired component is used again, and its old failures stay discarded" with scenarios {
+  with_server(() => {
+    People { admin, engineer, operator } = open_lab(2)
+    id = queue(engineer, "focus")
+    work(operator, ["LENS-1"])
+    expect admin.post("/components/LENS-1/park", "").status() == 409
+    expect engineer.post("/components/LENS-1/return", "").status() == 403
+    expect admin.post("/components/LENS-1/return", "").status() == 200
+    expect engineer.get("/tests/{id}").text_at("status") == "passed"
+
+    _ = admin.post("/components/LENS-2/park", "")
+    _ = queue(engineer, "burst")
+    expect run_once(operator, "pass").text_at("runs.0.equipment.lens") == "LENS-1"
+  })
+}
+
+test "with one bench a lens is still found out, but firmware isn't blamed" with scenarios {
+  with_server(() => {
+    People { admin, engineer, operator } = open_lab(2)
+    _ = admin.post("/components/BENCH-2/park", "")
+    id = queue(engineer, "focus")
+    for _ in 0..2 {
+      expect run_once(operator, "fail").text_at("status") == "queued"
+    }
+
+    expect engineer.get("/tests?status=queued").json_at("items.0.lacks") == `["bench"]`
+
+    _ = queue(engineer, "burst")
+    work(operator, ["LENS-1"], finds_bug: "focus")
+    expect engineer.get("/components/LENS-1").text_at("standing") == "withdrawn"
+    expect engineer.get("/tests/{id}").text_at("status") == "queued"
   })
 }

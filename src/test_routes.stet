@@ -44,7 +44,10 @@ data Wanted is http.Query {
 }
 
 fn list(_: SignedIn<Text>, request: Request, wanted: Wanted) -> Listing<TestView> {
-  database.read(request, state => page_of(state, wanted, (id, _) => views.of_test(state, id)))
+  database.read(request, state => {
+    stock = lab.stock(state)
+    page_of(state, wanted, (id, test) => views.of_test_in_stock(state, stock, id, test))
+  })
 }
 
 data WantedFaults is http.Query {
@@ -77,8 +80,7 @@ fn page_of<T: Owned>(state: State, wanted: Wanted, view: fn(Text, Test) -> T?) -
 
 fn show(_: SignedIn<Text>, request: Request, id: Str) -> TestView {
   database.read(request, state => {
-    if not state.tests.has(id) { fail error.not_found() }
-    views.of_test(state, id)
+    views.of_test_in_stock(state, lab.stock(state), id, error.found(state.tests.get(id)))
   })
 }
 

@@ -3,6 +3,7 @@ import json { Json }
 import ./camera_test { Assignment, Purpose, Run, Status, Test }
 import ./component { Withdrawal }
 import ./diagnosis { Outcome }
+import ./dispatch { Stock }
 import ./equipment { Kind, Models, Rig, Tag }
 import ./state { State }
 
@@ -59,6 +60,7 @@ pub data TestView is Json {
   status: Status,
   running: RunView?,
   runs: List<RunView>,
+  lacks: List<Kind>? = none,
 }
 
 pub fn of_test(state: State, id: Str) -> TestView {
@@ -76,6 +78,16 @@ pub fn of_test(state: State, id: Str) -> TestView {
   }
 }
 
+// Also says which kinds of equipment a queued test can't get, however long it waits.
+pub fn of_test_in_stock(state: State, stock: Stock, id: Str, test: Test) -> TestView {
+  var view = of_test(state, id)
+  if view.status is :queued and test.finding() is :unsettled(step) {
+    if stock.offer(step, test.models) is :lacks(kinds) { view.lacks = kinds }
+  }
+
+  view
+}
+
 pub data FaultView is Json { test_id: Text, name: Text, firmware: Text, evidence: List<RunView> }
 
 pub fn of_fault(test_id: Str, test: Test) -> FaultView? {
@@ -84,7 +96,7 @@ pub fn of_fault(test_id: Str, test: Test) -> FaultView? {
   FaultView { test_id, name: test.name, firmware: test.firmware, evidence }
 }
 
-pub type StandingName = in_service | withdrawn
+pub type StandingName = in_service | parked | withdrawn
 
 pub data ComponentView is Json {
   tag: Text,
@@ -102,6 +114,7 @@ pub fn of_component(state: State, tag: Tag) -> ComponentView {
     model: part.model,
     standing: match part.standing {
       :in_service => :in_service
+      :parked => :parked
       :withdrawn(_) => :withdrawn
     },
     evidence: if part.standing is :withdrawn(why) { of_withdrawal(state, why) } else { none },
