@@ -1,0 +1,203 @@
+import server/saved_state
+import ./equipment { Kind, Models }
+import ./diagnosis { Outcome }
+
+const ito = Person { id: "ito", name: "Ito" }
+
+// A lab without the server. Each change has to pass the store's rules, and takes a second.
+type World { state: State = State {}, ticks: Int = 0 }
+
+fn World.new(sets: Int) -> World {
+  var world = World {}
+  for kind in Kind.all {
+    for number in 1..=sets {
+      model = if number <= 2 { "A" } else { "B" }
+      world.state.components.insert(tag_of(kind, number), component.Component { kind, model })
+    }
+  }
+
+  world
+}
+
+fn tag_of(kind: Kind, number: Int) -> Tag { "{kind.name.upper_ascii()}-{number}" }
+
+fn World.change(edit self, make: fn(edit State, Text, Moment)) {
+  @ticks += 1
+  now = Moment.from_seconds(@ticks)
+  var before = copy @state, tx = saved_state.fake_tx(ito.id, now)
+  make(edit @state, @ticks.zero_pad(6), now)
+  saved_state.run_rules(before, @state, edit tx)
+  expect tx.broken_rule is none
+}
+
+fn World.queue(edit self, name: Str, models: Models = Models {}) {
+  @change((state, id, now) => {
+    queue(edit state, id, Test { name, firmware: "1.0", models, queued_by: ito, queued_at: now })
+  })
+}
+
+// Returns the id of the test that was started.
+fn World.start(edit self) -> Text? {
+  var started: Text? = none
+  @change((state, id, now) => { started = start_run(edit state, id, ito, now) })
+  started
+}
+
+fn World.report(edit self, id: Str, outcome: Outcome) {
+  @change((state, _, now) => record(edit state, id, Report { outcome, remarks: "", at: now }))
+}
+
+fn World.test(self, id: Str) -> Test { @state.tests.get(id) else panic("no such test") }
+
+fn World.running(self) -> List<Text> {
+  @state.tests.all().keys().filter(id => @test(id).running is not none)
+}
+
+fn World.withdrawn(self) -> List<Tag> {
+  @state.components.all().to_list().filter_map(((tag, part)) => {
+    if part.standing is :withdrawn(_) { tag } else { none }
+  })
+}
+
+fn parts(rig: Rig) -> Set<Tag> { Set.of([rig.bench, rig.body, rig.lens, rig.card]) }
+
+// The first four rules in NOTES.md, by brute force over everything that's stored.
+fn World.expect_rules_hold(self) {
+  tests = @state.tests.all().values()
+  in_use = tests.filter_map(test => test.running).flat_map(run => parts(run.rig).keys())
+  expect Set.of(in_use).size == in_use.size
+
+  for test in tests {
+    counted = test.runs.filter(run => run.discarded_for is none)
+    failed =
+      counted.filter(run => run.report.outcome is :fail).map(run => parts(run.assignment.rig))
+    if test.status() is :firmware_fault {
+      expect failed.any(a => failed.any(b => not a.has_any(b)))
+    }
+
+    if test.status() is :passed { expect failed.is_empty() and not counted.is_empty() }
+    for tag in @withdrawn() {
+      expect not counted.any(run => parts(run.assignment.rig).has(tag))
+    }
+  }
+
+  for tag in @withdrawn() {
+    expect not in_use.has(tag)
+    expect tests.any(test => was_cured_without(tag, test.runs))
+  }
+}
+
+fn was_cured_without(tag: Tag, runs: [Run]) -> Bool {
+  for at, failure in runs {
+    for pass in runs[at..] {
+      taken_out = parts(failure.assignment.rig).difference(parts(pass.assignment.rig)).keys()
+      if failure.report.outcome is :fail and pass.report.outcome is :pass and taken_out == [tag] {
+        return true
+      }
+    }
+  }
+
+  false
+}
+
+type Number = Int where 1 <= it <= 4
+
+type Event =
+  | queue_test(needs_model_b: Bool)
+  | start_one
+  | report_one(u8, Outcome)
+  | release_one(u8)
+  | cancel_one(u8)
+  | park_part(Kind, Number)
+  | return_part(Kind, Number)
+  | work_with_broken(Kind, Number)
+
+// Runs up to `count` runs, several at a time, and returns whether that left nothing to start.
+fn World.work(edit self, count: Int, is_failure: fn(Test, Set<Tag>) -> Bool) -> Bool {
+  for _ in 0..count {
+    while @start() is not none {}
+    id = @running().first() else return true
+    test = @test(id)
+    run = test.running else panic("it's running")
+    @report(id, if is_failure(test, parts(run.rig)) { :fail } else { :pass })
+    @expect_rules_hold()
+  }
+
+  false
+}
+
+fn nth(ids: [Text], n: u8) -> Text? {
+  if ids.is_empty() { none } else { ids[n % ids.size] }
+}
+
+test "the rules hold whatever people do, in whatever order" (events: [Event; 24]) {
+  set_time_limit(120s)
+  var world = World(4)
+  for _ in 0..3 { world.queue("focus") }
+
+  for event in events {
+    match event {
+      :queue_test(needs_b) =>
+        world.queue("focus", Models { body: if needs_b { "B" } else { none } })
+      :start_one => _ = world.start()
+      :report_one(n, outcome) => if nth(world.running(), n) is some(id) {
+        world.report(id, outcome)
+      }
+      :release_one(n) => if nth(world.running(), n) is some(id) {
+        world.change((state, _, _) => release(edit state, id))
+      }
+      :cancel_one(n) => if nth(world.state.tests.all().keys(), n) is some(id) {
+        world.change(
+          (state, _, _) => cancel(edit state, id) catch error.Error { status: 409, .. } {}
+        )
+      }
+      :park_part(kind, number) => world.change((state, _, _) => {
+        park(edit state, tag_of(kind, number)) catch error.Error { status: 409, .. } {}
+      })
+      :return_part(kind, number) =>
+        world.change((state, _, _) => { return_to_service(edit state, tag_of(kind, number)) })
+      :work_with_broken(kind, number) => {
+        world.queue("burst")
+        _ = world.work(8, (_, used) => used.has(tag_of(kind, number)))
+      }
+    }
+
+    world.expect_rules_hold()
+  }
+}
+
+test "in a busy lab, just the broken component and the real bug are blamed" {
+  broken = tag_of(each(Kind.all), each(1..=4))
+  var world = World(4)
+  for name in ["a", "b", "bug", "c", "d", "e", "f", "g"] { world.queue(name) }
+
+  expect world.work(100, (test, used) => test.name == "bug" or used.has(broken))
+  expect world.withdrawn() == [broken]
+  for test in world.state.tests.all().values() {
+    expect test.status() == if test.name == "bug" { Status.firmware_fault } else { Status.passed }
+  }
+}
+
+test "a retry isn't starved by later tests that take turns with its equipment" {
+  var world = World(2)
+  world.queue("focus")
+  id = world.start() else panic("the lab is idle")
+  world.report(id, :fail)
+  expect world.start() == id
+  for _ in 0..9 { world.queue("later") }
+
+  // Its next retry needs parts of both sets, and a later test has one of those.
+  later = world.start() else panic("a set is free")
+  world.report(id, :pass)
+  expect world.start() is none
+  world.report(later, :pass)
+  expect world.start() == id
+}
+
+test "a backlog for one busy model doesn't hold up a test for another" {
+  var world = World(3)
+  for _ in 0..5 { world.queue("backlog", Models { body: "B", lens: "A" }) }
+  world.queue("other")
+  _ = world.start()
+  expect world.start() is some(id) and world.test(id).name == "other"
+}
