@@ -1,6 +1,8 @@
 // These tests run the real server on a simulated network, disk and clock.
 import json
 import tasks
+import server/access_test { Customer }
+import server/request_search
 import server/scenarios { Reply, TestClient, anonymous, as_user, day, kill, start, wait }
 
 fn with_server(scene: fn()) {
@@ -343,4 +345,95 @@ test "with one bench a lens is still found out, but firmware isn't blamed" with 
     expect engineer.get("/components/LENS-1").text_at("standing") == "withdrawn"
     expect engineer.get("/tests/{id}").text_at("status") == "queued"
   })
+}
+
+// This runs many times, with a crash, a power loss or a disk fault at each point in turn.
+test "whatever fails, a report and its withdrawal are saved together, and once" with scenarios {
+  with_server(() => {
+    People { engineer, operator, .. } = open_lab(2)
+    id = queue(engineer, "focus")
+    for outcome in ["fail", "pass", "pass"] { _ = run_once(operator, outcome) }
+    run = operator.post("/runs", "")
+    with_key = operator.with_header("idempotency-key", "last-run")
+
+    reply = simulate(() => report(with_key, run, "fail"))
+    is_saved = engineer.get("/tests/{id}").int_at("runs.size") == 4
+    if reply.end is :status(200) { expect is_saved }
+    expect (engineer.get("/components/BENCH-1").text_at("standing") == "withdrawn") == is_saved
+
+    expect report(with_key, run, "fail").status() == 200
+    expect engineer.get("/tests/{id}").int_at("runs.size") == 4
+    expect engineer.get("/components/BENCH-1").text_at("standing") == "withdrawn"
+  })
+}
+
+test "when a report and a release race, only one of them happens" with scenarios {
+  with_server(() => {
+    People { admin, engineer, operator } = open_lab(1)
+    id = queue(engineer, "focus")
+    run = operator.post("/runs", "")
+    statuses = simulate(only: [], () => tasks.map_index(2, i => {
+      if i == 0 { return report(operator, run, "pass").status() }
+      admin.post("/runs/{run.text_at("id")}/release", "").status()
+    }))
+
+    status = engineer.get("/tests/{id}").text_at("status")
+    expect (statuses == [200, 404] and status == "passed")
+      or (statuses == [404, 204] and status == "queued")
+  })
+}
+
+// There's only one lab, so each "customer" is a team in it, whose tests use its own two sets. It's
+// left with a firmware fault, a parked bench, a running test and a queued one.
+fn set_up_team(name: Str) -> Customer {
+  admin = log_in("admin")
+  for number in 1..=2 {
+    for kind in kinds {
+      _ = register(admin, "{name}-{kind}-{number}".upper_ascii(), kind, name)
+    }
+  }
+
+  engineer = hire(admin, "{name}-engineer", "engineer")
+  operator = hire(admin, "{name}-operator", "operator")
+  leaver_id = add_member(admin, "{name}-leaver", "engineer").text_at("id")
+  leaver = log_in("{name}-leaver")
+  expect admin.delete("/members/{leaver_id}").status() == 204
+
+  models = json.object().put("bench", name).put("body", name).put("lens", name).put("card", name)
+  new_test =
+    json.object().put("name", name).put("firmware", "1.0").object("models", models).finish()
+  bench = "/components/{name.upper_ascii()}-BENCH-1"
+  _ = engineer.post("/tests", new_test)
+  for outcome in ["fail", "pass", "pass", "fail"] { _ = run_once(operator, outcome) }
+  expect admin.get(bench).text_at("standing") == "withdrawn"
+  _ = admin.post("{bench}/return", "")
+
+  for _ in 0..3 { _ = engineer.post("/tests", new_test) }
+  for _ in 0..2 { _ = run_once(operator, "fail") }
+  _ = admin.post("{bench}/park", "")
+  _ = engineer.post("/tests/{engineer.post("/tests", new_test).text_at("id")}/cancel", "")
+  _ = operator.post("/runs/{operator.post("/runs", "").text_at("id")}/release", "")
+  _ = operator.post("/runs", "")
+
+  admin_only = "POST DELETE /components/* /members/*"
+  Customer {
+    people: [admin, engineer, operator],
+    refused: [
+      (engineer, admin_only),
+      (operator, admin_only),
+      (operator, "POST /tests/*"),
+      (leaver, "/* except /login /healthz"),
+    ],
+  }
+}
+
+test "each route refuses strangers, and the roles that may not use it" with scenarios {
+  set_time_limit(5m)
+  access_test.run(with_server, set_up_team, [:shared("/*")])
+}
+
+test "no sequence of requests breaks a rule or gets a 500" (seed: request_search.Seed)
+    with scenarios {
+  set_time_limit(5m)
+  request_search.run(with_server, seed, set_up_team)
 }

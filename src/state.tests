@@ -1,0 +1,136 @@
+// These tests break each rule on purpose. The routes never do, so nothing else would notice if a
+// rule were weakened.
+import ./camera_test { Assignment, Person, Report }
+import ./diagnosis { Outcome }
+import ./equipment { Models }
+
+const ito = Person { id: "ito", name: "Ito" }
+const first_set = Rig { bench: "BENCH-1", body: "BODY-1", lens: "LENS-1", card: "CARD-1" }
+const second_set = Rig { bench: "BENCH-2", body: "BODY-2", lens: "LENS-2", card: "CARD-2" }
+const other_lens = Rig { ..first_set, lens: "LENS-2" }
+
+fn assignment(id: Str, rig: Rig) -> Assignment {
+  Assignment { id, rig, purpose: :first_run, operator: ito, claimed_at: Moment.epoch() }
+}
+
+fn run(id: Str, rig: Rig, outcome: Outcome) -> Run {
+  Run {
+    assignment: assignment(id, rig),
+    report: Report { outcome, remarks: "", at: Moment.epoch() },
+  }
+}
+
+fn test_with(runs: List<Run>, running: Assignment? = none) -> Test {
+  queued_at = Moment.epoch()
+  Test {
+    name: "focus",
+    firmware: "1.0",
+    models: Models {},
+    queued_by: ito,
+    queued_at,
+    running,
+    runs,
+  }
+}
+
+// Two sets of equipment, and one test, whose id is "t".
+fn lab_with(test: Test) -> State {
+  var state = State {}
+  for rig in [first_set, second_set] {
+    for kind in Kind.all {
+      state.components.insert(rig.part(kind), Component { kind, model: "A" })
+    }
+  }
+
+  state.tests.insert("t", test)
+  state
+}
+
+fn is_allowed(before: State, user_id: Str, make_edit: fn(edit State)) -> Bool {
+  var after = copy before, tx = saved_state.fake_tx(user_id, Moment.epoch())
+  make_edit(edit after)
+  saved_state.run_rules(before, after, edit tx)
+  tx.broken_rule is none
+}
+
+test "the store won't assign a component to two running tests" {
+  state = lab_with(test_with([], assignment("1", first_set)))
+  kind = each(Kind.all)
+  overlapping = second_set.replacing(kind, first_set.part(kind))
+  expect state.tests.has_conflict("u", test_with([], assignment("2", overlapping)))
+  expect not state.tests.has_conflict("u", test_with([], assignment("2", second_set)))
+}
+
+fn may_start(state: State, rig: Rig) -> Bool {
+  is_allowed(state, "ito", after => after.tests.put("t", test_with([], assignment("1", rig))))
+}
+
+test "a run is given one component of each kind, all in service" {
+  var state = lab_with(test_with([]))
+  expect may_start(state, first_set)
+  expect not may_start(state, Rig { ..first_set, lens: "LENS-9" })
+  expect not may_start(state, Rig { ..first_set, lens: "BODY-2" })
+  _ = state.components.update("LENS-1", part => { part.standing = :parked })
+  expect not may_start(state, first_set)
+}
+
+test "only its operator reports a run, and no report is changed" {
+  (earlier, latest) = (run("1", first_set, :fail), run("2", second_set, :pass))
+  state = lab_with(test_with([earlier], latest.assignment))
+  expect is_allowed(state, "ito", after => after.tests.put("t", test_with([earlier, latest])))
+  expect not is_allowed(state, "sato", after => after.tests.put("t", test_with([earlier, latest])))
+  expect not is_allowed(state, "ito", after => after.tests.remove("t"))
+  expect not is_allowed(state, "ito", after => after.tests.put("u", test_with([latest])))
+
+  forgeries: List<List<Run>> = [
+    [],
+    [run("1", first_set, :pass)],
+    [earlier, run("2", other_lens, :pass)],
+    [earlier, latest, latest],
+  ]
+
+  for runs in forgeries {
+    expect not is_allowed(state, "ito", after => after.tests.put("t", test_with(runs)))
+  }
+}
+
+test "a discarded run never counts again" {
+  counted = run("1", first_set, :fail)
+  state = lab_with(test_with([Run { ..counted, discarded_for: "LENS-1" }]))
+  expect not is_allowed(state, "ito", after => after.tests.put("t", test_with([counted])))
+}
+
+fn may_withdraw(tag: Tag, failure: Run, pass: Run, on_record: List<Run>) -> Bool {
+  is_allowed(lab_with(test_with(on_record)), "ito", after => {
+    _ = after.components.update(tag, part => {
+      part.standing = :withdrawn(Withdrawal { test_id: "t", failure, pass, repeat: failure })
+    })
+  })
+}
+
+test "a component is withdrawn only if replacing it alone cured a failure" {
+  (failure, pass) = (run("1", first_set, :fail), run("2", other_lens, :pass))
+  expect may_withdraw("LENS-1", failure, pass, [failure, pass])
+  expect not may_withdraw(each("LENS-2", "BODY-1"), failure, pass, [failure, pass])
+  expect not may_withdraw("LENS-1", failure, pass, [pass, failure])
+  expect not may_withdraw("LENS-1", failure, pass, [failure])
+
+  two_replaced = Rig { ..other_lens, card: "CARD-2" }
+  for no_cure in [run("2", other_lens, :fail), run("2", two_replaced, :pass)] {
+    expect not may_withdraw("LENS-1", failure, no_cure, [failure, no_cure])
+  }
+
+  no_failure = run("1", first_set, :pass)
+  expect not may_withdraw("LENS-1", no_failure, pass, [no_failure, pass])
+}
+
+fn add_cards(edit state: State, count: Int) {
+  for i in 0..count {
+    state.components.insert("CARD-{i}", Component { kind: :card, model: "A" })
+  }
+}
+
+test "the lab has at most 2,000 components" {
+  expect is_allowed(State {}, "admin", after => add_cards(edit after, 2_000))
+  expect not is_allowed(State {}, "admin", after => add_cards(edit after, 2_001))
+}
