@@ -44,6 +44,9 @@ pub fn Test.counted_runs(self) -> List<Run> { @runs.filter(run => run.discarded_
 
 pub fn Test.trials(self) -> List<Trial> { @counted_runs().map(run => run.trial()) }
 
+// The components that were in any run that still counts.
+pub fn Test.relies_on(self) -> Set<Tag> { Set.of(@trials().flat_map(trial => trial.rig.tags())) }
+
 pub fn Test.finding(self) -> Finding { diagnosis.finding(@trials()) }
 
 pub type Status = queued | running | passed | firmware_fault | inconclusive | canceled

@@ -16,4 +16,5 @@ pub data Component {
   standing: Standing = :in_service,
   last_used: Moment = Moment.epoch(),
   last_passed: Moment = Moment.epoch(),
+  requeue_at: Moment? = none,  // This is set while a withdrawal still has results to requeue.
 }

@@ -2,6 +2,7 @@
 import error
 import json { Json }
 import server/http { Created, Reply, Request, Response, SignedIn }
+import server/jobs
 import server/verbs { Verbs }
 import ./access { Admin }
 import ./component { Component }
@@ -17,6 +18,13 @@ pub fn add_routes(edit router: http.Router<Text>) {
   router.read("GET /components/:tag", show)
   router.write("POST /components/:tag/park", park)
   router.write("POST /components/:tag/return", return_to_service)
+  router.background(
+    () => jobs.when_due(
+      database,
+      state => state.components.times(it => it.requeues),
+      (state, tx, tag) => lab.requeue_some(edit state, tag, tx.now),
+    )
+  )
 }
 
 data NewComponent is Json { tag: Tag, kind: Kind, model: Model }

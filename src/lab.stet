@@ -10,6 +10,9 @@ import ./state { State }
 // This only limits new tests. A retry or a requeued test always has room.
 pub const max_queued = 10_000
 
+// How many tests one change requeues. Everyone else's changes wait for it.
+const requeue_batch = 200
+
 pub fn queue(edit state: State, id: Str, take test: Test) {
   if state.tests.count_by(it => it.status, Status.queued.name) >= max_queued {
     fail error.conflict("The queue is full.", code: "queue_full")
@@ -97,6 +100,12 @@ pub fn release(edit state: State, test_id: Str) {
 pub fn record(edit state: State, test_id: Str, report: Report) {
   var test = state.tests.get(test_id) else panic("the caller has found this test")
   assignment = test.running.take() else panic("the caller has found this run")
+
+  // A withdrawal may not have got to this test yet, and nothing may be concluded from such runs.
+  for tag in test.relies_on() {
+    if state.components.get(tag)?.standing is some(:withdrawn(_)) { test.discard_runs_with(tag) }
+  }
+
   (earlier, latest) = (test.counted_runs(), Run { assignment, report })
   conviction = diagnosis.conviction(test.trials(), latest.trial())
   test.runs.push(latest)
@@ -110,21 +119,35 @@ pub fn record(edit state: State, test_id: Str, report: Report) {
   }
 
   if conviction is some(swap) {
-    withdraw(edit state, assignment.rig.part(swap.kind), Withdrawal {
+    why = Withdrawal {
       test_id,
       failure: earlier[swap.failure],
       pass: earlier[swap.pass],
       repeat: latest,
-    })
+    }
+
+    withdraw(edit state, assignment.rig.part(swap.kind), why, report.at)
   }
 }
 
 // The component was in the run that has just ended, so no running test has it.
-fn withdraw(edit state: State, tag: Tag, withdrawal: Withdrawal) {
-  _ = state.components.update(tag, part => { part.standing = :withdrawn(withdrawal) })
-  for id in state.tests.all_with_key(it => it.relies_on, tag).keys() {
+fn withdraw(edit state: State, tag: Tag, why: Withdrawal, now: Moment) {
+  _ = state.components.update(tag, part => { part.standing = :withdrawn(why) })
+  _ = state.tests.update(why.test_id, test => test.discard_runs_with(tag))
+  requeue_some(edit state, tag, now)
+}
+
+// Discards the runs that used a withdrawn component from a batch of tests, and schedules the next
+// batch if there are more.
+pub fn requeue_some(edit state: State, tag: Tag, now: Moment) {
+  for id in state.tests.all_with_key(it => it.relies_on, tag).limit(requeue_batch).keys() {
     _ = state.tests.update(id, test => test.discard_runs_with(tag))
   }
+
+  is_done = state.tests.count_by(it => it.relies_on, tag) == 0
+  _ = state.components.update(tag, part => {
+    part.requeue_at = if is_done { none } else { (part.requeue_at else now) + 1ms }
+  })
 }
 
 // A run that already has the component goes on.
@@ -141,6 +164,10 @@ pub fn park(edit state: State, tag: Tag) {
 // Runs from before a repair stay discarded.
 pub fn return_to_service(edit state: State, tag: Tag) {
   var part = error.found(state.components.get(tag))
+  if part.requeue_at is not none {
+    fail error.conflict("Its results are still being requeued. Try again soon.", code: "requeueing")
+  }
+
   part.standing = :in_service
   state.components.put(tag, part)
 }

@@ -201,3 +201,44 @@ test "a backlog for one busy model doesn't hold up a test for another" {
   _ = world.start()
   expect world.start() is some(id) and world.test(id).name == "other"
 }
+
+test "a long history is requeued in batches, and nothing is concluded from it meanwhile" {
+  var world = World(2)
+  for _ in 0..2 {
+    world.queue("old")
+    id = world.start() else panic("the lab is idle")
+    world.report(id, :pass)
+    for i in 0..2 * requeue_batch { world.state.tests.insert("copy-{id}-{i}", world.test(id)) }
+  }
+
+  // Both of these fail on the first set. The earlier one then convicts its bench.
+  world.queue("convicts")
+  convicts = world.start() else panic("the lab is idle")
+  world.report(convicts, :fail)
+  failure = world.test(convicts).runs[0]
+  world.state.tests.insert("late", Test { ..world.test(convicts), name: "late", runs: [failure] })
+  for outcome in [Outcome.pass, Outcome.pass, Outcome.fail] {
+    expect world.start() == convicts
+    world.report(convicts, outcome)
+  }
+
+  expect world.withdrawn() == ["BENCH-1"] and world.test(convicts).status() is :passed
+  expect return_to_service(edit world.state, "BENCH-1") fails error.Error { status: 409, .. }
+
+  // The later one fails on the second set too, before the requeueing has got to it.
+  rig = world.test(convicts).runs[1].assignment.rig
+  _ = world.state.tests.update("late", test => {
+    test.running = Assignment { ..failure.assignment, id: "retry", rig }
+  })
+
+  world.report("late", :fail)
+  expect world.test("late").status() is :queued
+
+  for _ in 0..2 {
+    world.change((state, _, now) => requeue_some(edit state, "BENCH-1", now))
+  }
+
+  world.expect_rules_hold()
+  expect world.state.tests.count_by(it => it.status, "queued") == 2 * requeue_batch + 2
+  world.change((state, _, _) => return_to_service(edit state, "BENCH-1"))
+}

@@ -3,7 +3,9 @@ import json
 import tasks
 import server/access_test { Customer }
 import server/request_search
-import server/scenarios { Reply, TestClient, anonymous, as_user, day, kill, start, wait }
+import server/scenarios {
+  Reply, TestClient, anonymous, as_user, becomes_true, day, kill, start, wait,
+}
 
 fn with_server(scene: fn()) {
   scenarios.run(main, settings: ["ADMIN_NAME=admin", "ADMIN_PASSWORD=admin password"], scene)
@@ -412,7 +414,7 @@ fn set_up_team(name: Str) -> Customer {
   for _ in 0..2 { _ = run_once(operator, "fail") }
   _ = admin.post("{bench}/park", "")
   _ = engineer.post("/tests/{engineer.post("/tests", new_test).text_at("id")}/cancel", "")
-  _ = operator.post("/runs/{operator.post("/runs", "").text_at("id")}/release", "")
+  _ = admin.post("/runs/{operator.post("/runs", "").text_at("id")}/release", "")
   _ = operator.post("/runs", "")
 
   admin_only = "POST DELETE /components/* /members/*"
@@ -436,4 +438,26 @@ test "no sequence of requests breaks a rule or gets a 500" (seed: request_search
     with scenarios {
   set_time_limit(5m)
   request_search.run(with_server, seed, set_up_team)
+}
+
+test "requeueing a long history carries on after a crash" with scenarios {
+  with_server(() => {
+    People { admin, engineer, operator } = open_lab(2)
+    _ = admin.post("/components/BENCH-2/park", "")
+    for _ in 0..210 { _ = queue(engineer, "flash", firmware: "0.9") }
+    work(operator, [])
+
+    _ = queue(engineer, "focus")
+    _ = run_once(operator, "fail")
+    _ = admin.post("/components/BENCH-2/return", "")
+    for outcome in ["pass", "pass", "fail"] { _ = run_once(operator, outcome) }
+    kill()
+    start([])
+
+    expect becomes_true(
+      1m,
+      () => engineer.get("/components/BENCH-1").contains(`"is_requeueing":false`),
+    )
+    expect engineer.get("/tests?firmware=0.9&status=passed").int_at("items.size") == 0
+  })
 }

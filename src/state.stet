@@ -22,7 +22,7 @@ pub TestIndexes is store.Indexes<Text, Test> {
     @status.add(status.name)
     @firmware.add(test.firmware)
     @firmware_and_status.add((test.firmware, status.name))
-    for tag in Set.of(test.trials().flat_map(trial => trial.rig.tags())) { @relies_on.add(tag) }
+    for tag in test.relies_on() { @relies_on.add(tag) }
     if test.running is some(run) {
       @running_run.add_unique(run.id)
 
@@ -32,9 +32,15 @@ pub TestIndexes is store.Indexes<Text, Test> {
   }
 }
 
+pub data ComponentIndexes { requeues: store.Due }
+
+pub ComponentIndexes is store.Indexes<Tag, Component> {
+  fn add_keys(edit self, _tag: Tag, part: Component) { @requeues.add(part.requeue_at) }
+}
+
 // Components are kept by tag. Tests are kept by id, which is the order that they were queued in.
 pub type State {
-  pub components: store.Table<Tag, Component> = store.Table(),
+  pub components: store.Table<Tag, Component, store.InMemory, ComponentIndexes> = store.Table(),
   pub tests: store.Table<Text, Test, store.InMemory, TestIndexes> = store.Table(),
 }
 
@@ -113,6 +119,17 @@ pub State is saved_state.Stored {
       "a component is withdrawn only if replacing it alone cured a failure",
       has_evidence,
     )
+
+    is_requeued = components.all_changes(before.components, (tag, earlier, later) => {
+      is_relied_on = tests.count_by(it => it.relies_on, tag) > 0
+      if later?.standing is some(:withdrawn(_)) {
+        return not is_relied_on or later?.requeue_at is not none
+      }
+
+      not is_relied_on or earlier?.standing is not some(:withdrawn(_))
+    })
+
+    tx.guard_rule("every result that relied on a withdrawn component is requeued", is_requeued)
 
     tx.guard_rule(
       "the lab has at most 2,000 components",

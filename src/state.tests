@@ -104,6 +104,7 @@ fn may_withdraw(tag: Tag, failure: Run, pass: Run, on_record: List<Run>) -> Bool
   is_allowed(lab_with(test_with(on_record)), "ito", after => {
     _ = after.components.update(tag, part => {
       part.standing = :withdrawn(Withdrawal { test_id: "t", failure, pass, repeat: failure })
+      part.requeue_at = Moment.epoch()
     })
   })
 }
@@ -122,6 +123,30 @@ test "a component is withdrawn only if replacing it alone cured a failure" {
 
   no_failure = run("1", first_set, :pass)
   expect not may_withdraw("LENS-1", no_failure, pass, [no_failure, pass])
+}
+
+test "every result that relied on a withdrawn component is requeued" {
+  (failure, pass) = (run("1", first_set, :fail), run("2", other_lens, :pass))
+  var state = lab_with(test_with([failure, pass]))
+  _ = state.components.update("LENS-1", part => {
+    part.standing = :withdrawn(Withdrawal { test_id: "t", failure, pass, repeat: failure })
+    part.requeue_at = Moment.epoch()
+  })
+
+  is_discarded = each(false, true)
+  if is_discarded {
+    _ = state.tests.update("t", test => test.discard_runs_with("LENS-1"))
+  }
+
+  may_stop = is_allowed(state, "", after => {
+    _ = after.components.update("LENS-1", part => { part.requeue_at = none })
+  })
+
+  may_return = is_allowed(state, "admin", after => {
+    _ = after.components.update("LENS-1", part => { part.standing = :in_service })
+  })
+
+  expect may_stop == is_discarded and may_return == is_discarded
 }
 
 fn add_cards(edit state: State, count: Int) {

@@ -104,6 +104,7 @@ pub data ComponentView is Json {
   model: Text,
   standing: StandingName,
   evidence: List<RunView>?,
+  is_requeueing: Bool,
 }
 
 pub fn of_component(state: State, tag: Tag) -> ComponentView {
@@ -118,6 +119,7 @@ pub fn of_component(state: State, tag: Tag) -> ComponentView {
       :withdrawn(_) => :withdrawn
     },
     evidence: if part.standing is :withdrawn(why) { of_withdrawal(state, why) } else { none },
+    is_requeueing: part.requeue_at is not none,
   }
 }
 
