@@ -3,22 +3,45 @@ import arrays
 import ./diagnosis { Step }
 import ./equipment { Kind, Model, Models, Rig, Tag }
 
+const kinds = [Kind.bench, Kind.body, Kind.lens, Kind.card]
+
 pub type Availability = free | busy | out_of_service
 
 pub data Item {
   tag: Tag,
+  kind: Kind,
   model: Model,
   availability: Availability,
   last_used: Moment = Moment.epoch(),
   last_passed: Moment = Moment.epoch(),
 }
 
-// The lab's components at one moment, with a shelf for each kind.
-pub type Stock { shelves: [List<Item>; 4] }
+// The lab's components at one moment. Each is on two shelves: one for its model, and one, with no
+// model, for its whole kind. So passing over a test that has to wait takes no search.
+pub type Stock { items: Map<Tag, Item>, shelves: Map<(Kind, Model?, Availability), List<Tag>> }
 
-pub fn Stock.new() -> Stock { Stock { shelves: [[], [], [], []] } }
+pub fn Stock.new() -> Stock { Stock { items: Map(), shelves: Map() } }
 
-pub fn Stock.add(edit self, kind: Kind, take item: Item) { @shelves[Int(kind)].push(item) }
+pub fn Stock.add(edit self, take item: Item) {
+  for model in [some(item.model), none] {
+    @shelves.get_or_insert((item.kind, model, item.availability), []).push(item.tag)
+  }
+
+  @items.put(item.tag, item)
+}
+
+fn Stock.make_busy(edit self, tag: Tag) {
+  item = copy @item(tag)
+  for model in [some(item.model), none] {
+    @shelves.get_or_insert((item.kind, model, item.availability), []).retain(other => other != tag)
+  }
+
+  @add(Item { ..item, availability: :busy })
+}
+
+fn Stock.item(self, tag: Tag) -> read Item {
+  @items.get(tag) else panic("a component is never unregistered")
+}
 
 pub type Offer =
   | ready(Rig)
@@ -28,8 +51,8 @@ pub type Offer =
 // What a run needs of one kind.
 type Want = exactly(Tag) | any_of(model: Model?, except: Tag?)
 
-fn Want.admits(self, item: Item) -> Bool {
-  item.availability is not :out_of_service and match self {
+fn Want.is_met_by(self, item: Item) -> Bool {
+  match self {
     :exactly(tag) => item.tag == tag
     :any_of(model, except) => (model is none or model == item.model) and except != item.tag
   }
@@ -45,7 +68,8 @@ pub fn Stock.offer(self, step: Step, models: Models) -> Offer {
   }
 
   wants = @wants(step, models)
-  missing = Kind.all.filter(kind => not @has(kind, wants[Int(kind)]))
+  supply = arrays.map(kinds, kind => @supply(kind, wants[Int(kind)]))
+  missing = Kind.all.filter(kind => supply[Int(kind)] is :out_of_service)
   if not missing.is_empty() { return :lacks(missing) }
 
   // With no spare of some kind, one retry exchanges the rest. A second would show nothing new.
@@ -58,16 +82,18 @@ pub fn Stock.offer(self, step: Step, models: Models) -> Offer {
     if is_tried { return :lacks(kept) }
   }
 
+  if supply.has(:busy) { return :wait }
+  [bench, body, lens, card] = wants
   :ready(Rig {
-    bench: @pick(:bench, wants[0], step) else return :wait,
-    body: @pick(:body, wants[1], step) else return :wait,
-    lens: @pick(:lens, wants[2], step) else return :wait,
-    card: @pick(:card, wants[3], step) else return :wait,
+    bench: @pick(:bench, bench, step),
+    body: @pick(:body, body, step),
+    lens: @pick(:lens, lens, step),
+    card: @pick(:card, card, step),
   })
 }
 
 spec fn Stock.has_free(self, kind: Kind, tag: Tag) -> Bool {
-  any item in @shelves[Int(kind)] { item.tag == tag and item.availability is :free }
+  @items.get(tag) is some(item) and item.kind == kind and item.availability is :free
 }
 
 // Keeps the free part of what a waiting test needs from the tests behind it, which could otherwise
@@ -76,16 +102,14 @@ pub fn Stock.hold(edit self, step: Step, models: Models) {
   wants = @wants(step, models)
   for kind in Kind.all {
     // The run that it's waiting for will free one of every kind, so any at all is easily had.
-    if wants[Int(kind)] is :any_of(none, none) { continue }
-    held = @pick(kind, wants[Int(kind)], step) else continue
-    for edit item in @shelves[Int(kind)] {
-      if item.tag == held { item.availability = :busy }
-    }
+    want = wants[Int(kind)]
+    if want is :any_of(none, none) or @supply(kind, want) is not :free { continue }
+    @make_busy(@pick(kind, want, step))
   }
 }
 
 fn Stock.wants(self, step: Step, models: Models) -> [Want; 4] {
-  arrays.map([Kind.bench, Kind.body, Kind.lens, Kind.card], kind => match step {
+  arrays.map(kinds, kind => match step {
     :first_run => Want.any_of(models.of_kind(kind), none)
     :exchange_all(failed, _) => @stand_in(kind, failed.part(kind), models.of_kind(kind))
     :exchange_one(rig) | :put_back(rig) => Want.exactly(rig.part(kind))
@@ -95,29 +119,45 @@ fn Stock.wants(self, step: Step, models: Models) -> [Want; 4] {
 // A spare of the same model comes first. With another model, a firmware fault that only shows on
 // the first one would look like a faulty component.
 fn Stock.stand_in(self, kind: Kind, tag: Tag, required: Model?) -> Want {
-  original = @shelves[Int(kind)].first_where(item => item.tag == tag) else {
-    panic("a component that has been in a run is never removed")
+  for model in [some(@item(tag).model), required] {
+    spare = Want.any_of(model, tag)
+    if @supply(kind, spare) is not :out_of_service { return spare }
   }
 
-  twin = Want.any_of(original.model, tag)
-  if @has(kind, twin) { return twin }
-  spare = Want.any_of(required, tag)
-  if @has(kind, spare) { spare } else { :exactly(tag) }
+  :exactly(tag)
 }
 
-fn Stock.has(self, kind: Kind, want: Want) -> Bool {
-  @shelves[Int(kind)].any(item => want.admits(item))
+// How available the most available component that would do is.
+fn Stock.supply(self, kind: Kind, want: Want) -> Availability {
+  match want {
+    :exactly(tag) => @item(tag).availability
+    :any_of(model, except) => {
+      for availability in [Availability.free, Availability.busy] {
+        shelf = @shelves.get((kind, model, availability)) else continue
+        if shelf.any(tag => except != tag) { return availability }
+      }
+
+      :out_of_service
+    }
+  }
 }
 
 // First runs rotate through the equipment, and retries take what passed most recently. Two faulty
 // sets would otherwise keep confirming each other's failures, and the firmware would get the blame.
-fn Stock.pick(self, kind: Kind, want: Want, step: Step) -> Tag? {
-  claim if result is some(tag) { @has_free(kind, tag) }
+fn Stock.pick(self, kind: Kind, want: Want, step: Step) -> Tag {
+  claim @has_free(kind, result)
 
-  free = @shelves[Int(kind)].filter(item => item.availability is :free and want.admits(item))
-  best = free.min_by(item => {
-    (if step is :first_run { 0 } else { -item.last_passed.ms() }, item.last_used.ms())
-  })
+  var best: Tag? = none, best_rank = (0, 0)
+  for tag, item in @items {
+    invariant if best is some(chosen) { @has_free(kind, chosen) }
 
-  best?.tag
+    if item.kind != kind or item.availability is not :free or not want.is_met_by(item) { continue }
+    rank = (if step is :first_run { 0 } else { -item.last_passed.ms() }, item.last_used.ms())
+    if best is none or rank < best_rank {
+      best = tag
+      best_rank = rank
+    }
+  }
+
+  best else panic("the caller has checked the supply")
 }

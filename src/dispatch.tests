@@ -13,9 +13,9 @@ fn three_sets(adjust: fn(edit Item)) -> Stock {
   var stock = Stock()
   for kind in Kind.all {
     for numbers in ["1111", "2222", "3333"] {
-      var item = Item { tag: rig(numbers).part(kind), model: "A", availability: :free }
+      var item = Item { tag: rig(numbers).part(kind), kind, model: "A", availability: :free }
       adjust(edit item)
-      stock.add(kind, item)
+      stock.add(item)
     }
   }
 

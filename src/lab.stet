@@ -65,8 +65,9 @@ pub fn stock(state: State) -> Stock {
   for row in state.components.all() {
     (tag, part) = (row.key(), row.value())
     is_busy = state.tests.count_by(it => it.running_with, tag) > 0
-    all.add(part.kind, Item {
+    all.add(Item {
       tag,
+      kind: part.kind,
       model: part.model,
       availability: if part.standing is not :in_service {
         :out_of_service
