@@ -1,6 +1,6 @@
 // One test of one firmware build, from the moment that an engineer queues it.
 import ./diagnosis { Finding, Outcome, Step, Trial }
-import ./equipment { Models, Rig, Tag }
+import ./equipment { Kind, Models, Rig, Tag }
 
 pub type Title = Text where 1 <= it.char_count() <= 200
 pub type Remarks = Text where it.char_count() <= 2_000
@@ -53,6 +53,8 @@ pub type Status = queued | running | passed | firmware_fault | inconclusive | ca
 
 // A verdict is never stored, so it can't disagree with the runs.
 pub fn Test.status(self) -> Status {
+  claim if result is :firmware_fault { @fault_evidence() is not none }
+
   if @running is not none { return :running }
   if @is_canceled { return :canceled }
   match @finding() {
@@ -65,14 +67,30 @@ pub fn Test.status(self) -> Status {
 
 // Returns the two failures for which the firmware is blamed, if it is.
 pub fn Test.fault_evidence(self) -> (Run, Run)? {
+  claim if result is some((one, other)) {
+    @has_counted_failure(one)
+      and @has_counted_failure(other)
+      and every kind in Kind.all { not other.assignment.rig.has(one.assignment.rig.part(kind)) }
+  }
+
   :firmware_fault(first, second) = @finding() else return none
   counted = @counted_runs()
   (counted[first], counted[second])
 }
 
+spec fn Test.has_counted_failure(self, run: Run) -> Bool {
+  @runs.has(run) and run.discarded_for is none and run.report.outcome is :fail
+}
+
 // Stops counting the runs that used a component. If the verdict rested on them, the test is queued
 // again by that alone.
 pub fn Test.discard_runs_with(edit self, tag: Tag) {
+  // Just the runs that used it stop counting.
+  claim @runs.size == (old @runs).size and every at, before in old @runs {
+    (@runs[at].discarded_for is none)
+      == (before.discarded_for is none and not before.assignment.rig.has(tag))
+  }
+
   for edit run in @runs {
     if run.discarded_for is none and run.assignment.rig.has(tag) { run.discarded_for = tag }
   }
