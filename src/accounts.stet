@@ -1,4 +1,5 @@
 // The lab's people. Nobody joins by themselves: an admin adds them.
+import error
 import json { Json }
 import server/account
 import server/http { Anyone, Created, NoLimit, Reply, Request, Response, SignedIn }
@@ -68,7 +69,12 @@ fn list(_: Admin, wanted: Wanted) -> Listing<MemberView> {
 // The runs that they reported stay, as evidence.
 fn remove(caller: Admin, request: Request, id: Str) -> Response {
   database.write(request, caller, (_, tx) => {
-    members.remove_account(edit tx, id, members.as_staff(caller), database)
+    // `as_staff` doesn't cover a fellow admin, who could then never be removed after leaving.
+    if id == tx.user_id {
+      fail error.conflict("An admin can't remove themselves.", code: "self")
+    }
+
+    members.remove_account(edit tx, id, members.allowed_by_app(), database)
     http.empty(204)
   })
 }

@@ -62,6 +62,22 @@ test "only an admin adds and removes people" with scenarios {
   })
 }
 
+test "admins can remove each other, but one is always left" with scenarios {
+  with_server(() => {
+    first = log_in("admin")
+    first_id = first.get("/members").text_at("items.0.id")
+    second_id = add_member(first, "mori", "admin").text_at("id")
+    expect first.delete("/members/{first_id}").status() == 409
+
+    removals = [(first, second_id), (log_in("mori"), first_id)]
+    statuses = simulate(only: [], () => {
+      tasks.map(removals, ((admin, id)) => admin.delete("/members/{id}").status())
+    })
+
+    expect statuses.count(status => status == 204) == 1
+  })
+}
+
 test "a member replaces the password that the admin gave them" with scenarios {
   with_server(() => {
     ito = hire(log_in("admin"), "ito", "operator")
