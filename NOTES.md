@@ -2,10 +2,16 @@
 
 ## Open questions
 - **Is the bench itself equipment?** The spec swaps benches between retries, so here a set has four
-  components: a bench, a body, a lens and a card. Two sets on one bench share equipment.
+  components: a bench, a body, a lens and a card. Two sets on one bench share equipment, so a lab
+  with one bench can never blame firmware.
 - **Which results depended on a withdrawn component?** Here it's every run that used it, passes
   included, however old, since nobody knows when the fault began. In a lab with a long history, that
   requeues tests of firmware that nobody cares about any more.
+- **Is one cure enough to withdraw a component?** The spec only says that it's needed. Here the
+  failure also has to return when the component is put back. That costs a run, and spares sound
+  equipment from most flaky tests, though not from all.
+- **May equipment leave the lab without being withdrawn?** Here an admin can park a component that's
+  lost or on loan, or it would be prescribed for ever. Parking accuses nothing and requeues nothing.
 
 ## Rules that must always hold
 1. Firmware is blamed only after the same test fails on two sets that share no equipment.
@@ -13,3 +19,30 @@
 3. No component is assigned to two running tests.
 4. Withdrawn equipment is never handed out, and the results that depended on it are requeued.
 5. Only the operator who claimed a run reports it, and what they reported is never lost or rewritten.
+
+## Other rules
+- "The same test" is one entry in the queue. Queueing a name again starts with no evidence.
+- A component that has passed a test isn't withdrawn on that test's evidence.
+- A test is judged by its runs that aren't discarded. So a withdrawal can take back the blame on
+  firmware, and a test with only passes left has passed, and isn't run again.
+- A withdrawal stands until an admin returns the component, even if its evidence is later discarded.
+  Discarded runs stay discarded after that.
+- A withdrawal requeues 200 tests at once, and any others in the next few seconds. Until then those
+  show their old verdicts, and the component shows `is_requeueing` and can't be returned.
+- A retry, a released test and a requeued test all keep their places in the queue.
+- A test that can't run is passed over. The oldest one that's waiting for busy equipment keeps the
+  particular components that it needs from later tests.
+- First runs take the equipment that has rested longest. `exchange_all` takes what passed most
+  recently, and waits for the same model as the one that failed if the lab has another in service.
+- If some kind has no spare, `exchange_all` exchanges the rest. If that fails too, the test stays
+  queued until there's a spare.
+- A retry that needs a parked component waits for it. An engineer can cancel the test instead.
+- A claim never expires, since its equipment may still be on the bench. A released run leaves no
+  record, and one that has been reported or released gets 404.
+- Everyone who is signed in sees all tests and equipment, and any engineer may cancel any test.
+- An admin chooses a new member's first password, and so can act as them until they change it. An
+  admin can remove anyone but themselves.
+- A tag is 1 to 40 capital letters, digits or hyphens. A model has up to 80 characters, a test's name
+  or firmware 200, and remarks 2,000. Models and firmware are compared exactly as they're spelled.
+- The lab has at most 2,000 components. A new test gets 409 while 10,000 are queued. Neither
+  components nor tests are ever deleted.
