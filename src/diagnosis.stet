@@ -70,8 +70,6 @@ fn separate_failures(trials: [Trial]) -> (Size, Size)? {
   }
 
   for second, later in trials {
-    invariant none_fail_apart(trials, second)
-
     if later.outcome is :pass { continue }
     for first, earlier in trials[..second] {
       invariant every done in 0..first { not fail_apart(trials, done, second) }

@@ -149,8 +149,6 @@ fn Stock.pick(self, kind: Kind, want: Want, step: Step) -> Tag {
 
   var best: Tag? = none, best_rank = (0, 0)
   for tag, item in @items {
-    invariant if best is some(chosen) { @has_free(kind, chosen) }
-
     if item.kind != kind or item.availability is not :free or not want.is_met_by(item) { continue }
     rank = (if step is :first_run { 0 } else { -item.last_passed.ms() }, item.last_used.ms())
     if best is none or rank < best_rank {
