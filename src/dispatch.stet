@@ -1,9 +1,6 @@
 // Chooses the equipment for a test's next run.
-import arrays
 import ./diagnosis { Step }
 import ./equipment { Kind, Model, Models, Rig, Tag }
-
-const kinds = [Kind.bench, Kind.body, Kind.lens, Kind.card]
 
 pub type Availability = free | busy | out_of_service
 
@@ -68,7 +65,7 @@ pub fn Stock.offer(self, step: Step, models: Models) -> Offer {
   }
 
   wants = @wants(step, models)
-  supply = arrays.map(kinds, kind => @supply(kind, wants[Int(kind)]))
+  supply = Kind.all.map(kind => @supply(kind, wants[Int(kind)]))
   missing = Kind.all.filter(kind => supply[Int(kind)] is :out_of_service)
   if not missing.is_empty() { return :lacks(missing) }
 
@@ -83,12 +80,11 @@ pub fn Stock.offer(self, step: Step, models: Models) -> Offer {
   }
 
   if supply.has(:busy) { return :wait }
-  [bench, body, lens, card] = wants
   :ready(Rig {
-    bench: @pick(:bench, bench, step),
-    body: @pick(:body, body, step),
-    lens: @pick(:lens, lens, step),
-    card: @pick(:card, card, step),
+    bench: @pick(:bench, wants[Int(Kind.bench)], step),
+    body: @pick(:body, wants[Int(Kind.body)], step),
+    lens: @pick(:lens, wants[Int(Kind.lens)], step),
+    card: @pick(:card, wants[Int(Kind.card)], step),
   })
 }
 
@@ -108,8 +104,8 @@ pub fn Stock.hold(edit self, step: Step, models: Models) {
   }
 }
 
-fn Stock.wants(self, step: Step, models: Models) -> [Want; 4] {
-  arrays.map(kinds, kind => match step {
+fn Stock.wants(self, step: Step, models: Models) -> List<Want> {
+  Kind.all.map(kind => match step {
     :first_run => Want.any_of(models.of_kind(kind), none)
     :exchange_all(failed, _) => @stand_in(kind, failed.part(kind), models.of_kind(kind))
     :exchange_one(rig) | :put_back(rig) => Want.exactly(rig.part(kind))
