@@ -1,6 +1,6 @@
 // One test of one firmware build, from the moment that an engineer queues it.
 import ./diagnosis { Finding, Outcome, Step, Trial }
-import ./equipment { Kind, Models, Rig, Tag }
+import ./equipment { Models, Rig, Tag, are_apart, is_part_of }
 
 pub type Title = Text where 1 <= it.char_count() <= 200
 pub type Remarks = Text where it.char_count() <= 2_000
@@ -29,6 +29,11 @@ pub data Run { assignment: Assignment, report: Report, discarded_for: Tag? = non
 
 pub fn Run.trial(self) -> Trial { Trial { rig: @assignment.rig, outcome: @report.outcome } }
 
+// The run used this component, and still counts.
+pub spec fn Run.counts_on(self, tag: Text) -> Bool {
+  @discarded_for is none and is_part_of(tag, @assignment.rig)
+}
+
 pub data Test {
   name: Title,
   firmware: Title,
@@ -45,7 +50,18 @@ pub fn Test.counted_runs(self) -> List<Run> { @runs.filter(run => run.discarded_
 pub fn Test.trials(self) -> List<Trial> { @counted_runs().map(run => run.trial()) }
 
 // The components that were in any run that still counts.
-pub fn Test.relies_on(self) -> Set<Tag> { Set.of(@trials().flat_map(trial => trial.rig.tags())) }
+pub fn Test.relies_on(self) -> Set<Tag> {
+  claim every tag: Tag {
+    result.has(tag) == any run in @runs { run.counts_on(tag) }
+  }
+
+  var tags = Set<Tag>()
+  for run in @runs {
+    if run.discarded_for is none { tags.extend(run.assignment.rig.tags()) }
+  }
+
+  tags
+}
 
 pub fn Test.finding(self) -> Finding { diagnosis.finding(@trials()) }
 
@@ -54,6 +70,15 @@ pub type Status = queued | running | passed | firmware_fault | inconclusive | ca
 // A verdict is never stored, so it can't disagree with the runs.
 pub fn Test.status(self) -> Status {
   claim if result is :firmware_fault { @fault_evidence() is not none }
+
+  // A test has passed only if some run of it counts, and no failure does.
+  claim if result is :passed {
+    (any run in @runs { run.discarded_for is none })
+      and every run in @runs { not @has_counted_failure(run) }
+  }
+
+  claim (result is :running) == (@running is not none)
+  claim if result is :queued { not @is_canceled }
 
   if @running is not none { return :running }
   if @is_canceled { return :canceled }
@@ -70,7 +95,7 @@ pub fn Test.fault_evidence(self) -> (Run, Run)? {
   claim if result is some((one, other)) {
     @has_counted_failure(one)
       and @has_counted_failure(other)
-      and every kind in Kind.all { not other.assignment.rig.has(one.assignment.rig.part(kind)) }
+      and are_apart(one.assignment.rig, other.assignment.rig)
   }
 
   :firmware_fault(first, second) = @finding() else return none
@@ -85,10 +110,14 @@ spec fn Test.has_counted_failure(self, run: Run) -> Bool {
 // Stops counting the runs that used a component. If the verdict rested on them, the test is queued
 // again by that alone.
 pub fn Test.discard_runs_with(edit self, tag: Tag) {
-  // Just the runs that used it stop counting.
+  // Just the runs that used it stop counting, and nothing else changes.
+  claim self == Test { ..old self, runs: @runs }
   claim @runs.size == (old @runs).size and every at, before in old @runs {
-    (@runs[at].discarded_for is none)
-      == (before.discarded_for is none and not before.assignment.rig.has(tag))
+    if before.counts_on(tag) {
+      @runs[at] == Run { ..before, discarded_for: tag }
+    } else {
+      @runs[at] == before
+    }
   }
 
   for edit run in @runs {

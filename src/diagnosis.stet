@@ -6,7 +6,7 @@
 //
 // Nothing here remembers how far that has got. It's worked out from the runs each time, so it
 // carries on from whatever is left when some of them are discarded.
-import ./equipment { Kind, Rig, Tag }
+import ./equipment { Kind, Rig, Tag, are_apart, tag_of }
 
 pub type Outcome = pass | fail
 
@@ -108,24 +108,11 @@ fn explains(tag: Tag, trials: [Trial]) -> Bool {
 
 // The spec's rules, in terms that share no helper with the code above.
 
-spec fn tag_of(rig: Rig, kind: Kind) -> Tag {
-  match kind {
-    :bench => rig.bench
-    :body => rig.body
-    :lens => rig.lens
-    :card => rig.card
-  }
-}
-
 spec fn fail_apart(trials: [Trial], first: Int, second: Int) -> Bool {
   0 <= first < second < trials.size
     and trials[first].outcome is :fail
     and trials[second].outcome is :fail
-    and every one in Kind.all {
-      every other in Kind.all {
-        tag_of(trials[first].rig, one) != tag_of(trials[second].rig, other)
-      }
-    }
+    and are_apart(trials[first].rig, trials[second].rig)
 }
 
 spec fn none_fail_apart(trials: [Trial], end: Int) -> Bool {

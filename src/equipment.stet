@@ -59,3 +59,23 @@ pub fn Rig.replacing(self, kind: Kind, tag: Tag) -> Rig {
     :card => Rig { ..self, card: tag }
   }
 }
+
+// Claims use these terms, and never the methods above, so that a slip in a method can't change a
+// claim along with the code.
+
+pub spec fn tag_of(rig: Rig, kind: Kind) -> Tag {
+  match kind {
+    :bench => rig.bench
+    :body => rig.body
+    :lens => rig.lens
+    :card => rig.card
+  }
+}
+
+pub spec fn is_part_of(tag: Text, rig: Rig) -> Bool {
+  any kind in Kind.all { tag_of(rig, kind) == tag }
+}
+
+pub spec fn are_apart(one: Rig, other: Rig) -> Bool {
+  every kind in Kind.all { not is_part_of(tag_of(one, kind), other) }
+}
