@@ -6,7 +6,7 @@
 //
 // Nothing here remembers how far that has got. It's worked out from the runs each time, so it
 // carries on from whatever is left when some of them are discarded.
-import ./equipment { Kind, Rig, Tag, are_apart, tag_of }
+import ./equipment { Kind, Rig, Tag, are_apart, differ_only_in, is_part_of, tag_of }
 
 pub type Outcome = pass | fail
 
@@ -38,6 +38,17 @@ pub fn finding(trials: [Trial]) -> Finding {
   claim (result is :passed)
     == (trials.size > 0 and every trial in trials { trial.outcome is :pass })
 
+  // Every retry follows from the runs so far, and a cure is always followed up.
+  claim if result is :unsettled(step) { follows_from(trials, step) }
+  claim if any swap: Swap { is_telling(trials, swap) } {
+    result is :unsettled(:put_back(_)) | :firmware_fault(_, _)
+  }
+
+  // It gives up only when no one component explains the runs.
+  claim if result is :inconclusive {
+    every tag: Tag { not fits_pattern(tag, trials) }
+  }
+
   if separate_failures(trials) is some((first, second)) { return :firmware_fault(first, second) }
   if trials.is_empty() { return :unsettled(:first_run) }
   last_failure = trials.last_where(trial => trial.outcome is :fail) else return :passed
@@ -56,7 +67,12 @@ pub fn finding(trials: [Trial]) -> Finding {
 pub fn conviction(earlier: [Trial], latest: Trial) -> Swap? {
   // A component is convicted only when replacing it alone turned a failure into a pass.
   claim if result is some(swap) {
-    cures(earlier, swap) and latest.outcome is :fail and latest.rig == earlier[swap.failure].rig
+    is_telling(earlier, swap) and repeats(latest, earlier[swap.failure])
+  }
+
+  // A failure that returns on the set that was asked for always convicts.
+  claim if finding(earlier) == :unsettled(:put_back(latest.rig)) and latest.outcome is :fail {
+    result is not none
   }
 
   swap = try telling_swap(earlier)
@@ -85,9 +101,22 @@ fn separate_failures(trials: [Trial]) -> (Size, Size)? {
 
 // Finds a swap that turned a failure into a pass, of a component that explains every other run too.
 fn telling_swap(trials: [Trial]) -> Swap? {
+  claim match result {
+    some(swap) => is_telling(trials, swap)
+    none => every swap: Swap { not is_telling(trials, swap) }
+  }
+
   for pass, later in trials {
+    invariant every swap: Swap {
+      if is_telling(trials, swap) { swap.pass >= pass }
+    }
+
     if later.outcome is :fail { continue }
     for failure, earlier in trials[..pass] {
+      invariant every swap: Swap {
+        if is_telling(trials, swap) and swap.pass == pass { swap.failure >= failure }
+      }
+
       if earlier.outcome is :pass { continue }
       for kind in Kind.all {
         is_only_change = earlier.rig.replacing(kind, later.rig.part(kind)) == later.rig
@@ -103,6 +132,8 @@ fn telling_swap(trials: [Trial]) -> Swap? {
 
 // A component explains the pattern if it's in every failure and in no pass.
 fn explains(tag: Tag, trials: [Trial]) -> Bool {
+  claim result == fits_pattern(tag, trials)
+
   trials.all(trial => trial.rig.has(tag) == (trial.outcome is :fail))
 }
 
@@ -125,10 +156,35 @@ spec fn cures(trials: [Trial], swap: Swap) -> Bool {
   swap.failure < swap.pass < trials.size
     and trials[swap.failure].outcome is :fail
     and trials[swap.pass].outcome is :pass
-    and every kind in Kind.all {
-      (tag_of(trials[swap.failure].rig, kind) != tag_of(trials[swap.pass].rig, kind))
-        == (kind == swap.kind)
+    and differ_only_in(swap.kind, trials[swap.failure].rig, trials[swap.pass].rig)
+}
+
+// The component is in every failure and in no pass.
+spec fn fits_pattern(tag: Tag, trials: [Trial]) -> Bool {
+  every trial in trials { is_part_of(tag, trial.rig) == (trial.outcome is :fail) }
+}
+
+spec fn is_telling(trials: [Trial], swap: Swap) -> Bool {
+  cures(trials, swap) and fits_pattern(tag_of(trials[swap.failure].rig, swap.kind), trials)
+}
+
+spec fn repeats(latest: Trial, failure: Trial) -> Bool {
+  latest.outcome is :fail and latest.rig == failure.rig
+}
+
+spec fn follows_from(trials: [Trial], step: Step) -> Bool {
+  match step {
+    :first_run => trials.size == 0
+    :exchange_all(rig, _) | :put_back(rig) => trials.has(Trial { rig, outcome: :fail })
+    // A set that failed, with just one component replaced by one that has passed.
+    :exchange_one(rig) => any failure in trials {
+      failure.outcome is :fail and any kind in Kind.all {
+        differ_only_in(kind, failure.rig, rig) and any pass in trials {
+          pass.outcome is :pass and tag_of(pass.rig, kind) == tag_of(rig, kind)
+        }
+      }
     }
+  }
 }
 
 // The trials come from sound firmware, in a lab where just the components in `broken` fail.

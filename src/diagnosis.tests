@@ -47,6 +47,12 @@ test "a component that has also passed isn't convicted" {
   expect conviction([failed("1111"), passed("1222"), passed("2111")], failed("1111")) is none
 }
 
+test "of two cures, the one that's put back is the one that convicts" {
+  trials = [failed("1111"), passed("2111"), failed("1222"), passed("2222")]
+  expect finding(trials) == :unsettled(:put_back(rig("1111")))
+  expect conviction(trials, failed("1111")) == Swap { kind: :bench, failure: 0, pass: 1 }
+}
+
 // Runs what `finding` asks for, until it's settled or a component is convicted, and returns that.
 fn investigate(edit trials: List<Trial>, passes: fn(Rig) -> Bool) -> Tag? {
   while finding(trials) is :unsettled(step) {

@@ -79,3 +79,9 @@ pub spec fn is_part_of(tag: Text, rig: Rig) -> Bool {
 pub spec fn are_apart(one: Rig, other: Rig) -> Bool {
   every kind in Kind.all { not is_part_of(tag_of(one, kind), other) }
 }
+
+pub spec fn differ_only_in(replaced: Kind, one: Rig, other: Rig) -> Bool {
+  every kind in Kind.all {
+    (tag_of(one, kind) != tag_of(other, kind)) == (kind == replaced)
+  }
+}
