@@ -1,6 +1,6 @@
 // Chooses the equipment for a test's next run.
 import ./diagnosis { Step }
-import ./equipment { Kind, Model, Models, Rig, Tag }
+import ./equipment { Kind, Model, Models, Rig, Tag, allows_model, tag_of }
 
 pub type Availability = free | busy | out_of_service
 
@@ -13,27 +13,68 @@ pub data Item {
   last_passed: Moment = Moment.epoch(),
 }
 
-// The lab's components at one moment. Each is on two shelves: one for its model, and one, with no
-// model, for its whole kind. So passing over a test that has to wait takes no search.
-pub type Stock { items: Map<Tag, Item>, shelves: Map<(Kind, Model?, Availability), List<Tag>> }
+type Label = (Kind, Model?, Availability)
+type Shelves { tags: Map<Label, List<Tag>> = Map() }
 
-pub fn Stock.new() -> Stock { Stock { items: Map(), shelves: Map() } }
-
-pub fn Stock.add(edit self, take item: Item) {
-  for model in [some(item.model), none] {
-    @shelves.get_or_insert((item.kind, model, item.availability), []).push(item.tag)
-  }
-
-  @items.put(item.tag, item)
+spec fn Shelves.has(self, label: Label, tag: Tag) -> Bool {
+  @tags.get(label) is some(shelf) and shelf.has(tag)
 }
 
-fn Stock.make_busy(edit self, tag: Tag) {
-  item = copy @item(tag)
-  for model in [some(item.model), none] {
-    @shelves.get_or_insert((item.kind, model, item.availability), []).retain(other => other != tag)
+fn Item.labels(self) -> [Label; 2] {
+  [(@kind, @model, @availability), (@kind, none, @availability)]
+}
+
+fn Shelves.add(edit self, item: Item) {
+  claim every label: Label {
+    every tag: Tag {
+      @has(label, tag)
+        == ((old self).has(label, tag) or (tag == item.tag and item.belongs_on(label)))
+    }
   }
 
-  @add(Item { ..item, availability: :busy })
+  for label in item.labels() { @tags.get_or_insert(label, []).push(item.tag) }
+}
+
+fn Shelves.remove(edit self, item: Item) {
+  claim every label: Label {
+    every tag: Tag {
+      @has(label, tag)
+        == ((old self).has(label, tag) and not (tag == item.tag and item.belongs_on(label)))
+    }
+  }
+
+  for label in item.labels() {
+    @tags.get_or_insert(label, []).retain(tag => tag != item.tag)
+  }
+}
+
+// The lab's components at one moment. Each is on two shelves: one for its model, and one, with no
+// model, for its whole kind. So passing over a test that has to wait takes no search.
+pub type Stock { pub readonly items: Map<Tag, Item>, shelves: Shelves }
+  claim every tag, item in @items { item.tag == tag }
+  // The shelves are never out of step with the items.
+  claim every label: Label {
+    every tag: Tag {
+      @shelves.has(label, tag) == (@items.get(tag) is some(item) and item.belongs_on(label))
+    }
+  }
+
+spec fn Item.belongs_on(self, label: Label) -> Bool {
+  (kind, model, availability) = label
+  @kind == kind and (model is none or model == @model) and @availability == availability
+}
+
+pub fn Stock.new() -> Stock { Stock { items: Map(), shelves: Shelves {} } }
+
+// Adds an item, in place of any that has its tag.
+pub fn Stock.put(edit self, take item: Item) {
+  claim every tag: Tag {
+    @items.get(tag) == if tag == (old item).tag { some(old item) } else { (old @items).get(tag) }
+  }
+
+  if @items.get(item.tag) is some(earlier) { @shelves.remove(earlier) }
+  @shelves.add(item)
+  @items.put(item.tag, item)
 }
 
 fn Stock.item(self, tag: Tag) -> read Item {
@@ -57,12 +98,26 @@ fn Want.is_met_by(self, item: Item) -> Bool {
 
 pub fn Stock.offer(self, step: Step, models: Models) -> Offer {
   // Only free components are prescribed, each as the kind that it is.
+  claim if result is :ready(rig) { @has_all_free(rig) }
+
+  // It's the set that the step calls for.
   claim if result is :ready(rig) {
-    @has_free(:bench, rig.bench)
-      and @has_free(:body, rig.body)
-      and @has_free(:lens, rig.lens)
-      and @has_free(:card, rig.card)
+    match step {
+      :first_run => @has_models(rig, models)
+      :exchange_one(exact) | :put_back(exact) => rig == exact
+      :exchange_all(failed, _) => if @has_models(failed, models) { @has_models(rig, models) }
+    }
   }
+
+  // `exchange_all` keeps a component of the failure only if there's no spare for it in service.
+  claim if result is :ready(rig) and step is :exchange_all(failed, _) {
+    every _, item in @items {
+      if item.is_spare(failed, models) { tag_of(rig, item.kind) != tag_of(failed, item.kind) }
+    }
+  }
+
+  // It offers a set whenever the equipment for one is free.
+  claim if @can_equip(step, models) { result is :ready(_) }
 
   wants = @wants(step, models)
   supply = Kind.all.map(kind => @supply(kind, wants[Int(kind)]))
@@ -92,6 +147,44 @@ spec fn Stock.has_free(self, kind: Kind, tag: Tag) -> Bool {
   @items.get(tag) is some(item) and item.kind == kind and item.availability is :free
 }
 
+pub spec fn Stock.has_all_free(self, rig: Rig) -> Bool {
+  every kind in Kind.all { @has_free(kind, tag_of(rig, kind)) }
+}
+
+pub spec fn Stock.has_models(self, rig: Rig, models: Models) -> Bool {
+  every kind in Kind.all {
+    @items.get(tag_of(rig, kind)) is some(item) and allows_model(models, kind, item.model)
+  }
+}
+
+spec fn Item.is_spare(self, failed: Rig, models: Models) -> Bool {
+  @tag != tag_of(failed, @kind)
+    and @availability is not :out_of_service
+    and allows_model(models, @kind, @model)
+}
+
+spec fn Stock.can_equip(self, step: Step, models: Models) -> Bool {
+  match step {
+    :first_run => every kind in Kind.all {
+      any tag, item in @items {
+        @has_free(kind, tag) and allows_model(models, kind, item.model)
+      }
+    }
+    :exchange_one(rig) | :put_back(rig) => @has_all_free(rig)
+    // Each component has a free twin, and no retry has exchanged them all yet.
+    :exchange_all(failed, failed_since) => (every kind in Kind.all {
+      any tag, item in @items {
+        @has_free(kind, tag)
+          and tag != tag_of(failed, kind)
+          and @items.get(tag_of(failed, kind))?.model == item.model
+      }
+    })
+      and every rig in failed_since {
+        any kind in Kind.all { tag_of(rig, kind) == tag_of(failed, kind) }
+      }
+  }
+}
+
 // Keeps the free part of what a waiting test needs from the tests behind it, which could otherwise
 // take turns with its components for ever.
 pub fn Stock.hold(edit self, step: Step, models: Models) {
@@ -100,7 +193,7 @@ pub fn Stock.hold(edit self, step: Step, models: Models) {
     // The run that it's waiting for will free one of every kind, so any at all is easily had.
     want = wants[Int(kind)]
     if want is :any_of(none, none) or @supply(kind, want) is not :free { continue }
-    @make_busy(@pick(kind, want, step))
+    @put(Item { ..@item(@pick(kind, want, step)), availability: :busy })
   }
 }
 
@@ -125,11 +218,23 @@ fn Stock.stand_in(self, kind: Kind, tag: Tag, required: Model?) -> Want {
 
 // How available the most available component that would do is.
 fn Stock.supply(self, kind: Kind, want: Want) -> Availability {
+  claim if want is :exactly(tag) { @items.get(tag)?.availability == result }
+  claim if want is :any_of(_, _) {
+    result
+      == if @has_any(kind, want, :free) {
+        Availability.free
+      } else if @has_any(kind, want, :busy) {
+        Availability.busy
+      } else {
+        Availability.out_of_service
+      }
+  }
+
   match want {
     :exactly(tag) => @item(tag).availability
     :any_of(model, except) => {
       for availability in [Availability.free, Availability.busy] {
-        shelf = @shelves.get((kind, model, availability)) else continue
+        shelf = @shelves.tags.get((kind, model, availability)) else continue
         if shelf.any(tag => except != tag) { return availability }
       }
 
@@ -138,10 +243,16 @@ fn Stock.supply(self, kind: Kind, want: Want) -> Availability {
   }
 }
 
+spec fn Stock.has_any(self, kind: Kind, want: Want, availability: Availability) -> Bool {
+  any _, item in @items {
+    item.kind == kind and item.availability == availability and want.is_met_by(item)
+  }
+}
+
 // First runs rotate through the equipment, and retries take what passed most recently. Two faulty
 // sets would otherwise keep confirming each other's failures, and the firmware would get the blame.
 fn Stock.pick(self, kind: Kind, want: Want, step: Step) -> Tag {
-  claim @has_free(kind, result)
+  claim @has_free(kind, result) and want.is_met_by(@items[result])
 
   var best: Tag? = none, best_rank = (0, 0)
   for tag, item in @items {

@@ -15,7 +15,7 @@ fn three_sets(adjust: fn(edit Item)) -> Stock {
     for numbers in ["1111", "2222", "3333"] {
       var item = Item { tag: rig(numbers).part(kind), kind, model: "A", availability: :free }
       adjust(edit item)
-      stock.add(item)
+      stock.put(item)
     }
   }
 

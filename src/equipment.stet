@@ -85,3 +85,15 @@ pub spec fn differ_only_in(replaced: Kind, one: Rig, other: Rig) -> Bool {
     (tag_of(one, kind) != tag_of(other, kind)) == (kind == replaced)
   }
 }
+
+// The test names this model for this kind, or names none.
+pub spec fn allows_model(models: Models, kind: Kind, model: Model) -> Bool {
+  named = match kind {
+    :bench => models.bench
+    :body => models.body
+    :lens => models.lens
+    :card => models.card
+  }
+
+  named is none or named == model
+}

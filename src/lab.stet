@@ -65,7 +65,7 @@ pub fn stock(state: State) -> Stock {
   for row in state.components.all() {
     (tag, part) = (row.key(), row.value())
     is_busy = state.tests.count_by(it => it.running_with, tag) > 0
-    all.add(Item {
+    all.put(Item {
       tag,
       kind: part.kind,
       model: part.model,
