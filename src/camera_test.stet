@@ -45,15 +45,21 @@ pub data Test {
   runs: List<Run> = [],
 }
 
+pub spec fn Test.counts_on(self, tag: Text) -> Bool {
+  any run in @runs { run.counts_on(tag) }
+}
+
+pub spec fn Test.is_running_with(self, tag: Text) -> Bool {
+  @running is some(run) and is_part_of(tag, run.rig)
+}
+
 pub fn Test.counted_runs(self) -> List<Run> { @runs.filter(run => run.discarded_for is none) }
 
 pub fn Test.trials(self) -> List<Trial> { @counted_runs().map(run => run.trial()) }
 
 // The components that were in any run that still counts.
 pub fn Test.relies_on(self) -> Set<Tag> {
-  claim every tag: Tag {
-    result.has(tag) == any run in @runs { run.counts_on(tag) }
-  }
+  claim every tag: Tag { result.has(tag) == @counts_on(tag) }
 
   var tags = Set<Tag>()
   for run in @runs {
@@ -64,6 +70,16 @@ pub fn Test.relies_on(self) -> Set<Tag> {
 }
 
 pub fn Test.finding(self) -> Finding { diagnosis.finding(@trials()) }
+
+// The test is queued, and this is the run that its diagnosis asks for.
+pub spec fn Test.calls_for(self, rig: Rig, purpose: Purpose) -> Bool {
+  @running is none and not @is_canceled and @finding() is :unsettled(step) and match step {
+    :first_run => purpose is :first_run
+    :exchange_all(_, _) => purpose is :exchange_all
+    :exchange_one(exact) => purpose is :exchange_one and rig == exact
+    :put_back(exact) => purpose is :put_back and rig == exact
+  }
+}
 
 pub type Status = queued | running | passed | firmware_fault | inconclusive | canceled
 

@@ -188,12 +188,24 @@ spec fn Stock.can_equip(self, step: Step, models: Models) -> Bool {
 // Keeps the free part of what a waiting test needs from the tests behind it, which could otherwise
 // take turns with its components for ever.
 pub fn Stock.hold(edit self, step: Step, models: Models) {
+  claim @is_held_from(old self)
+
   wants = @wants(step, models)
   for kind in Kind.all {
     // The run that it's waiting for will free one of every kind, so any at all is easily had.
     want = wants[Int(kind)]
     if want is :any_of(none, none) or @supply(kind, want) is not :free { continue }
     @put(Item { ..@item(@pick(kind, want, step)), availability: :busy })
+  }
+}
+
+// These are the same items as before, though some may have been marked busy.
+pub spec fn Stock.is_held_from(self, before: Stock) -> Bool {
+  every tag: Tag {
+    match (before.items.get(tag), @items.get(tag)) {
+      (some(was), some(item)) => item == was or item == Item { ..was, availability: :busy }
+      (was, item) => was is none and item is none
+    }
   }
 }
 

@@ -33,6 +33,14 @@ pub fn cancel(edit state: State, id: Str) {
 
 // Starts the oldest queued test whose equipment is free, and returns the test's id.
 pub fn start_run(edit state: State, run_id: Str, operator: Person, now: Moment) -> Text? {
+  // The run is the one that its test needs next, on equipment that was free.
+  claim if result is some(id) {
+    state.tests.row(id)?.running is some(run)
+      and (old state).is_free(run.rig)
+      and (old state).tests.row(id) is some(test)
+      and test.calls_for(run.rig, run.purpose)
+  }
+
   (id, rig, purpose) = try next_to_run(state)
   _ = state.tests.update(id, test => {
     test.running = Assignment { id: run_id, rig, purpose, operator, claimed_at: now }
@@ -42,8 +50,16 @@ pub fn start_run(edit state: State, run_id: Str, operator: Person, now: Moment) 
 }
 
 fn next_to_run(state: State) -> (Text, Rig, Purpose)? {
+  claim if result is some((_, rig, _)) { state.is_free(rig) }
+  claim if result is some((id, rig, purpose)) {
+    state.tests.row(id) is some(test) and test.calls_for(rig, purpose)
+  }
+
   var available = stock(state), is_holding = false
+  spec at_first = available
   for row in state.tests.all_with_key(it => it.status, Status.queued.name) {
+    invariant available.is_held_from(at_first)
+
     test = row.value()
     :unsettled(step) = test.finding() else panic("a queued test is unsettled")
     match available.offer(step, test.models) {
@@ -61,8 +77,15 @@ fn next_to_run(state: State) -> (Text, Rig, Purpose)? {
 }
 
 pub fn stock(state: State) -> Stock {
+  // It has just the lab's components, each as it really stands.
+  claim every tag: Tag { is_listed_truly(state, tag, result.items.get(tag)) }
+
   var all = Stock()
   for row in state.components.all() {
+    invariant every tag: Tag {
+      _rest.rows_left().has(tag) or is_listed_truly(state, tag, all.items.get(tag))
+    }
+
     (tag, part) = (row.key(), row.value())
     is_busy = state.tests.count_by(it => it.running_with, tag) > 0
     all.put(Item {
@@ -82,6 +105,18 @@ pub fn stock(state: State) -> Stock {
   }
 
   all
+}
+
+spec fn is_listed_truly(state: State, tag: Tag, listed: Item?) -> Bool {
+  part = state.components.row(tag) else return listed is none
+  listed is some(item)
+    and item.kind == part.kind
+    and item.model == part.model
+    and match item.availability {
+      :free => part.standing is :in_service and not state.is_in_use(tag)
+      :busy => part.standing is :in_service and state.is_in_use(tag)
+      :out_of_service => part.standing is not :in_service
+    }
 }
 
 // Returns a running run, and the id of its test.

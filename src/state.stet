@@ -3,7 +3,7 @@ import server/saved_state { Tx }
 import server/store
 import ./camera_test { Run, Test }
 import ./component { Component, Withdrawal }
-import ./equipment { Kind, Rig, Tag }
+import ./equipment { Kind, Rig, Tag, is_part_of, tag_of }
 
 pub const max_components = 2_000
 
@@ -18,11 +18,36 @@ pub data TestIndexes {
 
 pub TestIndexes is store.Indexes<Text, Test> {
   fn add_keys(edit self, _id: Text, test: Test) {
+    claim every key: Text {
+      @status.has(key) == ((old self).status.has(key) or key == test.status().name)
+    }
+
+    claim every id: Text {
+      @running_run.has(id) == ((old self).running_run.has(id) or test.running?.id == id)
+    }
+
+    claim every tag: Text {
+      @running_with.has(tag) == ((old self).running_with.has(tag) or test.is_running_with(tag))
+    }
+
+    claim every tag: Tag {
+      @relies_on.has(tag) == ((old self).relies_on.has(tag) or test.counts_on(tag))
+    }
+
     status = test.status()
     @status.add(status.name)
     @firmware.add(test.firmware)
     @firmware_and_status.add((test.firmware, status.name))
-    for tag in test.relies_on() { @relies_on.add(tag) }
+    relied_on = test.relies_on()
+    for tag in relied_on {
+      invariant every other: Tag {
+        @relies_on.has(other)
+          == ((old self).relies_on.has(other) or (relied_on.has(other) and not _rest.has(other)))
+      }
+
+      @relies_on.add(tag)
+    }
+
     if test.running is some(run) {
       @running_run.add_unique(run.id)
 
@@ -47,6 +72,20 @@ pub type State {
 pub State is store.Tables
 
 pub const database = saved_state.Database<State>.new()
+
+pub spec fn State.is_in_use(self, tag: Text) -> Bool {
+  any id: Text { @tests.row(id) is some(test) and test.is_running_with(tag) }
+}
+
+// Each component of the set is of its kind, is in service, and is in no running test.
+pub spec fn State.is_free(self, rig: Rig) -> Bool {
+  every kind in Kind.all {
+    @components.row(tag_of(rig, kind)) is some(part)
+      and part.kind == kind
+      and part.standing is :in_service
+      and not @is_in_use(tag_of(rig, kind))
+  }
+}
 
 // A change may add one report to a test, of the run that its author had claimed.
 fn is_history_kept(earlier: Test?, later: Test, author_id: Str) -> Bool {
