@@ -33,6 +33,8 @@ pub fn Models.of_kind(self, kind: Kind) -> Model? {
 pub data Rig { bench: Tag, body: Tag, lens: Tag, card: Tag }
 
 pub fn Rig.part(self, kind: Kind) -> Tag {
+  claim result == tag_of(self, kind)
+
   match kind {
     :bench => @bench
     :body => @body
@@ -44,6 +46,8 @@ pub fn Rig.part(self, kind: Kind) -> Tag {
 pub fn Rig.tags(self) -> [Tag; 4] { [@bench, @body, @lens, @card] }
 
 pub fn Rig.has(self, tag: Str) -> Bool {
+  claim result == is_part_of(tag, self)
+
   @bench == tag or @body == tag or @lens == tag or @card == tag
 }
 
@@ -72,7 +76,7 @@ pub spec fn tag_of(rig: Rig, kind: Kind) -> Tag {
   }
 }
 
-pub spec fn is_part_of(tag: Text, rig: Rig) -> Bool {
+pub spec fn is_part_of(tag: Str, rig: Rig) -> Bool {
   any kind in Kind.all { tag_of(rig, kind) == tag }
 }
 

@@ -139,7 +139,7 @@ pub fn record(edit state: State, test_id: Str, report: Report) {
 
   // A withdrawal may not have got to this test yet, and nothing may be concluded from such runs.
   for tag in test.relies_on() {
-    if state.components.get(tag)?.standing is some(:withdrawn(_)) { test.discard_runs_with(tag) }
+    if state.is_withdrawn(tag) { test.discard_runs_with(tag) }
   }
 
   (earlier, latest) = (test.counted_runs(), Run { assignment, report })

@@ -73,6 +73,13 @@ pub State is store.Tables
 
 pub const database = saved_state.Database<State>.new()
 
+pub fn State.is_withdrawn(self, tag: Tag) -> Bool {
+  // The rules and the code both call this, so only this claim would notice a slip in it.
+  claim result == (@components.row(tag) is some(part) and part.standing is :withdrawn(_))
+
+  @components.get(tag)?.standing is some(:withdrawn(_))
+}
+
 pub spec fn State.is_in_use(self, tag: Text) -> Bool {
   any id: Text { @tests.row(id) is some(test) and test.is_running_with(tag) }
 }
@@ -102,6 +109,22 @@ fn is_history_kept(earlier: Test?, later: Test, author_id: Str) -> Bool {
     [] => true
     [added] => test.running == added.assignment and added.assignment.operator.id == author_id
     else => false
+  }
+}
+
+// A run's equipment and operator stay as they were claimed. Otherwise anyone could report a run, by
+// first putting their own name on it.
+fn is_claim_kept(earlier: Test?, later: Test, author_id: Str) -> Bool {
+  run = later.running else return true
+  if earlier?.running is some(claimed) { run == claimed } else { run.operator.id == author_id }
+}
+
+// Each run that has stopped counting names a component that it used, and that's withdrawn.
+fn State.justifies_discards(self, earlier: Test?, later: Test) -> Bool {
+  every at, run in later.runs {
+    run.discarded_for is none
+      or earlier?.runs.get(at) == run
+      or (run.discarded_for is some(tag) and run.assignment.rig.has(tag) and @is_withdrawn(tag))
   }
 }
 
@@ -139,6 +162,37 @@ pub State is saved_state.Stored {
     })
 
     tx.guard_rule("only its operator reports a run, and no report is changed", keeps_reports)
+
+    keeps_claims = tests.all_changes(before.tests, (_, earlier, later) => {
+      later is some(test) and is_claim_kept(earlier, test, tx.user_id)
+    })
+
+    tx.guard_rule(
+      "a run is claimed in its operator's own name, and no claim is changed",
+      keeps_claims,
+    )
+
+    discards_fairly = tests.all_changes(before.tests, (_, earlier, later) => {
+      later is some(test) and after.justifies_discards(earlier, test)
+    })
+
+    tx.guard_rule("a run is discarded only for a withdrawn component that it used", discards_fairly)
+
+    keeps_tests = tests.all_changes(before.tests, (_, earlier, later) => {
+      was = earlier else return true
+      later is some(test)
+        and test
+          == Test { ..was, is_canceled: test.is_canceled, running: test.running, runs: test.runs }
+    })
+
+    tx.guard_rule("a test stays what its engineer queued", keeps_tests)
+
+    keeps_components = components.all_changes(before.components, (_, earlier, later) => {
+      was = earlier else return true
+      later is some(part) and part.kind == was.kind and part.model == was.model
+    })
+
+    tx.guard_rule("a component stays what it was registered as", keeps_components)
 
     is_equipped = tests.all_new_values(
       before.tests,

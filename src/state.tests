@@ -100,6 +100,70 @@ test "a discarded run never counts again" {
   expect not is_allowed(state, "ito", after => after.tests.put("t", test_with([counted])))
 }
 
+test "a run is claimed in its operator's own name, and no claim is changed" {
+  claimed = assignment("1", first_set)
+  expect not is_allowed(
+    lab_with(test_with([])),
+    "sato",
+    after => after.tests.put("t", test_with([], claimed)),
+  )
+
+  changed = each(
+    Assignment { ..claimed, operator: Person { id: "sato", name: "Sato" } },
+    Assignment { ..claimed, rig: other_lens },
+  )
+  expect not is_allowed(lab_with(test_with([], claimed)), each("ito", "sato"), after => {
+    after.tests.put("t", test_with([], changed))
+  })
+}
+
+test "a test stays what its engineer queued" {
+  queued = test_with([run("1", first_set, :fail)])
+  state = lab_with(queued)
+  expect is_allowed(state, "ito", after => after.tests.put("t", Test {
+    ..queued,
+    is_canceled: true,
+  }))
+
+  rewritten = each(
+    Test { ..queued, name: "burst" },
+    Test { ..queued, firmware: "1.1" },
+    Test { ..queued, models: Models { lens: "A" } },
+    Test { ..queued, queued_by: Person { id: "sato", name: "Sato" } },
+    Test { ..queued, queued_at: Moment.from_ms(1) },
+  )
+
+  expect not is_allowed(state, "ito", after => after.tests.put("t", rewritten))
+}
+
+test "a component stays what it was registered as" {
+  state = lab_with(test_with([]))
+  rewritten = each(Component { kind: :body, model: "A" }, Component { kind: :lens, model: "B" })
+  expect not is_allowed(state, "admin", after => after.components.put("LENS-1", rewritten))
+  expect not is_allowed(state, "admin", after => after.components.remove("LENS-1"))
+}
+
+// Leaves the component with its requeueing still to do.
+fn withdraw(edit state: State, tag: Tag, failure: Run, pass: Run, repeat: Run) {
+  _ = state.components.update(tag, part => {
+    part.standing = :withdrawn(Withdrawal { test_id: "t", failure, pass, repeat })
+    part.requeue_at = Moment.epoch()
+  })
+}
+
+test "a run is discarded only for a withdrawn component that it used" {
+  failure = run("1", first_set, :fail)
+
+  // It's either on record already, or is reported by the change that discards it.
+  var state = lab_with(each(test_with([failure]), test_with([], failure.assignment)))
+  for lens in ["LENS-1", "LENS-2"] { withdraw(edit state, lens, failure, failure, failure) }
+  _ = state.components.update("CARD-1", part => { part.standing = :parked })
+
+  tag: Tag = each("LENS-1", "LENS-2", "BODY-1", "CARD-1", "LENS-9")
+  discarded = test_with([Run { ..failure, discarded_for: tag }])
+  expect is_allowed(state, "ito", after => after.tests.put("t", discarded)) == (tag == "LENS-1")
+}
+
 fn may_withdraw(tag: Tag, failure: Run, pass: Run, on_record: List<Run>) -> Bool {
   is_allowed(lab_with(test_with(on_record)), "ito", after => {
     _ = after.components.update(tag, part => {
@@ -128,10 +192,7 @@ test "a component is withdrawn only if replacing it alone cured a failure" {
 test "every result that relied on a withdrawn component is requeued" {
   (failure, pass) = (run("1", first_set, :fail), run("2", other_lens, :pass))
   var state = lab_with(test_with([failure, pass]))
-  _ = state.components.update("LENS-1", part => {
-    part.standing = :withdrawn(Withdrawal { test_id: "t", failure, pass, repeat: failure })
-    part.requeue_at = Moment.epoch()
-  })
+  withdraw(edit state, "LENS-1", failure, pass, failure)
 
   is_discarded = each(false, true)
   if is_discarded {
