@@ -136,19 +136,38 @@ fn State.can_assemble(self, rig: Rig) -> Bool {
   })
 }
 
-// Checks a withdrawal against its test's own record, without help from src/diagnosis.
-fn State.justifies(self, tag: Tag, withdrawal: Withdrawal) -> Bool {
-  test = @tests.get(withdrawal.test_id) else return false
-  failed_at =
-    test.runs.find_where(run => run.assignment == withdrawal.failure.assignment) else return false
-  passed_at =
-    test.runs.find_where(run => run.assignment == withdrawal.pass.assignment) else return false
-  (failure, pass) = (test.runs[failed_at].trial(), test.runs[passed_at].trial())
-  replaced = Kind.all.filter(kind => failure.rig.part(kind) != pass.rig.part(kind))
-  failed_at < passed_at
-    and failure.outcome is :fail
-    and pass.outcome is :pass
-    and replaced.map(kind => failure.rig.part(kind)) == [tag]
+// The runs that anything may be concluded from. A withdrawal may not have discarded the others yet.
+pub fn State.trusted_runs(self, test: Test) -> List<Run> { test.runs.filter(run => @trusts(run)) }
+
+pub fn State.trusts(self, run: Run) -> Bool {
+  run.discarded_for is none
+    and Kind.all.all(kind => not @is_withdrawn(run.assignment.rig.part(kind)))
+}
+
+// Checks a withdrawal's evidence without help from src/diagnosis.
+fn convicts(evidence: Withdrawal, tag: Tag) -> Bool {
+  (failure, pass) = (evidence.failure.assignment.rig, evidence.pass.assignment.rig)
+  evidence.failure.report.outcome is :fail
+    and evidence.pass.report.outcome is :pass
+    and evidence.repeat.report.outcome is :fail
+    and evidence.repeat.assignment.rig == failure
+    and Kind.all.any(replaced => {
+      failure.part(replaced) == tag
+        and Kind.all.all(kind => (failure.part(kind) != pass.part(kind)) == (kind == replaced))
+    })
+}
+
+// The failure and the pass were reported in that order, and this change reports the repeat.
+fn is_on_record(evidence: Withdrawal, before: State, after: State) -> Bool {
+  test = before.tests.get(evidence.test_id) else return false
+  runs = after.tests.get(evidence.test_id)?.runs else return false
+  added = runs.get(test.runs.size) else return false
+  evidence.repeat == Run { ..added, discarded_for: none }
+    and has_in_order(before.trusted_runs(test), evidence.failure, evidence.pass)
+}
+
+fn has_in_order(runs: [Run], first: Run, second: Run) -> Bool {
+  any at, run in runs { run == second and runs[..at].has(first) }
 }
 
 pub State is saved_state.Stored {
@@ -205,7 +224,8 @@ pub State is saved_state.Stored {
 
     has_evidence = components.all_changes(before.components, (tag, earlier, later) => {
       some(:withdrawn(withdrawal)) = later?.standing else return true
-      earlier?.standing == later?.standing or after.justifies(tag, withdrawal)
+      earlier?.standing == later?.standing
+        or (convicts(withdrawal, tag) and is_on_record(withdrawal, before, after))
     })
 
     tx.guard_rule(

@@ -164,29 +164,71 @@ test "a run is discarded only for a withdrawn component that it used" {
   expect is_allowed(state, "ito", after => after.tests.put("t", discarded)) == (tag == "LENS-1")
 }
 
-fn may_withdraw(tag: Tag, failure: Run, pass: Run, on_record: List<Run>) -> Bool {
-  is_allowed(lab_with(test_with(on_record)), "ito", after => {
-    _ = after.components.update(tag, part => {
-      part.standing = :withdrawn(Withdrawal { test_id: "t", failure, pass, repeat: failure })
-      part.requeue_at = Moment.epoch()
+// Reports a run, and in the same change withdraws a component on this evidence.
+fn may_withdraw(state: State, reported: Run, tag: Tag, evidence: [Run; 3]) -> Bool {
+  var before = copy state
+  _ = before.tests.update("t", test => { test.running = reported.assignment })
+  is_allowed(before, "ito", after => {
+    _ = after.tests.update("t", test => {
+      test.running = none
+      test.runs.push(reported)
     })
+
+    withdraw(edit after, tag, evidence[0], evidence[1], evidence[2])
   })
 }
 
+// The three runs that convict LENS-1.
+fn against_lens() -> (Run, Run, Run) {
+  (run("1", first_set, :fail), run("2", other_lens, :pass), run("3", first_set, :fail))
+}
+
+fn is_cure(tag: Tag, failure: Run, pass: Run, on_record: List<Run>) -> Bool {
+  (_, _, repeat) = against_lens()
+  may_withdraw(lab_with(test_with(on_record)), repeat, tag, [failure, pass, repeat])
+}
+
 test "a component is withdrawn only if replacing it alone cured a failure" {
-  (failure, pass) = (run("1", first_set, :fail), run("2", other_lens, :pass))
-  expect may_withdraw("LENS-1", failure, pass, [failure, pass])
-  expect not may_withdraw(each("LENS-2", "BODY-1"), failure, pass, [failure, pass])
-  expect not may_withdraw("LENS-1", failure, pass, [pass, failure])
-  expect not may_withdraw("LENS-1", failure, pass, [failure])
+  (failure, pass, _) = against_lens()
+  expect is_cure("LENS-1", failure, pass, [failure, pass])
+  expect not is_cure(each("LENS-2", "BODY-1"), failure, pass, [failure, pass])
+  expect not is_cure("LENS-1", failure, pass, [pass, failure])
+  expect not is_cure("LENS-1", failure, pass, [failure])
 
   two_replaced = Rig { ..other_lens, card: "CARD-2" }
   for no_cure in [run("2", other_lens, :fail), run("2", two_replaced, :pass)] {
-    expect not may_withdraw("LENS-1", failure, no_cure, [failure, no_cure])
+    expect not is_cure("LENS-1", failure, no_cure, [failure, no_cure])
   }
 
   no_failure = run("1", first_set, :pass)
-  expect not may_withdraw("LENS-1", no_failure, pass, [no_failure, pass])
+  expect not is_cure("LENS-1", no_failure, pass, [no_failure, pass])
+}
+
+test "a component is withdrawn only if the failure returned when it was put back" {
+  (failure, pass, repeat) = against_lens()
+  state = lab_with(test_with([failure, pass]))
+  expect not is_allowed(
+    state,
+    "ito",
+    after => withdraw(edit after, "LENS-1", failure, pass, repeat),
+  )
+
+  reported = each(run("3", first_set, :pass), run("3", Rig { ..first_set, card: "CARD-2" }, :fail))
+  expect not may_withdraw(state, reported, "LENS-1", [
+    failure,
+    pass,
+    each(reported, repeat, failure),
+  ])
+}
+
+test "a run that's discarded, or is about to be, is no evidence" {
+  (failure, pass, repeat) = against_lens()
+  before_repair = Run { ..failure, discarded_for: "LENS-1" }
+  expect not is_cure("LENS-1", each(failure, before_repair), pass, [before_repair, pass])
+
+  var state = lab_with(test_with([failure, pass]))
+  withdraw(edit state, "LENS-2", failure, pass, repeat)
+  expect not may_withdraw(state, repeat, "LENS-1", [failure, pass, repeat])
 }
 
 test "every result that relied on a withdrawn component is requeued" {
