@@ -126,17 +126,18 @@ spec fn Test.has_counted_failure(self, run: Run) -> Bool {
 // Stops counting the runs that used a component. If the verdict rested on them, the test is queued
 // again by that alone.
 pub fn Test.discard_runs_with(edit self, tag: Tag) {
-  // Just the runs that used it stop counting, and nothing else changes.
-  claim self == Test { ..old self, runs: @runs }
-  claim @runs.size == (old @runs).size and every at, before in old @runs {
-    if before.counts_on(tag) {
-      @runs[at] == Run { ..before, discarded_for: tag }
-    } else {
-      @runs[at] == before
-    }
-  }
+  claim @is_after_discarding(tag, old self)
 
   for edit run in @runs {
     if run.discarded_for is none and run.assignment.rig.has(tag) { run.discarded_for = tag }
   }
+}
+
+// Just the runs that used the component have stopped counting, and nothing else has changed.
+pub spec fn Test.is_after_discarding(self, tag: Tag, was: Test) -> Bool {
+  self == Test { ..was, runs: @runs }
+    and @runs.size == was.runs.size
+    and every at, run in was.runs {
+      @runs[at] == if run.counts_on(tag) { Run { ..run, discarded_for: tag } } else { run }
+    }
 }

@@ -1,8 +1,8 @@
 // What people do in the lab. Each of these functions is the whole of one change.
 import error
 import ./camera_test { Assignment, Person, Purpose, Report, Run, Status, Test }
-import ./component { Withdrawal }
-import ./diagnosis
+import ./component { Component, Withdrawal }
+import ./diagnosis { Trial }
 import ./dispatch { Item, Stock }
 import ./equipment { Rig, Tag }
 import ./state { State }
@@ -134,25 +134,35 @@ pub fn release(edit state: State, test_id: Str) {
 
 // Ends a test's run with its outcome, and withdraws the component that this convicts, if any.
 pub fn record(edit state: State, test_id: Str, report: Report) {
+  spec before = old state
+  spec was = before.tests.row(test_id)
+
+  // The report goes on record as it was given.
+  claim was is some(earlier)
+    and state.tests.row(test_id) is some(later)
+    and later.running is none
+    and later.runs.size == earlier.runs.size + 1
+    and later.runs[earlier.runs.size].report == report
+    and later.runs[earlier.runs.size].assignment == earlier.running
+
+  // The component that it convicts is withdrawn, and every other keeps its standing.
+  claim every tag: Tag {
+    if was is some(earlier) and culprit(before, earlier, report) == tag {
+      state.is_withdrawn(tag)
+    } else {
+      state.components.row(tag)?.standing == before.components.row(tag)?.standing
+    }
+  }
+
   var test = state.tests.get(test_id) else panic("the caller has found this test")
   assignment = test.running.take() else panic("the caller has found this run")
-
-  // A withdrawal may not have got to this test yet, and nothing may be concluded from such runs.
-  for tag in test.relies_on() {
-    if state.is_withdrawn(tag) { test.discard_runs_with(tag) }
-  }
+  discard_untrusted(state, edit test)
 
   (earlier, latest) = (test.counted_runs(), Run { assignment, report })
   conviction = diagnosis.conviction(test.trials(), latest.trial())
   test.runs.push(latest)
   state.tests.put(test_id, test)
-
-  for tag in assignment.rig.tags() {
-    _ = state.components.update(tag, part => {
-      part.last_used = report.at
-      if report.outcome is :pass { part.last_passed = report.at }
-    })
-  }
+  note_use(edit state, assignment.rig, report)
 
   if conviction is some(swap) {
     why = Withdrawal {
@@ -166,8 +176,68 @@ pub fn record(edit state: State, test_id: Str, report: Report) {
   }
 }
 
+spec fn culprit(state: State, test: Test, report: Report) -> Tag? {
+  rig = try test.running?.rig
+  trials = state.trusted_runs(test)
+    .map(run => Trial { rig: run.assignment.rig, outcome: run.report.outcome })
+  swap = try diagnosis.conviction(trials, Trial { rig, outcome: report.outcome })
+  equipment.tag_of(trials[swap.failure].rig, swap.kind)
+}
+
+// A withdrawal may not have got to this test yet, and nothing may be concluded from such runs.
+fn discard_untrusted(state: State, edit test: Test) {
+  claim state.only_discards(old test, test)
+  claim test.counted_runs() == state.trusted_runs(old test)
+
+  spec was = test
+  relied_on = test.relies_on()
+  for tag in relied_on {
+    invariant state.only_discards(was, test)
+    invariant every other: Tag {
+      if test.counts_on(other) and state.is_withdrawn(other) { _rest.has(other) }
+    }
+
+    if state.is_withdrawn(tag) { test.discard_runs_with(tag) }
+  }
+
+  proof counts_just_the_trusted(state, was.runs, test.runs)
+}
+
+proof fn counts_just_the_trusted(state: State, was: [Run], runs: [Run]) {
+  require runs.size == was.size
+  require every at, run in was {
+    if state.trusts(run) { runs[at] == run } else { runs[at].discarded_for is not none }
+  }
+
+  claim runs.filter(run => run.discarded_for is none) == was.filter(run => state.trusts(run))
+
+  if was.size > 0 {
+    counts_just_the_trusted(state, was[..was.size - 1], runs[..was.size - 1])
+  }
+}
+
+fn note_use(edit state: State, rig: Rig, report: Report) {
+  claim every tag: Tag {
+    match ((old state).components.row(tag), state.components.row(tag)) {
+      (some(was), some(part)) => part
+        == Component { ..was, last_used: part.last_used, last_passed: part.last_passed }
+      (was, part) => was is none and part is none
+    }
+  }
+
+  for tag in rig.tags() {
+    _ = state.components.update(tag, part => {
+      part.last_used = report.at
+      if report.outcome is :pass { part.last_passed = report.at }
+    })
+  }
+}
+
 // The component was in the run that has just ended, so no running test has it.
 fn withdraw(edit state: State, tag: Tag, why: Withdrawal, now: Moment) {
+  claim state.components.row(tag)?.standing == :withdrawn(why)
+  claim has_requeued(old state, state, tag)
+
   _ = state.components.update(tag, part => { part.standing = :withdrawn(why) })
   _ = state.tests.update(why.test_id, test => test.discard_runs_with(tag))
   requeue_some(edit state, tag, now)
@@ -176,7 +246,13 @@ fn withdraw(edit state: State, tag: Tag, why: Withdrawal, now: Moment) {
 // Discards the runs that used a withdrawn component from a batch of tests, and schedules the next
 // batch if there are more.
 pub fn requeue_some(edit state: State, tag: Tag, now: Moment) {
+  require state.is_withdrawn(tag)
+  claim state.components.row(tag)?.standing == (old state).components.row(tag)?.standing
+  claim has_requeued(old state, state, tag)
+
   for id in state.tests.all_with_key(it => it.relies_on, tag).limit(requeue_batch).keys() {
+    invariant discards_only_for(old state, state, tag)
+
     _ = state.tests.update(id, test => test.discard_runs_with(tag))
   }
 
@@ -184,6 +260,27 @@ pub fn requeue_some(edit state: State, tag: Tag, now: Moment) {
   _ = state.components.update(tag, part => {
     part.requeue_at = if is_done { none } else { (part.requeue_at else now) + 1ms }
   })
+}
+
+// No other component and no other run has changed, and another batch is due if any are left.
+spec fn has_requeued(before: State, after: State, tag: Tag) -> Bool {
+  discards_only_for(before, after, tag)
+    and (every other: Tag {
+      other == tag or after.components.row(other) == before.components.row(other)
+    })
+    and before.components.row(tag) is some(was)
+    and after.components.row(tag) is some(part)
+    and part == Component { ..was, standing: part.standing, requeue_at: part.requeue_at }
+    and (part.requeue_at is not none) == after.is_relied_on(tag)
+}
+
+spec fn discards_only_for(before: State, after: State, tag: Tag) -> Bool {
+  every id: Text {
+    match (before.tests.row(id), after.tests.row(id)) {
+      (some(was), some(test)) => test == was or test.is_after_discarding(tag, was)
+      (was, test) => was is none and test is none
+    }
+  }
 }
 
 // A run that already has the component goes on.

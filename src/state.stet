@@ -84,6 +84,10 @@ pub spec fn State.is_in_use(self, tag: Text) -> Bool {
   any id: Text { @tests.row(id) is some(test) and test.is_running_with(tag) }
 }
 
+pub spec fn State.is_relied_on(self, tag: Text) -> Bool {
+  any id: Text { @tests.row(id) is some(test) and test.counts_on(tag) }
+}
+
 // Each component of the set is of its kind, is in service, and is in no running test.
 pub spec fn State.is_free(self, rig: Rig) -> Bool {
   every kind in Kind.all {
@@ -92,6 +96,19 @@ pub spec fn State.is_free(self, rig: Rig) -> Bool {
       and part.standing is :in_service
       and not @is_in_use(tag_of(rig, kind))
   }
+}
+
+// The test is as it was, except that some runs may be discarded for components that are withdrawn.
+pub spec fn State.only_discards(self, was: Test, test: Test) -> Bool {
+  test == Test { ..was, runs: test.runs }
+    and test.runs.size == was.runs.size
+    and every at, run in test.runs {
+      run == was.runs[at]
+        or (run.discarded_for is some(tag)
+          and @is_withdrawn(tag)
+          and was.runs[at].counts_on(tag)
+          and run == Run { ..was.runs[at], discarded_for: tag })
+    }
 }
 
 // A change may add one report to a test, of the run that its author had claimed.
