@@ -5,7 +5,7 @@ import ./component { Component, Withdrawal }
 import ./diagnosis { Trial }
 import ./dispatch { Item, Stock }
 import ./equipment { Rig, Tag }
-import ./state { State }
+import ./state { State, convicts, has_in_order, is_on_record }
 
 // This only limits new tests. A retry or a requeued test always has room.
 pub const max_queued = 10_000
@@ -137,18 +137,28 @@ pub fn record(edit state: State, test_id: Str, report: Report) {
   spec before = old state
   spec was = before.tests.row(test_id)
 
-  // The report goes on record as it was given.
+  // The report goes on record as it was given. Beyond that, tests only lose runs that used
+  // withdrawn equipment.
   claim was is some(earlier)
     and state.tests.row(test_id) is some(later)
-    and later.running is none
-    and later.runs.size == earlier.runs.size + 1
-    and later.runs[earlier.runs.size].report == report
-    and later.runs[earlier.runs.size].assignment == earlier.running
+    and state.only_adds_report(earlier, later, report)
+  claim every id: Text {
+    id == test_id or match (before.tests.row(id), state.tests.row(id)) {
+      (some(earlier), some(later)) => state.only_discards(earlier, later)
+      (earlier, later) => earlier is none and later is none
+    }
+  }
+
+  claim every id: Text {
+    if state.tests.row(id) is some(later) { state.justifies_discards(before.tests.row(id), later) }
+  }
 
   // The component that it convicts is withdrawn, and every other keeps its standing.
   claim every tag: Tag {
     if was is some(earlier) and culprit(before, earlier, report) == tag {
-      state.is_withdrawn(tag)
+      state.components.row(tag)?.standing is some(:withdrawn(why))
+        and convicts(why, tag)
+        and is_on_record(why, before, state)
     } else {
       state.components.row(tag)?.standing == before.components.row(tag)?.standing
     }
@@ -172,7 +182,13 @@ pub fn record(edit state: State, test_id: Str, report: Report) {
       repeat: latest,
     }
 
+    prove convicts(why, assignment.rig.part(swap.kind))
+    prove has_in_order(earlier, why.failure, why.pass)
     withdraw(edit state, assignment.rig.part(swap.kind), why, report.at)
+    prove is_on_record(why, before, state)
+    prove every tag: Tag {
+      if before.is_withdrawn(tag) { state.is_withdrawn(tag) }
+    }
   }
 }
 

@@ -1,7 +1,7 @@
 // The stored data, and the rules that every change to it has to pass.
 import server/saved_state { Tx }
 import server/store
-import ./camera_test { Run, Test }
+import ./camera_test { Report, Run, Test }
 import ./component { Component, Withdrawal }
 import ./equipment { Kind, Rig, Tag, is_part_of, tag_of }
 
@@ -102,26 +102,36 @@ pub spec fn State.is_free(self, rig: Rig) -> Bool {
 pub spec fn State.only_discards(self, was: Test, test: Test) -> Bool {
   test == Test { ..was, runs: test.runs }
     and test.runs.size == was.runs.size
-    and every at, run in test.runs {
-      run == was.runs[at]
-        or (run.discarded_for is some(tag)
-          and @is_withdrawn(tag)
-          and was.runs[at].counts_on(tag)
-          and run == Run { ..was.runs[at], discarded_for: tag })
-    }
+    and every at, run in was.runs { @may_become(run, test.runs[at]) }
+}
+
+// The same, once the test's running run has ended with this report.
+pub spec fn State.only_adds_report(self, was: Test, test: Test, report: Report) -> Bool {
+  test == Test { ..was, running: none, runs: test.runs }
+    and test.runs.size == was.runs.size + 1
+    and was.running is some(assignment)
+    and @may_become(Run { assignment, report }, test.runs[was.runs.size])
+    and every at, run in was.runs { @may_become(run, test.runs[at]) }
+}
+
+spec fn State.may_become(self, was: Run, run: Run) -> Bool {
+  run == was
+    or (run.discarded_for is some(tag)
+      and @is_withdrawn(tag)
+      and was.counts_on(tag)
+      and run == Run { ..was, discarded_for: tag })
 }
 
 // A change may add one report to a test, of the run that its author had claimed.
 fn is_history_kept(earlier: Test?, later: Test, author_id: Str) -> Bool {
   test = earlier else return later.runs.is_empty()
   if later.runs.size < test.runs.size { return false }
-  for at, run in test.runs {
-    kept = later.runs[at]
-    if kept != Run { ..run, discarded_for: run.discarded_for else kept.discarded_for } {
-      return false
-    }
+  is_kept = every at, run in test.runs {
+    later.runs[at]
+      == Run { ..run, discarded_for: run.discarded_for else later.runs[at].discarded_for }
   }
 
+  if not is_kept { return false }
   match later.runs[test.runs.size..] {
     [] => true
     [added] => test.running == added.assignment and added.assignment.operator.id == author_id
@@ -136,13 +146,14 @@ fn is_claim_kept(earlier: Test?, later: Test, author_id: Str) -> Bool {
   if earlier?.running is some(claimed) { run == claimed } else { run.operator.id == author_id }
 }
 
-// Each run that has stopped counting names a component that it used, and that's withdrawn.
-fn State.justifies_discards(self, earlier: Test?, later: Test) -> Bool {
-  every at, run in later.runs {
-    run.discarded_for is none
-      or earlier?.runs.get(at) == run
-      or (run.discarded_for is some(tag) and run.assignment.rig.has(tag) and @is_withdrawn(tag))
-  }
+pub fn State.justifies_discards(self, earlier: Test?, later: Test) -> Bool {
+  every at, run in later.runs { @justifies_discard(earlier?.runs.get(at), run) }
+}
+
+// A run that has just stopped counting names a component that it used, and that's withdrawn.
+fn State.justifies_discard(self, earlier: Run?, later: Run) -> Bool {
+  tag = later.discarded_for else return true
+  earlier?.discarded_for == tag or (later.assignment.rig.has(tag) and @is_withdrawn(tag))
 }
 
 fn State.can_assemble(self, rig: Rig) -> Bool {
@@ -162,7 +173,7 @@ pub fn State.trusts(self, run: Run) -> Bool {
 }
 
 // Checks a withdrawal's evidence without help from src/diagnosis.
-fn convicts(evidence: Withdrawal, tag: Tag) -> Bool {
+pub fn convicts(evidence: Withdrawal, tag: Tag) -> Bool {
   (failure, pass) = (evidence.failure.assignment.rig, evidence.pass.assignment.rig)
   evidence.failure.report.outcome is :fail
     and evidence.pass.report.outcome is :pass
@@ -175,7 +186,7 @@ fn convicts(evidence: Withdrawal, tag: Tag) -> Bool {
 }
 
 // The failure and the pass were reported in that order, and this change reports the repeat.
-fn is_on_record(evidence: Withdrawal, before: State, after: State) -> Bool {
+pub fn is_on_record(evidence: Withdrawal, before: State, after: State) -> Bool {
   test = before.tests.get(evidence.test_id) else return false
   runs = after.tests.get(evidence.test_id)?.runs else return false
   added = runs.get(test.runs.size) else return false
@@ -183,7 +194,7 @@ fn is_on_record(evidence: Withdrawal, before: State, after: State) -> Bool {
     and has_in_order(before.trusted_runs(test), evidence.failure, evidence.pass)
 }
 
-fn has_in_order(runs: [Run], first: Run, second: Run) -> Bool {
+pub fn has_in_order(runs: [Run], first: Run, second: Run) -> Bool {
   any at, run in runs { run == second and runs[..at].has(first) }
 }
 
@@ -197,22 +208,29 @@ pub State is saved_state.Stored {
       later is some(test) and is_history_kept(earlier, test, tx.user_id)
     })
 
-    tx.guard_rule("only its operator reports a run, and no report is changed", keeps_reports)
+    kept_reports =
+      tx.keeps_rule("only its operator reports a run, and no report is changed", keeps_reports)
+    proved require kept_reports
 
     keeps_claims = tests.all_changes(before.tests, (_, earlier, later) => {
       later is some(test) and is_claim_kept(earlier, test, tx.user_id)
     })
 
-    tx.guard_rule(
+    kept_claims = tx.keeps_rule(
       "a run is claimed in its operator's own name, and no claim is changed",
       keeps_claims,
     )
+    proved require kept_claims
 
     discards_fairly = tests.all_changes(before.tests, (_, earlier, later) => {
       later is some(test) and after.justifies_discards(earlier, test)
     })
 
-    tx.guard_rule("a run is discarded only for a withdrawn component that it used", discards_fairly)
+    kept_discards = tx.keeps_rule(
+      "a run is discarded only for a withdrawn component that it used",
+      discards_fairly,
+    )
+    proved require kept_discards
 
     keeps_tests = tests.all_changes(before.tests, (_, earlier, later) => {
       was = earlier else return true
@@ -221,14 +239,16 @@ pub State is saved_state.Stored {
           == Test { ..was, is_canceled: test.is_canceled, running: test.running, runs: test.runs }
     })
 
-    tx.guard_rule("a test stays what its engineer queued", keeps_tests)
+    kept_tests = tx.keeps_rule("a test stays what its engineer queued", keeps_tests)
+    proved require kept_tests
 
     keeps_components = components.all_changes(before.components, (_, earlier, later) => {
       was = earlier else return true
       later is some(part) and part.kind == was.kind and part.model == was.model
     })
 
-    tx.guard_rule("a component stays what it was registered as", keeps_components)
+    kept_components = tx.keeps_rule("a component stays what it was registered as", keeps_components)
+    proved require kept_components
 
     is_equipped = tests.all_new_values(
       before.tests,
@@ -237,7 +257,9 @@ pub State is saved_state.Stored {
         if rig is some(prescribed) { after.can_assemble(prescribed) } else { true }
       },
     )
-    tx.guard_rule("a run is given one component of each kind, all in service", is_equipped)
+    kept_equipment =
+      tx.keeps_rule("a run is given one component of each kind, all in service", is_equipped)
+    proved require kept_equipment
 
     has_evidence = components.all_changes(before.components, (tag, earlier, later) => {
       some(:withdrawn(withdrawal)) = later?.standing else return true
@@ -245,10 +267,11 @@ pub State is saved_state.Stored {
         or (convicts(withdrawal, tag) and is_on_record(withdrawal, before, after))
     })
 
-    tx.guard_rule(
+    kept_evidence = tx.keeps_rule(
       "a component is withdrawn only if replacing it alone cured a failure",
       has_evidence,
     )
+    proved require kept_evidence
 
     is_requeued = components.all_changes(before.components, (tag, earlier, later) => {
       is_relied_on = tests.count_by(it => it.relies_on, tag) > 0

@@ -1,6 +1,6 @@
 // These tests break each rule on purpose. The routes never do, so nothing else would notice if a
 // rule were weakened.
-import ./camera_test { Assignment, Person, Report }
+import ./camera_test { Assignment, Person }
 import ./diagnosis { Outcome }
 import ./equipment { Models }
 
