@@ -4,6 +4,7 @@ import server/store
 import ./camera_test { Report, Run, Test }
 import ./component { Component, Withdrawal }
 import ./equipment { Kind, Rig, Tag, is_part_of, tag_of }
+import ./invariants { nothing_is_shared, withdrawn_is_idle, withdrawn_is_requeued }
 
 pub const max_components = 2_000
 
@@ -86,6 +87,12 @@ pub spec fn State.is_in_use(self, tag: Text) -> Bool {
 
 pub spec fn State.is_relied_on(self, tag: Text) -> Bool {
   any id: Text { @tests.row(id) is some(test) and test.counts_on(tag) }
+}
+
+fn State.has_results_from(self, tag: Tag) -> Bool {
+  claim result == @is_relied_on(tag)
+
+  @tests.count_by(it => it.relies_on, tag) > 0
 }
 
 // Each component of the set is of its kind, is in service, and is in no running test.
@@ -274,7 +281,7 @@ pub State is saved_state.Stored {
     proved require kept_evidence
 
     is_requeued = components.all_changes(before.components, (tag, earlier, later) => {
-      is_relied_on = tests.count_by(it => it.relies_on, tag) > 0
+      is_relied_on = after.has_results_from(tag)
       if later?.standing is some(:withdrawn(_)) {
         return not is_relied_on or later?.requeue_at is not none
       }
@@ -289,5 +296,17 @@ pub State is saved_state.Stored {
       components.size() <= max(max_components, before.components.size()),
       message: "The lab has too many components.",
     )
+
+    // These proofs depend on rows that the change may not have read.
+    if not tx.skips_proof {
+      proved require if nothing_is_shared(before) { nothing_is_shared(after) }
+      proved require if nothing_is_shared(before) and withdrawn_is_idle(before) {
+        withdrawn_is_idle(after)
+      }
+
+      proved require if withdrawn_is_idle(before) and withdrawn_is_requeued(before) {
+        withdrawn_is_requeued(after) and is_requeued
+      }
+    }
   }
 }
