@@ -7,6 +7,7 @@ pub proof fn a_new_lab_is_valid() {
   claim nothing_is_shared(State {})
   claim withdrawn_is_idle(State {})
   claim withdrawn_is_requeued(State {})
+  claim models_are_respected(State {})
 }
 
 // No component is assigned to two running tests.
@@ -36,6 +37,16 @@ pub spec fn withdrawn_is_requeued(state: State) -> Bool {
         and part.standing is :withdrawn(_)
         and state.is_relied_on(tag) {
       part.requeue_at is not none
+    }
+  }
+}
+
+// Every run of a test, reported or running, has the models that the test names.
+pub spec fn models_are_respected(state: State) -> Bool {
+  every id: Text {
+    if state.tests.row(id) is some(test) {
+      state.has_run_on_its_models(test)
+        and if test.running is some(run) { state.has_models(run.rig, test.models) }
     }
   }
 }

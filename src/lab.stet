@@ -2,7 +2,7 @@
 import error
 import ./camera_test { Assignment, Person, Purpose, Report, Run, Status, Test }
 import ./component { Component, Withdrawal }
-import ./diagnosis { Trial }
+import ./diagnosis { Step, Trial }
 import ./dispatch { Item, Stock }
 import ./equipment { Rig, Tag }
 import ./state { State, convicts, has_in_order, is_on_record }
@@ -39,6 +39,9 @@ pub fn start_run(edit state: State, run_id: Str, operator: Person, now: Moment) 
       and (old state).is_free(run.rig)
       and (old state).tests.row(id) is some(test)
       and test.calls_for(run.rig, run.purpose)
+      and if (old state).has_run_on_its_models(test) {
+        (old state).has_models(run.rig, test.models)
+      }
   }
 
   (id, rig, purpose) = try next_to_run(state)
@@ -55,6 +58,10 @@ fn next_to_run(state: State) -> (Text, Rig, Purpose)? {
     state.tests.row(id) is some(test) and test.calls_for(rig, purpose)
   }
 
+  claim if result is some((id, rig, _)) and state.tests.row(id) is some(test) {
+    if state.has_run_on_its_models(test) { state.has_models(rig, test.models) }
+  }
+
   var available = stock(state), is_holding = false
   spec at_first = available
   for row in state.tests.all_with_key(it => it.status, Status.queued.name) {
@@ -62,6 +69,7 @@ fn next_to_run(state: State) -> (Text, Rig, Purpose)? {
 
     test = row.value()
     :unsettled(step) = test.finding() else panic("a queued test is unsettled")
+    proof retry_has_models(state, test, step)
     match available.offer(step, test.models) {
       :ready(rig) => return (row.key(), rig, camera_test.purpose_of(step))
       :lacks(_) => {}
@@ -74,6 +82,19 @@ fn next_to_run(state: State) -> (Text, Rig, Purpose)? {
   }
 
   none
+}
+
+// A retry names only components from earlier runs, so it has the right models if those had.
+proof fn retry_has_models(state: State, test: Test, step: Step) {
+  require test.finding() == :unsettled(step)
+  claim if state.has_run_on_its_models(test)
+      and step is :exchange_all(rig, _) | :exchange_one(rig) | :put_back(rig) {
+    state.has_models(rig, test.models)
+  }
+
+  if state.has_run_on_its_models(test) {
+    prove every trial in test.trials() { state.has_models(trial.rig, test.models) }
+  }
 }
 
 pub fn stock(state: State) -> Stock {

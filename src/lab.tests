@@ -75,6 +75,11 @@ fn World.expect_rules_hold(self) {
       expect failed.any(a => failed.any(b => not a.has_any(b)))
     }
 
+    for rig in test.runs.map(run => run.assignment.rig) {
+      model = @state.components.get(rig.body)?.model
+      expect test.models.body is none or test.models.body == model
+    }
+
     if test.status() is :passed { expect failed.is_empty() and not counted.is_empty() }
     for tag in @withdrawn() {
       expect not counted.any(run => parts(run.assignment.rig).has(tag))

@@ -3,8 +3,10 @@ import server/saved_state { Tx }
 import server/store
 import ./camera_test { Report, Run, Test }
 import ./component { Component, Withdrawal }
-import ./equipment { Kind, Rig, Tag, is_part_of, tag_of }
-import ./invariants { nothing_is_shared, withdrawn_is_idle, withdrawn_is_requeued }
+import ./equipment { Kind, Models, Rig, Tag, allows_model, is_part_of, tag_of }
+import ./invariants {
+  models_are_respected, nothing_is_shared, withdrawn_is_idle, withdrawn_is_requeued,
+}
 
 pub const max_components = 2_000
 
@@ -103,6 +105,16 @@ pub spec fn State.is_free(self, rig: Rig) -> Bool {
       and part.standing is :in_service
       and not @is_in_use(tag_of(rig, kind))
   }
+}
+
+pub spec fn State.has_models(self, rig: Rig, models: Models) -> Bool {
+  every kind in Kind.all {
+    @components.row(tag_of(rig, kind)) is some(part) and allows_model(models, kind, part.model)
+  }
+}
+
+pub spec fn State.has_run_on_its_models(self, test: Test) -> Bool {
+  every run in test.runs { @has_models(run.assignment.rig, test.models) }
 }
 
 // The test is as it was, except that some runs may be discarded for components that are withdrawn.
@@ -307,6 +319,8 @@ pub State is saved_state.Stored {
       proved require if withdrawn_is_idle(before) and withdrawn_is_requeued(before) {
         withdrawn_is_requeued(after) and is_requeued
       }
+
+      proved require if models_are_respected(before) { models_are_respected(after) }
     }
   }
 }
