@@ -94,7 +94,8 @@ pub fn Test.status(self) -> Status {
   }
 
   claim (result is :running) == (@running is not none)
-  claim if result is :queued { not @is_canceled }
+  claim (result is :queued)
+    == (@running is none and not @is_canceled and @finding() is :unsettled(_))
 
   if @running is not none { return :running }
   if @is_canceled { return :canceled }

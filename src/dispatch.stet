@@ -163,7 +163,7 @@ spec fn Item.is_spare(self, failed: Rig, models: Models) -> Bool {
     and allows_model(models, @kind, @model)
 }
 
-spec fn Stock.can_equip(self, step: Step, models: Models) -> Bool {
+pub spec fn Stock.can_equip(self, step: Step, models: Models) -> Bool {
   match step {
     :first_run => every kind in Kind.all {
       any tag, item in @items {

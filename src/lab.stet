@@ -44,6 +44,11 @@ pub fn start_run(edit state: State, run_id: Str, operator: Person, now: Moment) 
       }
   }
 
+  // The oldest queued test always starts if its equipment is free.
+  claim every id: Text {
+    if is_ready_and_oldest(old state, id) { result == id }
+  }
+
   (id, rig, purpose) = try next_to_run(state)
   _ = state.tests.update(id, test => {
     test.running = Assignment { id: run_id, rig, purpose, operator, claimed_at: now }
@@ -62,10 +67,19 @@ fn next_to_run(state: State) -> (Text, Rig, Purpose)? {
     if state.has_run_on_its_models(test) { state.has_models(rig, test.models) }
   }
 
+  claim every id: Text {
+    if is_ready_and_oldest(state, id) { result is some((chosen, _, _)) and chosen == id }
+  }
+
   var available = stock(state), is_holding = false
   spec at_first = available
   for row in state.tests.all_with_key(it => it.status, Status.queued.name) {
     invariant available.is_held_from(at_first)
+    invariant every id: Text {
+      if is_ready_and_oldest(state, id) {
+        _rest.rows_left().has(id) and identical(available, at_first)
+      }
+    }
 
     test = row.value()
     :unsettled(step) = test.finding() else panic("a queued test is unsettled")
@@ -82,6 +96,16 @@ fn next_to_run(state: State) -> (Text, Rig, Purpose)? {
   }
 
   none
+}
+
+spec fn is_ready_and_oldest(state: State, id: Text) -> Bool {
+  state.tests.row(id) is some(test)
+    and test.status() is :queued
+    and test.finding() is :unsettled(step)
+    and stock(state).can_equip(step, test.models)
+    and every other: Text {
+      if state.tests.row(other)?.status() == :queued { id <= other }
+    }
 }
 
 // A retry names only components from earlier runs, so it has the right models if those had.
