@@ -64,8 +64,8 @@ pub fn Rig.replacing(self, kind: Kind, tag: Tag) -> Rig {
   }
 }
 
-// Claims use these terms, and never the methods above, so that a slip in a method can't change a
-// claim along with the code.
+// Claims rest on these terms, which the code never calls, so that a slip in a method above can't
+// change a claim along with the code.
 
 pub spec fn tag_of(rig: Rig, kind: Kind) -> Tag {
   match kind {

@@ -198,14 +198,17 @@ pub fn record(edit state: State, test_id: Str, report: Report) {
     if state.tests.row(id) is some(later) { state.justifies_discards(before.tests.row(id), later) }
   }
 
-  // The component that it convicts is withdrawn, and every other keeps its standing.
+  // The component that it convicts is withdrawn, with a batch due if it has results left to
+  // requeue. Every other keeps its standing.
   claim every tag: Tag {
     if was is some(earlier) and culprit(before, earlier, report) == tag {
       state.components.row(tag)?.standing is some(:withdrawn(why))
         and convicts(why, tag)
         and is_on_record(why, before, state)
+        and (state.components.row(tag)?.requeue_at is not none) == state.is_relied_on(tag)
     } else {
       state.components.row(tag)?.standing == before.components.row(tag)?.standing
+        and state.components.row(tag)?.requeue_at == before.components.row(tag)?.requeue_at
     }
   }
 
