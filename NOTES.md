@@ -19,6 +19,10 @@
 3. No component is assigned to two running tests.
 4. Withdrawn equipment is never handed out, and the results that depended on it are requeued.
 5. Only the operator who claimed a run reports it, and what they reported is never lost or rewritten.
+6. A run is discarded only for a withdrawn component that it used.
+7. A run is claimed in its operator's own name, on the models that its test names, and isn't altered.
+8. A test keeps the name, firmware and models that it was queued with, and a component its kind and
+   model.
 
 ## Other rules
 - "The same test" is one entry in the queue. Queueing a name again starts with no evidence.

@@ -69,23 +69,60 @@ NOTES.md has the smaller rules, and the open questions.
 
 ## What's proved, and what's tested
 
-**Proved,** for any runs and any equipment:
-- A test's status is `firmware_fault` only if two of its runs that still count failed on sets that
-  share no equipment. Given such runs, the diagnosis always blames the firmware. It says "passed"
-  just when it's given some runs and none failed.
-- The diagnosis convicts a component only if replacing it alone turned a failure into a later pass,
-  and the failing set then failed again.
-- If tests fail just when their set has a broken component, a sound component is never convicted.
-  If only one is broken, the firmware is never blamed.
-- The dispatcher prescribes only components that it's told are free, each as its own kind.
+**Proved of every route and job.** The store also checks these on each change, and saves none that
+breaks one (src/state.stet):
+- No component is in two running tests.
+- A run starts only with one component of each kind, all in service.
+- A component is withdrawn only by a test's failure on a set that it had failed on before, with a
+  pass in between on a set that differed by that component alone. Neither of those earlier runs was
+  discarded, or used equipment that was withdrawn by then.
+- A run is discarded only for a withdrawn component that it used, and never counts again.
+- While a run with a withdrawn component still counts, more requeueing is marked as due, and the
+  component stays withdrawn.
+- A run is claimed in its operator's own name, and only they report it. No claim is altered, and no
+  report is changed or removed.
+- A test keeps its name, firmware and models, and a component its kind and model. Neither is removed.
+
+Two more are proved in the same way, with no check as the server runs: no running test has a
+withdrawn component, and every run has the models that its test names (src/invariants.stet).
+
+**Proved of the verdicts,** for any runs:
+- A test is a `firmware_fault` only if two of its runs that still count failed on sets that share no
+  equipment. Given such runs, the diagnosis always blames the firmware.
+- A test is `passed` only if some run of it still counts, and no failure does.
+- Unless it blames the firmware, the diagnosis asks for a `put_back` whenever replacing one component
+  cured a failure, and that component is in every failure and no pass. If the set that it asks for
+  fails again, it convicts. It's `inconclusive` only if no component is in every failure and no pass.
+- A report withdraws the component that the diagnosis convicts, and no other. The diagnosis is given
+  just the test's runs that aren't discarded and used no withdrawn equipment.
+- If tests fail just when their set has a broken component, the diagnosis never convicts a sound
+  one. If only one is broken, it never blames the firmware.
 - Discarding a component's runs from a test discards all of those, and no others.
 
-**Checked on every change,** which isn't saved if it fails:
-- No component is in two running tests, and a run starts only with equipment that's in service.
-- A withdrawal has a failure and a later pass on record, whose sets differ by that component alone.
-- Requeueing doesn't stop while a run with the withdrawn component still counts.
-- Only the operator who claimed a run reports it, and no report is changed or removed.
+**Proved of the dispatcher,** for any equipment:
+- It's told of just the lab's components, each as free, busy or out of service as it really is.
+- `exchange_one` and `put_back` run on the very set that the diagnosis asked for.
+- The set that it offers for `exchange_all` keeps a component of the failure only if no spare that
+  the test can use is in service.
+- A claim starts the oldest queued test if its equipment is free. For `exchange_all`, that's proved
+  only where each component has a free spare of the same model.
 
-**Only tested:** that retries find a broken component and come to an end, the choice of equipment
-and the order of the queue, the routes and their roles, and what survives crashes, disk faults and
-races. test/run.stet runs the built server with 2,000 components and a full queue.
+**Where the proofs stop:**
+- They take Stet's store on trust, with its indexes and its word for who is signed in.
+- They cover calls that return. They don't rule out a panic, which gets 500 and saves nothing.
+- The four facts in src/invariants.stet (nothing shared, nothing withdrawn in use, requeueing due,
+  the right models) are true of a new lab, and every change keeps them true. Nothing goes over data
+  that an earlier build saved.
+- They don't cover how a request is read, or what a reply shows.
+
+**Checked on every change, but not proved:** the limit of 2,000 components.
+
+**Only tested:**
+- That retries find a broken component and come to an end, and that the requeueing that's due is
+  run and finishes.
+- Which of several free components is chosen, what runs while the oldest test has to wait, and `lacks`.
+- That the routes accept valid requests, their replies and their roles, who may release a run, and
+  the limit on the queue.
+- That each of the store's checks refuses a bad change.
+- What survives crashes, disk faults and races. test/run.stet runs the built server with 2,000
+  components and a full queue.
