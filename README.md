@@ -105,7 +105,7 @@ withdrawn component, and every run has the models that its test names (src/invar
 - The set that it offers for `exchange_all` keeps a component of the failure only if no spare that
   the test can use is in service.
 - A claim starts the oldest queued test if its equipment is free. For `exchange_all`, that's proved
-  only where each component has a free spare of the same model.
+  only where each component has a free spare of the same model, and no retry has exchanged them all.
 
 **Where the proofs stop:**
 - They take Stet's store on trust, with its indexes and its word for who is signed in.
