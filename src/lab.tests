@@ -199,6 +199,27 @@ test "a retry isn't starved by later tests that take turns with its equipment" {
   expect world.start() == id
 }
 
+test "a retry isn't starved because an older test is waiting for other equipment" {
+  var world = World(3)
+  for _ in 0..2 {
+    world.queue("backlog", Models { bench: "B", body: "B", lens: "B", card: "B" })
+  }
+
+  _ = world.start()
+
+  world.queue("focus")
+  id = world.start() else panic("two sets are free")
+  world.report(id, :fail)
+  expect world.start() == id
+  for _ in 0..9 { world.queue("later") }
+
+  later = world.start() else panic("a set is free")
+  world.report(id, :pass)
+  expect world.start() is none
+  world.report(later, :pass)
+  expect world.start() == id
+}
+
 test "a backlog for one busy model doesn't hold up a test for another" {
   var world = World(3)
   for _ in 0..5 { world.queue("backlog", Models { body: "B", lens: "A" }) }
