@@ -1,3 +1,4 @@
+import random
 import server/saved_state
 import ./equipment { Kind, Models }
 import ./diagnosis { Outcome }
@@ -218,6 +219,50 @@ test "a retry isn't starved because an older test is waiting for other equipment
   expect world.start() is none
   world.report(later, :pass)
   expect world.start() == id
+}
+
+// Ends each run that's running now, in a random order, and starts all that can after each.
+fn World.work_one_round(edit self, edit rng: random.Rng, broken: Tag) {
+  while @start() is not none {}
+  var ending = @running()
+  rng.shuffle(edit ending)
+  for id in ending {
+    run = @test(id).running else panic("it's running")
+    @report(id, if parts(run.rig).has(broken) { :fail } else { :pass })
+    while @start() is not none {}
+  }
+}
+
+test "however much else is queued, a broken component is soon withdrawn" (
+  broken_kind: Kind,
+  broken_number: Number,
+  has_backlog: Bool,
+  seed: u64,
+) {
+  set_time_limit(120s)
+  var world = World(0), rng = random.new(seed)
+  for kind in Kind.all {
+    for number in 1..=5 {
+      model = if number == 5 { "X" } else if rng.below(2) == 0 { "A" } else { "B" }
+      world.state.components.insert(tag_of(kind, number), component.Component { kind, model })
+    }
+  }
+
+  // After the first run come at most six retries, and each may wait a round for its equipment.
+  rounds = 1 + 6 * 2
+  if has_backlog {
+    fifth_set = Models { bench: "X", body: "X", lens: "X", card: "X" }
+    for _ in 0..=rounds { world.queue("backlog", fifth_set) }
+  }
+
+  broken = tag_of(broken_kind, broken_number)
+  for _ in 0..5 { world.queue("first") }
+  for _ in 0..rounds {
+    for _ in 0..5 { world.queue("later") }
+    world.work_one_round(edit rng, broken)
+  }
+
+  expect world.withdrawn() == [broken]
 }
 
 test "a backlog for one busy model doesn't hold up a test for another" {
