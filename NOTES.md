@@ -34,8 +34,9 @@
 - A withdrawal requeues 200 tests at once, and any others in the next few seconds. Until then those
   show their old verdicts, and the component shows `is_requeueing` and can't be returned.
 - A retry, a released test and a requeued test all keep their places in the queue.
-- A test that can't run is passed over. The oldest one that's waiting for busy equipment keeps the
-  particular components that it needs from later tests.
+- A test that can't run is passed over. An `exchange_one` or `put_back` that's waiting for busy
+  equipment keeps the rest of its set from later tests. The oldest waiting first run, and the oldest
+  waiting `exchange_all`, also keep the particular components that they need.
 - First runs take the equipment that has rested longest. `exchange_all` takes what passed most
   recently, and waits for the same model as the one that failed if the lab has another in service.
 - If some kind has no spare, `exchange_all` exchanges the rest. If that fails too, the test stays

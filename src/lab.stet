@@ -71,7 +71,7 @@ fn next_to_run(state: State) -> (Text, Rig, Purpose)? {
     if is_ready_and_oldest(state, id) { result is some((chosen, _, _)) and chosen == id }
   }
 
-  var available = stock(state), is_holding = false
+  var available = stock(state), waiting = Set<Purpose>()
   spec at_first = available
   for row in state.tests.all_with_key(it => it.status, Status.queued.name) {
     invariant available.is_held_from(at_first)
@@ -84,13 +84,15 @@ fn next_to_run(state: State) -> (Text, Rig, Purpose)? {
     test = row.value()
     :unsettled(step) = test.finding() else panic("a queued test is unsettled")
     proof retry_has_models(state, test, step)
+    purpose = camera_test.purpose_of(step)
     match available.offer(step, test.models) {
-      :ready(rig) => return (row.key(), rig, camera_test.purpose_of(step))
+      :ready(rig) => return (row.key(), rig, purpose)
       :lacks(_) => {}
-      // Only the oldest waiting test holds anything, or a backlog would idle the whole lab.
-      :wait => if not is_holding {
-        available.hold(step, test.models)
-        is_holding = true
+      // An exact set is always held. Other runs could each hold a different set, and a backlog of
+      // them would idle the whole lab, so only the oldest for each purpose holds one.
+      :wait => {
+        is_oldest = waiting.add(purpose)
+        if is_oldest or purpose is :exchange_one | :put_back { available.hold(step, test.models) }
       }
     }
   }

@@ -273,6 +273,19 @@ test "a backlog for one busy model doesn't hold up a test for another" {
   expect world.start() is some(id) and world.test(id).name == "other"
 }
 
+test "failures that wait for one busy spare don't hold up a test for another model" {
+  var world = World(4)
+  world.queue("soak", Models { body: "B" })
+  _ = world.start()
+  for _ in 0..5 {
+    world.queue("bug", Models { body: "B" })
+    world.report(world.start() else panic("the other body of that model is free"), :fail)
+  }
+
+  world.queue("other", Models { body: "A" })
+  expect world.start() is some(id) and world.test(id).name == "other"
+}
+
 test "a long history is requeued in batches, and nothing is concluded from it meanwhile" {
   var world = World(2)
   for _ in 0..2 {
