@@ -326,3 +326,25 @@ test "a long history is requeued in batches, and nothing is concluded from it me
   expect world.state.tests.count_by(it => it.status, "queued") == 2 * requeue_batch + 2
   world.change((state, _, _) => return_to_service(edit state, "BENCH-1"))
 }
+
+test "a withdrawal that requeues a long history leaves room for new tests" {
+  set_time_limit(120s)
+  var world = World(2)
+  world.queue("old")
+  id = world.start() else panic("the lab is idle")
+  world.report(id, :pass)
+  for i in 0..max_queued { world.state.tests.insert("copy-{i}", world.test(id)) }
+
+  for _ in 0..2 { world.queue("focus") }
+  while world.withdrawn().is_empty() {
+    next = world.start() else panic("the lab is idle")
+    world.report(next, if world.test(next).running?.rig.body == "BODY-1" { :fail } else { :pass })
+  }
+
+  while world.state.components.get("BODY-1")?.requeue_at is not none {
+    world.change((state, _, now) => requeue_some(edit state, "BODY-1", now))
+  }
+
+  expect world.state.tests.count_by(it => it.status, "queued") == max_queued + 1
+  world.queue("new")
+}
