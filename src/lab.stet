@@ -13,8 +13,8 @@ pub const max_queued = 10_000
 // How many tests one change requeues. Everyone else's changes wait for it.
 const requeue_batch = 200
 
-pub fn queue(edit state: State, id: Str, take test: Test) {
-  if state.tests.count_by(it => it.status, Status.queued.name) >= max_queued {
+pub fn queue(edit state: State, id: Str, take test: Test, limit: Int = max_queued) {
+  if state.tests.count_by(it => it.status, Status.queued.name) >= limit {
     fail error.conflict("The queue is full.", code: "queue_full")
   }
 

@@ -106,6 +106,20 @@ fn was_cured_without(tag: Tag, runs: [Run]) -> Bool {
   false
 }
 
+// The queue's room is used up by the tests that engineers have added and nobody has run, and by
+// nothing that the service does itself.
+fn World.expect_only_new_tests_take_room(self) {
+  used = @state.tests.all().values().count(test => {
+    test.runs.is_empty() and test.running is none and not test.is_canceled
+  })
+
+  var state = copy @state
+  queued_at = Moment.epoch()
+  next = Test { name: "next", firmware: "1.0", models: Models {}, queued_by: ito, queued_at }
+  expect queue(edit state, "next", next, limit: used) fails error.Error { status: 409, .. }
+  queue(edit state, "next", next, limit: used + 1)
+}
+
 type Number = Int where 1 <= it <= 4
 
 type Event =
@@ -169,6 +183,7 @@ test "the rules hold whatever people do, in whatever order" (events: [Event; 24]
     }
 
     world.expect_rules_hold()
+    world.expect_only_new_tests_take_room()
   }
 }
 
