@@ -49,5 +49,6 @@
   admin can remove anyone but themselves.
 - A tag is 1 to 40 capital letters, digits or hyphens. A model has up to 80 characters, a test's name
   or firmware 200, and remarks 2,000. Models and firmware are compared exactly as they're spelled.
-- The lab has at most 2,000 components. A new test gets 409 while 10,000 are queued. Neither
-  components nor tests are ever deleted.
+- The lab has at most 2,000 components. Neither components nor tests are ever deleted.
+- A new test gets 409 while 10,000 that have never been run are queued. Retries and requeued tests
+  don't count toward that.

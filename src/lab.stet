@@ -7,14 +7,14 @@ import ./dispatch { Item, Stock }
 import ./equipment { Rig, Tag }
 import ./state { State, convicts, has_in_order, is_on_record }
 
-// This only limits new tests. A retry or a requeued test always has room.
+// This only limits and counts new tests, since one withdrawal can requeue any number of others.
 pub const max_queued = 10_000
 
 // How many tests one change requeues. Everyone else's changes wait for it.
 const requeue_batch = 200
 
 pub fn queue(edit state: State, id: Str, take test: Test, limit: Int = max_queued) {
-  if state.tests.count_by(it => it.status, Status.queued.name) >= limit {
+  if state.tests.count_by(it => it.status_if_new, Status.queued.name) >= limit {
     fail error.conflict("The queue is full.", code: "queue_full")
   }
 

@@ -12,6 +12,7 @@ pub const max_components = 2_000
 
 pub data TestIndexes {
   status: store.Index<Text>,
+  status_if_new: store.Index<Text>,  // A test is new until a run of it is reported.
   firmware: store.Index<Text>,
   firmware_and_status: store.Index<(Text, Text)>,
   running_run: store.Index<Text>,
@@ -39,6 +40,7 @@ pub TestIndexes is store.Indexes<Text, Test> {
 
     status = test.status()
     @status.add(status.name)
+    if test.runs.is_empty() { @status_if_new.add(status.name) }
     @firmware.add(test.firmware)
     @firmware_and_status.add((test.firmware, status.name))
     relied_on = test.relies_on()
