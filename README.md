@@ -88,7 +88,7 @@ withdrawn component, and every run has the models that its test names (src/invar
 
 **Proved of the verdicts,** for any runs:
 - A test is a `firmware_fault` only if two of its runs that still count failed on sets that share no
-  equipment. Given such runs, the diagnosis always blames the firmware.
+  equipment. Given such runs it always is, unless it's running or canceled.
 - A test is `passed` only if some run of it still counts, and no failure does.
 - Unless it blames the firmware, the diagnosis asks for a `put_back` whenever replacing one component
   cured a failure, and that component is in every failure and no pass. If the set that it asks for
@@ -121,8 +121,8 @@ withdrawn component, and every run has the models that its test names (src/invar
 - That retries find a broken component and come to an end, and that the requeueing that's due is
   run and finishes.
 - Which of several free components is chosen, what runs while the oldest test has to wait, and `lacks`.
-- That the routes accept valid requests, their replies and their roles, who may release a run, and
-  the limit on the queue.
+- That the routes accept valid requests, their replies and their roles, who may release a run, which
+  tests may be canceled, and the limit on the queue.
 - That each of the store's checks refuses a bad change.
 - What survives crashes, disk faults and races. test/run.stet runs the built server with 2,000
   components and a full queue.

@@ -93,6 +93,13 @@ pub fn Test.status(self) -> Status {
       and every run in @runs { not @has_counted_failure(run) }
   }
 
+  // A fault is never hidden behind another verdict.
+  claim if @running is none and not @is_canceled and @has_failed_apart() {
+    result is :firmware_fault
+  }
+
+  claim if result is :inconclusive { @finding() is :inconclusive }
+  claim if result is :canceled { @is_canceled }
   claim (result is :running) == (@running is not none)
   claim (result is :queued)
     == (@running is none and not @is_canceled and @finding() is :unsettled(_))
@@ -122,6 +129,14 @@ pub fn Test.fault_evidence(self) -> (Run, Run)? {
 
 spec fn Test.has_counted_failure(self, run: Run) -> Bool {
   @runs.has(run) and run.discarded_for is none and run.report.outcome is :fail
+}
+
+spec fn Test.has_failed_apart(self) -> Bool {
+  any one in @runs {
+    @has_counted_failure(one) and any other in @runs {
+      @has_counted_failure(other) and are_apart(one.assignment.rig, other.assignment.rig)
+    }
+  }
 }
 
 // Stops counting the runs that used a component. If the verdict rested on them, the test is queued

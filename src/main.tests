@@ -224,6 +224,7 @@ test "firmware that fails on two separate sets is reported, with both runs" with
     expect run_once(operator, "fail").text_at("status") == "queued"
     expect engineer.get("/faults").int_at("items.size") == 0
     expect run_once(operator, "fail").text_at("status") == "firmware_fault"
+    expect engineer.post("/tests/{id}/cancel", "").status() == 409
 
     faults = engineer.get("/faults?firmware=1.0")
     expect faults.text_at("items.0.test_id") == id
