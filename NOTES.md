@@ -1,17 +1,29 @@
 # Notes
 
 ## Open questions
+- **May a component be withdrawn when its replacement was another model?** Here it may, if no other
+  of its model is in service. So firmware that only fails on that model costs a sound component, and
+  the test ends as `passed`, unless it names the model. It could wait for a twin instead, but a
+  broken component with no twin would then never be withdrawn.
 - **Is the bench itself equipment?** The spec swaps benches between retries, so here a set has four
   components: a bench, a body, a lens and a card. Two sets on one bench share equipment, so a lab
   with one bench can never blame firmware.
 - **Which results depended on a withdrawn component?** Here it's every run that used it, passes
   included, however old, since nobody knows when the fault began. In a lab with a long history, that
-  requeues tests of firmware that nobody cares about any more.
+  requeues tests of firmware that nobody cares about any more, and they go ahead of all new ones.
+- **Should a test run again when its failures are discarded, but a pass is left?** Here it has
+  passed, even if it was `inconclusive` and the withdrawn component was convicted by another test.
 - **Is one cure enough to withdraw a component?** The spec only says that it's needed. Here the
   failure also has to return when the component is put back. That costs a run, and spares sound
-  equipment from most flaky tests, though not from all.
+  equipment from most flaky tests, though not from all. If a test fails one time in ten by itself,
+  about one in eleven of its first failures ends in a withdrawal, and the test as `passed`.
 - **May equipment leave the lab without being withdrawn?** Here an admin can park a component that's
   lost or on loan, or it would be prescribed for ever. Parking accuses nothing and requeues nothing.
+- **Should a retry find a way around parked equipment?** Here it waits, even if a third set could
+  stand in, or the equipment in service could make a set that shares nothing with a later failure.
+- **May equipment stand idle for a retry?** Here it's kept for one, so that broken equipment is found
+  soon. That slows a lab with many flaky tests, and a forgotten claim can idle several sets until an
+  admin releases it. Removing an operator doesn't release their claims.
 
 ## Rules that must always hold
 1. Firmware is blamed only after the same test fails on two sets that share no equipment.

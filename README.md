@@ -120,7 +120,8 @@ withdrawn component, and every run has the models that its test names (src/invar
 **Only tested:**
 - That retries find a broken component and come to an end, and that the requeueing that's due is
   run and finishes.
-- Which of several free components is chosen, what runs while the oldest test has to wait, and `lacks`.
+- Which of several free components is chosen, what runs while the oldest test has to wait, that later
+  tests don't starve a retry, and `lacks`.
 - That the routes accept valid requests, their replies and their roles, who may release a run, which
   tests may be canceled, and the limit on the queue.
 - That each of the store's checks refuses a bad change.
