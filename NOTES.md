@@ -5,25 +5,10 @@
   of its model is in service. So firmware that only fails on that model costs a sound component, and
   the test ends as `passed`, unless it names the model. It could wait for a twin instead, but a
   broken component with no twin would then never be withdrawn.
-- **Is the bench itself equipment?** The spec swaps benches between retries, so here a set has four
-  components: a bench, a body, a lens and a card. Two sets on one bench share equipment, so a lab
-  with one bench can never blame firmware.
-- **Which results depended on a withdrawn component?** Here it's every run that used it, passes
-  included, however old, since nobody knows when the fault began. In a lab with a long history, that
-  requeues tests of firmware that nobody cares about any more, and they go ahead of all new ones.
-- **Should a test run again when its failures are discarded, but a pass is left?** Here it has
-  passed, even if it was `inconclusive` and the withdrawn component was convicted by another test.
 - **Is one cure enough to withdraw a component?** The spec only says that it's needed. Here the
   failure also has to return when the component is put back. That costs a run, and spares sound
   equipment from most flaky tests, though not from all. If a test fails one time in ten by itself,
   about one in eleven of its first failures ends in a withdrawal, and the test as `passed`.
-- **May equipment leave the lab without being withdrawn?** Here an admin can park a component that's
-  lost or on loan, or it would be prescribed for ever. Parking accuses nothing and requeues nothing.
-- **Should a retry find a way around parked equipment?** Here it waits, even if a third set could
-  stand in, or the equipment in service could make a set that shares nothing with a later failure.
-- **May equipment stand idle for a retry?** Here it's kept for one, so that broken equipment is found
-  soon. That slows a lab with many flaky tests, and a forgotten claim can idle several sets until an
-  admin releases it. Removing an operator doesn't release their claims.
 
 ## Rules that must always hold
 1. Firmware is blamed only after the same test fails on two sets that share no equipment.
@@ -37,23 +22,33 @@
    model.
 
 ## Other rules
+- The bench is equipment. Two sets on one bench share it, so a lab with one bench can never blame
+  firmware.
 - "The same test" is one entry in the queue. Queueing a name again starts with no evidence.
 - A component that has passed a test isn't withdrawn on that test's evidence.
+- A withdrawal discards every run with the component, passes included, however old.
 - A test is judged by its runs that aren't discarded. So a withdrawal can take back the blame on
-  firmware, and a test with only passes left has passed, and isn't run again.
+  firmware, and a test with only passes left has passed, even if it was `inconclusive`.
+- A test with only passes left isn't run again.
 - A withdrawal stands until an admin returns the component, even if its evidence is later discarded.
   Discarded runs stay discarded after that.
 - A withdrawal requeues 200 tests at once, and any others in the next few seconds. Until then those
   show their old verdicts, and the component shows `is_requeueing` and can't be returned.
-- A retry, a released test and a requeued test all keep their places in the queue.
+- A retry, a released test and a requeued test all keep their places in the queue, so requeued
+  history goes ahead of new tests.
 - A test that can't run is passed over. An `exchange_one` or `put_back` that's waiting for busy
   equipment keeps the rest of its set from later tests. The oldest waiting first run, and the oldest
   waiting `exchange_all`, also keep the particular components that they need.
+- Equipment may stand idle for a retry, so a forgotten claim can idle several sets until an admin
+  releases it.
 - First runs take the equipment that has rested longest. `exchange_all` takes what passed most
   recently, and waits for the same model as the one that failed if the lab has another in service.
 - If some kind has no spare, `exchange_all` exchanges the rest. If that fails too, the test stays
   queued until there's a spare.
-- A retry that needs a parked component waits for it. An engineer can cancel the test instead.
+- An admin can park a component that's lost or on loan. That accuses nothing and requeues nothing.
+- A retry that needs a parked component waits for it, even if other equipment could stand in. An
+  engineer can cancel the test instead.
+- An operator may hold many claims, and they outlast the operator's removal.
 - A claim never expires, since its equipment may still be on the bench. A released run leaves no
   record, and one that has been reported or released gets 404.
 - Everyone who is signed in sees all tests and equipment, and any engineer may cancel any test.
