@@ -199,6 +199,17 @@ test "in a busy lab, just the broken component and the real bug are blamed" {
   }
 }
 
+test "a hundred tests that fail three times in ten leave nearly all of the equipment in service" {
+  var world = World(6), rng = random.new(1)
+  for _ in 0..100 { world.queue("flaky") }
+  while world.start() is some(id) {
+    world.report(id, if rng.below(10) < 3 { :fail } else { :pass })
+  }
+
+  expect world.withdrawn().size <= 2
+  expect world.state.tests.count_by(it => it.status, "queued") == 0
+}
+
 test "a retry isn't starved by later tests that take turns with its equipment" {
   var world = World(2)
   world.queue("focus")

@@ -254,6 +254,97 @@ test "a failure that never returns leaves the test inconclusive" with scenarios 
   })
 }
 
+// Claims the next run, which has to have this purpose and set, and reports this outcome. "2111" is
+// BENCH-2, BODY-1, LENS-1 and CARD-1.
+fn run_on(operator: TestClient, purpose: Str, numbers: Str, outcome: Str) {
+  run = operator.post("/runs", "")
+  expect run.text_at("purpose") == purpose
+  for i, kind in kinds {
+    expect run.text_at("equipment.{kind}") == "{kind.upper_ascii()}-{numbers[i..i + 1]}"
+  }
+
+  expect report(operator, run, outcome).status() == 200
+}
+
+fn withdrawn_count(client: TestClient) -> Int {
+  client.get("/components?standing=withdrawn").int_at("items.size")
+}
+
+fn swap_bench_once(operator: TestClient) {
+  run_on(operator, "first_run", "1111", "fail")
+  run_on(operator, "exchange_all", "2222", "pass")
+  run_on(operator, "exchange_one", "2111", "pass")
+  run_on(operator, "put_back", "1111", "fail")
+}
+
+test "a component is withdrawn only once the swap has worked three times" with scenarios {
+  with_server(() => {
+    People { engineer, operator, .. } = open_lab(2)
+    id = queue(engineer, "focus")
+    swap_bench_once(operator)
+    for _ in 0..2 {
+      expect engineer.get("/tests/{id}").text_at("status") == "queued"
+      run_on(operator, "exchange_one", "2111", "pass")
+      expect withdrawn_count(engineer) == 0
+      run_on(operator, "put_back", "1111", "fail")
+    }
+
+    (shown, bench) = (engineer.get("/tests/{id}"), engineer.get("/components/BENCH-1"))
+    expect shown.text_at("status") == "passed" and not shown.contains("unverified")
+    expect bench.text_at("standing") == "withdrawn" and bench.int_at("evidence.size") == 7
+    for i, run in [0, 2, 3, 4, 5, 6, 7] {
+      expect bench.text_at("evidence.{i}.id") == shown.text_at("runs.{run}.id")
+    }
+  })
+}
+
+test "if the last put_back passes, the test is inconclusive" with scenarios {
+  with_server(() => {
+    People { engineer, operator, .. } = open_lab(2)
+    id = queue(engineer, "focus")
+    swap_bench_once(operator)
+    for outcome in ["fail", "pass"] {
+      run_on(operator, "exchange_one", "2111", "pass")
+      run_on(operator, "put_back", "1111", outcome)
+    }
+
+    shown = engineer.get("/tests/{id}")
+    expect shown.text_at("status") == "inconclusive" and not shown.contains("unverified")
+    expect withdrawn_count(engineer) == 0 and not shown.contains("discarded_for")
+    expect operator.post("/runs", "").status() == 204
+  })
+}
+
+test "if the set that passed fails in a repeat, the test is inconclusive at once" with scenarios {
+  with_server(() => {
+    People { engineer, operator, .. } = open_lab(2)
+    id = queue(engineer, "focus")
+    swap_bench_once(operator)
+    run_on(operator, "exchange_one", "2111", "fail")
+    expect engineer.get("/tests/{id}").text_at("status") == "inconclusive"
+    expect withdrawn_count(engineer) == 0
+  })
+}
+
+test "a repeat that fails apart from an earlier failure blames the firmware" with scenarios {
+  with_server(() => {
+    People { engineer, operator, .. } = open_lab(2)
+    id = queue(engineer, "focus")
+    run_on(operator, "first_run", "1111", "fail")
+    run_on(operator, "exchange_all", "2222", "pass")
+    for numbers in ["2111", "2211", "2221"] { run_on(operator, "exchange_one", numbers, "fail") }
+    run_on(operator, "exchange_one", "2222", "pass")
+    run_on(operator, "put_back", "2221", "fail")
+    run_on(operator, "exchange_one", "2222", "fail")
+
+    (shown, faults) = (engineer.get("/tests/{id}"), engineer.get("/faults"))
+    expect shown.text_at("status") == "firmware_fault" and withdrawn_count(engineer) == 0
+    for i, run in [0, 7] {
+      expect faults.text_at("items.0.evidence.{i}.id") == shown.text_at("runs.{run}.id")
+    }
+  })
+}
+
 // Works through the queue, failing each run that has a broken component, or whose test finds a bug.
 fn work(operator: TestClient, broken: [Text], finds_bug: Str = "") {
   loop {
