@@ -89,21 +89,27 @@ fn World.expect_rules_hold(self) {
 
   for tag in @withdrawn() {
     expect not in_use.has(tag)
-    expect tests.any(test => was_cured_without(tag, test.runs))
+    expect tests.any(test => was_cured_three_times_without(tag, test.runs))
   }
 }
 
-fn was_cured_without(tag: Tag, runs: [Run]) -> Bool {
-  for at, failure in runs {
-    for pass in runs[at..] {
-      taken_out = parts(failure.assignment.rig).difference(parts(pass.assignment.rig)).keys()
-      if failure.report.outcome is :fail and pass.report.outcome is :pass and taken_out == [tag] {
-        return true
-      }
-    }
+fn was_cured_three_times_without(tag: Tag, runs: [Run]) -> Bool {
+  rigs = runs.map(run => run.assignment.rig)
+  rigs.any(failing => rigs.any(passing => {
+    parts(failing).difference(parts(passing)).keys() == [tag]
+      and count_turns(runs, failing, passing) >= 7
+  }))
+}
+
+// How far the runs go through a failure on one set, a pass on the other, a failure again and so on.
+fn count_turns(runs: [Run], failing: Rig, passing: Rig) -> Int {
+  var turns = 0
+  for run in runs {
+    due = if turns % 2 == 0 { (failing, Outcome.fail) } else { (passing, Outcome.pass) }
+    if (run.assignment.rig, run.report.outcome) == due { turns += 1 }
   }
 
-  false
+  turns
 }
 
 // The queue's room is used up by the tests that engineers have added and nobody has run, and by
@@ -208,6 +214,26 @@ test "a hundred tests that fail three times in ten leave nearly all of the equip
 
   expect world.withdrawn().size <= 2
   expect world.state.tests.count_by(it => it.status, "queued") == 0
+}
+
+// Follows both outcomes of every run from here on, and returns how likely it is that something is
+// withdrawn if each run fails with this chance.
+fn World.chance_of_withdrawal(take self, failure_chance: F64) -> F64 {
+  @expect_rules_hold()
+  if not @withdrawn().is_empty() { return 1.0 }
+  id = @start() else return 0.0
+
+  var if_failed = copy self
+  if_failed.report(id, :fail)
+  @report(id, :pass)
+  failure_chance * if_failed.chance_of_withdrawal(failure_chance)
+    + (1.0 - failure_chance) * @chance_of_withdrawal(failure_chance)
+}
+
+test "however often tests fail by chance, fewer than one in a hundred costs a component" {
+  var world = World(each(2, 3))
+  world.queue("flaky")
+  expect world.chance_of_withdrawal(F64(each(1..20)) / 20.0) < 0.01
 }
 
 test "a retry isn't starved by later tests that take turns with its equipment" {
