@@ -5,14 +5,11 @@
   of its model is in service. So firmware that only fails on that model costs a sound component, and
   the test ends as `passed`, unless it names the model. It could wait for a twin instead, but a
   broken component with no twin would then never be withdrawn.
-- **Is one cure enough to withdraw a component?** The spec only says that it's needed. Here the
-  failure also has to return when the component is put back. That costs a run, and spares sound
-  equipment from most flaky tests, though not from all. If a test fails one time in ten by itself,
-  about one in eleven of its first failures ends in a withdrawal, and the test as `passed`.
 
 ## Rules that must always hold
 1. Firmware is blamed only after the same test fails on two sets that share no equipment.
-2. A component is withdrawn only when replacing it alone turned a failure into a pass.
+2. A component is withdrawn only after replacing it alone turned the same test's failure into a pass
+   three times, and the failure returned each time.
 3. No component is assigned to two running tests.
 4. Withdrawn equipment is never handed out, and the results that depended on it are requeued.
 5. Only the operator who claimed a run reports it, and what they reported is never lost or rewritten.
@@ -26,6 +23,8 @@
   firmware.
 - "The same test" is one entry in the queue. Queueing a name again starts with no evidence.
 - A component that has passed a test isn't withdrawn on that test's evidence.
+- A withdrawal's evidence is the test's last seven runs that count on the two sets. One from before
+  the swap had to work three times stands, with its three runs.
 - A withdrawal discards every run with the component, passes included, however old.
 - A test is judged by its runs that aren't discarded. So a withdrawal can take back the blame on
   firmware, and a test with only passes left has passed, even if it was `inconclusive`.

@@ -8,10 +8,19 @@ set of one bench, body, lens and card, and report a pass or a failure. After a f
    there too, it's a **`firmware_fault`**, and the two runs are the evidence.
 2. If it passes, that set's components are moved into the failing set one after another, until the
    test passes (`exchange_one`).
-3. The component that came out last is put back (`put_back`). If the failure returns, it's
-   **withdrawn**. Every run that used it is discarded, and tests left without a verdict are requeued.
-4. If no one component explains the runs, as when a failure never returns, the test is
-   **`inconclusive`**.
+3. The component that came out last is put back (`put_back`). If the failure returns, the set that
+   passed runs again (`exchange_one`), and then the failing set (`put_back`).
+4. Once the runs on those two sets have gone fail, pass, fail, pass, fail, pass, fail, the component
+   is **withdrawn**, with those seven as its evidence. Every run that used it is discarded, and tests
+   left without a verdict are requeued.
+5. If no one component explains the runs, as when a repeat has any other outcome, the test is
+   **`inconclusive`**. But it's a `firmware_fault` whenever two of its failures share no equipment.
+
+## Limits
+
+- Chance can still, rarely, withdraw a sound component, and equipment that only fails now and then is
+  seldom withdrawn.
+- A broken part in each of two sets can get the firmware blamed.
 
 ## Running it
 
@@ -73,9 +82,9 @@ NOTES.md has the smaller rules, and the open questions.
 breaks one (src/state.stet):
 - No component is in two running tests.
 - A run starts only with one component of each kind, all in service.
-- A component is withdrawn only by a test's failure on a set that it had failed on before, with a
-  pass in between on a set that differed by that component alone. Neither of those earlier runs was
-  discarded, or used equipment that was withdrawn by then.
+- A component is withdrawn only by a report that ends one test's fail, pass, fail, pass, fail, pass,
+  fail. The failures are on one set, and the passes on a set that differs by that component alone.
+  None of the six earlier runs was discarded, or used equipment that was withdrawn by then.
 - A run is discarded only for a withdrawn component that it used, and never counts again.
 - While a run with a withdrawn component still counts, more requeueing is marked as due, and the
   component stays withdrawn.
@@ -90,9 +99,11 @@ withdrawn component, and every run has the models that its test names (src/invar
 - A test is a `firmware_fault` only if two of its runs that still count failed on sets that share no
   equipment. Given such runs it always is, unless it's running or canceled.
 - A test is `passed` only if some run of it still counts, and no failure does.
-- Unless it blames the firmware, the diagnosis asks for a `put_back` whenever replacing one component
-  cured a failure, and that component is in every failure and no pass. If the set that it asks for
-  fails again, it convicts. It's `inconclusive` only if no component is in every failure and no pass.
+- Unless it blames the firmware, the diagnosis asks for a swap's two sets by turns whenever replacing
+  one component cured a failure, and that component is in every failure and no pass. If just one pair
+  of sets shows such a cure, the failure's third return convicts.
+- The diagnosis gives up only if no component is in every failure and no pass. A set that has both
+  passed and failed always ends the retries.
 - A report withdraws the component that the diagnosis convicts, and no other. The diagnosis is given
   just the test's runs that aren't discarded and used no withdrawn equipment.
 - If tests fail just when their set has a broken component, the diagnosis never convicts a sound
@@ -120,6 +131,8 @@ withdrawn component, and every run has the models that its test names (src/invar
 **Only tested:**
 - That retries find a broken component and come to an end, and that the requeueing that's due is
   run and finishes.
+- That a test that fails by chance, at any rate from 5% to 95%, costs a component less than one time
+  in a hundred, and that earlier withdrawals keep their evidence.
 - Which of several free components is chosen, what runs while the oldest test has to wait, that later
   tests don't starve a retry, and `lacks`.
 - That the routes accept valid requests, their replies and their roles, who may release a run, which

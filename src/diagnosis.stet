@@ -2,7 +2,8 @@
 //
 // A failure is retried on other equipment altogether. If that fails too, the firmware is blamed. If
 // it passes, its components are moved into the failing set one after another, until that passes.
-// The component that came out last is then put back, and is the culprit if the failure returns.
+// The component that came out last is then put back. It's the culprit once replacing it has cured
+// the failure three times, and the failure has returned each time.
 //
 // Nothing here remembers how far that has got. It's worked out from the runs each time, so it
 // carries on from whatever is left when some of them are discarded.
@@ -41,7 +42,14 @@ pub fn finding(trials: [Trial]) -> Finding {
   // Every retry follows from the runs so far, and a cure is always followed up.
   claim if result is :unsettled(step) { follows_from(trials, step) }
   claim if any swap: Swap { is_telling(trials, swap) } {
-    result is :unsettled(:put_back(_)) | :firmware_fault(_, _)
+    result is :firmware_fault(_, _) or any swap: Swap {
+      is_telling(trials, swap) and takes_turns(trials, swap, result)
+    }
+  }
+
+  // A set that has both passed and failed ends the retries.
+  claim if any trial in trials { is_contradicted(trial, trials) } {
+    result is :inconclusive | :firmware_fault(_, _)
   }
 
   // It gives up only when no one component explains the runs.
@@ -55,28 +63,53 @@ pub fn finding(trials: [Trial]) -> Finding {
   last_pass = trials.last_where(trial => trial.outcome is :pass)
     else return :unsettled(:exchange_all(trials[0].rig, trials[1..].map(trial => trial.rig)))
 
-  if telling_swap(trials) is some(swap) { return :unsettled(:put_back(trials[swap.failure].rig)) }
+  if telling_swap(trials) is some(swap) { return :unsettled(next_repeat(trials, swap)) }
   kind = Kind.all.first_where(kind => explains(last_failure.rig.part(kind), trials))
     else return :inconclusive
 
   :unsettled(:exchange_one(last_failure.rig.replacing(kind, last_pass.rig.part(kind))))
 }
 
-// Returns the swap that convicts a component, if `latest` put it back and the failure returned. A
-// test that fails now and then by itself would otherwise cost a sound component nearly every time.
+// The trials on a swap's two sets.
+fn repeats(trials: [Trial], swap: Swap) -> List<Trial> {
+  (failing, passing) = (trials[swap.failure].rig, trials[swap.pass].rig)
+  trials.filter(trial => trial.rig == failing or trial.rig == passing)
+}
+
+fn next_repeat(trials: [Trial], swap: Swap) -> Step {
+  if repeats(trials, swap).last()?.outcome == :fail {
+    :exchange_one(trials[swap.pass].rig)
+  } else {
+    :put_back(trials[swap.failure].rig)
+  }
+}
+
+// Returns the swap that convicts a component, if `latest` is the failure's third return. With fewer
+// repeats, a test that fails now and then by itself would often cost a sound component.
 pub fn conviction(earlier: [Trial], latest: Trial) -> Swap? {
-  // A component is convicted only when replacing it alone turned a failure into a pass.
+  // A component is convicted only when replacing it alone turned a failure into a pass three times,
+  // and the failure returned each time.
   claim if result is some(swap) {
-    is_telling(earlier, swap) and repeats(latest, earlier[swap.failure])
+    is_telling(earlier, swap) and works_three_times(earlier, latest, swap)
   }
 
-  // A failure that returns on the set that was asked for always convicts.
-  claim if finding(earlier) == :unsettled(:put_back(latest.rig)) and latest.outcome is :fail {
+  // The third return of the failure, on the set that was asked for, always convicts.
+  claim if finding(earlier) == :unsettled(:put_back(latest.rig)) and every swap: Swap {
+    if is_telling(earlier, swap) and earlier[swap.failure].rig == latest.rig {
+      works_three_times(earlier, latest, swap)
+    }
+  } {
     result is not none
   }
 
   swap = try telling_swap(earlier)
-  if latest.outcome is :fail and latest.rig == earlier[swap.failure].rig { swap } else { none }
+  (failure, pass) = (earlier[swap.failure], earlier[swap.pass])
+  three_cures = [failure, pass, failure, pass, failure, pass]
+  if repeats(earlier, swap).last_items(6) == three_cures and latest == failure {
+    swap
+  } else {
+    none
+  }
 }
 
 fn separate_failures(trials: [Trial]) -> (Size, Size)? {
@@ -168,8 +201,31 @@ spec fn is_telling(trials: [Trial], swap: Swap) -> Bool {
   cures(trials, swap) and fits_pattern(tag_of(trials[swap.failure].rig, swap.kind), trials)
 }
 
-spec fn repeats(latest: Trial, failure: Trial) -> Bool {
-  latest.outcome is :fail and latest.rig == failure.rig
+pub spec fn on_either_set(trials: [Trial], one: Rig, other: Rig) -> [Trial] {
+  trials.filter(trial => trial.rig == one or trial.rig == other)
+}
+
+// The next run is on whichever of the swap's two sets didn't run last.
+spec fn takes_turns(trials: [Trial], swap: Swap, found: Finding) -> Bool {
+  (failing, passing) = (trials[swap.failure].rig, trials[swap.pass].rig)
+  if on_either_set(trials, failing, passing).last()?.rig == failing {
+    found == :unsettled(:exchange_one(passing))
+  } else {
+    found == :unsettled(:put_back(failing))
+  }
+}
+
+// With `latest`, the trials on the swap's two sets end in fail, pass, fail, pass, fail, pass, fail.
+spec fn works_three_times(earlier: [Trial], latest: Trial, swap: Swap) -> Bool {
+  (failure, pass) = (earlier[swap.failure], earlier[swap.pass])
+  turns = on_either_set(earlier, failure.rig, pass.rig)
+  latest == failure and turns.size >= 6 and every cure in 1..=3 {
+    turns[turns.size - 2 * cure] == failure and turns[turns.size - 2 * cure + 1] == pass
+  }
+}
+
+spec fn is_contradicted(trial: Trial, trials: [Trial]) -> Bool {
+  any other in trials { other.rig == trial.rig and other.outcome != trial.outcome }
 }
 
 spec fn follows_from(trials: [Trial], step: Step) -> Bool {

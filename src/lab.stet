@@ -2,10 +2,10 @@
 import error
 import ./camera_test { Assignment, Person, Purpose, Report, Run, Status, Test }
 import ./component { Component, Withdrawal }
-import ./diagnosis { Step, Trial }
+import ./diagnosis { Step, Swap, Trial }
 import ./dispatch { Item, Stock }
 import ./equipment { Rig, Tag }
-import ./state { State, convicts, has_in_order, is_on_record }
+import ./state { State, convicts, is_on_record, last_seven }
 
 // This only limits and counts new tests, since one withdrawal can requeue any number of others.
 pub const max_queued = 10_000
@@ -225,21 +225,34 @@ pub fn record(edit state: State, test_id: Str, report: Report) {
   note_use(edit state, assignment.rig, report)
 
   if conviction is some(swap) {
-    why = Withdrawal {
-      test_id,
-      failure: earlier[swap.failure],
-      pass: earlier[swap.pass],
-      repeat: latest,
-    }
-
-    prove convicts(why, assignment.rig.part(swap.kind))
-    prove has_in_order(earlier, why.failure, why.pass)
+    why = evidence_for(test_id, earlier, latest, swap)
     withdraw(edit state, assignment.rig.part(swap.kind), why, report.at)
     prove is_on_record(why, before, state)
     prove every tag: Tag {
       if before.is_withdrawn(tag) { state.is_withdrawn(tag) }
     }
   }
+}
+
+fn evidence_for(test_id: Str, earlier: [Run], latest: Run, swap: Swap) -> Withdrawal {
+  proved require diagnosis.conviction(earlier.map(run => run.trial()), latest.trial()) == swap
+  claim convicts(result, latest.assignment.rig.part(swap.kind))
+  claim result.test_id == test_id
+  claim result.runs
+    == last_seven(earlier, latest, result.runs[0].assignment.rig, result.runs[1].assignment.rig)
+
+  (failing, passing) = (latest.assignment.rig, earlier[swap.pass].assignment.rig)
+  proof selects_the_same_trials(earlier, failing, passing)
+  Withdrawal { test_id, runs: last_seven(earlier, latest, failing, passing) }
+}
+
+proof fn selects_the_same_trials(runs: [Run], one: Rig, other: Rig) {
+  claim diagnosis.on_either_set(runs.map(run => run.trial()), one, other)
+    == runs
+      .filter(run => run.assignment.rig == one or run.assignment.rig == other)
+      .map(run => run.trial())
+
+  if runs.size > 0 { selects_the_same_trials(runs[..runs.size - 1], one, other) }
 }
 
 spec fn culprit(state: State, test: Test, report: Report) -> Tag? {

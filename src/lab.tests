@@ -184,7 +184,7 @@ test "the rules hold whatever people do, in whatever order" (events: [Event; 24]
         world.change((state, _, _) => { return_to_service(edit state, tag_of(kind, number)) })
       :work_with_broken(kind, number) => {
         world.queue("burst")
-        _ = world.work(8, (_, used) => used.has(tag_of(kind, number)))
+        _ = world.work(12, (_, used) => used.has(tag_of(kind, number)))
       }
     }
 
@@ -300,8 +300,8 @@ test "however much else is queued, a broken component is soon withdrawn" (
     }
   }
 
-  // After the first run come at most six retries, and each may wait a round for its equipment.
-  rounds = 1 + 6 * 2
+  // After the first run come at most ten retries, and each may wait a round for its equipment.
+  rounds = 1 + 10 * 2
   if has_backlog {
     fifth_set = Models { bench: "X", body: "X", lens: "X", card: "X" }
     for _ in 0..=rounds { world.queue("backlog", fifth_set) }
@@ -353,7 +353,7 @@ test "a long history is requeued in batches, and nothing is concluded from it me
   world.report(convicts, :fail)
   failure = world.test(convicts).runs[0]
   world.state.tests.insert("late", Test { ..world.test(convicts), name: "late", runs: [failure] })
-  for outcome in [Outcome.pass, Outcome.pass, Outcome.fail] {
+  for outcome in [Outcome.pass, :pass, :fail, :pass, :fail, :pass, :fail] {
     expect world.start() == convicts
     world.report(convicts, outcome)
   }

@@ -371,7 +371,7 @@ test "a faulty component is withdrawn with evidence, and an earlier pass on it i
     withdrawn = engineer.get("/components?standing=withdrawn")
     expect withdrawn.int_at("items.size") == 1 and withdrawn.text_at("items.0.tag") == faulty
     shown = engineer.get("/components/{faulty}")
-    for i, outcome in ["fail", "pass", "fail"] {
+    for i, outcome in ["fail", "pass", "fail", "pass", "fail", "pass", "fail"] {
       expect shown.text_at("evidence.{i}.outcome") == outcome
       expect (shown.text_at("evidence.{i}.equipment.{kind}") == faulty) == (outcome == "fail")
     }
@@ -462,17 +462,20 @@ test "whatever fails, a report and its withdrawal are saved together, and once" 
   with_server(() => {
     People { engineer, operator, .. } = open_lab(2)
     id = queue(engineer, "focus")
-    for outcome in ["fail", "pass", "pass"] { _ = run_once(operator, outcome) }
+    for outcome in ["fail", "pass", "pass", "fail", "pass", "fail", "pass"] {
+      _ = run_once(operator, outcome)
+    }
+
     run = operator.post("/runs", "")
     with_key = operator.with_header("idempotency-key", "last-run")
 
     reply = simulate(() => report(with_key, run, "fail"))
-    is_saved = engineer.get("/tests/{id}").int_at("runs.size") == 4
+    is_saved = engineer.get("/tests/{id}").int_at("runs.size") == 8
     if reply.end is :status(200) { expect is_saved }
     expect (engineer.get("/components/BENCH-1").text_at("standing") == "withdrawn") == is_saved
 
     expect report(with_key, run, "fail").status() == 200
-    expect engineer.get("/tests/{id}").int_at("runs.size") == 4
+    expect engineer.get("/tests/{id}").int_at("runs.size") == 8
     expect engineer.get("/components/BENCH-1").text_at("standing") == "withdrawn"
   })
 }
@@ -514,7 +517,10 @@ fn set_up_team(name: Str) -> Customer {
     json.object().put("name", name).put("firmware", "1.0").object("models", models).finish()
   bench = "/components/{name.upper_ascii()}-BENCH-1"
   _ = engineer.post("/tests", new_test)
-  for outcome in ["fail", "pass", "pass", "fail"] { _ = run_once(operator, outcome) }
+  for outcome in ["fail", "pass", "pass", "fail", "pass", "fail", "pass", "fail"] {
+    _ = run_once(operator, outcome)
+  }
+
   expect admin.get(bench).text_at("standing") == "withdrawn"
   _ = admin.post("{bench}/return", "")
 
@@ -558,7 +564,10 @@ test "requeueing a long history carries on after a crash" with scenarios {
     _ = queue(engineer, "focus")
     _ = run_once(operator, "fail")
     _ = admin.post("/components/BENCH-2/return", "")
-    for outcome in ["pass", "pass", "fail"] { _ = run_once(operator, outcome) }
+    for outcome in ["pass", "pass", "fail", "pass", "fail", "pass", "fail"] {
+      _ = run_once(operator, outcome)
+    }
+
     kill()
     start([])
 

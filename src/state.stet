@@ -195,28 +195,40 @@ pub fn State.trusts(self, run: Run) -> Bool {
 
 // Checks a withdrawal's evidence without help from src/diagnosis.
 pub fn convicts(evidence: Withdrawal, tag: Tag) -> Bool {
-  (failure, pass) = (evidence.failure.assignment.rig, evidence.pass.assignment.rig)
-  evidence.failure.report.outcome is :fail
-    and evidence.pass.report.outcome is :pass
-    and evidence.repeat.report.outcome is :fail
-    and evidence.repeat.assignment.rig == failure
-    and Kind.all.any(replaced => {
-      failure.part(replaced) == tag
-        and Kind.all.all(kind => (failure.part(kind) != pass.part(kind)) == (kind == replaced))
-    })
+  if evidence.runs.size != 7 { return false }
+  (failing, passing) = (evidence.runs[0].assignment.rig, evidence.runs[1].assignment.rig)
+  takes_turns = every at, run in evidence.runs {
+    if at % 2 == 0 {
+      run.assignment.rig == failing and run.report.outcome is :fail
+    } else {
+      run.assignment.rig == passing and run.report.outcome is :pass
+    }
+  }
+
+  takes_turns and Kind.all.any(replaced => {
+    failing.part(replaced) == tag
+      and Kind.all.all(kind => (failing.part(kind) != passing.part(kind)) == (kind == replaced))
+  })
 }
 
-// The failure and the pass were reported in that order, and this change reports the repeat.
+// The evidence is the test's latest runs on its two sets, and this change reports the last of them.
 pub fn is_on_record(evidence: Withdrawal, before: State, after: State) -> Bool {
   test = before.tests.get(evidence.test_id) else return false
   runs = after.tests.get(evidence.test_id)?.runs else return false
   added = runs.get(test.runs.size) else return false
-  evidence.repeat == Run { ..added, discarded_for: none }
-    and has_in_order(before.trusted_runs(test), evidence.failure, evidence.pass)
+  [failure, pass, ..] = evidence.runs else return false
+  evidence.runs == last_seven(
+    before.trusted_runs(test),
+    Run { ..added, discarded_for: none },
+    failure.assignment.rig,
+    pass.assignment.rig,
+  )
 }
 
-pub fn has_in_order(runs: [Run], first: Run, second: Run) -> Bool {
-  any at, run in runs { run == second and runs[..at].has(first) }
+// The last six of the earlier runs on two sets, and then the latest.
+pub fn last_seven(earlier: [Run], latest: Run, one: Rig, other: Rig) -> List<Run> {
+  on_either = earlier.filter(run => run.assignment.rig == one or run.assignment.rig == other)
+  on_either.last_items(6) + [latest]
 }
 
 pub State is saved_state.Stored {
@@ -289,7 +301,7 @@ pub State is saved_state.Stored {
     })
 
     kept_evidence = tx.keeps_rule(
-      "a component is withdrawn only if replacing it alone cured a failure",
+      "a component is withdrawn only if replacing it alone cured a failure three times",
       has_evidence,
     )
     proved require kept_evidence

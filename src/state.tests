@@ -144,9 +144,9 @@ test "a component stays what it was registered as" {
 }
 
 // Leaves the component with its requeueing still to do.
-fn withdraw(edit state: State, tag: Tag, failure: Run, pass: Run, repeat: Run) {
+fn withdraw(edit state: State, tag: Tag, runs: List<Run>) {
   _ = state.components.update(tag, part => {
-    part.standing = :withdrawn(Withdrawal { test_id: "t", failure, pass, repeat })
+    part.standing = :withdrawn(Withdrawal { test_id: "t", runs })
     part.requeue_at = Moment.epoch()
   })
 }
@@ -156,7 +156,7 @@ test "a run is discarded only for a withdrawn component that it used" {
 
   // It's either on record already, or is reported by the change that discards it.
   var state = lab_with(each(test_with([failure]), test_with([], failure.assignment)))
-  for lens in ["LENS-1", "LENS-2"] { withdraw(edit state, lens, failure, failure, failure) }
+  for lens in ["LENS-1", "LENS-2"] { withdraw(edit state, lens, []) }
   _ = state.components.update("CARD-1", part => { part.standing = :parked })
 
   tag: Tag = each("LENS-1", "LENS-2", "BODY-1", "CARD-1", "LENS-9")
@@ -165,7 +165,7 @@ test "a run is discarded only for a withdrawn component that it used" {
 }
 
 // Reports a run, and in the same change withdraws a component on this evidence.
-fn may_withdraw(state: State, reported: Run, tag: Tag, evidence: [Run; 3]) -> Bool {
+fn may_withdraw(state: State, reported: Run, tag: Tag, evidence: List<Run>) -> Bool {
   var before = copy state
   _ = before.tests.update("t", test => { test.running = reported.assignment })
   is_allowed(before, "ito", after => {
@@ -174,67 +174,76 @@ fn may_withdraw(state: State, reported: Run, tag: Tag, evidence: [Run; 3]) -> Bo
       test.runs.push(reported)
     })
 
-    withdraw(edit after, tag, evidence[0], evidence[1], evidence[2])
+    withdraw(edit after, tag, evidence)
   })
 }
 
-// The three runs that convict LENS-1.
-fn against_lens() -> (Run, Run, Run) {
-  (run("1", first_set, :fail), run("2", other_lens, :pass), run("3", first_set, :fail))
+// The seven runs that convict LENS-1, if `passing` differs from the first set by its lens alone.
+fn against_lens(passing: Rig = other_lens) -> List<Run> {
+  List.filled_by(7, i => {
+    if i % 2 == 0 { run("{i}", first_set, :fail) } else { run("{i}", passing, :pass) }
+  })
 }
 
-fn is_cure(tag: Tag, failure: Run, pass: Run, on_record: List<Run>) -> Bool {
-  (_, _, repeat) = against_lens()
-  may_withdraw(lab_with(test_with(on_record)), repeat, tag, [failure, pass, repeat])
+// Reports the last run of the evidence, after those that are on record.
+fn is_cure(tag: Tag, evidence: List<Run>, on_record: List<Run>) -> Bool {
+  may_withdraw(lab_with(test_with(on_record)), evidence[evidence.size - 1], tag, evidence)
 }
 
-test "a component is withdrawn only if replacing it alone cured a failure" {
-  (failure, pass, _) = against_lens()
-  expect is_cure("LENS-1", failure, pass, [failure, pass])
-  expect not is_cure(each("LENS-2", "BODY-1"), failure, pass, [failure, pass])
-  expect not is_cure("LENS-1", failure, pass, [pass, failure])
-  expect not is_cure("LENS-1", failure, pass, [failure])
+test "a component is withdrawn only if replacing it alone cured a failure three times" {
+  runs = against_lens()
+  expect is_cure("LENS-1", runs, runs[..6])
+  expect not is_cure(each("LENS-2", "BODY-1"), runs, runs[..6])
+  for size in 1..7 { expect not is_cure("LENS-1", runs[..size], runs[..size - 1]) }
 
-  two_replaced = Rig { ..other_lens, card: "CARD-2" }
-  for no_cure in [run("2", other_lens, :fail), run("2", two_replaced, :pass)] {
-    expect not is_cure("LENS-1", failure, no_cure, [failure, no_cure])
+  two_replaced = against_lens(Rig { ..other_lens, card: "CARD-2" })
+  expect not is_cure("LENS-1", two_replaced, two_replaced[..6])
+}
+
+test "a component is withdrawn only if each of the seven runs had the right set and outcome" {
+  var runs = against_lens()
+  edit odd_one = runs[each(0..7)]
+  if each(false, true) {
+    odd_one.assignment.rig.card = "CARD-2"
+  } else {
+    odd_one.report.outcome = if odd_one.report.outcome is :pass { :fail } else { :pass }
   }
 
-  no_failure = run("1", first_set, :pass)
-  expect not is_cure("LENS-1", no_failure, pass, [no_failure, pass])
+  expect not is_cure("LENS-1", runs, runs[..6])
+  expect not may_withdraw(lab_with(test_with(runs[..6])), runs[6], "LENS-1", against_lens())
 }
 
-test "a component is withdrawn only if the failure returned when it was put back" {
-  (failure, pass, repeat) = against_lens()
-  state = lab_with(test_with([failure, pass]))
-  expect not is_allowed(
-    state,
-    "ito",
-    after => withdraw(edit after, "LENS-1", failure, pass, repeat),
-  )
+test "a withdrawal's evidence is on record, in order, with nothing on its sets left out" {
+  runs = against_lens()
+  state = lab_with(test_with(runs[..6]))
+  expect not is_allowed(state, "ito", after => withdraw(edit after, "LENS-1", runs))
 
-  reported = each(run("3", first_set, :pass), run("3", Rig { ..first_set, card: "CARD-2" }, :fail))
-  expect not may_withdraw(state, reported, "LENS-1", [
-    failure,
-    pass,
-    each(reported, repeat, failure),
-  ])
+  at = each(1..6)
+  var reordered = copy runs[..6]
+  reordered.swap(at - 1, at)
+  missing = runs[..at] + runs[at + 1..6]
+  contradicted = runs[..at] + [run("9", first_set, :pass)] + runs[at..6]
+  expect not is_cure("LENS-1", runs, each(reordered, missing, contradicted))
+
+  one_cure_thrice = runs[..2] + runs[..2] + runs[..3]
+  expect not is_cure("LENS-1", one_cure_thrice, runs[..2])
 }
 
 test "a run that's discarded, or is about to be, is no evidence" {
-  (failure, pass, repeat) = against_lens()
-  before_repair = Run { ..failure, discarded_for: "LENS-1" }
-  expect not is_cure("LENS-1", each(failure, before_repair), pass, [before_repair, pass])
+  runs = against_lens()
+  var before_repair = copy runs
+  before_repair[0].discarded_for = "LENS-1"
+  expect not is_cure("LENS-1", each(runs, before_repair), before_repair[..6])
 
-  var state = lab_with(test_with([failure, pass]))
-  withdraw(edit state, "LENS-2", failure, pass, repeat)
-  expect not may_withdraw(state, repeat, "LENS-1", [failure, pass, repeat])
+  var state = lab_with(test_with(runs[..6]))
+  withdraw(edit state, "LENS-2", [])
+  expect not may_withdraw(state, runs[6], "LENS-1", runs)
 }
 
 test "every result that relied on a withdrawn component is requeued" {
   (failure, pass) = (run("1", first_set, :fail), run("2", other_lens, :pass))
   var state = lab_with(test_with([failure, pass]))
-  withdraw(edit state, "LENS-1", failure, pass, failure)
+  withdraw(edit state, "LENS-1", [])
 
   is_discarded = each(false, true)
   if is_discarded {

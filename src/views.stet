@@ -125,5 +125,5 @@ pub fn of_component(state: State, tag: Tag) -> ComponentView {
 
 fn of_withdrawal(state: State, why: Withdrawal) -> List<RunView> {
   test = state.tests.get(why.test_id) else panic("a test is never removed")
-  [why.failure, why.pass, why.repeat].map(run => of_run(why.test_id, test, run))
+  why.runs.map(run => of_run(why.test_id, test, run))
 }
