@@ -16,7 +16,7 @@ fn log_in(name: Str) -> TestClient {
   as_user(name).with_login(anonymous().post("/login", body))
 }
 
-fn register(client: TestClient, tag: Str, kind: Str, model: Str = "standard") -> Reply {
+fn register(client: TestClient, tag: Str, kind: Str, model: Str = "A") -> Reply {
   body = json.object().put("tag", tag).put("kind", kind).put("model", model).finish()
   client.post("/components", body)
 }
@@ -124,12 +124,14 @@ const kinds = ["bench", "body", "lens", "card"]
 
 data People { admin: TestClient, engineer: TestClient, operator: TestClient }
 
-// Registers BENCH-1, BODY-1, LENS-1, CARD-1 and so on, and hires two people.
-fn open_lab(sets: Int) -> People {
+// Registers BENCH-1, BODY-1, LENS-1, CARD-1 and so on, and hires two people. The equipment is of
+// model A, apart from `of_model_b`.
+fn open_lab(sets: Int, of_model_b: Str = "") -> People {
   admin = log_in("admin")
   for number in 1..=sets {
     for kind in kinds {
-      expect register(admin, "{kind.upper_ascii()}-{number}", kind).status() == 201
+      tag = "{kind.upper_ascii()}-{number}"
+      expect register(admin, tag, kind, if tag == of_model_b { "B" } else { "A" }).status() == 201
     }
   }
 
@@ -401,6 +403,93 @@ test "firmware that was blamed for two faulty components is cleared once they're
     for tag in broken {
       expect engineer.get("/components/{tag}").text_at("standing") == "withdrawn"
     }
+  })
+}
+
+const lens_a = `[{"kind":"lens","model":"A"}]`
+
+test "a test that has only passed without the model that it failed with is inconclusive"
+    with scenarios {
+  with_server(() => {
+    People { engineer, operator, .. } = open_lab(2, of_model_b: "LENS-2")
+    id = queue(engineer, "focus")
+    work(operator, ["LENS-1"])
+    if each(false, true) {
+      kill()
+      start([])
+    }
+
+    expect engineer.get("/components/LENS-1").text_at("standing") == "withdrawn"
+    shown = engineer.get("/tests/{id}")
+    expect shown.int_at("runs.size") == 10
+    expect shown.text_at("status") == "inconclusive" and shown.json_at("unverified") == lens_a
+    for filter in ["", "&firmware=1.0"] {
+      listed = engineer.get("/tests?status=inconclusive{filter}")
+      expect listed.text_at("items.0.id") == id and listed.json_at("items.0.unverified") == lens_a
+      expect engineer.get("/tests?status=passed{filter}").int_at("items.size") == 0
+    }
+  })
+}
+
+test "a discarded pass leaves nothing owed" with scenarios {
+  with_server(() => {
+    People { engineer, operator, .. } = open_lab(2, of_model_b: "LENS-2")
+    first = queue(engineer, "flash")
+    for name in ["burst", "focus"] { _ = queue(engineer, name) }
+    for numbers in ["1111", "2222"] { run_on(operator, "first_run", numbers, "pass") }
+    work(operator, ["LENS-1"])
+
+    shown = engineer.get("/tests/{first}")
+    expect shown.text_at("runs.0.discarded_for") == "LENS-1"
+    expect shown.text_at("runs.1.equipment.lens") == "LENS-2"
+    expect shown.text_at("status") == "passed" and not shown.contains("unverified")
+  })
+}
+
+// Two tests fail on the first set, and the first of them gets LENS-1 withdrawn. LENS-3, of model B,
+// is then registered. Returns the second test's id.
+fn requeue_after_failing(people: People) -> Text {
+  People { admin, engineer, operator } = people
+  _ = queue(engineer, "focus")
+  second = queue(engineer, "burst")
+  run_on(operator, "first_run", "1111", "fail")
+  retry = operator.post("/runs", "")
+  run_on(operator, "first_run", "1111", "fail")
+  expect report(operator, retry, "pass").status() == 200
+  for numbers in ["2111", "2211"] { run_on(operator, "exchange_one", numbers, "fail") }
+  for _ in 0..3 {
+    run_on(operator, "exchange_one", "2221", "pass")
+    run_on(operator, "put_back", "2211", "fail")
+  }
+
+  expect register(admin, "LENS-3", "lens", "B").status() == 201
+  shown = engineer.get("/tests/{second}")
+  expect shown.text_at("status") == "queued" and not shown.contains("unverified")
+  second
+}
+
+test "a requeued test gets the model that it failed with" with scenarios {
+  with_server(() => {
+    people = open_lab(2)
+    id = requeue_after_failing(people)
+    shown = run_once(people.operator, "pass")
+    expect shown.text_at("id") == id and shown.text_at("runs.1.purpose") == "first_run"
+    expect shown.text_at("runs.1.equipment.lens") == "LENS-2"
+    expect shown.text_at("status") == "passed" and not shown.contains("unverified")
+    expect people.engineer.get("/tests?status=passed").int_at("items.size") == 2
+    expect people.engineer.get("/tests?status=inconclusive&limit=1").body == `{"items":[]}`
+  })
+}
+
+test "a requeued test runs without its owed model if none is in service" with scenarios {
+  with_server(() => {
+    people = open_lab(2)
+    id = requeue_after_failing(people)
+    _ = people.admin.post("/components/LENS-2/park", "")
+    expect not people.engineer.get("/tests/{id}").contains("lacks")
+    shown = run_once(people.operator, "pass")
+    expect shown.text_at("id") == id and shown.text_at("runs.1.equipment.lens") == "LENS-3"
+    expect shown.text_at("status") == "inconclusive" and shown.json_at("unverified") == lens_a
   })
 }
 
