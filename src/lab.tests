@@ -62,7 +62,12 @@ fn World.withdrawn(self) -> List<Tag> {
 
 fn parts(rig: Rig) -> Set<Tag> { Set.of([rig.bench, rig.body, rig.lens, rig.card]) }
 
-// The first four rules in NOTES.md, by brute force over everything that's stored.
+fn World.are_alike(self, one: Tag, other: Tag) -> Bool {
+  (a, b) = (@state.components.get(one), @state.components.get(other))
+  a?.kind == b?.kind and a?.model == b?.model
+}
+
+// The rules in NOTES.md about verdicts and equipment, by brute force over everything that's stored.
 fn World.expect_rules_hold(self) {
   tests = @state.tests.all().values()
   in_use = tests.filter_map(test => test.running).flat_map(run => parts(run.rig).keys())
@@ -81,7 +86,15 @@ fn World.expect_rules_hold(self) {
       expect test.models.body is none or test.models.body == model
     }
 
-    if test.status() is :passed { expect failed.is_empty() and not counted.is_empty() }
+    if test.status() is :passed {
+      expect failed.is_empty() and not counted.is_empty()
+      for run in test.runs {
+        if run.report.outcome is :fail and run.discarded_for is some(tag) {
+          expect counted.any(pass => parts(pass.assignment.rig).any(used => @are_alike(used, tag)))
+        }
+      }
+    }
+
     for tag in @withdrawn() {
       expect not counted.any(run => parts(run.assignment.rig).has(tag))
     }
@@ -234,6 +247,42 @@ test "however often tests fail by chance, fewer than one in a hundred costs a co
   var world = World(each(2, 3))
   world.queue("flaky")
   expect world.chance_of_withdrawal(F64(each(1..20)) / 20.0) < 0.01
+}
+
+test "firmware that has failed because of a model is never called passed" (
+  faulty_kind: Kind,
+  test_count: Number,
+  seed: u64,
+) {
+  var world = World(0), rng = random.new(seed)
+  for kind in Kind.all {
+    for number in 1..=3 {
+      model = ["A", "B", "C"][rng.below(3)]
+      world.state.components.insert(tag_of(kind, number), component.Component { kind, model })
+    }
+  }
+
+  // Runs end in any order, and the components of that kind come and go.
+  for _ in 0..test_count { world.queue("focus") }
+  for _ in 0..40 {
+    (moved, is_leaving) = (tag_of(faulty_kind, 1 + rng.below(3)), rng.below(4) == 0)
+    world.change((state, _, _) => {
+      if is_leaving and not state.is_withdrawn(moved) {
+        park(edit state, moved)
+      } else {
+        return_to_service(edit state, moved)
+      }
+    })
+
+    while world.start() is not none {}
+    id = rng.choice(world.running()) else continue
+    run = world.test(id).running else panic("it's running")
+    has_model = world.are_alike(run.rig.part(faulty_kind), tag_of(faulty_kind, 1))
+    world.report(id, if has_model { :fail } else { :pass })
+    for test in world.state.tests.all().values() {
+      if test.runs.any(done => done.report.outcome is :fail) { expect test.status() is not :passed }
+    }
+  }
 }
 
 test "a retry isn't starved by later tests that take turns with its equipment" {
