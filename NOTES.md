@@ -1,10 +1,10 @@
 # Notes
 
 ## Open questions
-- **May a component be withdrawn when its replacement was another model?** Here it may, if no other
-  of its model is in service. So firmware that only fails on that model costs a sound component, and
-  the test ends as `passed`, unless it names the model. It could wait for a twin instead, but a
-  broken component with no twin would then never be withdrawn.
+- **Should a discarded failure be owed for its other models too?** A test only owes the model of the
+  component that its failure was discarded for. Say that it fails because of lens model A, on a bench
+  that another test then gets withdrawn. It owes that bench's model alone, so a pass with lens model
+  B makes it `passed`.
 
 ## Rules that must always hold
 1. Firmware is blamed only after the same test fails on two sets that share no equipment.
@@ -17,6 +17,7 @@
 7. A run is claimed in its operator's own name, on the models that its test names, and isn't altered.
 8. A test keeps the name, firmware and models that it was queued with, and a component its kind and
    model.
+9. A test is never `passed` while it owes a pass with a model.
 
 ## Other rules
 - The bench is equipment. Two sets on one bench share it, so a lab with one bench can never blame
@@ -27,8 +28,11 @@
   the swap had to work three times stands, with its three runs.
 - A withdrawal discards every run with the component, passes included, however old.
 - A test is judged by its runs that aren't discarded. So a withdrawal can take back the blame on
-  firmware, and a test with only passes left has passed, even if it was `inconclusive`.
-- A test with only passes left isn't run again.
+  firmware, and a test with only passes left has passed unless it owes one, even if it was
+  `inconclusive`.
+- A test with only passes left isn't run again, even if it owes one and that model is in service.
+- If the pass that paid for a model is discarded, the model is owed again.
+- A component may be withdrawn though its replacement was another model, if it has no twin in service.
 - A withdrawal stands until an admin returns the component, even if its evidence is later discarded.
   Discarded runs stay discarded after that.
 - A withdrawal requeues 200 tests at once, and any others in the next few seconds. Until then those

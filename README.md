@@ -16,10 +16,22 @@ set of one bench, body, lens and card, and report a pass or a failure. After a f
 5. If no one component explains the runs, as when a repeat has any other outcome, the test is
    **`inconclusive`**. But it's a `firmware_fault` whenever two of its failures share no equipment.
 
+The runs can't tell a broken component from firmware that fails with its model. So when a test's
+failure is discarded for a component, the test **owes a pass** with that kind and model. Any pass that
+still counts will do, earlier or later. A discarded pass leaves nothing owed.
+
+- A test that has only passes left, and still owes one, is `inconclusive`. It alone shows `unverified`,
+  such as `[{"kind": "lens", "model": "A"}]`, with each owed model once, in the order of the failures.
+- A requeued test with no run that counts gets the owed model for its `first_run`, and waits if those
+  are all busy. Of several of one kind, it gets the first that has one in service. If none has, it
+  runs like any other test.
+
 ## Limits
 
 - Chance can still, rarely, withdraw a sound component, and equipment that only fails now and then is
   seldom withdrawn.
+- Firmware that fails with a model that has no twin costs that component. To settle it, queue the test
+  again, naming the model, once there are two.
 - A broken part in each of two sets can get the firmware blamed.
 
 ## Running it
@@ -98,7 +110,8 @@ withdrawn component, and every run has the models that its test names (src/invar
 **Proved of the verdicts,** for any runs:
 - A test is a `firmware_fault` only if two of its runs that still count failed on sets that share no
   equipment. Given such runs it always is, unless it's running or canceled.
-- A test is `passed` only if some run of it still counts, and no failure does.
+- A test is `passed` only if some run of it still counts, no failure does, and it owes no pass. If it
+  only has passes left and owes one, it's `inconclusive`, unless it's running or canceled.
 - Unless it blames the firmware, the diagnosis asks for a swap's two sets by turns whenever replacing
   one component cured a failure, and that component is in every failure and no pass. If just one pair
   of sets shows such a cure, the failure's third return convicts.
@@ -115,8 +128,10 @@ withdrawn component, and every run has the models that its test names (src/invar
 - `exchange_one` and `put_back` run on the very set that the diagnosis asked for.
 - The set that it offers for `exchange_all` keeps a component of the failure only if no spare that
   the test can use is in service.
-- A claim starts the oldest queued test if its equipment is free. For `exchange_all`, that's proved
-  only where each component has a free spare of the same model, and no retry has exchanged them all.
+- A first run gets an owed model of each kind for which one is in service and the test names none.
+- A claim starts the oldest queued test if its equipment, including those models, is free. For
+  `exchange_all`, that's proved only where each component has a free spare of the same model, and no
+  retry has exchanged them all.
 
 **Where the proofs stop:**
 - They take Stet's store on trust, with its indexes and its word for who is signed in.
@@ -135,6 +150,7 @@ withdrawn component, and every run has the models that its test names (src/invar
   in a hundred, and that earlier withdrawals keep their evidence.
 - Which of several free components is chosen, what runs while the oldest test has to wait, that later
   tests don't starve a retry, and `lacks`.
+- Which of several owed models a test gets, `unverified`, and which tests a list by status shows.
 - That the routes accept valid requests, their replies and their roles, who may release a run, which
   tests may be canceled, and the limit on the queue.
 - That each of the store's checks refuses a bad change.

@@ -29,6 +29,11 @@ pub data Run { assignment: Assignment, report: Report, discarded_for: Tag? = non
 
 pub fn Run.trial(self) -> Trial { Trial { rig: @assignment.rig, outcome: @report.outcome } }
 
+// If this is a discarded failure, returns the component that it was put down to.
+pub fn Run.excused_by(self) -> Tag? {
+  if @report.outcome is :fail { @discarded_for } else { none }
+}
+
 // The run used this component, and still counts.
 pub spec fn Run.counts_on(self, tag: Text) -> Bool {
   @discarded_for is none and is_part_of(tag, @assignment.rig)
@@ -83,8 +88,9 @@ pub spec fn Test.calls_for(self, rig: Rig, purpose: Purpose) -> Bool {
 
 pub type Status = queued | running | passed | firmware_fault | inconclusive | canceled
 
-// A verdict is never stored, so it can't disagree with the runs.
-pub fn Test.status(self) -> Status {
+// A verdict is never stored, so it can't disagree with the runs. This one leaves out what the test
+// owes, which depends on the lab's components. `State.status_of` gives the status that people see.
+pub fn Test.provisional_status(self) -> Status {
   claim if result is :firmware_fault { @fault_evidence() is not none }
 
   // A test has passed only if some run of it counts, and no failure does.

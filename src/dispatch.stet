@@ -1,6 +1,6 @@
 // Chooses the equipment for a test's next run.
 import ./diagnosis { Step }
-import ./equipment { Kind, Model, Models, Rig, Tag, allows_model, tag_of }
+import ./equipment { Kind, Model, Models, Owed, Rig, Tag, allows_model, tag_of }
 
 pub type Availability = free | busy | out_of_service
 
@@ -79,6 +79,42 @@ pub fn Stock.put(edit self, take item: Item) {
 
 fn Stock.item(self, tag: Tag) -> read Item {
   @items.get(tag) else panic("a component is never unregistered")
+}
+
+// The models for a first run. Of each kind that the test doesn't name, that's the first model that
+// it owes and that's in service, even if it's busy.
+pub fn Stock.with_owed(self, named: Models, owed: [Owed]) -> Models {
+  claim every kind in Kind.all {
+    if named.of_kind(kind) is none
+        and any one in owed { one.kind == kind and @is_in_service(one) } {
+      any one in owed {
+        one.kind == kind and @is_in_service(one) and result.of_kind(kind) == one.model
+      }
+    } else {
+      result.of_kind(kind) == named.of_kind(kind)
+    }
+  }
+
+  Models {
+    bench: named.bench else @first_in_service(:bench, owed),
+    body: named.body else @first_in_service(:body, owed),
+    lens: named.lens else @first_in_service(:lens, owed),
+    card: named.card else @first_in_service(:card, owed),
+  }
+}
+
+fn Stock.first_in_service(self, kind: Kind, owed: [Owed]) -> Model? {
+  first = owed.first_where(one => {
+    one.kind == kind and @supply(kind, :any_of(one.model, none)) is not :out_of_service
+  })
+
+  first?.model
+}
+
+spec fn Stock.is_in_service(self, owed: Owed) -> Bool {
+  any _, item in @items {
+    item.kind == owed.kind and item.model == owed.model and item.availability is not :out_of_service
+  }
 }
 
 pub type Offer =
@@ -199,11 +235,12 @@ pub fn Stock.hold(edit self, step: Step, models: Models) {
   }
 }
 
-// These are the same items as before, though some may have been marked busy.
+// These are the same items as before, though some free ones may have been marked busy.
 pub spec fn Stock.is_held_from(self, before: Stock) -> Bool {
   every tag: Tag {
     match (before.items.get(tag), @items.get(tag)) {
-      (some(was), some(item)) => item == was or item == Item { ..was, availability: :busy }
+      (some(was), some(item)) =>
+        item == was or (was.availability is :free and item == Item { ..was, availability: :busy })
       (was, item) => was is none and item is none
     }
   }

@@ -29,6 +29,9 @@ pub fn Models.of_kind(self, kind: Kind) -> Model? {
   }
 }
 
+// A model that a test has yet to pass with.
+pub data Owed { kind: Kind, model: Model }
+
 // A set of equipment, which is what one run of a test uses.
 pub data Rig { bench: Tag, body: Tag, lens: Tag, card: Tag }
 

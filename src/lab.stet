@@ -4,7 +4,7 @@ import ./camera_test { Assignment, Person, Purpose, Report, Run, Status, Test }
 import ./component { Component, Withdrawal }
 import ./diagnosis { Step, Swap, Trial }
 import ./dispatch { Item, Stock }
-import ./equipment { Rig, Tag }
+import ./equipment { Models, Owed, Rig, Tag }
 import ./state { State, convicts, is_on_record, last_seven }
 
 // This only limits and counts new tests, since one withdrawal can requeue any number of others.
@@ -23,7 +23,7 @@ pub fn queue(edit state: State, id: Str, take test: Test, limit: Int = max_queue
 
 pub fn cancel(edit state: State, id: Str) {
   var test = error.found(state.tests.get(id))
-  if test.status() is not (:queued | :canceled) {
+  if state.status_of(test) is not (:queued | :canceled) {
     fail error.conflict("Only a queued test can be canceled.", code: "not_queued")
   }
 
@@ -42,6 +42,12 @@ pub fn start_run(edit state: State, run_id: Str, operator: Person, now: Moment) 
       and if (old state).has_run_on_its_models(test) {
         (old state).has_models(run.rig, test.models)
       }
+  }
+
+  claim if result is some(id)
+      and state.tests.row(id)?.running is some(run)
+      and run.purpose is :first_run {
+    (old state).tests.row(id) is some(test) and has_owed_models(old state, test, run.rig)
   }
 
   // The oldest queued test always starts if its equipment is free.
@@ -67,6 +73,10 @@ fn next_to_run(state: State) -> (Text, Rig, Purpose)? {
     if state.has_run_on_its_models(test) { state.has_models(rig, test.models) }
   }
 
+  claim if result is some((id, rig, :first_run)) and state.tests.row(id) is some(test) {
+    has_owed_models(state, test, rig)
+  }
+
   claim every id: Text {
     if is_ready_and_oldest(state, id) { result is some((chosen, _, _)) and chosen == id }
   }
@@ -85,14 +95,15 @@ fn next_to_run(state: State) -> (Text, Rig, Purpose)? {
     :unsettled(step) = test.finding() else panic("a queued test is unsettled")
     proof retry_has_models(state, test, step)
     purpose = camera_test.purpose_of(step)
-    match available.offer(step, test.models) {
+    models = models_for(state, available, test, step)
+    match available.offer(step, models) {
       :ready(rig) => return (row.key(), rig, purpose)
       :lacks(_) => {}
       // An exact set is always held. Other runs could each hold a different set, and a backlog of
       // them would idle the whole lab, so only the oldest for each purpose holds one.
       :wait => {
         is_oldest = waiting.add(purpose)
-        if is_oldest or purpose is :exchange_one | :put_back { available.hold(step, test.models) }
+        if is_oldest or purpose is :exchange_one | :put_back { available.hold(step, models) }
       }
     }
   }
@@ -100,13 +111,35 @@ fn next_to_run(state: State) -> (Text, Rig, Purpose)? {
   none
 }
 
+fn models_for(state: State, available: Stock, test: Test, step: Step) -> Models {
+  if step is :first_run {
+    available.with_owed(test.models, state.owed_by(test))
+  } else {
+    test.models
+  }
+}
+
+// Of each kind where the test names no model, and owes one that's in service, the set has one that
+// it owes.
+spec fn has_owed_models(state: State, test: Test, rig: Rig) -> Bool {
+  every tag: Tag {
+    if state.components.row(tag) is some(spare)
+        and spare.standing is :in_service
+        and state.owes(test, Owed { kind: spare.kind, model: spare.model })
+        and test.models.of_kind(spare.kind) is none {
+      state.components.row(equipment.tag_of(rig, spare.kind)) is some(given)
+        and state.owes(test, Owed { kind: spare.kind, model: given.model })
+    }
+  }
+}
+
 spec fn is_ready_and_oldest(state: State, id: Text) -> Bool {
   state.tests.row(id) is some(test)
-    and test.status() is :queued
+    and test.provisional_status() is :queued
     and test.finding() is :unsettled(step)
-    and stock(state).can_equip(step, test.models)
+    and stock(state).can_equip(step, models_for(state, stock(state), test, step))
     and every other: Text {
-      if state.tests.row(other)?.status() == :queued { id <= other }
+      if state.tests.row(other)?.provisional_status() == :queued { id <= other }
     }
 }
 

@@ -50,6 +50,8 @@ fn World.report(edit self, id: Str, outcome: Outcome) {
 
 fn World.test(self, id: Str) -> Test { @state.tests.get(id) else panic("no such test") }
 
+fn World.status(self, id: Str) -> Status { @state.status_of(@test(id)) }
+
 fn World.running(self) -> List<Text> {
   @state.tests.all().keys().filter(id => @test(id).running is not none)
 }
@@ -77,7 +79,7 @@ fn World.expect_rules_hold(self) {
     counted = test.runs.filter(run => run.discarded_for is none)
     failed =
       counted.filter(run => run.report.outcome is :fail).map(run => parts(run.assignment.rig))
-    if test.status() is :firmware_fault {
+    if @state.status_of(test) is :firmware_fault {
       expect failed.any(a => failed.any(b => not a.has_any(b)))
     }
 
@@ -86,7 +88,7 @@ fn World.expect_rules_hold(self) {
       expect test.models.body is none or test.models.body == model
     }
 
-    if test.status() is :passed {
+    if @state.status_of(test) is :passed {
       expect failed.is_empty() and not counted.is_empty()
       for run in test.runs {
         if run.report.outcome is :fail and run.discarded_for is some(tag) {
@@ -214,7 +216,8 @@ test "in a busy lab, just the broken component and the real bug are blamed" {
   expect world.work(100, (test, used) => test.name == "bug" or used.has(broken))
   expect world.withdrawn() == [broken]
   for test in world.state.tests.all().values() {
-    expect test.status() == if test.name == "bug" { Status.firmware_fault } else { Status.passed }
+    expect world.state.status_of(test)
+      == if test.name == "bug" { Status.firmware_fault } else { Status.passed }
   }
 }
 
@@ -280,7 +283,9 @@ test "firmware that has failed because of a model is never called passed" (
     has_model = world.are_alike(run.rig.part(faulty_kind), tag_of(faulty_kind, 1))
     world.report(id, if has_model { :fail } else { :pass })
     for test in world.state.tests.all().values() {
-      if test.runs.any(done => done.report.outcome is :fail) { expect test.status() is not :passed }
+      if test.runs.any(done => done.report.outcome is :fail) {
+        expect world.state.status_of(test) is not :passed
+      }
     }
   }
 }
@@ -407,7 +412,7 @@ test "a long history is requeued in batches, and nothing is concluded from it me
     world.report(convicts, outcome)
   }
 
-  expect world.withdrawn() == ["BENCH-1"] and world.test(convicts).status() is :passed
+  expect world.withdrawn() == ["BENCH-1"] and world.status(convicts) is :passed
   expect return_to_service(edit world.state, "BENCH-1") fails error.Error { status: 409, .. }
 
   // The later one fails on the second set too, before the requeueing has got to it.
@@ -417,7 +422,7 @@ test "a long history is requeued in batches, and nothing is concluded from it me
   })
 
   world.report("late", :fail)
-  expect world.test("late").status() is :queued
+  expect world.status("late") is :queued
 
   for _ in 0..2 {
     world.change((state, _, now) => requeue_some(edit state, "BENCH-1", now))
@@ -448,4 +453,90 @@ test "a withdrawal that requeues a long history leaves room for new tests" {
 
   expect world.state.tests.count_by(it => it.status, "queued") == max_queued + 1
   world.queue("new")
+}
+
+// A run with this lens, and the first of each other kind.
+fn run_with(lens: Tag, outcome: Outcome, discarded_for: Tag? = none) -> Run {
+  (rig, at) = (Rig { bench: "BENCH-1", body: "BODY-1", lens, card: "CARD-1" }, Moment.epoch())
+  Run {
+    assignment: Assignment { id: "run", rig, purpose: :first_run, operator: ito, claimed_at: at },
+    report: Report { outcome, remarks: "", at },
+    discarded_for,
+  }
+}
+
+// Two sets of model A and two of B, and one test, whose id is "stored".
+fn world_with(runs: List<Run>) -> World {
+  var world = World(4)
+  queued_at = Moment.epoch()
+  test = Test { name: "focus", firmware: "1.0", models: Models {}, queued_by: ito, queued_at, runs }
+  world.state.tests.insert("stored", test)
+  world
+}
+
+test "each owed model is listed once, in the order of the failures" {
+  world = world_with([
+    run_with("LENS-1", :fail, discarded_for: "CARD-1"),
+    run_with("LENS-3", :fail, discarded_for: "LENS-3"),
+    run_with("LENS-1", :pass, discarded_for: "BODY-1"),
+    run_with("LENS-1", :fail, discarded_for: "LENS-1"),
+    run_with("LENS-4", :fail, discarded_for: "LENS-4"),
+  ])
+
+  owed = world.state.owed_by(world.test("stored"))
+  expect owed.map(one => "{one.kind} {one.model}") == ["card A", "lens B", "lens A"]
+}
+
+test "an earlier or a later pass with the model will do, while it counts" {
+  is_discarded = each(false, true)
+  runs: List<Run> = [
+    run_with("LENS-1", :fail, discarded_for: "LENS-1"),
+    run_with("LENS-2", :pass, discarded_for: if is_discarded { "LENS-2" } else { none }),
+    run_with("LENS-3", :pass),
+  ]
+
+  expect world_with(each(runs, runs.reversed())).status("stored")
+    == if is_discarded { Status.inconclusive } else { Status.passed }
+}
+
+test "a requeued test gets the first model that it owes with one in service" {
+  var world = world_with([
+    run_with("LENS-3", :fail, discarded_for: "LENS-3"),
+    run_with("LENS-1", :fail, discarded_for: "LENS-1"),
+  ])
+
+  world.state.components.insert("LENS-0", component.Component { kind: :lens, model: "C" })
+  for lens in ["LENS-3", "LENS-4", "LENS-1", "LENS-2", "LENS-0"] {
+    expect world.start() == "stored" and world.test("stored").running?.rig.lens == lens
+    world.change((state, _, _) => {
+      release(edit state, "stored")
+      park(edit state, lens)
+    })
+  }
+}
+
+test "a requeued test waits for the models that it owes, and later tests don't take turns with them" {
+  var world = world_with([
+    run_with("LENS-3", :fail, discarded_for: "LENS-3"),
+    run_with("LENS-1", :fail, discarded_for: "CARD-1"),
+  ])
+
+  for tag in ["LENS-3", "CARD-1"] { world.change((state, _, _) => park(edit state, tag)) }
+
+  // Ids that are numbers come before "stored" in the queue, and "then" comes after it.
+  world.queue("earlier", Models { lens: "B", card: "B" })
+  earlier = world.start() else panic("the lab is idle")
+  world.state.tests.insert("then", Test {
+    ..world.test("stored"),
+    models: Models { card: "A" },
+    runs: [],
+  })
+
+  expect world.start() is none
+
+  world.report(earlier, :pass)
+  expect world.start() == "stored"
+  expect world.test("stored").running is some(run)
+    and run.rig.lens == "LENS-4"
+    and run.rig.card == "CARD-2"
 }

@@ -477,7 +477,8 @@ test "a requeued test gets the model that it failed with" with scenarios {
     expect shown.text_at("runs.1.equipment.lens") == "LENS-2"
     expect shown.text_at("status") == "passed" and not shown.contains("unverified")
     expect people.engineer.get("/tests?status=passed").int_at("items.size") == 2
-    expect people.engineer.get("/tests?status=inconclusive&limit=1").body == `{"items":[]}`
+    expect people.engineer.get("/tests?status=inconclusive&limit=1").body
+      == `{"items":[],"next":null}`
   })
 }
 
@@ -490,6 +491,19 @@ test "a requeued test runs without its owed model if none is in service" with sc
     shown = run_once(people.operator, "pass")
     expect shown.text_at("id") == id and shown.text_at("runs.1.equipment.lens") == "LENS-3"
     expect shown.text_at("status") == "inconclusive" and shown.json_at("unverified") == lens_a
+  })
+}
+
+test "a test that owes a pass shows nothing as unverified while a failure of it counts"
+    with scenarios {
+  with_server(() => {
+    people = open_lab(2)
+    id = requeue_after_failing(people)
+    _ = people.admin.post("/components/LENS-2/park", "")
+    for outcome in ["fail", "pass", "pass", "pass"] { _ = run_once(people.operator, outcome) }
+
+    shown = people.engineer.get("/tests/{id}")
+    expect shown.text_at("status") == "inconclusive" and not shown.contains("unverified")
   })
 }
 

@@ -1,9 +1,9 @@
 // The stored data, and the rules that every change to it has to pass.
 import server/saved_state { Tx }
 import server/store
-import ./camera_test { Report, Run, Test }
+import ./camera_test { Report, Run, Status, Test }
 import ./component { Component, Withdrawal }
-import ./equipment { Kind, Models, Rig, Tag, allows_model, is_part_of, tag_of }
+import ./equipment { Kind, Models, Owed, Rig, Tag, allows_model, is_part_of, tag_of }
 import ./invariants {
   models_are_respected, nothing_is_shared, withdrawn_is_idle, withdrawn_is_requeued,
 }
@@ -23,7 +23,7 @@ pub data TestIndexes {
 pub TestIndexes is store.Indexes<Text, Test> {
   fn add_keys(edit self, _id: Text, test: Test) {
     claim every key: Text {
-      @status.has(key) == ((old self).status.has(key) or key == test.status().name)
+      @status.has(key) == ((old self).status.has(key) or is_indexed_as(test, key))
     }
 
     claim every id: Text {
@@ -38,11 +38,19 @@ pub TestIndexes is store.Indexes<Text, Test> {
       @relies_on.has(tag) == ((old self).relies_on.has(tag) or test.counts_on(tag))
     }
 
-    status = test.status()
+    status = test.provisional_status()
     @status.add(status.name)
     if test.runs.is_empty() { @status_if_new.add(status.name) }
     @firmware.add(test.firmware)
     @firmware_and_status.add((test.firmware, status.name))
+
+    // An index can't read the components' models. So a test that may owe a pass is under both of
+    // the statuses that it could have, and a list has to check which is right.
+    if status is :passed and test.runs.any(run => run.excused_by() is not none) {
+      @status.add(Status.inconclusive.name)
+      @firmware_and_status.add((test.firmware, Status.inconclusive.name))
+    }
+
     relied_on = test.relies_on()
     for tag in relied_on {
       invariant every other: Tag {
@@ -60,6 +68,13 @@ pub TestIndexes is store.Indexes<Text, Test> {
       for tag in run.rig.tags() { @running_with.add_unique(tag) }
     }
   }
+}
+
+spec fn is_indexed_as(test: Test, status: Text) -> Bool {
+  status == test.provisional_status().name
+    or (status == Status.inconclusive.name
+      and test.provisional_status() is :passed
+      and any run in test.runs { run.excused_by() is not none })
 }
 
 pub data ComponentIndexes { requeues: store.Due }
@@ -83,6 +98,68 @@ pub fn State.is_withdrawn(self, tag: Tag) -> Bool {
   claim result == (@components.row(tag) is some(part) and part.standing is :withdrawn(_))
 
   @components.get(tag)?.standing is some(:withdrawn(_))
+}
+
+pub fn State.status_of(self, test: Test) -> Status {
+  // A test is never passed while it owes a pass with a model. Owing changes no other status.
+  claim if test.provisional_status() is :passed and any owed: Owed { @owes(test, owed) } {
+    result is :inconclusive
+  } else {
+    result == test.provisional_status()
+  }
+
+  claim is_indexed_as(test, result.name)
+
+  status = test.provisional_status()
+  if status is :passed and not @owed_by(test).is_empty() { :inconclusive } else { status }
+}
+
+// A failure that was put down to a component may have been the firmware's, with that model. So the
+// test owes a pass with it. Each model is listed once, in the order of the failures.
+pub fn State.owed_by(self, test: Test) -> List<Owed> {
+  claim every owed: Owed { result.has(owed) == @owes(test, owed) }
+
+  var unpaid = List<Owed>()
+  for at, run in test.runs {
+    invariant every owed: Owed {
+      unpaid.has(owed)
+        == (@has_failed_for(test.runs[..at], owed) and not @has_passed_with(test, owed))
+    }
+
+    tag = run.excused_by() else continue
+    part = @components.get(tag) else panic("a component is never removed")
+    owed = Owed { kind: part.kind, model: part.model }
+    if not @has_passed_with(test, owed) { unpaid.push_unique(owed) }
+  }
+
+  unpaid
+}
+
+fn State.has_passed_with(self, test: Test, owed: Owed) -> Bool {
+  test.runs.any(run => {
+    run.report.outcome is :pass
+      and run.discarded_for is none
+      and @components.get(run.assignment.rig.part(owed.kind))?.model == owed.model
+  })
+}
+
+// A failure was discarded for a component of this kind and model, and no pass with one counts.
+pub spec fn State.owes(self, test: Test, owed: Owed) -> Bool {
+  @has_failed_for(test.runs, owed) and every run in test.runs {
+    if run.report.outcome is :pass and run.discarded_for is none {
+      @components.row(tag_of(run.assignment.rig, owed.kind))?.model != owed.model
+    }
+  }
+}
+
+spec fn State.has_failed_for(self, runs: [Run], owed: Owed) -> Bool {
+  any run in runs {
+    run.report.outcome is :fail
+      and run.discarded_for is some(tag)
+      and @components.row(tag) is some(part)
+      and part.kind == owed.kind
+      and part.model == owed.model
+  }
 }
 
 pub spec fn State.is_in_use(self, tag: Text) -> Bool {

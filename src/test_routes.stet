@@ -46,7 +46,11 @@ data Wanted is http.Query {
 fn list(_: SignedIn<Text>, request: Request, wanted: Wanted) -> Listing<TestView> {
   database.read(request, state => {
     stock = lab.stock(state)
-    page_of(state, wanted, (id, test) => views.of_test_in_stock(state, stock, id, test))
+    page_of(state, wanted, (id, test) => {
+      // The indexes have a test that may owe a pass as both passed and inconclusive.
+      if wanted.status is some(status) and status != state.status_of(test) { return none }
+      views.of_test_in_stock(state, stock, id, test)
+    })
   })
 }
 

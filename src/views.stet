@@ -4,7 +4,7 @@ import ./camera_test { Assignment, Purpose, Run, Status, Test }
 import ./component { Withdrawal }
 import ./diagnosis { Outcome }
 import ./dispatch { Stock }
-import ./equipment { Kind, Models, Rig, Tag }
+import ./equipment { Kind, Models, Owed, Rig, Tag }
 import ./state { State }
 
 pub data RunView is Json {
@@ -60,11 +60,14 @@ pub data TestView is Json {
   status: Status,
   running: RunView?,
   runs: List<RunView>,
+  unverified: List<Owed>?,
   lacks: List<Kind>? = none,
 }
 
 pub fn of_test(state: State, id: Str) -> TestView {
   test = state.tests.get(id) else panic("the caller has found this test")
+  status = state.status_of(test)
+  is_unverified = status is :inconclusive and test.finding() is :passed
   TestView {
     id,
     name: test.name,
@@ -72,9 +75,10 @@ pub fn of_test(state: State, id: Str) -> TestView {
     models: test.models,
     queued_by: test.queued_by.name,
     queued_at: test.queued_at,
-    status: test.status(),
+    status,
     running: of_running(id, test),
     runs: test.runs.map(run => of_run(id, test, run)),
+    unverified: if is_unverified { state.owed_by(test) } else { none },
   }
 }
 
