@@ -5,7 +5,7 @@ import ./component { Component, Withdrawal }
 import ./diagnosis { Step, Swap, Trial }
 import ./dispatch { Item, Stock }
 import ./equipment { Models, Owed, Rig, Tag }
-import ./state { State, convicts, is_on_record, last_seven }
+import ./state { State, convicts, is_history_kept, is_on_record, last_seven }
 
 // This only limits and counts new tests, since one withdrawal can requeue any number of others.
 pub const max_queued = 10_000
@@ -233,6 +233,12 @@ pub fn record(edit state: State, test_id: Str, report: Report) {
     if state.tests.row(id) is some(later) { state.justifies_discards(before.tests.row(id), later) }
   }
 
+  claim every id: Text {
+    if state.tests.row(id) is some(later) and was?.running is some(run) {
+      is_history_kept(before.tests.row(id), later, run.operator.id)
+    }
+  }
+
   // The component that it convicts is withdrawn, with a batch due if it has results left to
   // requeue. Every other keeps its standing.
   claim every tag: Tag {
@@ -289,6 +295,8 @@ proof fn selects_the_same_trials(runs: [Run], one: Rig, other: Rig) {
 }
 
 spec fn culprit(state: State, test: Test, report: Report) -> Tag? {
+  opaque  // The proofs of the store's rules get lost if they look inside the diagnosis.
+
   rig = try test.running?.rig
   trials = state.trusted_runs(test)
     .map(run => Trial { rig: run.assignment.rig, outcome: run.report.outcome })

@@ -221,7 +221,7 @@ spec fn State.may_become(self, was: Run, run: Run) -> Bool {
 }
 
 // A change may add one report to a test, of the run that its author had claimed.
-fn is_history_kept(earlier: Test?, later: Test, author_id: Str) -> Bool {
+pub fn is_history_kept(earlier: Test?, later: Test, author_id: Str) -> Bool {
   test = earlier else return later.runs.is_empty()
   if later.runs.size < test.runs.size { return false }
   is_kept = every at, run in test.runs {
