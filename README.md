@@ -20,8 +20,9 @@ The runs can't tell a broken component from firmware that fails with its model. 
 failure is discarded for a component, the test **owes a pass** with that kind and model. Any pass that
 still counts will do, earlier or later. A discarded pass leaves nothing owed.
 
-- A test that has only passes left, and still owes one, is `inconclusive`. It alone shows `unverified`,
+- A test that has only passes left, and still owes one, is `inconclusive`. It shows `unverified`,
   such as `[{"kind": "lens", "model": "A"}]`, with each owed model once, in the order of the failures.
+  No other test shows that field.
 - A requeued test with no run that counts gets the owed model for its `first_run`, and waits if those
   are all busy. Of several of one kind, it gets the first that has one in service. If none has, it
   runs like any other test.

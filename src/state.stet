@@ -304,6 +304,10 @@ pub fn is_on_record(evidence: Withdrawal, before: State, after: State) -> Bool {
 
 // The last six of the earlier runs on two sets, and then the latest.
 pub fn last_seven(earlier: [Run], latest: Run, one: Rig, other: Rig) -> List<Run> {
+  // The rules and the code both call this, so only this claim would notice a slip in it.
+  spec on_record = earlier.filter(run => run.assignment.rig == one or run.assignment.rig == other)
+  claim result == on_record[max(on_record.size - 6, 0)..] + [latest]
+
   on_either = earlier.filter(run => run.assignment.rig == one or run.assignment.rig == other)
   on_either.last_items(6) + [latest]
 }
