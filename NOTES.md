@@ -1,10 +1,9 @@
 # Notes
 
 ## Open questions
-- **Should a discarded failure be owed for its other models too?** A test only owes the model of the
-  component that its failure was discarded for. Say that it fails because of lens model A, on a bench
-  that another test then gets withdrawn. It owes that bench's model alone, so a pass with lens model
-  B makes it `passed`.
+- **Should a build pass when some of its tests have no result?** A canceled test that has never
+  failed isn't unsettled, even if a withdrawal discarded its only pass. So one pass and 499 canceled
+  tests make a `passed` build, and only `counts` shows it.
 
 ## Rules that must always hold
 1. Firmware is blamed only after the same test fails on two sets that share no equipment.
@@ -18,11 +17,18 @@
 8. A test keeps the name, firmware and models that it was queued with, and a component its kind and
    model.
 9. A test is never `passed` while it owes a pass with a model.
+10. A build is never `passed` while a test of it is unfinished, faulty or unsettled, or rests on
+    withdrawn equipment, even for a moment.
+11. No run starts for a shelved build.
+12. A suite is queued whole or not at all.
 
 ## Other rules
 - The bench is equipment. Two sets on one bench share it, so a lab with one bench can never blame
   firmware.
 - "The same test" is one entry in the queue. Queueing a name again starts with no evidence.
+- A test is only cleared by tests that were queued after it, whenever they ran. They have to name
+  its models: happening to run on them isn't enough.
+- A canceled test "has ever failed" even if that failure is discarded.
 - A component that has passed a test isn't withdrawn on that test's evidence.
 - A withdrawal's evidence is the test's last seven runs that count on the two sets. One from before
   the swap had to work three times stands, with its three runs.
@@ -36,12 +42,17 @@
 - A withdrawal stands until an admin returns the component, even if its evidence is later discarded.
   Discarded runs stay discarded after that.
 - A withdrawal requeues 200 tests at once, and any others in the next few seconds. Until then those
-  show their old verdicts, and the component shows `is_requeueing` and can't be returned.
+  show their old verdicts, and the component shows `is_requeueing` and can't be returned. Their
+  builds are `incomplete` at once, unless `faulty`, but `counts` and `unsettled` go by what the tests
+  show.
 - A retry, a released test and a requeued test all keep their places in the queue, so requeued
-  history goes ahead of new tests.
+  history goes ahead of new tests of the same priority.
 - A test that can't run is passed over. An `exchange_one` or `put_back` that's waiting for busy
-  equipment keeps the rest of its set from later tests. The oldest waiting first run, and the oldest
-  waiting `exchange_all`, also keep the particular components that they need.
+  equipment keeps the rest of its set from the tests behind it in line. The first waiting `first_run`
+  in line, and the first waiting `exchange_all`, also keep the particular components that they need.
+  The line is the urgent tests and then the normal ones, each oldest first.
+- Urgent tests can keep normal ones waiting for ever. A priority stays until an engineer changes it,
+  and any engineer may.
 - Equipment may stand idle for a retry, so a forgotten claim can idle several sets until an admin
   releases it.
 - First runs take the equipment that has rested longest. `exchange_all` takes what passed most
@@ -60,5 +71,8 @@
 - A tag is 1 to 40 capital letters, digits or hyphens. A model has up to 80 characters, a test's name
   or firmware 200, and remarks 2,000. Models and firmware are compared exactly as they're spelled.
 - The lab has at most 2,000 components. Neither components nor tests are ever deleted.
-- A new test gets 409 while 10,000 that have never been run are queued. Retries and requeued tests
-  don't count toward that.
+- A new test or suite gets 409 if it would leave over 10,000 queued that have never been run. Retries,
+  requeued tests and shelved tests don't count toward that. Taking a build off the shelf can leave
+  more, and then nothing new fits until enough have run.
+- A request's body has up to 64 KiB, so a suite with long names may get 413 with under 500 tests.
+- A suite may repeat a name, and each entry is a test of its own.
