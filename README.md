@@ -75,6 +75,7 @@ The roles are `operator`, `engineer` and `admin`, and each may do all that those
 | `POST /components/:tag/park` | admin | Marks it as away. Its results still count |
 | `POST /components/:tag/return` | admin | Puts a parked or repaired component back in service |
 | `POST /tests` | engineer | Queues a test's `name` and `firmware`. `models` may name the model that it needs of any kind |
+| `POST /suites` | engineer | Queues 1 to 500 `tests` of one `firmware`, each with a `name` and optional `models`, in order. It queues all or none |
 | `GET /tests?status=&firmware=`, `GET /tests/:id` | operator | Shows tests and their runs. `lacks` names any kinds of equipment that a queued test can't get |
 | `POST /tests/:id/cancel` | engineer | Cancels a queued test |
 | `POST /runs` | operator | Claims the oldest test that can run, with its `equipment`, or gets 204 |
@@ -86,7 +87,7 @@ The roles are `operator`, `engineer` and `admin`, and each may do all that those
 
 A test's status is `queued`, `running`, `passed`, `firmware_fault`, `inconclusive` or `canceled`.
 A list is `{"items": […], "next": …}`. Pass `next` as `from` for the following page, and `limit` for
-up to 200 items. Send an `Idempotency-Key` header to make a claim or a report safe to repeat.
+up to 200 items. Send an `Idempotency-Key` header to make a suite, a claim or a report safe to repeat.
 NOTES.md has the smaller rules, and the open questions.
 
 ## What's proved, and what's tested

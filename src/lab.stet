@@ -13,12 +13,30 @@ pub const max_queued = 10_000
 // How many tests one change requeues. Everyone else's changes wait for it.
 const requeue_batch = 200
 
-pub fn queue(edit state: State, id: Str, take test: Test, limit: Int = max_queued) {
-  if state.tests.count_by(it => it.status_if_new, Status.queued.name) >= limit {
+// Queues all of these tests under their ids, or none of them.
+pub fn queue(edit state: State, tests: [(Text, Test)], limit: Int = max_queued) {
+  require every (_, test) in tests { test.runs.is_empty() and test.running is none }
+  claim if succeeds {
+    every (id, test) in tests { state.tests.row(id) == test }
+  }
+
+  claim if fails { identical(state, old state) }
+  claim only_adds_new_tests(old state, state)
+
+  if state.tests.count_by(it => it.status_if_new, Status.queued.name) + tests.size > limit {
     fail error.conflict("The queue is full.", code: "queue_full")
   }
 
-  state.tests.insert(id, test)
+  for (id, test) in tests { state.tests.insert(id, test) }
+}
+
+spec fn only_adds_new_tests(before: State, after: State) -> Bool {
+  every id: Text {
+    match (before.tests.row(id), after.tests.row(id)) {
+      (none, some(test)) => test.runs.is_empty() and test.running is none
+      (was, test) => was == test
+    }
+  }
 }
 
 pub fn cancel(edit state: State, id: Str) {

@@ -33,7 +33,9 @@ fn World.change(edit self, make: fn(edit State, Text, Moment)) {
 
 fn World.queue(edit self, name: Str, models: Models = Models {}) {
   @change((state, id, now) => {
-    queue(edit state, id, Test { name, firmware: "1.0", models, queued_by: ito, queued_at: now })
+    queue(edit state, [
+      (id, Test { name, firmware: "1.0", models, queued_by: ito, queued_at: now }),
+    ])
   })
 }
 
@@ -134,11 +136,14 @@ fn World.expect_only_new_tests_take_room(self) {
     test.runs.is_empty() and test.running is none and not test.is_canceled
   })
 
-  var state = copy @state
   queued_at = Moment.epoch()
   next = Test { name: "next", firmware: "1.0", models: Models {}, queued_by: ito, queued_at }
-  expect queue(edit state, "next", next, limit: used) fails error.Error { status: 409, .. }
-  queue(edit state, "next", next, limit: used + 1)
+  for size in 1..=2 {
+    var state = copy @state
+    suite = List.filled_by(size, i => ("next-{i}", copy next))
+    expect queue(edit state, suite, limit: used + size - 1) fails error.Error { status: 409, .. }
+    queue(edit state, suite, limit: used + size)
+  }
 }
 
 type Number = Int where 1 <= it <= 4

@@ -630,6 +630,7 @@ fn set_up_team(name: Str) -> Customer {
   for _ in 0..3 { _ = engineer.post("/tests", new_test) }
   for _ in 0..2 { _ = run_once(operator, "fail") }
   _ = admin.post("{bench}/park", "")
+  _ = queue_suite(engineer, "{name} 2.0", [name])
   _ = engineer.post("/tests/{engineer.post("/tests", new_test).text_at("id")}/cancel", "")
   _ = admin.post("/runs/{operator.post("/runs", "").text_at("id")}/release", "")
   _ = operator.post("/runs", "")
@@ -640,7 +641,7 @@ fn set_up_team(name: Str) -> Customer {
     refused: [
       (engineer, admin_only),
       (operator, admin_only),
-      (operator, "POST /tests/*"),
+      (operator, "POST /tests/* /suites"),
       (leaver, "/* except /login /healthz"),
     ],
   }
@@ -679,5 +680,68 @@ test "requeueing a long history carries on after a crash" with scenarios {
       () => engineer.get("/components/BENCH-1").contains(`"is_requeueing":false`),
     )
     expect engineer.get("/tests?firmware=0.9&status=passed").int_at("items.size") == 0
+  })
+}
+
+fn queue_suite(engineer: TestClient, firmware: Str, names: [Str]) -> Reply {
+  tests = names.map(name => json.object().put("name", name).finish()).join(",")
+  engineer.post("/suites", "\{\"firmware\":{json.quote(firmware)},\"tests\":[{tests}]}")
+}
+
+test "a suite is queued in order, as ordinary tests" with scenarios {
+  with_server(() => {
+    People { engineer, operator, .. } = open_lab(2, of_model_b: "LENS-2")
+    tests = `[{"name":"a","models":{"lens":"B"}},{"name":"b"},{"name":"a"}]`
+    body = `{"firmware":"2.0","tests":` + tests + "}"
+    expect operator.post("/suites", body).status() == 403
+    suite = engineer.post("/suites", body)
+    expect suite.status() == 201 and suite.int_at("items.size") == 3
+    expect suite.json_at("items") == operator.get("/tests?firmware=2.0").json_at("items")
+    expect suite.json_at("items.0.models") == `{"lens":"B"}`
+    for i, name in ["a", "b", "a"] {
+      shown = run_once(operator, "pass")
+      expect shown.text_at("name") == name and shown.text_at("id") == suite.text_at("items.{i}.id")
+    }
+  })
+}
+
+test "a suite has 1 to 500 entries, and one bad entry keeps them all out" with scenarios {
+  with_server(() => {
+    admin = log_in("admin")
+    expect queue_suite(admin, "2.1", ["a", "", "c"]).status() == 400
+    expect queue_suite(admin, "", ["a"]).status() == 400
+    for size in [0, 501] {
+      expect queue_suite(admin, "2.1", List<Str>.filled(size, "a")).status() == 400
+    }
+
+    long_name = "a".repeat(200)
+    expect queue_suite(admin, "2.1", List<Str>.filled(500, long_name)).status() == 413
+    expect admin.get("/tests").int_at("items.size") == 0
+    expect queue_suite(admin, "2.1", List<Str>.filled(500, "a")).int_at("items.size") == 500
+  })
+}
+
+test "whatever fails, a suite is saved whole or not at all, and once" with scenarios {
+  with_server(() => {
+    People { admin, .. } = open_lab(1)
+    with_key = admin.with_header("idempotency-key", "suite")
+
+    reply = simulate(() => queue_suite(with_key, "2.0", ["a", "b", "c"]))
+    saved = admin.get("/tests").int_at("items.size")
+    expect saved == 3 or (saved == 0 and reply.end is not :status(201))
+
+    repeat = queue_suite(with_key, "2.0", ["a", "b", "c"])
+    expect repeat.status() == 201 and repeat.int_at("items.size") == 3
+    expect admin.get("/tests").json_at("items") == repeat.json_at("items")
+  })
+}
+
+test "suites that are sent at the same time aren't mixed" with scenarios {
+  with_server(() => {
+    admin = log_in("admin")
+    _ = simulate(only: [], () => tasks.map_index(2, i => queue_suite(admin, "{i}", ["a", "b"])))
+    listed = admin.get("/tests")
+    order = List.filled_by(4, i => listed.text_at("items.{i}.firmware")).join("")
+    expect order == "0011" or order == "1100"
   })
 }

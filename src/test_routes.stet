@@ -2,6 +2,7 @@
 import error
 import json { Json }
 import server/http { Created, Reply, Request, Response, SignedIn }
+import server/saved_state { Tx }
 import server/verbs { Verbs }
 import ./access { Engineer }
 import ./camera_test { Status, Test, Title }
@@ -13,6 +14,7 @@ import ./views { FaultView, TestView }
 
 pub fn add_routes(edit router: http.Router<Text>) {
   router.write("POST /tests", queue)
+  router.write("POST /suites", queue_suite)
   router.read("GET /tests", list)
   router.read("GET /tests/:id", show)
   router.write("POST /tests/:id/cancel", cancel)
@@ -24,15 +26,29 @@ data NewTest is Json { name: Title, firmware: Title, models: Models = Models {} 
 fn queue(engineer: Engineer, request: Request, new: NewTest) -> Response {
   database.write(request, engineer.caller, (state, tx) => {
     id = tx.new_id()
-    lab.queue(edit state, id, Test {
-      name: new.name,
-      firmware: new.firmware,
-      models: new.models,
-      queued_by: access.author(tx),
-      queued_at: tx.now,
-    })
-
+    lab.queue(edit state, [(id, new_test(tx, new.name, new.firmware, new.models))])
     Created(views.of_test(state, id)).respond()
+  })
+}
+
+fn new_test(tx: Tx, name: Title, firmware: Title, models: Models) -> Test {
+  Test { name, firmware, models, queued_by: access.author(tx), queued_at: tx.now }
+}
+
+data Entry { name: Title, models: Models = Models {} }
+type Entries = List<Entry> where 1 <= it.size <= 500, "must have 1 to 500 entries"
+data NewSuite is Json { firmware: Title, tests: Entries }
+data SuiteView is Json { items: List<TestView> }
+
+fn queue_suite(engineer: Engineer, request: Request, new: NewSuite) -> Response {
+  database.write(request, engineer.caller, (state, tx) => {
+    var tests = List<(Text, Test)>()
+    for entry in new.tests {
+      tests.push((tx.new_id(), new_test(tx, entry.name, new.firmware, entry.models)))
+    }
+
+    lab.queue(edit state, tests)
+    Created(SuiteView { items: tests.map(((id, _)) => views.of_test(state, id)) }).respond()
   })
 }
 
