@@ -27,12 +27,30 @@ still counts will do, earlier or later. A discarded pass leaves nothing owed.
   are all busy. Of several of one kind, it gets the first that has one in service. If none has, it
   runs like any other test.
 
+## Builds
+
+A **build** is all the tests with exactly the same `firmware`. Its verdict is the first that applies:
+
+1. `faulty`: a test is a `firmware_fault`. No later pass clears that.
+2. `incomplete`: a test is `queued` or `running`, or has a run that a withdrawal has yet to discard.
+3. `inconclusive`: a test is unsettled, or none is `passed`.
+4. `passed`.
+
+A test is **unsettled** if it's `inconclusive`, or is `canceled` and has ever failed. To clear it,
+queue its name again for that build, naming at least the models that it names. One such test has to
+pass, and each model that it owes has to be named by one that passes. That changes nothing in the
+test itself, and lasts only while they're `passed`.
+
 ## Limits
 
 - Chance can still, rarely, withdraw a sound component, and equipment that only fails now and then is
   seldom withdrawn.
 - Firmware that fails with a model that has no twin costs that component. To settle it, queue the test
   again, naming the model, once there are two.
+- A discarded failure owes only the model of the withdrawn component. Say that a test fails because of
+  lens model A, on a bench that another test then gets withdrawn. It owes that bench's model alone, so
+  a pass with lens model B makes it `passed`, and its build may pass too. Where a model matters, name
+  it in the test's `models`.
 - A broken part in each of two sets can get the firmware blamed.
 
 ## Running it
@@ -83,6 +101,7 @@ The roles are `operator`, `engineer` and `admin`, and each may do all that those
 | `POST /runs/:id/report` | its operator | Reports an `outcome` of `pass` or `fail`, with optional `remarks` |
 | `POST /runs/:id/release` | its operator, admin | Gives a run up, with no outcome |
 | `GET /faults?firmware=` | operator | Lists likely firmware faults, with their `evidence` |
+| `GET /builds?firmware=` | operator | Lists builds in the order of their first tests, with their `verdict`, `counts` by status and oldest 200 `unsettled` tests |
 | `GET /healthz` | | Says whether the server is up |
 
 A test's status is `queued`, `running`, `passed`, `firmware_fault`, `inconclusive` or `canceled`.

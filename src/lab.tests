@@ -1,5 +1,7 @@
 import random
 import server/saved_state
+import ./build { Verdict }
+import ./camera_test { Title }
 import ./equipment { Kind, Models }
 import ./diagnosis { Outcome }
 
@@ -31,11 +33,9 @@ fn World.change(edit self, make: fn(edit State, Text, Moment)) {
   expect tx.broken_rule is none
 }
 
-fn World.queue(edit self, name: Str, models: Models = Models {}) {
+fn World.queue(edit self, name: Str, models: Models = Models {}, firmware: Title = "1.0") {
   @change((state, id, now) => {
-    queue(edit state, [
-      (id, Test { name, firmware: "1.0", models, queued_by: ito, queued_at: now }),
-    ])
+    queue(edit state, [(id, Test { name, firmware, models, queued_by: ito, queued_at: now })])
   })
 }
 
@@ -544,4 +544,31 @@ test "a requeued test waits for the models that it owes, and later tests don't t
   expect world.test("stored").running is some(run)
     and run.rig.lens == "LENS-4"
     and run.rig.card == "CARD-2"
+}
+
+fn World.verdict(self, firmware: Text) -> Verdict { build.judge(@state, firmware).verdict }
+
+test "a build is incomplete from the moment of a withdrawal, before its tests are requeued" {
+  var world = World(1)
+  for _ in 0..300 { world.queue("old") }
+  world.queue("only", firmware: "1.1")
+  world.queue("fails", firmware: "2.0")
+  while world.start() is some(id) {
+    world.report(id, if world.test(id).name == "fails" { :fail } else { :pass })
+  }
+
+  for kind in Kind.all {
+    world.state.components.insert(tag_of(kind, 2), component.Component { kind, model: "A" })
+  }
+
+  while world.withdrawn().is_empty() {
+    expect world.verdict("1.1") is :passed
+    id = world.start() else panic("the lab is idle")
+    world.report(id, if world.test(id).running?.rig.lens == "LENS-1" { :fail } else { :pass })
+  }
+
+  expect world.withdrawn() == ["LENS-1"] and world.verdict("2.0") is :passed
+  expect world.verdict("1.1") is :incomplete and build.judge(world.state, "1.1").counts.passed == 1
+  world.change((state, _, now) => requeue_some(edit state, "LENS-1", now))
+  expect world.verdict("1.1") is :incomplete and build.judge(world.state, "1.1").counts.queued == 1
 }

@@ -10,6 +10,7 @@ import server/members
 import server/saved_state
 import ./access { Role }
 import ./accounts
+import ./build_routes
 import ./component_routes
 import ./run_routes
 import ./state { database }
@@ -19,6 +20,7 @@ fn add_routes(edit router: http.Router<Text>) {
   accounts.add_routes(edit router)
   component_routes.add_routes(edit router)
   test_routes.add_routes(edit router)
+  build_routes.add_routes(edit router)
   run_routes.add_routes(edit router)
   router.health("/healthz", () => true)
 }

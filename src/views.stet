@@ -1,5 +1,6 @@
 // What clients are sent. These are apart from the stored types, so that either can change alone.
 import json { Json }
+import ./build { Counts, Verdict }
 import ./camera_test { Assignment, Purpose, Run, Status, Test }
 import ./component { Withdrawal }
 import ./diagnosis { Outcome }
@@ -98,6 +99,25 @@ pub fn of_fault(test_id: Str, test: Test) -> FaultView? {
   (first, second) = try test.fault_evidence()
   evidence = [first, second].map(run => of_run(test_id, test, run))
   FaultView { test_id, name: test.name, firmware: test.firmware, evidence }
+}
+
+pub data BuildView is Json {
+  firmware: Text,
+  verdict: Verdict,
+  counts: Counts,
+  unsettled: List<Text>,
+}
+
+const max_unsettled = 200
+
+pub fn of_build(state: State, firmware: Text) -> BuildView {
+  judged = build.judge(state, firmware)
+  BuildView {
+    firmware,
+    verdict: judged.verdict,
+    counts: judged.counts,
+    unsettled: judged.unsettled.first_items(max_unsettled),
+  }
 }
 
 pub type StandingName = in_service | parked | withdrawn

@@ -1,0 +1,40 @@
+// The routes for firmware builds.
+import server/http { Request, SignedIn }
+import server/verbs { Verbs }
+import ./camera_test { Title }
+import ./paging { Listing, PageSize }
+import ./state { database, State }
+import ./views { BuildView }
+
+pub fn add_routes(edit router: http.Router<Text>) { router.read("GET /builds", list) }
+
+data Wanted is http.Query {
+  firmware: Title? = none,
+  from: Text = "",
+  limit: PageSize = paging.default_size,
+}
+
+// A build has no row of its own, so its first test stands for it.
+fn list(_: SignedIn<Text>, request: Request, wanted: Wanted) -> Listing<BuildView> {
+  Wanted { from, limit, .. } = wanted
+  database.read(request, state => {
+    var seen = Set<Text>()
+    page = if wanted.firmware is some(firmware) {
+      state.tests
+        .all_with_key(it => it.firmware, firmware)
+        .limit(1)
+        .page(from, limit, (_, _) => views.of_build(state, firmware))
+    } else {
+      state.tests.all().page(from, limit, (id, test) => {
+        if not seen.add(test.firmware) or not is_first_of(state, test.firmware, id) { return none }
+        views.of_build(state, test.firmware)
+      })
+    }
+
+    Listing { items: page.items, next: page.next }
+  })
+}
+
+fn is_first_of(state: State, firmware: Text, id: Text) -> Bool {
+  state.tests.all_with_key(it => it.firmware, firmware).limit(1).keys() == [id]
+}
