@@ -41,6 +41,10 @@ queue its name again for that build, naming at least the models that it names. O
 pass, and each model that it owes has to be named by one that passes. That changes nothing in the
 test itself, and lasts only while they're `passed`.
 
+A build's **priority** starts as `normal`, and covers all of its tests, including retries and those
+queued later. Claims go through the `urgent` builds' tests and then the `normal` ones', each oldest
+first. A waiting test only keeps equipment from those behind it in that line.
+
 ## Limits
 
 - Chance can still, rarely, withdraw a sound component, and equipment that only fails now and then is
@@ -96,12 +100,13 @@ The roles are `operator`, `engineer` and `admin`, and each may do all that those
 | `POST /suites` | engineer | Queues 1 to 500 `tests` of one `firmware`, each with a `name` and optional `models`, in order. It queues all or none |
 | `GET /tests?status=&firmware=`, `GET /tests/:id` | operator | Shows tests and their runs. `lacks` names any kinds of equipment that a queued test can't get |
 | `POST /tests/:id/cancel` | engineer | Cancels a queued test |
-| `POST /runs` | operator | Claims the oldest test that can run, with its `equipment`, or gets 204 |
+| `POST /runs` | operator | Claims the first test in line that can run, with its `equipment`, or gets 204 |
 | `GET /runs` | operator | Lists what's running |
 | `POST /runs/:id/report` | its operator | Reports an `outcome` of `pass` or `fail`, with optional `remarks` |
 | `POST /runs/:id/release` | its operator, admin | Gives a run up, with no outcome |
 | `GET /faults?firmware=` | operator | Lists likely firmware faults, with their `evidence` |
-| `GET /builds?firmware=` | operator | Lists builds in the order of their first tests, with their `verdict`, `counts` by status and oldest 200 `unsettled` tests |
+| `GET /builds?firmware=` | operator | Lists builds in the order of their first tests, with their `priority`, `verdict`, `counts` by status and oldest 200 `unsettled` tests |
+| `POST /builds/priority` | engineer | Sets the `priority` of the build with this `firmware` |
 | `GET /healthz` | | Says whether the server is up |
 
 A test's status is `queued`, `running`, `passed`, `firmware_fault`, `inconclusive` or `canceled`.

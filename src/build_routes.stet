@@ -1,12 +1,18 @@
 // The routes for firmware builds.
-import server/http { Request, SignedIn }
+import json { Json }
+import server/http { Request, Response, SignedIn }
 import server/verbs { Verbs }
+import ./access { Engineer }
 import ./camera_test { Title }
+import ./lab
 import ./paging { Listing, PageSize }
-import ./state { database, State }
+import ./state { database, Priority, State }
 import ./views { BuildView }
 
-pub fn add_routes(edit router: http.Router<Text>) { router.read("GET /builds", list) }
+pub fn add_routes(edit router: http.Router<Text>) {
+  router.read("GET /builds", list)
+  router.write("POST /builds/priority", set_priority)
+}
 
 data Wanted is http.Query {
   firmware: Title? = none,
@@ -37,4 +43,13 @@ fn list(_: SignedIn<Text>, request: Request, wanted: Wanted) -> Listing<BuildVie
 
 fn is_first_of(state: State, firmware: Text, id: Text) -> Bool {
   state.tests.all_with_key(it => it.firmware, firmware).limit(1).keys() == [id]
+}
+
+data NewPriority is Json { firmware: Title, priority: Priority }
+
+fn set_priority(engineer: Engineer, request: Request, new: NewPriority) -> Response {
+  database.write(request, engineer.caller, (state, _) => {
+    lab.set_priority(edit state, new.firmware, new.priority)
+    http.json_of(200, views.of_build(state, new.firmware))
+  })
 }

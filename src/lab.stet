@@ -5,7 +5,7 @@ import ./component { Component, Withdrawal }
 import ./diagnosis { Step, Swap, Trial }
 import ./dispatch { Item, Stock }
 import ./equipment { Models, Owed, Rig, Tag }
-import ./state { State, convicts, is_history_kept, is_on_record, last_seven }
+import ./state { Priority, State, convicts, is_history_kept, is_on_record, last_seven }
 
 // This only limits and counts new tests, since one withdrawal can requeue any number of others.
 pub const max_queued = 10_000
@@ -49,7 +49,25 @@ pub fn cancel(edit state: State, id: Str) {
   state.tests.put(id, test)
 }
 
-// Starts the oldest queued test whose equipment is free, and returns the test's id.
+pub fn set_priority(edit state: State, firmware: Text, priority: Priority) {
+  claim if succeeds { state.priority_of(firmware) == priority }
+  claim every other: Text {
+    other == firmware or state.priority_of(other) == (old state).priority_of(other)
+  }
+
+  if state.tests.count_by(it => it.firmware, firmware) == 0 {
+    fail error.not_found("That build has no tests.")
+  }
+
+  if priority is :normal {
+    state.priorities.remove(firmware)
+  } else {
+    state.priorities.put(firmware, priority)
+  }
+}
+
+// Starts the first test in line whose equipment is free, and returns the test's id. The line is the
+// urgent builds' queued tests and then the normal builds', each oldest first.
 pub fn start_run(edit state: State, run_id: Str, operator: Person, now: Moment) -> Text? {
   // The run is the one that its test needs next, on equipment that was free.
   claim if result is some(id) {
@@ -68,9 +86,9 @@ pub fn start_run(edit state: State, run_id: Str, operator: Person, now: Moment) 
     (old state).tests.row(id) is some(test) and has_owed_models(old state, test, run.rig)
   }
 
-  // The oldest queued test always starts if its equipment is free.
+  // The first test in line always starts if its equipment is free.
   claim every id: Text {
-    if is_ready_and_oldest(old state, id) { result == id }
+    if is_ready_and_first(old state, id) { result == id }
   }
 
   (id, rig, purpose) = try next_to_run(state)
@@ -96,32 +114,40 @@ fn next_to_run(state: State) -> (Text, Rig, Purpose)? {
   }
 
   claim every id: Text {
-    if is_ready_and_oldest(state, id) { result is some((chosen, _, _)) and chosen == id }
+    if is_ready_and_first(state, id) { result is some((chosen, _, _)) and chosen == id }
   }
 
   var available = stock(state), waiting = Set<Purpose>()
   spec at_first = available
-  for row in state.tests.all_with_key(it => it.status, Status.queued.name) {
+  for priority in [Priority.urgent, Priority.normal] {
     invariant available.is_held_from(at_first)
     invariant every id: Text {
-      if is_ready_and_oldest(state, id) {
-        _rest.rows_left().has(id) and identical(available, at_first)
-      }
+      if is_ready_and_first(state, id) { identical(available, at_first) }
     }
 
-    test = row.value()
-    :unsettled(step) = test.finding() else panic("a queued test is unsettled")
-    proof retry_has_models(state, test, step)
-    purpose = camera_test.purpose_of(step)
-    models = models_for(state, available, test, step)
-    match available.offer(step, models) {
-      :ready(rig) => return (row.key(), rig, purpose)
-      :lacks(_) => {}
-      // An exact set is always held. Other runs could each hold a different set, and a backlog of
-      // them would idle the whole lab, so only the oldest for each purpose holds one.
-      :wait => {
-        is_oldest = waiting.add(purpose)
-        if is_oldest or purpose is :exchange_one | :put_back { available.hold(step, models) }
+    for row in state.tests.all_with_key(it => it.status, Status.queued.name) {
+      invariant available.is_held_from(at_first)
+      invariant every id: Text {
+        if is_ready_and_first(state, id) {
+          _rest.rows_left().has(id) and identical(available, at_first)
+        }
+      }
+
+      if row.read(test => state.priority_of(test.firmware)) != priority { continue }
+      test = row.value()
+      :unsettled(step) = test.finding() else panic("a queued test is unsettled")
+      proof retry_has_models(state, test, step)
+      purpose = camera_test.purpose_of(step)
+      models = models_for(state, available, test, step)
+      match available.offer(step, models) {
+        :ready(rig) => return (row.key(), rig, purpose)
+        :lacks(_) => {}
+        // An exact set is always held. Other runs could each hold a different set, and a backlog of
+        // them would idle the whole lab, so only the first for each purpose holds one.
+        :wait => {
+          is_first = waiting.add(purpose)
+          if is_first or purpose is :exchange_one | :put_back { available.hold(step, models) }
+        }
       }
     }
   }
@@ -151,13 +177,19 @@ spec fn has_owed_models(state: State, test: Test, rig: Rig) -> Bool {
   }
 }
 
-spec fn is_ready_and_oldest(state: State, id: Text) -> Bool {
+spec fn is_ready_and_first(state: State, id: Text) -> Bool {
   state.tests.row(id) is some(test)
     and test.provisional_status() is :queued
     and test.finding() is :unsettled(step)
     and stock(state).can_equip(step, models_for(state, stock(state), test, step))
     and every other: Text {
-      if state.tests.row(other)?.provisional_status() == :queued { id <= other }
+      if state.tests.row(other) is some(rival) and rival.provisional_status() is :queued {
+        match (state.priority_of(test.firmware), state.priority_of(rival.firmware)) {
+          (:urgent, :normal) => true
+          (:normal, :urgent) => false
+          (:urgent, :urgent) | (:normal, :normal) => id <= other
+        }
+      }
     }
 }
 

@@ -572,3 +572,39 @@ test "a build is incomplete from the moment of a withdrawal, before its tests ar
   world.change((state, _, now) => requeue_some(edit state, "LENS-1", now))
   expect world.verdict("1.1") is :incomplete and build.judge(world.state, "1.1").counts.queued == 1
 }
+
+fn World.set_priority(edit self, firmware: Text, priority: Priority) {
+  @change((state, _, _) => set_priority(edit state, firmware, priority))
+}
+
+fn World.start_named(edit self, name: Str) -> Text {
+  id = @start() else panic("nothing has started")
+  expect @test(id).name == name
+  id
+}
+
+test "a waiting urgent test keeps equipment from older normal tests" {
+  var world = World(2)
+  for _ in 0..3 { world.queue("old") }
+  world.queue("new", firmware: "2.0")
+  world.set_priority("2.0", :urgent)
+  world.report(world.start_named("new"), :fail)
+  (retry, other) = (world.start_named("new"), world.start_named("old"))
+  world.report(retry, :pass)
+  expect world.start() is none
+  world.report(other, :pass)
+  expect world.start() == retry
+}
+
+test "a normal test runs if no urgent one can, and a priority covers tests that are queued later" {
+  var world = World(2)
+  for _ in 0..2 { world.queue("old") }
+  world.queue("lacks a lens", Models { lens: "B" }, firmware: "2.0")
+  world.set_priority("2.0", :urgent)
+  world.report(world.start_named("old"), :pass)
+
+  for _ in 0..2 { world.queue("new", firmware: "2.0") }
+  _ = world.start_named("new")
+  world.set_priority("2.0", :normal)
+  _ = world.start_named("old")
+}

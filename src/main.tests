@@ -631,6 +631,7 @@ fn set_up_team(name: Str) -> Customer {
   for _ in 0..2 { _ = run_once(operator, "fail") }
   _ = admin.post("{bench}/park", "")
   _ = queue_suite(engineer, "{name} 2.0", [name])
+  _ = set_priority(engineer, "{name} 2.0", "urgent")
   _ = engineer.post("/tests/{engineer.post("/tests", new_test).text_at("id")}/cancel", "")
   _ = admin.post("/runs/{operator.post("/runs", "").text_at("id")}/release", "")
   _ = operator.post("/runs", "")
@@ -641,7 +642,7 @@ fn set_up_team(name: Str) -> Customer {
     refused: [
       (engineer, admin_only),
       (operator, admin_only),
-      (operator, "POST /tests/* /suites"),
+      (operator, "POST /tests/* /suites /builds/*"),
       (leaver, "/* except /login /healthz"),
     ],
   }
@@ -880,5 +881,63 @@ test "a build shows its oldest 200 unsettled tests" with scenarios {
     }
 
     expect unsettled_of(operator, "1.0") == ids[..200]
+  })
+}
+
+fn set_priority(engineer: TestClient, firmware: Str, priority: Str) -> Reply {
+  body = json.object().put("firmware", firmware).put("priority", priority).finish()
+  engineer.post("/builds/priority", body)
+}
+
+test "urgent builds' tests go first, oldest first, even after a restart" with scenarios {
+  with_server(() => {
+    People { engineer, operator, .. } = open_lab(2)
+    prototype = "試作 0.9/rc1"
+    for (name, firmware) in [("a", "1.0"), ("b", "2.0"), ("c", prototype), ("d", "2.0")] {
+      _ = queue(engineer, name, firmware)
+    }
+
+    for firmware in ["2.0", prototype] {
+      expect show_build(operator, firmware).text_at("items.0.priority") == "normal"
+      changed = set_priority(engineer, firmware, "urgent")
+      expect changed.status() == 200 and changed.text_at("priority") == "urgent"
+      expect changed.body == show_build(operator, firmware).json_at("items.0")
+    }
+
+    kill()
+    start([])
+    for name in ["b", "c", "d", "a"] { expect run_once(operator, "pass").text_at("name") == name }
+    for i, firmware in ["1.0", "2.0", prototype] {
+      expect operator.get("/builds").text_at("items.{i}.firmware") == firmware
+    }
+
+    expect set_priority(engineer, "9.9", "urgent").status() == 404
+    expect set_priority(engineer, "1.0", "high").status() == 400
+    expect set_priority(operator, "1.0", "urgent").status() == 403
+  })
+}
+
+// Test a, of 1.0, is left waiting for 2111 while b has 1111, and so keeps BENCH-2 from c, of 2.0.
+// Returns b's run.
+fn leave_a_retry_waiting(people: People) -> Reply {
+  People { engineer, operator, .. } = people
+  _ = queue_suite(engineer, "1.0", ["a", "b"])
+  _ = queue(engineer, "c", firmware: "2.0")
+  run_on(operator, "first_run", "1111", "fail")
+  (retry, other) = (operator.post("/runs", ""), operator.post("/runs", ""))
+  expect other.text_at("name") == "b" and other.text_at("equipment.bench") == "BENCH-1"
+  _ = report(operator, retry, "pass")
+  expect operator.post("/runs", "").status() == 204
+  other
+}
+
+test "a waiting normal test keeps no equipment from an urgent one" with scenarios {
+  with_server(() => {
+    people = open_lab(2)
+    _ = leave_a_retry_waiting(people)
+    _ = set_priority(people.engineer, "2.0", "urgent")
+    run = people.operator.post("/runs", "")
+    expect run.text_at("name") == "c"
+    expect equipment_of(run) == ["BENCH-2", "BODY-2", "LENS-2", "CARD-2"]
   })
 }

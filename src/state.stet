@@ -83,10 +83,20 @@ pub ComponentIndexes is store.Indexes<Tag, Component> {
   fn add_keys(edit self, _tag: Tag, part: Component) { @requeues.add(part.requeue_at) }
 }
 
+pub type Priority = urgent | normal
+
+pub data PriorityIndexes { priority: store.Index<Text> }
+
+pub PriorityIndexes is store.Indexes<Text, Priority> {
+  fn add_keys(edit self, _firmware: Text, priority: Priority) { @priority.add(priority.name) }
+}
+
 // Components are kept by tag. Tests are kept by id, which is the order that they were queued in.
+// Priorities are kept by firmware, so changing one rewrites no tests. A normal build has no row.
 pub type State {
   pub components: store.Table<Tag, Component, store.InMemory, ComponentIndexes> = store.Table(),
   pub tests: store.Table<Text, Test, store.InMemory, TestIndexes> = store.Table(),
+  pub priorities: store.Table<Text, Priority, store.InMemory, PriorityIndexes> = store.Table(),
 }
 
 pub State is store.Tables
@@ -98,6 +108,10 @@ pub fn State.is_withdrawn(self, tag: Tag) -> Bool {
   claim result == (@components.row(tag) is some(part) and part.standing is :withdrawn(_))
 
   @components.get(tag)?.standing is some(:withdrawn(_))
+}
+
+pub fn State.priority_of(self, firmware: Text) -> Priority {
+  @priorities.get(firmware) else :normal
 }
 
 pub fn State.status_of(self, test: Test) -> Status {
@@ -316,7 +330,7 @@ pub State is saved_state.Stored {
   keeps_members = true
 
   fn rules(before: State, after: State, edit tx: Tx) {
-    State { components, tests } = after
+    State { components, tests, .. } = after
 
     keeps_reports = tests.all_changes(before.tests, (_, earlier, later) => {
       later is some(test) and is_history_kept(earlier, test, tx.user_id)

@@ -6,7 +6,7 @@ import ./component { Withdrawal }
 import ./diagnosis { Outcome }
 import ./dispatch { Stock }
 import ./equipment { Kind, Models, Owed, Rig, Tag }
-import ./state { State }
+import ./state { Priority, State }
 
 pub data RunView is Json {
   id: Text,
@@ -103,6 +103,7 @@ pub fn of_fault(test_id: Str, test: Test) -> FaultView? {
 
 pub data BuildView is Json {
   firmware: Text,
+  priority: Priority,
   verdict: Verdict,
   counts: Counts,
   unsettled: List<Text>,
@@ -114,6 +115,7 @@ pub fn of_build(state: State, firmware: Text) -> BuildView {
   judged = build.judge(state, firmware)
   BuildView {
     firmware,
+    priority: state.priority_of(firmware),
     verdict: judged.verdict,
     counts: judged.counts,
     unsettled: judged.unsettled.first_items(max_unsettled),
