@@ -45,6 +45,10 @@ A build's **priority** starts as `normal`, and covers all of its tests, includin
 queued later. Claims go through the `urgent` builds' tests and then the `normal` ones', each oldest
 first. A waiting test only keeps equipment from those behind it in that line.
 
+A `shelved` build's queued tests are never handed out, keep no equipment waiting and take no room in
+the queue, and a new test for it gets 409. They resume in their old places when its priority changes.
+A run that's already claimed goes on, and a withdrawal still discards its runs.
+
 ## Limits
 
 - Chance can still, rarely, withdraw a sound component, and equipment that only fails now and then is

@@ -48,7 +48,9 @@ fn is_first_of(state: State, firmware: Text, id: Text) -> Bool {
 data NewPriority is Json { firmware: Title, priority: Priority }
 
 fn set_priority(engineer: Engineer, request: Request, new: NewPriority) -> Response {
-  database.write(request, engineer.caller, (state, _) => {
+  database.write(request, engineer.caller, (state, tx) => {
+    // Taking a build off the shelf is never refused.
+    if state.priority_of(new.firmware) is :shelved { tx.allow_when_full() }
     lab.set_priority(edit state, new.firmware, new.priority)
     http.json_of(200, views.of_build(state, new.firmware))
   })

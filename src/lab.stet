@@ -8,6 +8,7 @@ import ./equipment { Models, Owed, Rig, Tag }
 import ./state { Priority, State, convicts, is_history_kept, is_on_record, last_seven }
 
 // This only limits and counts new tests, since one withdrawal can requeue any number of others.
+// Shelved tests aren't counted either.
 pub const max_queued = 10_000
 
 // How many tests one change requeues. Everyone else's changes wait for it.
@@ -23,11 +24,26 @@ pub fn queue(edit state: State, tests: [(Text, Test)], limit: Int = max_queued) 
   claim if fails { identical(state, old state) }
   claim only_adds_new_tests(old state, state)
 
-  if state.tests.count_by(it => it.status_if_new, Status.queued.name) + tests.size > limit {
+  if tests.any(((_, test)) => state.priority_of(test.firmware) is :shelved) {
+    fail error.conflict("That build is shelved.", code: "shelved")
+  }
+
+  if not has_room(state, tests.size, limit) {
     fail error.conflict("The queue is full.", code: "queue_full")
   }
 
   for (id, test) in tests { state.tests.insert(id, test) }
+}
+
+// This only goes through as many shelved builds as it takes to find the room.
+fn has_room(state: State, needed: Int, limit: Int) -> Bool {
+  var used = state.tests.count_by(it => it.status_if_new, Status.queued.name)
+  for row in state.priorities.all_with_key(it => it.priority, Priority.shelved.name) {
+    if used + needed <= limit { break }
+    used -= state.tests.count_by(it => it.firmware_if_new_and_queued, row.key())
+  }
+
+  used + needed <= limit
 }
 
 spec fn only_adds_new_tests(before: State, after: State) -> Bool {
@@ -75,6 +91,7 @@ pub fn start_run(edit state: State, run_id: Str, operator: Person, now: Moment) 
       and (old state).is_free(run.rig)
       and (old state).tests.row(id) is some(test)
       and test.calls_for(run.rig, run.purpose)
+      and state.priority_of(test.firmware) is not :shelved
       and if (old state).has_run_on_its_models(test) {
         (old state).has_models(run.rig, test.models)
       }
@@ -102,7 +119,9 @@ pub fn start_run(edit state: State, run_id: Str, operator: Person, now: Moment) 
 fn next_to_run(state: State) -> (Text, Rig, Purpose)? {
   claim if result is some((_, rig, _)) { state.is_free(rig) }
   claim if result is some((id, rig, purpose)) {
-    state.tests.row(id) is some(test) and test.calls_for(rig, purpose)
+    state.tests.row(id) is some(test)
+      and test.calls_for(rig, purpose)
+      and state.priority_of(test.firmware) is not :shelved
   }
 
   claim if result is some((id, rig, _)) and state.tests.row(id) is some(test) {
@@ -185,8 +204,8 @@ spec fn is_ready_and_first(state: State, id: Text) -> Bool {
     and every other: Text {
       if state.tests.row(other) is some(rival) and rival.provisional_status() is :queued {
         match (state.priority_of(test.firmware), state.priority_of(rival.firmware)) {
-          (:urgent, :normal) => true
-          (:normal, :urgent) => false
+          (:shelved, _) | (:normal, :urgent) => false
+          (_, :shelved) | (:urgent, :normal) => true
           (:urgent, :urgent) | (:normal, :normal) => id <= other
         }
       }

@@ -129,15 +129,18 @@ fn count_turns(runs: [Run], failing: Rig, passing: Rig) -> Int {
   turns
 }
 
-// The queue's room is used up by the tests that engineers have added and nobody has run, and by
-// nothing that the service does itself.
+// The queue's room is used up by the tests that engineers have added, and nobody has run or
+// shelved, and by nothing that the service does itself.
 fn World.expect_only_new_tests_take_room(self) {
   used = @state.tests.all().values().count(test => {
-    test.runs.is_empty() and test.running is none and not test.is_canceled
+    test.runs.is_empty()
+      and test.running is none
+      and not test.is_canceled
+      and @state.priority_of(test.firmware) is not :shelved
   })
 
   queued_at = Moment.epoch()
-  next = Test { name: "next", firmware: "1.0", models: Models {}, queued_by: ito, queued_at }
+  next = Test { name: "next", firmware: "next", models: Models {}, queued_by: ito, queued_at }
   for size in 1..=2 {
     var state = copy @state
     suite = List.filled_by(size, i => ("next-{i}", copy next))
@@ -149,7 +152,8 @@ fn World.expect_only_new_tests_take_room(self) {
 type Number = Int where 1 <= it <= 4
 
 type Event =
-  | queue_test(needs_model_b: Bool)
+  | queue_test(needs_model_b: Bool, build: Number)
+  | prioritize(build: Number, Priority)
   | start_one
   | report_one(u8, Outcome)
   | release_one(u8)
@@ -179,12 +183,18 @@ fn nth(ids: [Text], n: u8) -> Text? {
 test "the rules hold whatever people do, in whatever order" (events: [Event; 24]) {
   set_time_limit(120s)
   var world = World(4)
-  for _ in 0..3 { world.queue("focus") }
+  for number in 1..=4 { world.queue("focus", firmware: "{number}") }
 
   for event in events {
     match event {
-      :queue_test(needs_b) =>
-        world.queue("focus", Models { body: if needs_b { "B" } else { none } })
+      :queue_test(needs_b, number) => {
+        if world.state.priority_of("{number}") is :shelved {
+          world.set_priority("{number}", :normal)
+        }
+
+        world.queue("focus", Models { body: if needs_b { "B" } else { none } }, "{number}")
+      }
+      :prioritize(number, priority) => world.set_priority("{number}", priority)
       :start_one => _ = world.start()
       :report_one(n, outcome) => if nth(world.running(), n) is some(id) {
         world.report(id, outcome)
@@ -607,4 +617,30 @@ test "a normal test runs if no urgent one can, and a priority covers tests that 
   _ = world.start_named("new")
   world.set_priority("2.0", :normal)
   _ = world.start_named("old")
+}
+
+test "a shelved build's tests keep their places" {
+  var world = World(2)
+  for (name, firmware) in [("a", "2.0"), ("b", "2.0"), ("c", "1.0"), ("d", "2.0"), ("e", "1.0")] {
+    world.queue(name, firmware: Title(firmware))
+  }
+
+  world.set_priority("2.0", :shelved)
+  world.report(world.start_named("c"), :pass)
+  world.set_priority("2.0", :normal)
+  for name in ["a", "b", "d", "e"] { world.report(world.start_named(name), :pass) }
+}
+
+test "a shelved build's report can withdraw a component" {
+  var world = World(2)
+  world.queue("focus")
+  for outcome in [Outcome.fail, :pass, :pass, :fail, :pass, :fail, :pass, :fail] {
+    world.set_priority("1.0", :normal)
+    id = world.start_named("focus")
+    world.set_priority("1.0", :shelved)
+    world.report(id, outcome)
+    expect world.start() is none
+  }
+
+  expect world.withdrawn() == ["BENCH-1"] and world.verdict("1.0") is :passed
 }

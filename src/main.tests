@@ -941,3 +941,81 @@ test "a waiting normal test keeps no equipment from an urgent one" with scenario
     expect equipment_of(run) == ["BENCH-2", "BODY-2", "LENS-2", "CARD-2"]
   })
 }
+
+test "a shelved retry keeps no equipment waiting, and a claimed run goes on" with scenarios {
+  with_server(() => {
+    people = open_lab(2)
+    People { engineer, operator, .. } = people
+    claimed = leave_a_retry_waiting(people)
+    expect set_priority(engineer, "1.0", "shelved").text_at("priority") == "shelved"
+    run = operator.post("/runs", "")
+    expect run.text_at("name") == "c"
+    expect equipment_of(run) == ["BENCH-2", "BODY-2", "LENS-2", "CARD-2"]
+    for ended in [claimed, run] {
+      expect report(operator, ended, "pass").text_at("status") == "passed"
+    }
+
+    expect operator.post("/runs", "").status() == 204
+    cancel(engineer, engineer.get("/tests?status=queued").text_at("items.0.id"))
+    expect counts_of(operator, "1.0") == "1 passed, 1 canceled"
+  })
+}
+
+test "a withdrawal reaches a shelved build, whose rerun waits until it's back" with scenarios {
+  with_server(() => {
+    People { engineer, operator, .. } = open_lab(2)
+    _ = queue_suite(engineer, "1.0", ["a", "b"])
+    for numbers in ["1111", "2222"] { run_on(operator, "first_run", numbers, "pass") }
+    expect set_priority(engineer, "1.0", "shelved").text_at("verdict") == "passed"
+
+    _ = queue(engineer, "c", firmware: "2.0")
+    work(operator, ["LENS-1"])
+    expect verdict_of(operator, "1.0") == "incomplete"
+    expect counts_of(operator, "1.0") == "1 queued, 1 passed"
+    expect operator.post("/runs", "").status() == 204
+    expect engineer.post("/tests", `{"name":"d","firmware":"1.0"}`).status() == 409
+    expect queue_suite(engineer, "1.0", ["d"]).status() == 409
+
+    _ = set_priority(engineer, "1.0", "normal")
+    shown = run_once(operator, "pass")
+    expect shown.text_at("name") == "a" and shown.text_at("runs.1.equipment.lens") == "LENS-2"
+    expect verdict_of(operator, "1.0") == "passed"
+  })
+}
+
+test "a suite has to fit in the queue, where shelved tests take no room" with scenarios {
+  set_time_limit(120s)
+  with_server(() => {
+    admin = log_in("admin")
+    for batch in 0..20 {
+      size = if batch == 0 { 499 } else { 500 }
+      expect queue_suite(admin, "3.0", List<Str>.filled(size, "a")).status() == 201
+    }
+
+    expect queue_suite(admin, "3.1", ["a", "b"]).status() == 409
+    expect queue_suite(admin, "3.1", ["a"]).status() == 201
+    expect set_priority(admin, "3.0", "shelved").status() == 200
+    expect queue_suite(admin, "3.1", ["a", "b"]).status() == 201
+    expect set_priority(admin, "3.0", "normal").status() == 200
+    expect counts_of(admin, "3.0") == "9999 queued" and counts_of(admin, "3.1") == "3 queued"
+    expect queue_suite(admin, "3.1", ["a"]).status() == 409
+  })
+}
+
+test "when shelving races a claim and a suite, neither gets in after it" with scenarios {
+  with_server(() => {
+    People { admin, engineer, operator } = open_lab(1)
+    _ = queue(engineer, "a")
+    replies = simulate(only: [], () => tasks.map_index(3, i => match i {
+      0 => set_priority(admin, "1.0", "shelved")
+      1 => operator.post("/runs", "")
+      else => queue_suite(engineer, "1.0", ["b", "c"])
+    }))
+
+    running = if replies[1].status() == 201 { 1 } else { 0 }
+    added = if replies[2].status() == 201 { 2 } else { 0 }
+    expect replies[0].int_at("counts.running") == running
+    expect replies[0].int_at("counts.queued") == 1 - running + added
+    expect replies[0].body == show_build(operator, "1.0").json_at("items.0")
+  })
+}

@@ -14,6 +14,7 @@ pub data TestIndexes {
   status: store.Index<Text>,
   status_if_new: store.Index<Text>,  // A test is new until a run of it is reported.
   firmware: store.Index<Text>,
+  firmware_if_new_and_queued: store.Index<Text>,
   firmware_and_status: store.Index<(Text, Text)>,
   running_run: store.Index<Text>,
   running_with: store.Index<Text>,
@@ -42,6 +43,7 @@ pub TestIndexes is store.Indexes<Text, Test> {
     @status.add(status.name)
     if test.runs.is_empty() { @status_if_new.add(status.name) }
     @firmware.add(test.firmware)
+    if test.runs.is_empty() and status is :queued { @firmware_if_new_and_queued.add(test.firmware) }
     @firmware_and_status.add((test.firmware, status.name))
 
     // An index can't read the components' models. So a test that may owe a pass is under both of
@@ -83,7 +85,7 @@ pub ComponentIndexes is store.Indexes<Tag, Component> {
   fn add_keys(edit self, _tag: Tag, part: Component) { @requeues.add(part.requeue_at) }
 }
 
-pub type Priority = urgent | normal
+pub type Priority = urgent | normal | shelved
 
 pub data PriorityIndexes { priority: store.Index<Text> }
 
@@ -388,6 +390,16 @@ pub State is saved_state.Stored {
     kept_equipment =
       tx.keeps_rule("a run is given one component of each kind, all in service", is_equipped)
     proved require kept_equipment
+
+    spares_shelved = tests.all_changes(before.tests, (_, earlier, later) => {
+      test = later else return true
+      test.running is none
+        or test.running == earlier?.running
+        or after.priority_of(test.firmware) is not :shelved
+    })
+
+    kept_shelved = tx.keeps_rule("no run starts for a shelved build", spares_shelved)
+    proved require kept_shelved
 
     has_evidence = components.all_changes(before.components, (tag, earlier, later) => {
       some(:withdrawn(withdrawal)) = later?.standing else return true

@@ -271,3 +271,15 @@ test "the lab has at most 2,000 components" {
   expect is_allowed(State {}, "admin", after => add_cards(edit after, 2_000))
   expect not is_allowed(State {}, "admin", after => add_cards(edit after, 2_001))
 }
+
+test "no run starts for a shelved build, but one that has started goes on" {
+  var state = lab_with(test_with([]))
+  state.priorities.put("1.1", :shelved)
+  expect may_start(state, first_set)
+  state.priorities.put("1.0", :shelved)
+  expect not may_start(state, first_set)
+
+  pass = run("1", first_set, :pass)
+  state.tests.put("t", test_with([], pass.assignment))
+  expect is_allowed(state, "ito", after => after.tests.put("t", test_with([pass])))
+}
