@@ -5,6 +5,7 @@ import ./component { Component, Withdrawal }
 import ./diagnosis { Step, Swap, Trial }
 import ./dispatch { Item, Stock }
 import ./equipment { Models, Owed, Rig, Tag }
+import ./line
 import ./state { Priority, State, convicts, is_history_kept, is_on_record, last_seven }
 
 // This only limits and counts new tests, since one withdrawal can requeue any number of others.
@@ -139,35 +140,51 @@ fn next_to_run(state: State) -> (Text, Rig, Purpose)? {
   var available = stock(state), waiting = Set<Purpose>()
   spec at_first = available
   for priority in [Priority.urgent, Priority.normal] {
-    invariant available.is_held_from(at_first)
-    invariant every id: Text {
-      if is_ready_and_first(state, id) { identical(available, at_first) }
+    var start: Text? = "", builds: List<Text>? = none
+    while start.take() is some(from) {
+      var skipped = 0
+      for row in state.tests.all_with_key(it => it.status, Status.queued.name).from(from) {
+        test = row.value()
+        if state.priority_of(test.firmware) == priority {
+          (rig, purpose) = take_turn(state, edit available, edit waiting, test) else continue
+          return (row.key(), rig, purpose)
+        }
+
+        // The builds are only listed once another priority's test is in the way. Jumping ahead
+        // takes a lookup for each, so it's only worth it after as many skips.
+        if from == "" and skipped == 0 { builds = line.builds_with(state, priority) }
+        skipped += 1
+        if builds is some(known) and skipped > known.size {
+          start = line.next_of(state, known, after: row.key())
+          break
+        }
+      }
     }
+  }
 
-    for row in state.tests.all_with_key(it => it.status, Status.queued.name) {
-      invariant available.is_held_from(at_first)
-      invariant every id: Text {
-        if is_ready_and_first(state, id) {
-          _rest.rows_left().has(id) and identical(available, at_first)
-        }
-      }
+  none
+}
 
-      if row.read(test => state.priority_of(test.firmware)) != priority { continue }
-      test = row.value()
-      :unsettled(step) = test.finding() else panic("a queued test is unsettled")
-      proof retry_has_models(state, test, step)
-      purpose = camera_test.purpose_of(step)
-      models = models_for(state, available, test, step)
-      match available.offer(step, models) {
-        :ready(rig) => return (row.key(), rig, purpose)
-        :lacks(_) => {}
-        // An exact set is always held. Other runs could each hold a different set, and a backlog of
-        // them would idle the whole lab, so only the first for each purpose holds one.
-        :wait => {
-          is_first = waiting.add(purpose)
-          if is_first or purpose is :exchange_one | :put_back { available.hold(step, models) }
-        }
-      }
+// Returns a queued test's next run if it can start now. Otherwise, it may keep equipment from the
+// tests behind it. `waiting` has the purposes that tests ahead of it are waiting for.
+fn take_turn(
+  state: State,
+  edit available: Stock,
+  edit waiting: Set<Purpose>,
+  test: Test,
+) -> (Rig, Purpose)? {
+  :unsettled(step) = test.finding() else panic("a queued test is unsettled")
+  proof retry_has_models(state, test, step)
+  purpose = camera_test.purpose_of(step)
+  models = models_for(state, available, test, step)
+  match available.offer(step, models) {
+    :ready(rig) => return (rig, purpose)
+    :lacks(_) => {}
+    // An exact set is always held. Other runs could each hold a different set, and a backlog of
+    // them would idle the whole lab, so only the first for each purpose holds one.
+    :wait => {
+      is_first = waiting.add(purpose)
+      if is_first or purpose is :exchange_one | :put_back { available.hold(step, models) }
     }
   }
 

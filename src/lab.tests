@@ -644,3 +644,41 @@ test "a shelved build's report can withdraw a component" {
 
   expect world.withdrawn() == ["BENCH-1"] and world.verdict("1.0") is :passed
 }
+
+// One walk through the whole queue, sorted as the line is.
+fn next_to_run_slowly(state: State) -> (Text, Rig, Purpose)? {
+  var available = stock(state), waiting = Set<Purpose>()
+  queued = state.tests.all().to_list().filter(((_, test)) => state.status_of(test) is :queued)
+  for priority in [Priority.urgent, Priority.normal] {
+    for (id, test) in queued.filter(row => state.priority_of(row.1.firmware) == priority) {
+      if take_turn(state, edit available, edit waiting, test) is some((rig, purpose)) {
+        return (id, rig, purpose)
+      }
+    }
+  }
+
+  none
+}
+
+test "jumping over other priorities' tests misses none of the line" (
+  priorities: [Priority; 4],
+  seed: u64,
+) {
+  var world = World(3), rng = random.new(seed)
+  for number in 0..4 { world.queue("first", firmware: "{number}") }
+
+  // The builds' tests come in stretches, of which many need a lens that's scarce or missing.
+  for _ in 0..1 + rng.below(12) {
+    firmware: Title = "{rng.below(4)}"
+    lens: equipment.Model = ["A", "B", "C", "C"][rng.below(4)]
+    for _ in 0..[1, 2, 30][rng.below(3)] { world.queue("then", Models { lens }, firmware) }
+  }
+
+  for number, priority in priorities { world.set_priority("{number}", priority) }
+  for _ in 0..20 {
+    expect next_to_run(world.state) == next_to_run_slowly(world.state)
+    if world.start() is none and rng.choice(world.running()) is some(id) {
+      world.report(id, if rng.below(4) == 0 { :fail } else { :pass })
+    }
+  }
+}

@@ -14,6 +14,7 @@ pub data TestIndexes {
   status: store.Index<Text>,
   status_if_new: store.Index<Text>,  // A test is new until a run of it is reported.
   firmware: store.Index<Text>,
+  firmware_if_queued: store.Index<Text>,
   firmware_if_new_and_queued: store.Index<Text>,
   firmware_and_status: store.Index<(Text, Text)>,
   running_run: store.Index<Text>,
@@ -43,7 +44,11 @@ pub TestIndexes is store.Indexes<Text, Test> {
     @status.add(status.name)
     if test.runs.is_empty() { @status_if_new.add(status.name) }
     @firmware.add(test.firmware)
-    if test.runs.is_empty() and status is :queued { @firmware_if_new_and_queued.add(test.firmware) }
+    if status is :queued {
+      @firmware_if_queued.add(test.firmware)
+      if test.runs.is_empty() { @firmware_if_new_and_queued.add(test.firmware) }
+    }
+
     @firmware_and_status.add((test.firmware, status.name))
 
     // An index can't read the components' models. So a test that may owe a pass is under both of
