@@ -118,19 +118,10 @@ pub fn start_run(edit state: State, run_id: Str, operator: Person, now: Moment) 
 }
 
 fn next_to_run(state: State) -> (Text, Rig, Purpose)? {
-  claim if result is some((_, rig, _)) { state.is_free(rig) }
   claim if result is some((id, rig, purpose)) {
     state.tests.row(id) is some(test)
-      and test.calls_for(rig, purpose)
+      and is_fit_for(state, test, rig, purpose)
       and state.priority_of(test.firmware) is not :shelved
-  }
-
-  claim if result is some((id, rig, _)) and state.tests.row(id) is some(test) {
-    if state.has_run_on_its_models(test) { state.has_models(rig, test.models) }
-  }
-
-  claim if result is some((id, rig, :first_run)) and state.tests.row(id) is some(test) {
-    has_owed_models(state, test, rig)
   }
 
   claim every id: Text {
@@ -138,31 +129,81 @@ fn next_to_run(state: State) -> (Text, Rig, Purpose)? {
   }
 
   var available = stock(state), waiting = Set<Purpose>()
-  spec at_first = available
-  for priority in [Priority.urgent, Priority.normal] {
-    var start: Text? = "", builds: List<Text>? = none
-    while start.take() is some(from) {
-      var skipped = 0
-      for row in state.tests.all_with_key(it => it.status, Status.queued.name).from(from) {
-        test = row.value()
-        if state.priority_of(test.firmware) == priority {
-          (rig, purpose) = take_turn(state, edit available, edit waiting, test) else continue
-          return (row.key(), rig, purpose)
-        }
+  if first_to_run(state, :urgent, edit available, edit waiting) is some(run) { return run }
+  first_to_run(state, :normal, edit available, edit waiting)
+}
 
-        // The builds are only listed once another priority's test is in the way. Jumping ahead
-        // takes a lookup for each, so it's only worth it after as many skips.
-        if from == "" and skipped == 0 { builds = line.builds_with(state, priority) }
-        skipped += 1
-        if builds is some(known) and skipped > known.size {
-          start = line.next_of(state, known, after: row.key())
-          break
-        }
-      }
+// Gives each queued test of one priority its turn, oldest first, until one can start.
+fn first_to_run(
+  state: State,
+  priority: Priority,
+  edit available: Stock,
+  edit waiting: Set<Purpose>,
+) -> (Text, Rig, Purpose)? {
+  proved require is_held_stock(state, available)
+  claim is_held_stock(state, available)
+  claim if result is some((id, rig, purpose)) {
+    line.has(state, priority, id)
+      and state.tests.row(id) is some(test)
+      and is_fit_for(state, test, rig, purpose)
+  }
+
+  claim identical(available, old available) or any id: Text { line.has(state, priority, id) }
+  claim every id: Text {
+    if is_ready_and_oldest(state, old available, priority, id) {
+      result is some((chosen, _, _)) and chosen == id
     }
   }
 
-  none
+  spec at_first = available
+  var from = "", builds: List<Text>? = none
+  loop {
+    invariant is_held_stock(state, available)
+    invariant identical(available, at_first) or any id: Text { line.has(state, priority, id) }
+    invariant if builds is some(known) { line.is_within(state, priority, known) }
+    invariant every id: Text {
+      if is_ready_and_oldest(state, at_first, priority, id) {
+        from <= id and identical(available, at_first)
+      }
+    }
+
+    var skipped = 0, jump: Text? = none
+    proof line.walk_has_the_rest(state, from)
+    for row in state.tests.all_with_key(it => it.status, Status.queued.name).from(from) {
+      invariant is_held_stock(state, available)
+      invariant identical(available, at_first) or any id: Text { line.has(state, priority, id) }
+      invariant if builds is some(known) { line.is_within(state, priority, known) }
+      invariant every id: Text {
+        if is_ready_and_oldest(state, at_first, priority, id) {
+          _rest.rows_left().has(id) and identical(available, at_first)
+        }
+      }
+
+      test = row.value()
+      prove identical(state.tests.row(row.key()), some(test))
+        and test.provisional_status() is :queued
+      prove every id: Text {
+        if is_ready_and_oldest(state, at_first, priority, id) { row.key() <= id }
+      }
+
+      if state.priority_of(test.firmware) == priority {
+        prove line.has(state, priority, row.key())
+        (rig, purpose) = take_turn(state, edit available, edit waiting, test) else continue
+        return (row.key(), rig, purpose)
+      }
+
+      // The builds are only listed once another priority's test is in the way. Jumping ahead takes
+      // a lookup for each, so it's only worth it after as many skips.
+      if from == "" and skipped == 0 { builds = line.builds_with(state, priority) }
+      skipped += 1
+      if builds is some(known) and skipped > known.size {
+        jump = line.next_of(state, known, after: row.key())
+        break
+      }
+    }
+
+    from = try jump
+  }
 }
 
 // Returns a queued test's next run if it can start now. Otherwise, it may keep equipment from the
@@ -173,6 +214,14 @@ fn take_turn(
   edit waiting: Set<Purpose>,
   test: Test,
 ) -> (Rig, Purpose)? {
+  proved require is_held_stock(state, available)
+  claim is_held_stock(state, available)
+  claim if result is some((rig, purpose)) and test.provisional_status() is :queued {
+    is_fit_for(state, test, rig, purpose)
+  }
+
+  claim if is_ready(state, old available, test) { result is not none }
+
   :unsettled(step) = test.finding() else panic("a queued test is unsettled")
   proof retry_has_models(state, test, step)
   purpose = camera_test.purpose_of(step)
@@ -213,20 +262,36 @@ spec fn has_owed_models(state: State, test: Test, rig: Rig) -> Bool {
   }
 }
 
-spec fn is_ready_and_first(state: State, id: Text) -> Bool {
-  state.tests.row(id) is some(test)
-    and test.provisional_status() is :queued
-    and test.finding() is :unsettled(step)
-    and stock(state).can_equip(step, models_for(state, stock(state), test, step))
+// This is the run that the test needs next, on equipment that's free and of the right models.
+spec fn is_fit_for(state: State, test: Test, rig: Rig, purpose: Purpose) -> Bool {
+  opaque
+
+  state.is_free(rig)
+    and test.calls_for(rig, purpose)
+    and (if state.has_run_on_its_models(test) { state.has_models(rig, test.models) })
+    and if purpose is :first_run { has_owed_models(state, test, rig) }
+}
+
+spec fn is_ready(state: State, available: Stock, test: Test) -> Bool {
+  opaque
+
+  test.finding() is :unsettled(step)
+    and available.can_equip(step, models_for(state, available, test, step))
+}
+
+spec fn is_ready_and_oldest(state: State, available: Stock, priority: Priority, id: Text) -> Bool {
+  line.has(state, priority, id)
+    and state.tests.row(id) is some(test)
+    and is_ready(state, available, test)
     and every other: Text {
-      if state.tests.row(other) is some(rival) and rival.provisional_status() is :queued {
-        match (state.priority_of(test.firmware), state.priority_of(rival.firmware)) {
-          (:shelved, _) | (:normal, :urgent) => false
-          (_, :shelved) | (:urgent, :normal) => true
-          (:urgent, :urgent) | (:normal, :normal) => id <= other
-        }
-      }
+      if line.has(state, priority, other) { id <= other }
     }
+}
+
+spec fn is_ready_and_first(state: State, id: Text) -> Bool {
+  is_ready_and_oldest(state, stock(state), :urgent, id)
+    or (is_ready_and_oldest(state, stock(state), :normal, id)
+      and every other: Text { not line.has(state, :urgent, other) })
 }
 
 // A retry names only components from earlier runs, so it has the right models if those had.
@@ -283,6 +348,19 @@ spec fn is_listed_truly(state: State, tag: Tag, listed: Item?) -> Bool {
       :busy => part.standing is :in_service and state.is_in_use(tag)
       :out_of_service => part.standing is not :in_service
     }
+}
+
+// The stock is as the lab's components really stand, except that free ones may be held as busy.
+spec fn is_held_stock(state: State, available: Stock) -> Bool {
+  opaque
+
+  every tag: Tag {
+    listed = available.items.get(tag)
+    is_listed_truly(state, tag, listed)
+      or (listed is some(item)
+        and item.availability is :busy
+        and is_listed_truly(state, tag, Item { ..item, availability: :free }))
+  }
 }
 
 // Returns a running run, and the id of its test.

@@ -28,6 +28,16 @@ pub TestIndexes is store.Indexes<Text, Test> {
       @status.has(key) == ((old self).status.has(key) or is_indexed_as(test, key))
     }
 
+    claim every key: Text {
+      @firmware.has(key) == ((old self).firmware.has(key) or test.firmware == key)
+    }
+
+    claim every key: Text {
+      @firmware_if_queued.has(key)
+        == ((old self).firmware_if_queued.has(key)
+          or (test.firmware == key and test.provisional_status() is :queued))
+    }
+
     claim every id: Text {
       @running_run.has(id) == ((old self).running_run.has(id) or test.running?.id == id)
     }
@@ -118,6 +128,9 @@ pub fn State.is_withdrawn(self, tag: Tag) -> Bool {
 }
 
 pub fn State.priority_of(self, firmware: Text) -> Priority {
+  // The rules and the code both call this, so only this claim would notice a slip in it.
+  claim result == (@priorities.row(firmware) else :normal)
+
   @priorities.get(firmware) else :normal
 }
 
@@ -443,8 +456,10 @@ pub State is saved_state.Stored {
       }
 
       proved require if withdrawn_is_idle(before) and withdrawn_is_requeued(before) {
-        withdrawn_is_requeued(after) and is_requeued
+        withdrawn_is_requeued(after)
       }
+
+      proved require if withdrawn_is_idle(before) and withdrawn_is_requeued(before) { is_requeued }
 
       proved require if models_are_respected(before) { models_are_respected(after) }
     }
