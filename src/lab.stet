@@ -67,6 +67,7 @@ pub fn cancel(edit state: State, id: Str) {
 }
 
 pub fn set_priority(edit state: State, firmware: Text, priority: Priority) {
+  claim succeeds == any id: Text { (old state).tests.row(id)?.firmware == firmware }
   claim if succeeds { state.priority_of(firmware) == priority }
   claim every other: Text {
     other == firmware or state.priority_of(other) == (old state).priority_of(other)
