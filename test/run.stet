@@ -1,6 +1,6 @@
 // Runs the built server at its limits, with real sockets and files: 2,000 components, a full queue,
 // the longest texts, and eight operators at once. One lens is broken, and one test finds a real
-// bug.
+// bug. Then the full queue is shelved, and filled again by the largest suites.
 //
 // This starts in an empty folder, with the program's path in PROGRAM and its address in URL.
 import exec
@@ -13,6 +13,10 @@ data Login is Json { name: Text, password: Text }
 data Session is Json { token: Text }
 data Component is Json { tag: Text, kind: Text, model: Text }
 data NewTest is Json { name: Text, firmware: Text }
+data Entry { name: Text }
+data NewSuite is Json { firmware: Text, tests: List<Entry> }
+data NewPriority is Json { firmware: Text, priority: Text }
+data Build is Json { verdict: Text }
 data Rig { lens: Text }
 data Run is Json { id: Text, name: Text, equipment: Rig }
 data Report is Json { outcome: Text, remarks: Text }
@@ -20,6 +24,7 @@ data Page is Json { items: List<json.RawJson>, next: Text? }
 
 const sets = 500
 const full_queue = 10_000
+const suite_size = 500
 const operators = 8
 const runs_each = 150  // Together they go round all of the equipment twice.
 const broken_lens = "LENS-7"
@@ -93,6 +98,25 @@ fn count_tests(api: web.Client, status: Str) -> Int {
   }
 }
 
+fn set_priority(api: web.Client, firmware: Text, priority: Text) {
+  _ = post(api, "/builds/priority", json.encode(NewPriority { firmware, priority }))
+}
+
+fn replace_the_queue(api: web.Client) {
+  set_priority(api, "1.0", "shelved")
+  name = "n".repeat(117)  // Any longer, and the body would be too large.
+  tests = List.filled(suite_size, Entry { name })
+  suite = json.encode(NewSuite { firmware: "𠮟".repeat(200), tests })
+  for _ in 0..full_queue / suite_size { _ = post(api, "/suites", suite) }
+  expect_conflict(api, "/suites", suite)
+  if json.decode<Run>(post(api, "/runs", "\{}").body).name != name { panic("a shelved test ran") }
+
+  set_priority(api, "1.0", "urgent")
+  if json.decode<Run>(post(api, "/runs", "\{}").body).name == name { panic("a normal test ran") }
+  verdicts = api.get_json<Page>("/builds").items.map(build => copy build.decode<Build>().verdict)
+  if verdicts != ["faulty", "incomplete", "incomplete"] { panic("a build was misjudged") }
+}
+
 fn main() {
   url = settings.url("URL") else panic("URL isn't set")
   var api = web.Client { site: web.site(url) }, server = start()
@@ -114,5 +138,6 @@ fn main() {
   passed = count_tests(api, "passed")
   if passed < 2 * sets { panic("too few tests have passed") }
   if passed + count_tests(api, "queued") != full_queue - 1 { panic("a test is missing") }
+  replace_the_queue(api)
   if exec.stop(server, :term, 10s) is not :exited(0) { panic("the server didn't stop cleanly") }
 }
