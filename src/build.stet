@@ -102,7 +102,6 @@ pub fn judge(state: State, firmware: Text) -> Judgment {
     if has_run_to_discard(state, test) { awaits_discard = true }
     proof passes_are_the_later(state, row.key(), test, later_passes)
     if status is :passed {
-      prove is_pass(state, firmware, row.key(), test.name, test.models)
       add_pass(edit later_passes, test)
     } else if is_in_doubt(test, status) and not is_cleared(state, test, later_passes) {
       unsettled.push(row.key())

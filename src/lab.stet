@@ -159,8 +159,6 @@ fn first_to_run(
   spec at_first = available
   var from = "", builds: List<Text>? = none
   loop {
-    invariant is_held_stock(state, available)
-    invariant identical(available, at_first) or any id: Text { line.has(state, priority, id) }
     invariant if builds is some(known) { line.is_within(state, priority, known) }
     invariant every id: Text {
       if is_ready_and_oldest(state, at_first, priority, id) {
@@ -171,9 +169,6 @@ fn first_to_run(
     var skipped = 0, jump: Text? = none
     proof line.walk_has_the_rest(state, from)
     for row in state.tests.all_with_key(it => it.status, Status.queued.name).from(from) {
-      invariant is_held_stock(state, available)
-      invariant identical(available, at_first) or any id: Text { line.has(state, priority, id) }
-      invariant if builds is some(known) { line.is_within(state, priority, known) }
       invariant every id: Text {
         if is_ready_and_oldest(state, at_first, priority, id) {
           _rest.rows_left().has(id) and identical(available, at_first)
@@ -183,9 +178,6 @@ fn first_to_run(
       test = row.value()
       prove identical(state.tests.row(row.key()), some(test))
         and test.provisional_status() is :queued
-      prove every id: Text {
-        if is_ready_and_oldest(state, at_first, priority, id) { row.key() <= id }
-      }
 
       if state.priority_of(test.firmware) == priority {
         prove line.has(state, priority, row.key())

@@ -80,6 +80,9 @@ pub TestIndexes is store.Indexes<Text, Test> {
 
     if test.running is some(run) {
       @running_run.add_unique(run.id)
+      prove every tag: Text {
+        (any part in run.rig.tags() { part == tag }) == test.is_running_with(tag)
+      }
 
       // So the store refuses any change that would assign a component to two running tests.
       for tag in run.rig.tags() { @running_with.add_unique(tag) }
