@@ -73,6 +73,7 @@
 - The lab has at most 2,000 components. Neither components nor tests are ever deleted.
 - A new test or suite gets 409 if it would leave over 10,000 queued that have never been run. Retries,
   requeued tests and shelved tests don't count toward that. Taking a build off the shelf can leave
-  more, and then nothing new fits until enough have run.
+  more, and then nothing new fits until enough have run. That still works when the store is too full
+  for new tests, though not if the disk takes no writes at all.
 - A request's body has up to 64 KiB, so a suite with long names may get 413 with under 500 tests.
 - A suite may repeat a name, and each entry is a test of its own.

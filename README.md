@@ -60,6 +60,10 @@ A run that's already claimed goes on, and a withdrawal still discards its runs.
   a pass with lens model B makes it `passed`, and its build may pass too. Where a model matters, name
   it in the test's `models`.
 - A broken part in each of two sets can get the firmware blamed.
+- A claim jumps over shelved tests a build at a time. Behind 10,000, it takes under 1 ms if they're
+  in 100 builds, about 2 ms in 1,000, and 5 to 9 ms if each is a build of its own. Every build that's
+  left `urgent` adds a little too.
+- Showing a build reads all of its tests, which takes about 2 ms for each thousand.
 
 ## Running it
 
@@ -123,7 +127,7 @@ NOTES.md has the smaller rules, and the open questions.
 **Proved of every route and job.** The store also checks these on each change, and saves none that
 breaks one (src/state.stet):
 - No component is in two running tests.
-- A run starts only with one component of each kind, all in service.
+- A run starts only with one component of each kind, all in service, and never for a shelved build.
 - A component is withdrawn only by a report that ends one test's fail, pass, fail, pass, fail, pass,
   fail. The failures are on one set, and the passes on a set that differs by that component alone.
   None of the six earlier runs was discarded, or used equipment that was withdrawn by then.
@@ -153,15 +157,22 @@ withdrawn component, and every run has the models that its test names (src/invar
   one. If only one is broken, it never blames the firmware.
 - Discarding a component's runs from a test discards all of those, and no others.
 
+**Proved of builds,** for any tests and equipment:
+- A build's verdict, and which of its tests are unsettled, are just as "Builds" above has them.
+- While a build is `passed`, no run of it that still counts used a withdrawn component, and any that
+  failed belongs to a test that has been cleared.
+- Queueing a list of tests adds all of them, or fails and changes nothing.
+- Setting a priority fails only if the build has no tests, and changes no other build's.
+
 **Proved of the dispatcher,** for any equipment:
 - It's told of just the lab's components, each as free, busy or out of service as it really is.
 - `exchange_one` and `put_back` run on the very set that the diagnosis asked for.
 - The set that it offers for `exchange_all` keeps a component of the failure only if no spare that
   the test can use is in service.
 - A first run gets an owed model of each kind for which one is in service and the test names none.
-- A claim starts the oldest queued test if its equipment, including those models, is free. For
-  `exchange_all`, that's proved only where each component has a free spare of the same model, and no
-  retry has exchanged them all.
+- A claim starts the first test in line if its equipment, including those models, is free. That's the
+  oldest queued urgent test, or if there's none, the oldest normal one. For `exchange_all`, it's proved
+  only where each component has a free spare of the same model, and no retry has exchanged them all.
 
 **Where the proofs stop:**
 - They take Stet's store on trust, with its indexes and its word for who is signed in.
@@ -171,18 +182,21 @@ withdrawn component, and every run has the models that its test names (src/invar
   that an earlier build saved.
 - They don't cover how a request is read, or what a reply shows.
 
-**Checked on every change, but not proved:** the limit of 2,000 components.
+**Checked on every change, but not proved:** the limit of 2,000 components. A claim that jumps over
+shelved tests checks that the builds it has found add up to the whole queue.
 
 **Only tested:**
 - That retries find a broken component and come to an end, and that the requeueing that's due is
   run and finishes.
 - That a test that fails by chance, at any rate from 5% to 95%, costs a component less than one time
   in a hundred, and that earlier withdrawals keep their evidence.
-- Which of several free components is chosen, what runs while the oldest test has to wait, that later
-  tests don't starve a retry, and `lacks`.
+- Which of several free components is chosen, what runs while the first in line has to wait, that
+  later tests don't starve a retry, and `lacks`.
+- A build's `counts`, the order of `unsettled` and its limit of 200, and the list of builds.
+- That a suite's entries become its tests, in order, and that a shelved build takes no new ones.
 - Which of several owed models a test gets, `unverified`, and which tests a list by status shows.
 - That the routes accept valid requests, their replies and their roles, who may release a run, which
   tests may be canceled, and the limit on the queue.
 - That each of the store's checks refuses a bad change.
 - What survives crashes, disk faults and races. test/run.stet runs the built server with 2,000
-  components and a full queue.
+  components, a full queue and the largest suites.
