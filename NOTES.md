@@ -1,9 +1,11 @@
 # Notes
 
 ## Open questions
-- **Should a build pass when some of its tests have no result?** A canceled test that has never
-  failed isn't unsettled, even if a withdrawal discarded its only pass. So one pass and 499 canceled
-  tests make a `passed` build, and only `counts` shows it.
+- **Should a substitution go ahead where a claim couldn't?** A run is never altered (rule 7), so a
+  substitution starts a new one. It therefore gets 409 if the build has been shelved since the claim
+  (rule 11), or if one of the three parts that stay has been parked, since a run only starts on
+  equipment that's in service. The run can still be reported or released, and one parked part can be
+  substituted first. With two, the operator has to release the run.
 
 ## Rules that must always hold
 1. Firmware is blamed only after the same test fails on two sets that share no equipment.
@@ -21,6 +23,10 @@
     withdrawn equipment, even for a moment.
 11. No run starts for a shelved build.
 12. A suite is queued whole or not at all.
+13. A result is recorded against the equipment that was really used. So a substitution replaces the
+    run with one that has a new id, and the old id can't be reported.
+14. Only a run's operator substitutes a part, and only in a `first_run` or an `exchange_all`.
+15. A refused substitution changes nothing.
 
 ## Other rules
 - The bench is equipment. Two sets on one bench share it, so a lab with one bench can never blame
@@ -38,7 +44,8 @@
   `inconclusive`.
 - A test with only passes left isn't run again, even if it owes one and that model is in service.
 - If the pass that paid for a model is discarded, the model is owed again.
-- A component may be withdrawn though its replacement was another model, if it has no twin in service.
+- A component may be withdrawn though its replacement was another model, if it has no twin in service
+  or an operator substituted that model.
 - A withdrawal stands until an admin returns the component, even if its evidence is later discarded.
   Discarded runs stay discarded after that.
 - A withdrawal requeues 200 tests at once, and any others in the next few seconds. Until then those
@@ -64,7 +71,12 @@
   engineer can cancel the test instead.
 - An operator may hold many claims, and they outlast the operator's removal.
 - A claim never expires, since its equipment may still be on the bench. A released run leaves no
-  record, and one that has been reported or released gets 404.
+  record, and nor does one that a substitution replaced. Those, and a reported run, get 404.
+- After a substitution, `claimed_at` is the time of the substitution.
+- An `exchange_one` or `put_back` refuses even a tag that's already in its set, with 409.
+- A substitute needn't be of a model that the test owes, though a pass then leaves it `inconclusive`.
+- An `exchange_all` may be given a part of the set that failed. If it fails, those two failures don't
+  blame the firmware, and the test stays queued unless another pair does.
 - Everyone who is signed in sees all tests and equipment, and any engineer may cancel any test.
 - An admin chooses a new member's first password, and so can act as them until they change it. An
   admin can remove anyone but themselves.
