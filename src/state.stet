@@ -1,7 +1,7 @@
 // The stored data, and the rules that every change to it has to pass.
 import server/saved_state { Tx }
 import server/store
-import ./camera_test { Report, Run, Status, Test }
+import ./camera_test { Assignment, Report, Run, Status, Test }
 import ./component { Component, Withdrawal }
 import ./equipment { Kind, Models, Owed, Rig, Tag, allows_model, is_part_of, tag_of }
 import ./invariants {
@@ -275,10 +275,20 @@ pub fn is_history_kept(earlier: Test?, later: Test, author_id: Str) -> Bool {
 }
 
 // A run's equipment and operator stay as they were claimed. Otherwise anyone could report a run, by
-// first putting their own name on it.
+// first putting their own name on it. Its operator may only replace it with another run.
 fn is_claim_kept(earlier: Test?, later: Test, author_id: Str) -> Bool {
   run = later.running else return true
-  if earlier?.running is some(claimed) { run == claimed } else { run.operator.id == author_id }
+  claimed = earlier?.running else return run.operator.id == author_id
+  run == claimed or (claimed.operator.id == author_id and is_substitution(claimed, run))
+}
+
+// The new run has an id of its own, so a report that was meant for the old set can't land on it.
+fn is_substitution(claimed: Assignment, run: Assignment) -> Bool {
+  run.id != claimed.id
+    and run.operator == claimed.operator
+    and run.purpose == claimed.purpose
+    and run.purpose is :first_run | :exchange_all
+    and Kind.all.any(kind => claimed.rig.replacing(kind, run.rig.part(kind)) == run.rig)
 }
 
 pub fn State.justifies_discards(self, earlier: Test?, later: Test) -> Bool {

@@ -1,6 +1,6 @@
 // These tests break each rule on purpose. The routes never do, so nothing else would notice if a
 // rule were weakened.
-import ./camera_test { Assignment, Person }
+import ./camera_test { Person, Purpose }
 import ./diagnosis { Outcome }
 import ./equipment { Models }
 
@@ -115,6 +115,35 @@ test "a run is claimed in its operator's own name, and no claim is changed" {
   expect not is_allowed(lab_with(test_with([], claimed)), each("ito", "sato"), after => {
     after.tests.put("t", test_with([], changed))
   })
+}
+
+fn may_replace(claimed: Assignment, replacement: Assignment, user_id: Str = "ito") -> Bool {
+  is_allowed(lab_with(test_with([], claimed)), user_id, after => {
+    after.tests.put("t", test_with([], replacement))
+  })
+}
+
+test "only its operator replaces a run, with one that differs by its id and one part" {
+  (claimed, replacement) = (assignment("1", first_set), assignment("2", other_lens))
+  expect may_replace(claimed, replacement)
+  expect not may_replace(claimed, replacement, "sato")
+
+  forged = each(
+    Assignment { ..replacement, id: "1" },
+    Assignment { ..replacement, operator: Person { id: "sato", name: "Sato" } },
+    Assignment { ..replacement, purpose: :exchange_all },
+    Assignment { ..replacement, rig: Rig { ..other_lens, card: "CARD-2" } },
+    Assignment { ..replacement, rig: Rig { ..first_set, lens: "BODY-2" } },
+  )
+
+  expect not may_replace(claimed, forged, each("ito", "sato"))
+}
+
+test "a run on an exact set is never replaced" {
+  purpose = each(Purpose.all)
+  claimed = Assignment { ..assignment("1", first_set), purpose }
+  expect may_replace(claimed, Assignment { ..claimed, id: "2", rig: other_lens })
+    == (purpose is :first_run | :exchange_all)
 }
 
 test "a test stays what its engineer queued" {
