@@ -22,7 +22,8 @@ pub fn author(tx: Tx) -> Person {
   Person { id: member.id, name: member.name }
 }
 
-pub fn check_may_report(tx: Tx, run: Assignment) {
+// Only a run's own operator may report it, or say which equipment it's on.
+pub fn check_is_operator(tx: Tx, run: Assignment) {
   if run.operator.id != tx.user_id { fail not_yours() }
 }
 

@@ -4,7 +4,7 @@ import ./camera_test { Assignment, Person, Purpose, Report, Run, Status, Test }
 import ./component { Component, Withdrawal }
 import ./diagnosis { Step, Swap, Trial }
 import ./dispatch { Item, Stock }
-import ./equipment { Models, Owed, Rig, Tag }
+import ./equipment { Kind, Models, Owed, Rig, Tag }
 import ./line
 import ./state { Priority, State, convicts, is_history_kept, is_on_record, last_seven }
 
@@ -367,6 +367,44 @@ pub fn find_run(state: State, run_id: Str) -> (Text, Assignment) {
 // Ends a test's run with no outcome. The test keeps its place in the queue.
 pub fn release(edit state: State, test_id: Str) {
   _ = state.tests.update(test_id, test => { test.running = none })
+}
+
+// Replaces a test's run with one that has this component in place of the one of its kind. That
+// starts a run, so it's refused wherever no claim could be given the new set.
+pub fn substitute(edit state: State, test_id: Str, tag: Tag, run_id: Str, now: Moment) {
+  var test = state.tests.get(test_id) else panic("the caller has found this test")
+  run = test.running else panic("the caller has found this run")
+  part = state.components.get(tag) else fail error.not_found("No such component is registered.")
+  if run.purpose is :exchange_one | :put_back {
+    fail error.conflict("This retry has to run on exactly its set.", code: "exact_set")
+  }
+
+  if run.rig.has(tag) { return }
+  if state.priority_of(test.firmware) is :shelved {
+    fail error.conflict("That build is shelved.", code: "shelved")
+  }
+
+  if test.models.of_kind(part.kind) is some(named) and named != part.model {
+    fail error.conflict("The test names another model.", code: "wrong_model")
+  }
+
+  if state.tests.count_by(it => it.running_with, tag) > 0 {
+    fail error.conflict("That component is in another run.", code: "in_use")
+  }
+
+  rig = run.rig.replacing(part.kind, tag)
+  for kind in Kind.all { check_in_service(state, rig, kind) }
+  test.running = Assignment { ..run, id: run_id, rig, claimed_at: now }
+  state.tests.put(test_id, test)
+}
+
+fn check_in_service(state: State, rig: Rig, kind: Kind) {
+  part = state.components.get(rig.part(kind)) else panic("a component is never removed")
+  match part.standing {
+    :in_service => {}
+    :parked => fail error.conflict("The {kind} is parked.", code: "parked")
+    :withdrawn(_) => fail error.conflict("The {kind} is withdrawn.", code: "withdrawn")
+  }
 }
 
 // Ends a test's run with its outcome, and withdraws the component that this convicts, if any.

@@ -2,7 +2,7 @@ import random
 import server/saved_state
 import ./build { Verdict }
 import ./camera_test { Title }
-import ./equipment { Kind, Models }
+import ./equipment { Models }
 import ./diagnosis { Outcome }
 
 const ito = Person { id: "ito", name: "Ito" }

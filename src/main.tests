@@ -634,7 +634,12 @@ fn set_up_team(name: Str) -> Customer {
   _ = set_priority(engineer, "{name} 2.0", "urgent")
   _ = engineer.post("/tests/{engineer.post("/tests", new_test).text_at("id")}/cancel", "")
   _ = admin.post("/runs/{operator.post("/runs", "").text_at("id")}/release", "")
-  _ = operator.post("/runs", "")
+  var run = operator.post("/runs", "")
+  for number in 1..=2 {
+    run = substitute(operator, run, "{name.upper_ascii()}-LENS-{number}")
+  }
+
+  expect run.status() == 200
 
   admin_only = "POST DELETE /components/* /members/*"
   Customer {
@@ -1017,5 +1022,186 @@ test "when shelving races a claim and a suite, neither gets in after it" with sc
     expect replies[0].int_at("counts.running") == running
     expect replies[0].int_at("counts.queued") == 1 - running + added
     expect replies[0].body == show_build(operator, "1.0").json_at("items.0")
+  })
+}
+
+fn substitute(operator: TestClient, run: Reply, tag: Str) -> Reply {
+  operator.post("/runs/{run.text_at("id")}/substitute", json.object().put("tag", tag).finish())
+}
+
+// Returns a run's set as "2111", for BENCH-2, BODY-1, LENS-1 and CARD-1. `path` leads to the run.
+fn set_of(reply: Reply, path: Str = "") -> Text {
+  numbers = kinds.map(kind => {
+    reply.text_at("{path}equipment.{kind}").replace("{kind.upper_ascii()}-", "")
+  })
+
+  numbers.join("")
+}
+
+test "a substitution is safe to repeat, survives a restart and is what the result is recorded on"
+    with scenarios {
+  with_server(() => {
+    People { engineer, operator, .. } = open_lab(2)
+    id = queue(engineer, "a")
+    claimed = operator.post("/runs", "")
+    expect set_of(claimed) == "1111"
+
+    wait(1m)
+    with_key = operator.with_header("idempotency-key", "lens")
+    run = substitute(with_key, claimed, "LENS-2")
+    expect run.status() == 200 and set_of(run) == "1121"
+    expect run.text_at("test_id") == id and run.text_at("purpose") == "first_run"
+    expect run.text_at("operator") == "ito"
+    expect run.text_at("claimed_at") > claimed.text_at("claimed_at")
+    repeat = substitute(with_key, claimed, "LENS-2")
+    expect repeat.status() == 200 and repeat.body == run.body
+
+    kill()
+    start([])
+    expect operator.get("/runs").json_at("items") == "[{run.body}]"
+    expect report(operator, claimed, "fail").status() == 404
+    shown = report(operator, run, "pass")
+    expect shown.text_at("status") == "passed" and shown.int_at("runs.size") == 1
+    expect set_of(shown, "runs.0.") == "1121"
+  })
+}
+
+test "the part that comes out is free for the next claim" with scenarios {
+  with_server(() => {
+    People { engineer, operator, .. } = open_lab(2)
+    _ = queue_suite(engineer, "1.0", ["a", "b"])
+    expect set_of(substitute(operator, operator.post("/runs", ""), "LENS-2")) == "1121"
+    next = operator.post("/runs", "")
+    expect next.text_at("name") == "b" and set_of(next) == "2212"
+  })
+}
+
+test "a failure after several substitutions is retried apart from the set that was used"
+    with scenarios {
+  with_server(() => {
+    People { engineer, operator, .. } = open_lab(2)
+    id = queue(engineer, "a")
+    run = substitute(
+      operator,
+      substitute(operator, operator.post("/runs", ""), "BENCH-2"),
+      "CARD-2",
+    )
+    expect set_of(run) == "2112"
+    wait(1m)
+    again = substitute(operator, run, "CARD-2")
+    expect again.status() == 200 and again.body == run.body
+
+    expect report(operator, run, "fail").status() == 200
+    run_on(operator, "exchange_all", "1221", "fail")
+    expect engineer.get("/tests/{id}").text_at("status") == "firmware_fault"
+    faults = engineer.get("/faults")
+    expect [0, 1].map(i => set_of(faults, "items.0.evidence.{i}.")) == ["2112", "1221"]
+  })
+}
+
+test "an exchange_all takes a substitute, and the retries on exact sets don't" with scenarios {
+  with_server(() => {
+    People { admin, engineer, operator } = open_lab(2)
+    _ = register(admin, "CARD-3", "card", "B")
+    _ = queue(engineer, "a")
+    run_on(operator, "first_run", "1111", "fail")
+    claimed = operator.post("/runs", "")
+    expect set_of(claimed) == "2222"
+    run = substitute(operator, claimed, "CARD-3")
+    expect set_of(run) == "2223" and run.text_at("purpose") == "exchange_all"
+    expect report(operator, run, "pass").status() == 200
+
+    for (purpose, set, outcome) in [
+      ("exchange_one", "2111", "pass"),
+      ("put_back", "1111", "fail"),
+    ] {
+      exact = operator.post("/runs", "")
+      expect exact.text_at("purpose") == purpose and set_of(exact) == set
+      for tag in ["CARD-3", "CARD-1"] { expect_refused(operator, exact, tag, "exact_set") }
+      expect report(operator, exact, outcome).status() == 200
+    }
+  })
+}
+
+// The substitution gets 409 with this code, and leaves the lab as it was.
+fn expect_refused(operator: TestClient, run: Reply, tag: Str, code: Str) {
+  before = (operator.get("/tests").body, operator.get("/components").body)
+  refusal = substitute(operator, run, tag)
+  expect refusal.status() == 409 and refusal.text_at("error") == code
+  expect (operator.get("/tests").body, operator.get("/components").body) == before
+}
+
+test "a pass stands when the part that came out is withdrawn" with scenarios {
+  with_server(() => {
+    People { engineer, operator, .. } = open_lab(2)
+    id = queue(engineer, "a")
+    _ = report(operator, substitute(operator, operator.post("/runs", ""), "LENS-2"), "pass")
+    _ = queue(engineer, "b")
+    work(operator, ["LENS-1"])
+    expect engineer.get("/components/LENS-1").text_at("standing") == "withdrawn"
+    shown = engineer.get("/tests/{id}")
+    expect shown.text_at("status") == "passed" and shown.int_at("runs.size") == 1
+    expect not shown.contains("discarded_for")
+  })
+}
+
+test "a substitution needs the run's own operator, a registered tag and a running run"
+    with scenarios {
+  with_server(() => {
+    People { admin, engineer, operator } = open_lab(2)
+    _ = queue(engineer, "a")
+    run = operator.post("/runs", "")
+    for other in [hire(admin, "kato", "operator"), admin] {
+      for tag in ["LENS-2", "LENS-1"] { expect substitute(other, run, tag).status() == 403 }
+    }
+
+    expect substitute(operator, run, "LENS-9").status() == 404
+    expect substitute(operator, run, "lens 2").status() == 400
+    expect operator.post("/runs/{run.text_at("id")}/substitute", `{}`).status() == 400
+    expect operator.get("/runs").json_at("items") == "[{run.body}]"
+    expect report(operator, run, "pass").status() == 200
+    expect substitute(operator, run, "LENS-2").status() == 404
+  })
+}
+
+test "a substitute has to be free, in service and of the model that the test names" with scenarios {
+  with_server(() => {
+    People { admin, engineer, operator } = open_lab(3, of_model_b: "CARD-3")
+    _ = queue(engineer, "finds the lens")
+    work(operator, ["LENS-1"])
+    _ = admin.post("/components/BODY-3/park", "")
+    _ = engineer.post("/tests", `{"name":"a","firmware":"1.0","models":{"card":"A"}}`)
+    _ = queue(engineer, "b")
+    (run, other) = (operator.post("/runs", ""), operator.post("/runs", ""))
+    expect_refused(operator, run, other.text_at("equipment.bench"), "in_use")
+    expect_refused(operator, run, "LENS-1", "withdrawn")
+    expect_refused(operator, run, "BODY-3", "parked")
+    _ = report(operator, other, "pass")
+    expect_refused(operator, run, "CARD-3", "wrong_model")
+  })
+}
+
+test "a part that has been parked since the claim has to be substituted first" with scenarios {
+  with_server(() => {
+    People { admin, engineer, operator } = open_lab(2)
+    _ = queue(engineer, "a")
+    run = operator.post("/runs", "")
+    _ = admin.post("/components/CARD-1/park", "")
+    expect_refused(operator, run, "LENS-2", "parked")
+    expect substitute(operator, run, "LENS-2").text_at("message") == "The card is parked."
+    expect substitute(operator, run, "CARD-1").body == run.body
+    expect set_of(substitute(operator, substitute(operator, run, "CARD-2"), "LENS-2")) == "1122"
+  })
+}
+
+test "a shelved build's run goes on, but takes no substitute" with scenarios {
+  with_server(() => {
+    People { engineer, operator, .. } = open_lab(2)
+    _ = queue(engineer, "a")
+    run = operator.post("/runs", "")
+    _ = set_priority(engineer, "1.0", "shelved")
+    expect_refused(operator, run, "LENS-2", "shelved")
+    expect substitute(operator, run, "LENS-1").body == run.body
+    expect report(operator, run, "pass").text_at("status") == "passed"
   })
 }

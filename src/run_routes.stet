@@ -5,6 +5,7 @@ import server/verbs { Verbs }
 import ./access { Operator }
 import ./camera_test { Remarks, Report, Status }
 import ./diagnosis { Outcome }
+import ./equipment { Tag }
 import ./lab
 import ./paging { Listing, PageSize }
 import ./state { database }
@@ -13,6 +14,7 @@ import ./views { RunView }
 pub fn add_routes(edit router: http.Router<Text>) {
   router.write("POST /runs", claim_next)
   router.read("GET /runs", list_running)
+  router.write("POST /runs/:id/substitute", substitute)
   router.write("POST /runs/:id/report", report)
   router.write("POST /runs/:id/release", release)
 }
@@ -37,12 +39,24 @@ fn list_running(_: SignedIn<Text>, request: Request, wanted: Wanted) -> Listing<
   })
 }
 
+data Substitute is Json { tag: Tag }
+
+fn substitute(caller: Operator, request: Request, id: Str, new: Substitute) -> Response {
+  database.write(request, caller, (state, tx) => {
+    (test_id, claimed) = lab.find_run(state, id)
+    access.check_is_operator(tx, claimed)
+    lab.substitute(edit state, test_id, new.tag, tx.new_id(), tx.now)
+    run = views.of_test(state, test_id).running else panic("the test is still running")
+    http.json_of(200, run)
+  })
+}
+
 data NewReport is Json { outcome: Outcome, remarks: Remarks = "" }
 
 fn report(caller: Operator, request: Request, id: Str, new: NewReport) -> Response {
   database.write(request, caller, (state, tx) => {
     (test_id, run) = lab.find_run(state, id)
-    access.check_may_report(tx, run)
+    access.check_is_operator(tx, run)
     lab.record(edit state, test_id, Report {
       outcome: new.outcome,
       remarks: new.remarks,
