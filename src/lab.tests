@@ -50,6 +50,18 @@ fn World.report(edit self, id: Str, outcome: Outcome) {
   @change((state, _, now) => record(edit state, id, Report { outcome, remarks: "", at: now }))
 }
 
+// Returns whether it was accepted.
+fn World.substitute(edit self, id: Str, tag: Tag) -> Bool {
+  var is_accepted = true
+  @change((state, run_id, now) => {
+    substitute(edit state, id, tag, run_id, now) catch error.Error { status: 409, .. } {
+      is_accepted = false
+    }
+  })
+
+  is_accepted
+}
+
 fn World.test(self, id: Str) -> Test { @state.tests.get(id) else panic("no such test") }
 
 fn World.status(self, id: Str) -> Status { @state.status_of(@test(id)) }
@@ -157,6 +169,7 @@ type Event =
   | start_one
   | report_one(u8, Outcome)
   | release_one(u8)
+  | substitute_one(u8, Kind, Number)
   | cancel_one(u8)
   | park_part(Kind, Number)
   | return_part(Kind, Number)
@@ -201,6 +214,9 @@ test "the rules hold whatever people do, in whatever order" (events: [Event; 24]
       }
       :release_one(n) => if nth(world.running(), n) is some(id) {
         world.change((state, _, _) => release(edit state, id))
+      }
+      :substitute_one(n, kind, number) => if nth(world.running(), n) is some(id) {
+        _ = world.substitute(id, tag_of(kind, number))
       }
       :cancel_one(n) => if nth(world.state.tests.all().keys(), n) is some(id) {
         world.change(
@@ -681,4 +697,35 @@ test "jumping over other priorities' tests misses none of the line" (
       world.report(id, if rng.below(4) == 0 { :fail } else { :pass })
     }
   }
+}
+
+test "whatever operators substitute, results are on what they used, and only what's broken is blamed" (
+  broken_kind: Kind,
+  seed: u64,
+) {
+  var world = World(4), rng = random.new(seed)
+  broken = tag_of(broken_kind, 1)
+  for _ in 0..3 { world.queue("focus") }
+
+  // What's on the bench of each running test, as its operator knows it.
+  var benches = Map<Text, Rig>()
+  for _ in 0..200 {
+    while world.start() is some(id) {
+      benches[id] = world.test(id).running?.rig else panic("it's running")
+    }
+
+    id = rng.choice(world.running()) else break
+    kind = Kind.all[rng.below(4)]
+    tag = tag_of(kind, 1 + rng.below(4))
+    if world.substitute(id, tag) { benches[id] = benches[id].replacing(kind, tag) }
+    if rng.below(2) == 0 { continue }
+
+    world.report(id, if benches[id].has(broken) { :fail } else { :pass })
+    expect world.test(id).runs.last()?.assignment.rig == benches[id]
+    expect world.status(id) is not :firmware_fault
+    expect world.withdrawn().all(withdrawn => withdrawn == broken)
+    world.expect_rules_hold()
+  }
+
+  expect world.running().is_empty()
 }

@@ -1205,3 +1205,93 @@ test "a shelved build's run goes on, but takes no substitute" with scenarios {
     expect report(operator, run, "pass").text_at("status") == "passed"
   })
 }
+
+test "an operator may take a part that a waiting retry is keeping" with scenarios {
+  with_server(() => {
+    people = open_lab(2)
+    run = substitute(people.operator, leave_a_retry_waiting(people), "BENCH-2")
+    expect set_of(run) == "2111"
+    expect report(people.operator, run, "pass").text_at("status") == "passed"
+    run_on(people.operator, "exchange_one", "2111", "pass")
+  })
+}
+
+test "an exchange_all that fails with a part of the first failure doesn't blame the firmware"
+    with scenarios {
+  with_server(() => {
+    People { engineer, operator, .. } = open_lab(2)
+    id = queue(engineer, "a")
+    run_on(operator, "first_run", "1111", "fail")
+    run = substitute(operator, operator.post("/runs", ""), "LENS-1")
+    expect set_of(run) == "2212" and report(operator, run, "fail").text_at("status") == "queued"
+
+    work(operator, ["LENS-1"])
+    expect engineer.get("/tests/{id}").text_at("status") == "passed"
+    expect engineer.get("/components/LENS-1").text_at("standing") == "withdrawn"
+  })
+}
+
+test "a substitute of another model doesn't pay for the model that a test owes" with scenarios {
+  with_server(() => {
+    people = open_lab(2)
+    id = requeue_after_failing(people)
+    run = substitute(people.operator, people.operator.post("/runs", ""), "LENS-3")
+    shown = report(people.operator, run, "pass")
+    expect shown.text_at("id") == id
+    expect shown.text_at("status") == "inconclusive" and shown.json_at("unverified") == lens_a
+  })
+}
+
+test "when two substitutions and a claim race for a part, just one gets it" with scenarios {
+  with_server(() => {
+    People { engineer, operator, .. } = open_lab(3)
+    _ = queue_suite(engineer, "1.0", ["a", "b", "c"])
+    runs = [operator.post("/runs", ""), operator.post("/runs", "")]
+    replies = simulate(only: [], () => tasks.map_index(3, i => {
+      if i < 2 { substitute(operator, runs[i], "LENS-3") } else { operator.post("/runs", "") }
+    }))
+
+    expect replies[2].status() == 201
+    expect replies.count(reply => reply.contains("LENS-3")) == 1
+    expect replies[..2].all(reply => reply.status() == 200 or reply.text_at("error") == "in_use")
+    running = operator.get("/runs")
+    expect Set.of([0, 1, 2].map(i => running.text_at("items.{i}.equipment.lens"))).size == 3
+  })
+}
+
+test "when a report and a substitution race, only one of them happens" with scenarios {
+  with_server(() => {
+    People { engineer, operator, .. } = open_lab(2)
+    id = queue(engineer, "a")
+    run = operator.post("/runs", "")
+    statuses = simulate(only: [], () => tasks.map_index(2, i => {
+      if i == 0 { return report(operator, run, "pass").status() }
+      substitute(operator, run, "LENS-2").status()
+    }))
+
+    shown = engineer.get("/tests/{id}")
+    expect (statuses == [200, 404] and set_of(shown, "runs.0.") == "1111")
+      or (statuses == [404, 200] and set_of(shown, "running.") == "1121")
+  })
+}
+
+test "whatever fails, a test keeps running through a substitution, which happens once"
+    with scenarios {
+  with_server(() => {
+    People { engineer, operator, .. } = open_lab(2)
+    _ = queue(engineer, "a")
+    claimed = operator.post("/runs", "")
+    with_key = operator.with_header("idempotency-key", "lens")
+
+    reply = simulate(() => substitute(with_key, claimed, "LENS-2"))
+    running = operator.get("/runs")
+    is_saved = set_of(running, "items.0.") == "1121"
+    expect is_saved
+      or (running.json_at("items.0") == claimed.body and reply.end is not :status(200))
+
+    repeat = substitute(with_key, claimed, "LENS-2")
+    expect repeat.status() == 200 and set_of(repeat) == "1121"
+    if is_saved { expect running.json_at("items.0") == repeat.body }
+    expect operator.get("/runs").json_at("items") == "[{repeat.body}]"
+  })
+}
