@@ -372,6 +372,30 @@ pub fn release(edit state: State, test_id: Str) {
 // Replaces a test's run with one that has this component in place of the one of its kind. That
 // starts a run, so it's refused wherever no claim could be given the new set.
 pub fn substitute(edit state: State, test_id: Str, tag: Tag, run_id: Str, now: Moment) {
+  require state.tests.get(test_id)?.running?.id != run_id
+  spec before = old state
+  claim succeeds == may_substitute(before, test_id, tag)
+  claim if fails or before.tests.row(test_id) is some(was) and was.is_running_with(tag) {
+    identical(state, before)
+  }
+
+  // The new run has this component and the other three, and the test is otherwise as it was.
+  claim if succeeds and before.tests.row(test_id) is some(was) and not was.is_running_with(tag) {
+    was.running is some(claimed)
+      and before.components.row(tag) is some(part)
+      and state.tests.row(test_id) is some(later)
+      and later.running is some(started)
+      and later == Test { ..was, running: started }
+      and started == Assignment { ..claimed, id: run_id, rig: started.rig, claimed_at: now }
+      and equipment.tag_of(started.rig, part.kind) == tag
+      and equipment.differ_only_in(part.kind, claimed.rig, started.rig)
+      and state.can_assemble(started.rig)
+  }
+
+  // Nothing is held against the part that comes out, and no other test is touched.
+  claim identical(state, State { ..before, tests: state.tests })
+  claim every id: Text { id == test_id or state.tests.row(id) == before.tests.row(id) }
+
   var test = state.tests.get(test_id) else panic("the caller has found this test")
   run = test.running else panic("the caller has found this run")
   part = state.components.get(tag) else fail error.not_found("No such component is registered.")
@@ -398,8 +422,24 @@ pub fn substitute(edit state: State, test_id: Str, tag: Tag, run_id: Str, now: M
   state.tests.put(test_id, test)
 }
 
+spec fn may_substitute(state: State, test_id: Str, tag: Tag) -> Bool {
+  test = state.tests.row(test_id) else return false
+  run = test.running else return false
+  part = state.components.row(tag) else return false
+  if run.purpose is not (:first_run | :exchange_all) { return false }
+  if test.is_running_with(tag) { return true }
+  state.priority_of(test.firmware) is not :shelved
+    and equipment.allows_model(test.models, part.kind, part.model)
+    and not state.is_in_use(tag)
+    and every kind in Kind.all {
+      used = if kind == part.kind { tag } else { equipment.tag_of(run.rig, kind) }
+      state.components.row(used)?.standing == :in_service
+    }
+}
+
 fn check_in_service(state: State, rig: Rig, kind: Kind) {
   part = state.components.get(rig.part(kind)) else panic("a component is never removed")
+  if part.kind != kind { panic("a set has one component of each kind") }
   match part.standing {
     :in_service => {}
     :parked => fail error.conflict("The {kind} is parked.", code: "parked")

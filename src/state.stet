@@ -301,7 +301,7 @@ fn State.justifies_discard(self, earlier: Run?, later: Run) -> Bool {
   earlier?.discarded_for == tag or (later.assignment.rig.has(tag) and @is_withdrawn(tag))
 }
 
-fn State.can_assemble(self, rig: Rig) -> Bool {
+pub fn State.can_assemble(self, rig: Rig) -> Bool {
   Kind.all.all(kind => {
     @components.get(rig.part(kind)) is some(part)
       and part.kind == kind
