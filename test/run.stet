@@ -19,6 +19,7 @@ data NewPriority is Json { firmware: Text, priority: Text }
 data Build is Json { verdict: Text }
 data Rig { lens: Text }
 data Run is Json { id: Text, name: Text, equipment: Rig }
+data Substitute is Json { tag: Text }
 data Report is Json { outcome: Text, remarks: Text }
 data Page is Json { items: List<json.RawJson>, next: Text? }
 
@@ -74,6 +75,19 @@ fn fill_lab(api: web.Client) {
   expect_conflict(api, "/tests", ordinary)
 }
 
+// Takes one run through every lens in the lab, and then releases it.
+fn try_every_lens(api: web.Client) {
+  var run = json.decode<Run>(post(api, "/runs", "\{}").body)
+  for number in 0..sets {
+    tag = "LENS-{number}"
+    reply = post(api, "/runs/{run.id}/substitute", json.encode(Substitute { tag }))
+    run = json.decode<Run>(reply.body)
+    if run.equipment.lens != tag { panic("a lens wasn't substituted") }
+  }
+
+  _ = post(api, "/runs/{run.id}/release", "\{}")
+}
+
 fn work(api: web.Client) {
   for _ in 0..runs_each {
     claimed = post(api, "/runs", "\{}")
@@ -123,6 +137,7 @@ fn main() {
   login = json.encode(Login { name: "admin", password: "a long password" })
   api.auth = web.bearer_from_secret(copy api.post_json<Session>("/login", login).token, url)
   fill_lab(api)
+  try_every_lens(api)
   _ = tasks.map_index(operators, _ => work(api))
 
   _ = exec.stop(server, :kill, 0s)
