@@ -41,6 +41,9 @@ queue its name again for that build, naming at least the models that it names. O
 pass, and each model that it owes has to be named by one that passes. That changes nothing in the
 test itself, and lasts only while they're `passed`.
 
+A `canceled` test that has never failed doesn't hold its build back, since an engineer chose to go
+without it. `counts` shows how many were canceled.
+
 A build's **priority** starts as `normal`, and covers all of its tests, including retries and those
 queued later. Claims go through the `urgent` builds' tests and then the `normal` ones', each oldest
 first. A waiting test only keeps equipment from those behind it in that line.

@@ -875,6 +875,18 @@ test "canceling a test doesn't hide its failure from the build" with scenarios {
   })
 }
 
+test "a canceled test that has never failed doesn't hold its build back, and is counted"
+    with scenarios {
+  with_server(() => {
+    People { engineer, operator, .. } = open_lab(1)
+    _ = queue(engineer, "a")
+    cancel(engineer, queue(engineer, "b"))
+    _ = run_once(operator, "pass")
+    expect verdict_of(operator, "1.0") == "passed"
+    expect counts_of(operator, "1.0") == "1 passed, 1 canceled"
+  })
+}
+
 test "a build shows its oldest 200 unsettled tests" with scenarios {
   with_server(() => {
     People { engineer, operator, .. } = open_lab(1)
