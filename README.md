@@ -27,6 +27,24 @@ still counts will do, earlier or later. A discarded pass leaves nothing owed.
   are all busy. Of several of one kind, it gets the first that has one in service. If none has, it
   runs like any other test.
 
+## Substituting a part
+
+If a part of a `first_run` or an `exchange_all` doesn't fit or isn't at hand, its operator can name
+another component, even one that a waiting test is keeping. That takes the place of the one of its
+kind, which is free again. The answer is the run on the new set. **It has a new `id`,** and the old one
+gets 404 from then on. A tag that's already in the set changes nothing.
+
+| It gets 409, with this `error` | If |
+|-|-|
+| `exact_set` | The run is an `exchange_one` or a `put_back` |
+| `shelved` | The build has been shelved since the claim |
+| `wrong_model` | The test names another model of that kind |
+| `in_use` | The component is in another run |
+| `parked`, `withdrawn` | The component is out of service, or so is one of the three that stay |
+
+The diagnosis goes by the sets that were used. So an `exchange_all` that's given a part of the first
+failure can't blame the firmware with it, and a pass with another model doesn't pay for one that's owed.
+
 ## Builds
 
 A **build** is all the tests with exactly the same `firmware`. Its verdict is the first that applies:
@@ -57,7 +75,8 @@ A run that's already claimed goes on, and a withdrawal still discards its runs.
 - Chance can still, rarely, withdraw a sound component, and equipment that only fails now and then is
   seldom withdrawn.
 - Firmware that fails with a model that has no twin costs that component. To settle it, queue the test
-  again, naming the model, once there are two.
+  again, naming the model, once there are two. The same can happen if an operator substitutes another
+  model for the twin in an `exchange_all`.
 - A discarded failure owes only the model of the withdrawn component. Say that a test fails because of
   lens model A, on a bench that another test then gets withdrawn. It owes that bench's model alone, so
   a pass with lens model B makes it `passed`, and its build may pass too. Where a model matters, name
@@ -113,6 +132,7 @@ The roles are `operator`, `engineer` and `admin`, and each may do all that those
 | `POST /tests/:id/cancel` | engineer | Cancels a queued test |
 | `POST /runs` | operator | Claims the first test in line that can run, with its `equipment`, or gets 204 |
 | `GET /runs` | operator | Lists what's running |
+| `POST /runs/:id/substitute` | its operator | Puts the component with this `tag` in place of the one of its kind, and returns the run to go on with |
 | `POST /runs/:id/report` | its operator | Reports an `outcome` of `pass` or `fail`, with optional `remarks` |
 | `POST /runs/:id/release` | its operator, admin | Gives a run up, with no outcome |
 | `GET /faults?firmware=` | operator | Lists likely firmware faults, with their `evidence` |
@@ -122,8 +142,8 @@ The roles are `operator`, `engineer` and `admin`, and each may do all that those
 
 A test's status is `queued`, `running`, `passed`, `firmware_fault`, `inconclusive` or `canceled`.
 A list is `{"items": […], "next": …}`. Pass `next` as `from` for the following page, and `limit` for
-up to 200 items. Send an `Idempotency-Key` header to make a suite, a claim or a report safe to repeat.
-NOTES.md has the smaller rules, and the open questions.
+up to 200 items. Send an `Idempotency-Key` header to make a suite, a claim, a substitution or a report
+safe to repeat. NOTES.md has the smaller rules, and the open questions.
 
 ## What's proved, and what's tested
 
@@ -139,6 +159,9 @@ breaks one (src/state.stet):
   component stays withdrawn.
 - A run is claimed in its operator's own name, and only they report it. No claim is altered, and no
   report is changed or removed.
+- A report is recorded on its run's set. Only a run's operator replaces it, and only if it's a
+  `first_run` or an `exchange_all`. The new run has another id, the same operator and purpose, and at
+  most one other part.
 - A test keeps its name, firmware and models, and a component its kind and model. Neither is removed.
 
 Two more are proved in the same way, with no check as the server runs: no running test has a
@@ -167,7 +190,15 @@ withdrawn component, and every run has the models that its test names (src/invar
 - Queueing a list of tests adds all of them, or fails and changes nothing.
 - Setting a priority fails only if the build has no tests, and changes no other build's.
 
-**Proved of the dispatcher,** for any equipment:
+**Proved of a substitution,** once its run has been found:
+- It's accepted just when the tag is registered and the table above has no reason against it. Only
+  `exact_set` applies to a tag that's already in the set.
+- If it's refused, or the tag is already in the set, nothing changes.
+- Otherwise the test runs with that component and the other three. Nothing else changes but the run's
+  id and `claimed_at`, so nothing is held against the part that came out.
+
+**Proved of the dispatcher,** for any equipment. These are about what a claim is given, before any
+substitution:
 - It's told of just the lab's components, each as free, busy or out of service as it really is.
 - `exchange_one` and `put_back` run on the very set that the diagnosis asked for.
 - The set that it offers for `exchange_all` keeps a component of the failure only if no spare that
@@ -186,7 +217,8 @@ withdrawn component, and every run has the models that its test names (src/invar
 - They don't cover how a request is read, or what a reply shows.
 
 **Checked on every change, but not proved:** the limit of 2,000 components. A claim that jumps over
-shelved tests checks that the builds it has found add up to the whole queue.
+shelved tests checks that the builds it has found add up to the whole queue. A substitution checks
+that its id is a new one, and that the parts that stay are of their kinds.
 
 **Only tested:**
 - That retries find a broken component and come to an end, and that the requeueing that's due is
@@ -197,6 +229,8 @@ shelved tests checks that the builds it has found add up to the whole queue.
   later tests don't starve a retry, and `lacks`.
 - A build's `counts`, the order of `unsettled` and its limit of 200, and the list of builds.
 - That a suite's entries become its tests, in order, and that a shelved build takes no new ones.
+- That a replaced run's id gets 404, which reason a refused substitution gives, and that a repeat
+  with its `Idempotency-Key` gets the same answer.
 - Which of several owed models a test gets, `unverified`, and which tests a list by status shows.
 - That the routes accept valid requests, their replies and their roles, who may release a run, which
   tests may be canceled, and the limit on the queue.
