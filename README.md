@@ -155,8 +155,8 @@ breaks one (src/state.stet):
   fail. The failures are on one set, and the passes on a set that differs by that component alone.
   None of the six earlier runs was discarded, or used equipment that was withdrawn by then.
 - A run is discarded only for a withdrawn component that it used, and never counts again.
-- While a run with a withdrawn component still counts, more requeueing is marked as due, and the
-  component stays withdrawn.
+- Until all of a withdrawn component's runs are discarded, requeueing stays scheduled, and it can't be
+  returned to service.
 - A run is claimed in its operator's own name, and only they report it. No claim is altered, and no
   report is changed or removed.
 - A report is recorded on its run's set. Only a run's operator replaces it, and only if it's a
@@ -172,16 +172,18 @@ withdrawn component, and every run has the models that its test names (src/invar
   equipment. Given such runs it always is, unless it's running or canceled.
 - A test is `passed` only if some run of it still counts, no failure does, and it owes no pass. If it
   only has passes left and owes one, it's `inconclusive`, unless it's running or canceled.
-- Unless it blames the firmware, the diagnosis asks for a swap's two sets by turns whenever replacing
-  one component cured a failure, and that component is in every failure and no pass. If just one pair
-  of sets shows such a cure, the failure's third return convicts.
-- The diagnosis gives up only if no component is in every failure and no pass. A set that has both
-  passed and failed always ends the retries.
-- A report withdraws the component that the diagnosis convicts, and no other. The diagnosis is given
-  just the test's runs that aren't discarded and used no withdrawn equipment.
-- If tests fail just when their set has a broken component, the diagnosis never convicts a sound
-  one. If only one is broken, it never blames the firmware.
 - Discarding a component's runs from a test discards all of those, and no others.
+
+**Proved of the retries.** A *suspect* is a component that's in all of a test's failures and none of
+its passes.
+- Once replacing a suspect alone has cured a failure, the retries take those two sets by turns, unless
+  the firmware is blamed.
+- If just one pair of sets shows such a cure, the failure's third return withdraws the suspect, and
+  nothing else. Runs that are discarded, or used withdrawn equipment, play no part in that.
+- The retries give up only if there's no suspect. A set that has both passed and failed always ends
+  them.
+- If tests fail just when their set has a broken component, no sound one is withdrawn. If only one is
+  broken, the firmware is never blamed.
 
 **Proved of builds,** for any tests and equipment:
 - A build's verdict, and which of its tests are unsettled, are just as "Builds" above has them.
@@ -190,31 +192,32 @@ withdrawn component, and every run has the models that its test names (src/invar
 - Queueing a list of tests adds all of them, or fails and changes nothing.
 - Setting a priority fails only if the build has no tests, and changes no other build's.
 
-**Proved of a substitution,** once its run has been found:
-- It's accepted just when the tag is registered and the table above has no reason against it. Only
-  `exact_set` applies to a tag that's already in the set.
+**Proved of a substitution,** when a running run's own operator asks for it:
+- It's accepted just when the tag is registered and none of the reasons under "Substituting a part"
+  applies. Only `exact_set` applies to a tag that's already in the set.
 - If it's refused, or the tag is already in the set, nothing changes.
 - Otherwise the test runs with that component and the other three. Nothing else changes but the run's
   id and `claimed_at`, so nothing is held against the part that came out.
 
 **Proved of the dispatcher,** for any equipment. These are about what a claim is given, before any
 substitution:
-- It's told of just the lab's components, each as free, busy or out of service as it really is.
+- It chooses from all of the lab's components, and knows which are free, busy or out of service.
 - `exchange_one` and `put_back` run on the very set that the diagnosis asked for.
-- The set that it offers for `exchange_all` keeps a component of the failure only if no spare that
-  the test can use is in service.
+- The set that it works out for `exchange_all` keeps a part of the failed set only if no spare that
+  the test can use is in service. That the operator is then given this very set is only tested.
 - A first run gets an owed model of each kind for which one is in service and the test names none.
 - A claim starts the first test in line if its equipment, including those models, is free. That's the
   oldest queued urgent test, or if there's none, the oldest normal one. For `exchange_all`, it's proved
   only where each component has a free spare of the same model, and no retry has exchanged them all.
 
 **Where the proofs stop:**
-- They take Stet's store on trust, with its indexes and its word for who is signed in.
+- They take Stet's store on trust, with its indexes and its word for who is signed in. A full store or
+  a failing disk can still refuse a change that's proved to be accepted.
 - They cover calls that return. They don't rule out a panic, which gets 500 and saves nothing.
-- The four facts in src/invariants.stet (nothing shared, nothing withdrawn in use, requeueing due,
-  the right models) are true of a new lab, and every change keeps them true. Nothing goes over data
-  that an earlier build saved.
-- They don't cover how a request is read, or what a reply shows.
+- They start from a new lab, and cover each change to it. Data that an earlier version of the server
+  saved isn't checked again.
+- They don't cover how a request is read, or what a reply shows. So it's only tested that a report or
+  a substitution reaches the run whose id it names.
 
 **Checked on every change, but not proved:** the limit of 2,000 components. A claim that jumps over
 shelved tests checks that the builds it has found add up to the whole queue. A substitution checks
@@ -225,8 +228,10 @@ that its id is a new one, and that the parts that stay are of their kinds.
   run and finishes.
 - That a test that fails by chance, at any rate from 5% to 95%, costs a component less than one time
   in a hundred, and that earlier withdrawals keep their evidence.
-- Which of several free components is chosen, what runs while the first in line has to wait, that
-  later tests don't starve a retry, and `lacks`.
+- Which of several free components is chosen, what runs while the first in line has to wait, and
+  `lacks`.
+- That later tests don't starve a retry. Today they can starve an `exchange_all` that waits behind
+  another (see REVIEWS.md).
 - A build's `counts`, the order of `unsettled` and its limit of 200, and the list of builds.
 - That a suite's entries become its tests, in order, and that a shelved build takes no new ones.
 - That a replaced run's id gets 404, which reason a refused substitution gives, and that a repeat
