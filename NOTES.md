@@ -1,11 +1,7 @@
 # Notes
 
 ## Open questions
-- **Should a substitution go ahead where a claim couldn't?** A run is never altered (rule 7), so a
-  substitution starts a new one. It therefore gets 409 if the build has been shelved since the claim
-  (rule 11), or if one of the three parts that stay has been parked, since a run only starts on
-  equipment that's in service. The run can still be reported or released, and one parked part can be
-  substituted first. With two, the operator has to release the run.
+None.
 
 ## Rules that must always hold
 1. Firmware is blamed only after the same test fails on two sets that share no equipment.
@@ -27,6 +23,8 @@
     run with one that has a new id, and the old id can't be reported.
 14. Only a run's operator substitutes a part, and only in a `first_run` or an `exchange_all`.
 15. A refused substitution changes nothing.
+16. A substitution starts a run, so it gets 409 if its build is shelved or a part that stays is parked.
+17. Abandoning a run accuses nothing, and its test holds the build back until it's cleared.
 
 ## Other rules
 - The bench is equipment. Two sets on one bench share it, so a lab with one bench can never blame
@@ -71,7 +69,12 @@
   engineer can cancel the test instead.
 - An operator may hold many claims, and they outlast the operator's removal.
 - A claim never expires, since its equipment may still be on the bench. A released run leaves no
-  record, and nor does one that a substitution replaced. Those, and a reported run, get 404.
+  record, and nor does one that was abandoned or that a substitution replaced. Those, and a reported
+  run, get 404.
+- Abandoning a retry cancels its test even if its build is shelved, or a withdrawal has discarded its
+  failures since the claim.
+- A run with one parked part can have that part substituted, and then others. With two it takes no
+  substitute, but can still be reported or released.
 - After a substitution, `claimed_at` is the time of the substitution.
 - An `exchange_one` or `put_back` refuses even a tag that's already in its set, with 409.
 - A substitute needn't be of a model that the test owes, though a pass then leaves it `inconclusive`.
