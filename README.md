@@ -45,6 +45,13 @@ gets 404 from then on. A tag that's already in the set changes nothing.
 The diagnosis goes by the sets that were used. So an `exchange_all` that's given a part of the first
 failure can't blame the firmware with it, and a pass with another model doesn't pay for one that's owed.
 
+## Abandoning a retry
+
+A released retry goes back to its place in line, so the next claim gets it again. If it can't be run,
+its operator or an admin can **abandon** it, which releases it and cancels its test in one step. That
+accuses nothing. The test has failed, so it's unsettled until it's cleared (see "Builds"). A
+`first_run` gets 409, with the `error` `first_run`.
+
 ## Builds
 
 A **build** is all the tests with exactly the same `firmware`. Its verdict is the first that applies:
@@ -72,6 +79,9 @@ A run that's already claimed goes on, and a withdrawal still discards its runs.
 
 ## Limits
 
+- The service doesn't know which parts fit together, so a retry may prescribe some that don't. It can
+  be abandoned, but its test then gets no verdict. Naming `models` that fit avoids this, since every
+  run of a test has the models that it names.
 - Chance can still, rarely, withdraw a sound component, and equipment that only fails now and then is
   seldom withdrawn.
 - Firmware that fails with a model that has no twin costs that component. To settle it, queue the test
@@ -135,6 +145,7 @@ The roles are `operator`, `engineer` and `admin`, and each may do all that those
 | `POST /runs/:id/substitute` | its operator | Puts the component with this `tag` in place of the one of its kind, and returns the run to go on with |
 | `POST /runs/:id/report` | its operator | Reports an `outcome` of `pass` or `fail`, with optional `remarks` |
 | `POST /runs/:id/release` | its operator, admin | Gives a run up, with no outcome |
+| `POST /runs/:id/abandon` | its operator, admin | Gives a retry up and cancels its test, and returns the test |
 | `GET /faults?firmware=` | operator | Lists likely firmware faults, with their `evidence` |
 | `GET /builds?firmware=` | operator | Lists builds in the order of their first tests, with their `priority`, `verdict`, `counts` by status and oldest 200 `unsettled` tests |
 | `POST /builds/priority` | engineer | Sets the `priority` of the build with this `firmware` |
@@ -199,6 +210,10 @@ its passes.
 - Otherwise the test runs with that component and the other three. Nothing else changes but the run's
   id and `claimed_at`, so nothing is held against the part that came out.
 
+**Proved of abandoning a run:** it's refused just for a `first_run`, and then nothing changes.
+Otherwise the run ends and its test is canceled, and nothing else changes. That the test of a retry
+has always failed, and so holds its build back, is only tested.
+
 **Proved of the dispatcher,** for any equipment. These are about what a claim is given, before any
 substitution:
 - It chooses from all of the lab's components, and knows which are free, busy or out of service.
@@ -216,8 +231,8 @@ substitution:
 - They cover calls that return. They don't rule out a panic, which gets 500 and saves nothing.
 - They start from a new lab, and cover each change to it. Data that an earlier version of the server
   saved isn't checked again.
-- They don't cover how a request is read, or what a reply shows. So it's only tested that a report or
-  a substitution reaches the run whose id it names.
+- They don't cover how a request is read, or what a reply shows. So it's only tested that a report, a
+  substitution or an abandonment reaches the run whose id it names.
 
 **Checked on every change, but not proved:** the limit of 2,000 components. A claim that jumps over
 shelved tests checks that the builds it has found add up to the whole queue. A substitution checks
@@ -237,8 +252,8 @@ that its id is a new one, and that the parts that stay are of their kinds.
 - That a replaced run's id gets 404, which reason a refused substitution gives, and that a repeat
   with its `Idempotency-Key` gets the same answer.
 - Which of several owed models a test gets, `unverified`, and which tests a list by status shows.
-- That the routes accept valid requests, their replies and their roles, who may release a run, which
-  tests may be canceled, and the limit on the queue.
+- That the routes accept valid requests, their replies and their roles, who may release or abandon a
+  run, which tests may be canceled, and the limit on the queue.
 - That each of the store's checks refuses a bad change.
 - What survives crashes, disk faults and races. test/run.stet runs the built server with 2,000
   components, a full queue and the largest suites.

@@ -369,6 +369,30 @@ pub fn release(edit state: State, test_id: Str) {
   _ = state.tests.update(test_id, test => { test.running = none })
 }
 
+// Ends a retry with no outcome, and cancels its test so that the retry isn't handed out again.
+pub fn abandon(edit state: State, test_id: Str) {
+  spec before = old state
+  claim fails == (before.tests.row(test_id)?.running?.purpose == :first_run)
+  claim if fails { identical(state, before) }
+
+  // The test keeps its runs, nothing is held against the equipment, and no other test is touched.
+  claim if succeeds {
+    before.tests.row(test_id) is some(was)
+      and state.tests.row(test_id) == Test { ..was, running: none, is_canceled: true }
+  }
+
+  claim identical(state, State { ..before, tests: state.tests })
+  claim every id: Text { id == test_id or state.tests.row(id) == before.tests.row(id) }
+
+  test = state.tests.get(test_id) else panic("the caller has found this test")
+  run = test.running else panic("the caller has found this run")
+  if run.purpose is :first_run {
+    fail error.conflict("Only a retry can be abandoned.", code: "first_run")
+  }
+
+  state.tests.put(test_id, Test { ..test, running: none, is_canceled: true })
+}
+
 // Replaces a test's run with one that has this component in place of the one of its kind. That
 // starts a run, so it's refused wherever no claim could be given the new set.
 pub fn substitute(edit state: State, test_id: Str, tag: Tag, run_id: Str, now: Moment) {

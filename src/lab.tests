@@ -169,6 +169,7 @@ type Event =
   | start_one
   | report_one(u8, Outcome)
   | release_one(u8)
+  | abandon_one(u8)
   | substitute_one(u8, Kind, Number)
   | cancel_one(u8)
   | park_part(Kind, Number)
@@ -187,6 +188,21 @@ fn World.work(edit self, count: Int, is_failure: fn(Test, Set<Tag>) -> Bool) -> 
   }
 
   false
+}
+
+fn World.try_to_abandon(edit self, id: Str) {
+  @change((state, _, _) => {
+    abandon(edit state, id) catch error.Error { status: 409, .. } { return }
+    test = state.tests.get(id) else panic("no such test")
+
+    // A later test of the same name may have cleared it already.
+    expect build.judge(state, test.firmware).unsettled.has(id)
+      or state.tests.all().after(id).values().any(later => {
+        later.name == test.name
+          and later.firmware == test.firmware
+          and state.status_of(later) is :passed
+      })
+  })
 }
 
 fn nth(ids: [Text], n: u8) -> Text? {
@@ -215,6 +231,7 @@ test "the rules hold whatever people do, in whatever order" (events: [Event; 24]
       :release_one(n) => if nth(world.running(), n) is some(id) {
         world.change((state, _, _) => release(edit state, id))
       }
+      :abandon_one(n) => if nth(world.running(), n) is some(id) { world.try_to_abandon(id) }
       :substitute_one(n, kind, number) => if nth(world.running(), n) is some(id) {
         _ = world.substitute(id, tag_of(kind, number))
       }

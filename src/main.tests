@@ -618,6 +618,10 @@ fn set_up_team(name: Str) -> Customer {
   models = json.object().put("bench", name).put("body", name).put("lens", name).put("card", name)
   new_test =
     json.object().put("name", name).put("firmware", "1.0").object("models", models).finish()
+  _ = engineer.post("/tests", new_test)
+  for outcome in ["fail", "pass"] { _ = run_once(operator, outcome) }
+  expect abandon(operator, operator.post("/runs", "")).status() == 200
+
   bench = "/components/{name.upper_ascii()}-BENCH-1"
   _ = engineer.post("/tests", new_test)
   for outcome in ["fail", "pass", "pass", "fail", "pass", "fail", "pass", "fail"] {
@@ -1305,5 +1309,95 @@ test "whatever fails, a test keeps running through a substitution, which happens
     expect repeat.status() == 200 and set_of(repeat) == "1121"
     if is_saved { expect running.json_at("items.0") == repeat.body }
     expect operator.get("/runs").json_at("items") == "[{repeat.body}]"
+  })
+}
+
+fn abandon(operator: TestClient, run: Reply) -> Reply {
+  operator.post("/runs/{run.text_at("id")}/abandon", "")
+}
+
+test "an abandoned retry accuses nothing, and holds its build back until it's cleared"
+    with scenarios {
+  with_server(() => {
+    People { admin, engineer, operator } = open_lab(2)
+    id = queue(engineer, "a")
+    run_on(operator, "first_run", "1111", "fail")
+    run_on(operator, "exchange_all", "2222", "pass")
+    run_on(operator, "exchange_one", "2111", "fail")
+    _ = queue(engineer, "b")
+    run = operator.post("/runs", "")
+    expect set_of(run) == "2211"
+    for other in [hire(admin, "kato", "operator"), engineer] {
+      expect abandon(other, run).status() == 403
+    }
+
+    shown = abandon(operator, run)
+    expect shown.status() == 200 and shown.text_at("id") == id
+    expect shown.text_at("status") == "canceled" and shown.int_at("runs.size") == 3
+    expect abandon(operator, run).status() == 404 and report(operator, run, "pass").status() == 404
+
+    next = operator.post("/runs", "")
+    expect next.text_at("name") == "b" and abandon(engineer, next).status() == 403
+    refusal = abandon(operator, next)
+    expect refusal.status() == 409 and refusal.text_at("error") == "first_run"
+    expect report(operator, next, "pass").text_at("status") == "passed"
+
+    kill()
+    start([])
+    expect withdrawn_count(operator) == 0
+    expect verdict_of(operator, "1.0") == "inconclusive" and unsettled_of(operator, "1.0") == [id]
+    _ = queue(engineer, "a")
+    _ = run_once(operator, "pass")
+    expect verdict_of(operator, "1.0") == "passed"
+  })
+}
+
+test "an admin can abandon another's exchange_all" with scenarios {
+  with_server(() => {
+    People { admin, engineer, operator } = open_lab(2)
+    _ = queue(engineer, "a")
+    run_on(operator, "first_run", "1111", "fail")
+    run = operator.post("/runs", "")
+    expect run.text_at("purpose") == "exchange_all" and set_of(run) == "2222"
+
+    shown = abandon(admin, run)
+    expect shown.status() == 200
+    expect shown.text_at("status") == "canceled" and shown.int_at("runs.size") == 1
+    expect operator.get("/runs").int_at("items.size") == 0
+    expect operator.post("/runs", "").status() == 204
+  })
+}
+
+test "an abandoned retry holds its build back even if its failure was discarded meanwhile"
+    with scenarios {
+  with_server(() => {
+    People { engineer, operator, .. } = open_lab(3)
+    id = queue(engineer, "a")
+    run_on(operator, "first_run", "1111", "fail")
+    run_on(operator, "exchange_all", "2222", "pass")
+    run = operator.post("/runs", "")
+    _ = queue_suite(engineer, "1.0", ["b", "c"])
+    work(operator, ["BENCH-1"])
+
+    shown = abandon(operator, run)
+    expect shown.text_at("status") == "canceled"
+    expect shown.text_at("runs.0.discarded_for") == "BENCH-1"
+    expect verdict_of(operator, "1.0") == "inconclusive" and unsettled_of(operator, "1.0") == [id]
+  })
+}
+
+test "when a retry is reported and abandoned at once, only one of them happens" with scenarios {
+  with_server(() => {
+    People { admin, engineer, operator } = open_lab(2)
+    id = queue(engineer, "a")
+    run_on(operator, "first_run", "1111", "fail")
+    run = operator.post("/runs", "")
+    statuses = simulate(only: [], () => tasks.map_index(2, i => {
+      if i == 0 { report(operator, run, "fail").status() } else { abandon(admin, run).status() }
+    }))
+
+    status = engineer.get("/tests/{id}").text_at("status")
+    expect (statuses == [200, 404] and status == "firmware_fault")
+      or (statuses == [404, 200] and status == "canceled")
   })
 }

@@ -17,6 +17,7 @@ pub fn add_routes(edit router: http.Router<Text>) {
   router.write("POST /runs/:id/substitute", substitute)
   router.write("POST /runs/:id/report", report)
   router.write("POST /runs/:id/release", release)
+  router.write("POST /runs/:id/abandon", abandon)
 }
 
 fn claim_next(caller: Operator, request: Request) -> Response {
@@ -73,5 +74,14 @@ fn release(caller: Operator, request: Request, id: Str) -> Response {
     access.check_may_release(tx, run)
     lab.release(edit state, test_id)
     http.empty(204)
+  })
+}
+
+fn abandon(caller: Operator, request: Request, id: Str) -> Response {
+  database.write(request, caller, (state, tx) => {
+    (test_id, run) = lab.find_run(state, id)
+    access.check_may_release(tx, run)
+    lab.abandon(edit state, test_id)
+    http.json_of(200, views.of_test(state, test_id))
   })
 }
