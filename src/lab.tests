@@ -440,6 +440,79 @@ test "failures that wait for one busy spare don't hold up a test for another mod
   expect world.start() is some(id) and world.test(id).name == "other"
 }
 
+// Each letter is the model of one component, so "AAB" is numbers 1 and 2 of model A, and 3 of B.
+fn lab_of(benches: Str, bodies: Str, lenses: Str, cards: Str) -> World {
+  var world = World(0)
+  for at, models in [benches, bodies, lenses, cards] {
+    kind = Kind.all[at]
+    for i in 0..models.size {
+      part = component.Component { kind, model: models[i..i + 1] }
+      world.state.components.insert(tag_of(kind, i + 1), part)
+    }
+  }
+
+  world
+}
+
+const eight = "AAAAAAAA"
+
+fn World.queue_tests_that_take_turns(edit self) {
+  for _ in 0..250 {
+    @queue("turn", Models { body: "A", lens: "B" })
+    @queue("turn", Models { body: "B", lens: "A" })
+  }
+}
+
+// Starts all that can, passes the oldest running test of 1.0, and repeats until y starts. Returns
+// how many started before it, and its run.
+fn World.work_until_y(edit self) -> (Int, Assignment) {
+  var started = 0
+  loop {
+    while @start() is some(id) {
+      test = @test(id)
+      if test.name == "y" { return (started, test.running else panic("it's running")) }
+      started += 1
+    }
+
+    oldest = @running().first_where(id => @test(id).firmware == "1.0") else panic("y is stuck")
+    @report(oldest, :pass)
+  }
+}
+
+test "normal tests don't starve an urgent exchange_all that waits behind another" {
+  var world = lab_of(eight, "AABBCC", "AABBBBBB", eight)
+  for name in ["x", "soak"] { world.queue(name, Models { body: "C", lens: "B" }, "2.0") }
+  world.queue("y", Models { body: "A", lens: "A" }, "2.0")
+  world.set_priority("2.0", :urgent)
+  world.queue_tests_that_take_turns()
+  ids = ["x", "soak", "y", "turn", "turn"].map(name => world.start_named(name))
+  for at in [0, 2] { world.report(ids[at], :fail) }
+
+  (started, run) = world.work_until_y()
+  expect started <= 2
+  expect run.purpose is :exchange_all and run.rig.body == "BODY-2" and run.rig.lens == "LENS-2"
+}
+
+test "normal tests don't starve an urgent first run that waits behind another" {
+  var world = lab_of(eight, "ABC", "ABBBBBBB", eight)
+  world.queue("soak", Models { body: "C", lens: "B" }, "2.0")
+  world.queue_tests_that_take_turns()
+  for name in ["soak", "turn", "turn"] { _ = world.start_named(name) }
+  world.queue("x", Models { body: "C" }, "2.0")
+  world.queue("y", Models { body: "A", lens: "A" }, "2.0")
+  world.set_priority("2.0", :urgent)
+  expect world.work_until_y().0 == 0
+}
+
+test "a hundred tests that wait for one body leave the other bodies their lenses" {
+  var world = lab_of(eight, "ABC", "ABBBBBBB", eight)
+  for _ in 0..101 { world.queue("backlog", Models { body: "C", lens: "B" }) }
+  _ = world.start_named("backlog")
+  world.queue("a", Models { body: "A", lens: "B" })
+  world.queue("b", Models { body: "B", lens: "B" })
+  for name in ["a", "b"] { _ = world.start_named(name) }
+}
+
 test "a long history is requeued in batches, and nothing is concluded from it meanwhile" {
   var world = World(2)
   for _ in 0..2 {
