@@ -513,6 +513,92 @@ test "a hundred tests that wait for one body leave the other bodies their lenses
   for name in ["a", "b"] { _ = world.start_named(name) }
 }
 
+// The models of one of the lab's first eight bodies, and of one of its first eight lenses.
+fn World.draw_models(self, edit rng: random.Rng) -> Models {
+  Models {
+    body: @state.components.get(tag_of(:body, 1 + rng.below(8)))?.model,
+    lens: @state.components.get(tag_of(:lens, 1 + rng.below(8)))?.model,
+  }
+}
+
+// Passes each running test that's named "later", in a random order. Another just like it is queued,
+// and all that can are started. Returns the components that such tests were given.
+fn World.turn_later_tests_over(edit self, edit rng: random.Rng) -> Set<Tag> {
+  var ending = @running().filter(id => @test(id).name == "later"), given = Set<Tag>()
+  rng.shuffle(edit ending)
+  for id in ending {
+    @report(id, :pass)
+    @queue("later", @test(id).models)
+    while @start() is some(next) {
+      test = @test(next)
+      if test.name == "later" and test.running is some(run) { given.add_all(parts(run.rig)) }
+    }
+  }
+
+  given
+}
+
+test "no test goes on waiting while later ones take turns with all that it needs" (
+  is_urgent: Bool,
+  seed: u64,
+) {
+  set_time_limit(120s)
+  var rng = random.new(seed)
+  [bodies, lenses] = List.filled_by(2, _ => List.filled_by(8, _ => "{rng.below(6)}").join(""))
+    else panic("there are two")
+  var world = lab_of(eight.repeat(3), bodies + eight, lenses + eight, eight.repeat(3))
+
+  // The runs of these tests that aren't reported here never end.
+  ahead = 6
+  for _ in 0..ahead { world.queue("ahead", world.draw_models(edit rng), "2.0") }
+  for _ in 0..rng.below(8) {
+    id = world.start() else break
+    if rng.below(3) > 0 {
+      world.report(id, if world.test(id).runs.is_empty() { :fail } else { :pass })
+    }
+  }
+
+  // Later tests get the rest of their equipment first, each with a common part of the other kind.
+  world.set_priority("2.0", :shelved)
+  for test in world.state.tests.all().values() {
+    world.queue("later", Models { ..test.models, lens: "A" })
+    world.queue("later", Models { ..test.models, body: "A" })
+  }
+
+  while world.start() is not none {}
+  world.set_priority("2.0", if is_urgent { :urgent } else { :normal })
+
+  for _ in 0..ahead { _ = world.turn_later_tests_over(edit rng) }
+  given = world.turn_later_tests_over(edit rng)
+  var theirs = Stock()
+  for tag, item in stock(world.state).items {
+    theirs.put(Item { ..item, availability: if given.has(tag) { :free } else { :busy } })
+  }
+
+  for test in world.state.tests.all_with_key(it => it.firmware_if_queued, "2.0").values() {
+    expect test.finding() is :unsettled(step) and theirs.offer(step, test.models) is not :ready(_)
+  }
+}
+
+test "whatever else they need, tests that wait for one body keep no more than the first does" (
+  have_failed: Bool,
+  seed: u64,
+) {
+  var world = lab_of(eight, "CCAAAAAA", "11223344", "11223344"), rng = random.new(seed)
+  world.queue("soak", Models { body: "C" })
+  _ = world.start_named("soak")
+  for _ in 0..20 {
+    lens: equipment.Model = "{1 + rng.below(4)}"
+    card: equipment.Model = "{1 + rng.below(4)}"
+    world.queue("backlog", Models { body: "C", lens, card })
+    if have_failed { world.report(world.start_named("backlog"), :fail) }
+  }
+
+  for _ in 0..6 { world.queue("other", Models { body: "A" }) }
+  while world.start() is not none {}
+  expect world.running().size >= 7
+}
+
 test "a long history is requeued in batches, and nothing is concluded from it meanwhile" {
   var world = World(2)
   for _ in 0..2 {
