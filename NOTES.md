@@ -25,6 +25,7 @@ None.
 15. A refused substitution changes nothing.
 16. A substitution starts a run, so it gets 409 if its build is shelved or a part that stays is parked.
 17. Abandoning a run accuses nothing, and its test holds the build back until it's cleared.
+18. Later tests in line can't keep a test waiting by taking turns with its equipment.
 
 ## Other rules
 - The bench is equipment. Two sets on one bench share it, so a lab with one bench can never blame
@@ -53,8 +54,9 @@ None.
 - A retry, a released test and a requeued test all keep their places in the queue, so requeued
   history goes ahead of new tests of the same priority.
 - A test that can't run is passed over. An `exchange_one` or `put_back` that's waiting for busy
-  equipment keeps the rest of its set from the tests behind it in line. The first waiting `first_run`
-  in line, and the first waiting `exchange_all`, also keep the particular components that they need.
+  equipment keeps the rest of its set from the tests behind it in line. A waiting `first_run` or
+  `exchange_all` also keeps the particular components that it needs, unless one of the same purpose
+  ahead of it is doing so, and is waiting for equipment that it's waiting for too.
   The line is the urgent tests and then the normal ones, each oldest first.
 - Urgent tests can keep normal ones waiting for ever. A priority stays until an engineer changes it,
   and any engineer may.

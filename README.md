@@ -245,8 +245,8 @@ that its id is a new one, and that the parts that stay are of their kinds.
   in a hundred, and that earlier withdrawals keep their evidence.
 - Which of several free components is chosen, what runs while the first in line has to wait, and
   `lacks`.
-- That later tests don't starve a retry. Today they can starve an `exchange_all` that waits behind
-  another (see REVIEWS.md).
+- That later tests can't keep a test waiting by taking turns with its equipment, and that a backlog
+  for the same equipment doesn't idle the lab.
 - A build's `counts`, the order of `unsettled` and its limit of 200, and the list of builds.
 - That a suite's entries become its tests, in order, and that a shelved build takes no new ones.
 - That a replaced run's id gets 404, which reason a refused substitution gives, and that a repeat

@@ -1,4 +1,5 @@
 // Chooses the equipment for a test's next run.
+import ./camera_test { Purpose }
 import ./diagnosis { Step }
 import ./equipment { Kind, Model, Models, Owed, Rig, Tag, allows_model, tag_of }
 
@@ -244,6 +245,36 @@ pub spec fn Stock.is_held_from(self, before: Stock) -> Bool {
       (was, item) => was is none and item is none
     }
   }
+}
+
+// The busy equipment that tests in line are keeping the rest of a set for. Wants that differ only
+// in the component that they leave out are under one key.
+pub type Awaited { wants: Map<(Purpose, Kind, Want), Set<Want>> }
+
+pub fn Awaited.new() -> Awaited { Awaited { wants: Map() } }
+
+// Adds what a test is waiting for, unless some of that is already awaited for the same purpose.
+// Returns whether it did.
+pub fn Awaited.add(edit self, stock: Stock, step: Step, models: Models) -> Bool {
+  (purpose, wants) = (camera_test.purpose_of(step), stock.wants(step, models))
+  busy = Kind.all.filter(kind => stock.supply(kind, wants[Int(kind)]) is :busy)
+  if busy.any(kind => @has(purpose, kind, wants[Int(kind)])) { return false }
+  for kind in busy {
+    want = wants[Int(kind)]
+    @wants.get_or_insert((purpose, kind, want.widened()), Set()).add(want)
+  }
+
+  true
+}
+
+// Every component that would do is awaited.
+fn Awaited.has(self, purpose: Purpose, kind: Kind, want: Want) -> Bool {
+  // Each of two wants takes the component that the other leaves out.
+  @wants.get((purpose, kind, want.widened())) is some(alike) and (alike.has(want) or alike.size > 1)
+}
+
+fn Want.widened(self) -> Want {
+  if self is :any_of(model, _) { :any_of(model, none) } else { self }
 }
 
 fn Stock.wants(self, step: Step, models: Models) -> List<Want> {

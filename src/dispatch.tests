@@ -84,3 +84,15 @@ test "a waiting test holds just the components that it's particular about" {
   stock.hold(:put_back(rig("1111")), anything)
   expect stock.offer(:first_run, anything) == :ready(rig("2222"))
 }
+
+test "a retry only waits behind others if they await every spare that would do for it" {
+  stock = with_only(["BODY-1", "BODY-2", "BODY-3"], :busy)
+  var awaited = Awaited()
+  for (failed, is_added) in [("1111", true), ("2122", false), ("1211", true), ("1311", false)] {
+    expect awaited.add(stock, :exchange_all(rig(failed), []), anything) == is_added
+  }
+
+  for is_added in [true, false] {
+    expect awaited.add(stock, :first_run, Models { body: "A" }) == is_added
+  }
+}

@@ -3,7 +3,7 @@ import error
 import ./camera_test { Assignment, Person, Purpose, Report, Run, Status, Test }
 import ./component { Component, Withdrawal }
 import ./diagnosis { Step, Swap, Trial }
-import ./dispatch { Item, Stock }
+import ./dispatch { Awaited, Item, Stock }
 import ./equipment { Kind, Models, Owed, Rig, Tag }
 import ./line
 import ./state { Priority, State, convicts, is_history_kept, is_on_record, last_seven }
@@ -129,9 +129,9 @@ fn next_to_run(state: State) -> (Text, Rig, Purpose)? {
     if is_ready_and_first(state, id) { result is some((chosen, _, _)) and chosen == id }
   }
 
-  var available = stock(state), waiting = Set<Purpose>()
-  if first_to_run(state, :urgent, edit available, edit waiting) is some(run) { return run }
-  first_to_run(state, :normal, edit available, edit waiting)
+  var available = stock(state), awaited = Awaited()
+  if first_to_run(state, :urgent, edit available, edit awaited) is some(run) { return run }
+  first_to_run(state, :normal, edit available, edit awaited)
 }
 
 // Gives each queued test of one priority its turn, oldest first, until one can start.
@@ -139,7 +139,7 @@ fn first_to_run(
   state: State,
   priority: Priority,
   edit available: Stock,
-  edit waiting: Set<Purpose>,
+  edit awaited: Awaited,
 ) -> (Text, Rig, Purpose)? {
   proved require is_held_stock(state, available)
   claim is_held_stock(state, available)
@@ -181,7 +181,7 @@ fn first_to_run(
 
       if state.priority_of(test.firmware) == priority {
         prove line.has(state, priority, row.key())
-        (rig, purpose) = take_turn(state, edit available, edit waiting, test) else continue
+        (rig, purpose) = take_turn(state, edit available, edit awaited, test) else continue
         return (row.key(), rig, purpose)
       }
 
@@ -200,11 +200,11 @@ fn first_to_run(
 }
 
 // Returns a queued test's next run if it can start now. Otherwise, it may keep equipment from the
-// tests behind it. `waiting` has the purposes that tests ahead of it are waiting for.
+// tests behind it. `awaited` has what the tests ahead of it are waiting for.
 fn take_turn(
   state: State,
   edit available: Stock,
-  edit waiting: Set<Purpose>,
+  edit awaited: Awaited,
   test: Test,
 ) -> (Rig, Purpose)? {
   proved require is_held_stock(state, available)
@@ -223,10 +223,10 @@ fn take_turn(
     :ready(rig) => return (rig, purpose)
     :lacks(_) => {}
     // An exact set is always held. Other runs could each hold a different set, and a backlog of
-    // them would idle the whole lab, so only the first for each purpose holds one.
-    :wait => {
-      is_first = waiting.add(purpose)
-      if is_first or purpose is :exchange_one | :put_back { available.hold(step, models) }
+    // them would idle the whole lab, so of those that wait for the same equipment, only the first
+    // holds one. The others couldn't start before it has that equipment anyway.
+    :wait => if purpose is :exchange_one | :put_back or awaited.add(available, step, models) {
+      available.hold(step, models)
     }
   }
 

@@ -839,11 +839,11 @@ test "a shelved build's report can withdraw a component" {
 
 // One walk through the whole queue, sorted as the line is.
 fn next_to_run_slowly(state: State) -> (Text, Rig, Purpose)? {
-  var available = stock(state), waiting = Set<Purpose>()
+  var available = stock(state), awaited = Awaited()
   queued = state.tests.all().to_list().filter(((_, test)) => state.status_of(test) is :queued)
   for priority in [Priority.urgent, Priority.normal] {
     for (id, test) in queued.filter(row => state.priority_of(row.1.firmware) == priority) {
-      if take_turn(state, edit available, edit waiting, test) is some((rig, purpose)) {
+      if take_turn(state, edit available, edit awaited, test) is some((rig, purpose)) {
         return (id, rig, purpose)
       }
     }
