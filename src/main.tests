@@ -1401,3 +1401,37 @@ test "when a retry is reported and abandoned at once, only one of them happens" 
       or (statuses == [404, 200] and status == "canceled")
   })
 }
+
+test "an empty firmware is refused, and isn't taken for every build" with scenarios {
+  with_server(() => {
+    People { engineer, operator, .. } = open_lab(1)
+    for firmware in ["1.0", "2.0"] { _ = queue(engineer, "a", firmware) }
+    _ = run_once(operator, "pass")
+    for list in ["/builds", "/tests", "/faults"] {
+      for query in ["firmware=", "firmware", "limit=1&firmware=&from="] {
+        expect operator.get("{list}?{query}").status() == 400
+      }
+    }
+
+    for path in ["/builds", "/builds?from=", "/tests", "/tests?status=&from="] {
+      expect operator.get(path).int_at("items.size") == 2
+    }
+  })
+}
+
+test "a name, firmware or model that's only white space is refused" with scenarios {
+  with_server(() => {
+    admin = log_in("admin")
+    expect admin.post("/tests", `{"name":" ","firmware":"2.0"}`).status() == 400
+    expect admin.post("/tests", `{"name":"a","firmware":"\u3000"}`).status() == 400
+    suite = `{"firmware":"2.0","tests":[{"name":"a"},{"name":"b","models":{"lens":" "}}]}`
+    expect admin.post("/suites", suite).status() == 400
+    expect register(admin, "LENS-1", "lens", " ").status() == 400
+    for list in ["/tests", "/components"] { expect admin.get(list).int_at("items.size") == 0 }
+
+    for i, firmware in ["2.0", " 2.0"] {
+      _ = queue(admin, "a", firmware)
+      expect admin.get("/builds").text_at("items.{i}.firmware") == firmware
+    }
+  })
+}
