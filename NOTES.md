@@ -87,6 +87,9 @@ None.
   admin can remove anyone but themselves.
 - A tag is 1 to 40 capital letters, digits or hyphens. A model has up to 80 characters, a test's name
   or firmware 200, and remarks 2,000. Models and firmware are compared exactly as they're spelled.
+- A new test's name, firmware and models, and a new component's model, can't be only white space,
+  which includes zero-width spaces. A blank build that's already stored can be listed and prioritized,
+  but takes no new tests.
 - The lab has at most 2,000 components. Neither components nor tests are ever deleted.
 - A new test or suite gets 409 if it would leave over 10,000 queued that have never been run. Retries,
   requeued tests and shelved tests don't count toward that. Taking a build off the shelf can leave

@@ -153,8 +153,10 @@ The roles are `operator`, `engineer` and `admin`, and each may do all that those
 
 A test's status is `queued`, `running`, `passed`, `firmware_fault`, `inconclusive` or `canceled`.
 A list is `{"items": […], "next": …}`. Pass `next` as `from` for the following page, and `limit` for
-up to 200 items. Send an `Idempotency-Key` header to make a suite, a claim, a substitution or a report
-safe to repeat. NOTES.md has the smaller rules, and the open questions.
+up to 200 items. An empty `firmware` gets 400, so leave it out to list every build's. A new test or
+component gets 400 if its name, firmware or a model is only white space. Send an `Idempotency-Key`
+header to make a suite, a claim, a substitution or a report safe to repeat. NOTES.md has the smaller
+rules.
 
 ## What's proved, and what's tested
 

@@ -4,6 +4,7 @@ import server/http { Request, Response, SignedIn }
 import server/verbs { Verbs }
 import ./access { Engineer }
 import ./camera_test { Title }
+import ./inputs { OfBuild }
 import ./lab
 import ./paging { Listing, PageSize }
 import ./state { database, Priority, State }
@@ -14,18 +15,19 @@ pub fn add_routes(edit router: http.Router<Text>) {
   router.write("POST /builds/priority", set_priority)
 }
 
-data Wanted is http.Query {
-  firmware: Title? = none,
-  from: Text = "",
-  limit: PageSize = paging.default_size,
-}
+data Wanted is http.Query { from: Text = "", limit: PageSize = paging.default_size }
 
 // A build has no row of its own, so its first test stands for it.
-fn list(_: SignedIn<Text>, request: Request, wanted: Wanted) -> Listing<BuildView> {
+fn list(
+  _: SignedIn<Text>,
+  request: Request,
+  of_build: OfBuild,
+  wanted: Wanted,
+) -> Listing<BuildView> {
   Wanted { from, limit, .. } = wanted
   database.read(request, state => {
     var seen = Set<Text>()
-    page = if wanted.firmware is some(firmware) {
+    page = if of_build.firmware is some(firmware) {
       state.tests
         .all_with_key(it => it.firmware, firmware)
         .limit(1)

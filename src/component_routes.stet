@@ -6,7 +6,8 @@ import server/jobs
 import server/verbs { Verbs }
 import ./access { Admin }
 import ./component { Component }
-import ./equipment { Kind, Model, Tag }
+import ./equipment { Kind, Tag }
+import ./inputs { NewModel }
 import ./lab
 import ./paging { Listing, PageSize }
 import ./state { database }
@@ -27,7 +28,7 @@ pub fn add_routes(edit router: http.Router<Text>) {
   )
 }
 
-data NewComponent is Json { tag: Tag, kind: Kind, model: Model }
+data NewComponent is Json { tag: Tag, kind: Kind, model: NewModel }
 
 fn register(caller: Admin, request: Request, new: NewComponent) -> Response {
   database.write(request, caller, (state, _) => {

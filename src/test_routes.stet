@@ -5,8 +5,8 @@ import server/http { Created, Reply, Request, Response, SignedIn }
 import server/saved_state { Tx }
 import server/verbs { Verbs }
 import ./access { Engineer }
-import ./camera_test { Status, Test, Title }
-import ./equipment { Models }
+import ./camera_test { Status, Test }
+import ./inputs { NewModels, NewTitle, OfBuild }
 import ./lab
 import ./paging { Listing, PageSize }
 import ./state { database, State }
@@ -21,7 +21,7 @@ pub fn add_routes(edit router: http.Router<Text>) {
   router.read("GET /faults", list_faults)
 }
 
-data NewTest is Json { name: Title, firmware: Title, models: Models = Models {} }
+data NewTest is Json { name: NewTitle, firmware: NewTitle, models: NewModels = NewModels {} }
 
 fn queue(engineer: Engineer, request: Request, new: NewTest) -> Response {
   database.write(request, engineer.caller, (state, tx) => {
@@ -31,13 +31,13 @@ fn queue(engineer: Engineer, request: Request, new: NewTest) -> Response {
   })
 }
 
-fn new_test(tx: Tx, name: Title, firmware: Title, models: Models) -> Test {
-  Test { name, firmware, models, queued_by: access.author(tx), queued_at: tx.now }
+fn new_test(tx: Tx, name: NewTitle, firmware: NewTitle, named: NewModels) -> Test {
+  Test { name, firmware, models: named.models(), queued_by: access.author(tx), queued_at: tx.now }
 }
 
-data Entry { name: Title, models: Models = Models {} }
+data Entry { name: NewTitle, models: NewModels = NewModels {} }
 type Entries = List<Entry> where 1 <= it.size <= 500, "must have 1 to 500 entries"
-data NewSuite is Json { firmware: Title, tests: Entries }
+data NewSuite is Json { firmware: NewTitle, tests: Entries }
 data SuiteView is Json { items: List<TestView> }
 
 fn queue_suite(engineer: Engineer, request: Request, new: NewSuite) -> Response {
@@ -53,16 +53,20 @@ fn queue_suite(engineer: Engineer, request: Request, new: NewSuite) -> Response 
 }
 
 data Wanted is http.Query {
-  firmware: Title? = none,
   status: Status? = none,
   from: Text = "",
   limit: PageSize = paging.default_size,
 }
 
-fn list(_: SignedIn<Text>, request: Request, wanted: Wanted) -> Listing<TestView> {
+fn list(
+  _: SignedIn<Text>,
+  request: Request,
+  of_build: OfBuild,
+  wanted: Wanted,
+) -> Listing<TestView> {
   database.read(request, state => {
     stock = lab.stock(state)
-    page_of(state, wanted, (id, test) => {
+    page_of(state, of_build, wanted, (id, test) => {
       // The indexes have a test that may owe a pass as both passed and inconclusive.
       if wanted.status is some(status) and status != state.status_of(test) { return none }
       views.of_test_in_stock(state, stock, id, test)
@@ -70,21 +74,28 @@ fn list(_: SignedIn<Text>, request: Request, wanted: Wanted) -> Listing<TestView
   })
 }
 
-data WantedFaults is http.Query {
-  firmware: Title? = none,
-  from: Text = "",
-  limit: PageSize = paging.default_size,
+data WantedFaults is http.Query { from: Text = "", limit: PageSize = paging.default_size }
+
+fn list_faults(
+  _: SignedIn<Text>,
+  request: Request,
+  of_build: OfBuild,
+  faults: WantedFaults,
+) -> Listing<FaultView> {
+  wanted = Wanted { status: :firmware_fault, from: faults.from, limit: faults.limit }
+  database.read(request, state => {
+    page_of(state, of_build, wanted, (id, test) => views.of_fault(id, test))
+  })
 }
 
-fn list_faults(_: SignedIn<Text>, request: Request, faults: WantedFaults) -> Listing<FaultView> {
-  WantedFaults { firmware, from, limit } = faults
-  wanted = Wanted { firmware, status: :firmware_fault, from, limit }
-  database.read(request, state => page_of(state, wanted, (id, test) => views.of_fault(id, test)))
-}
-
-fn page_of<T: Owned>(state: State, wanted: Wanted, view: fn(Text, Test) -> T?) -> Listing<T> {
+fn page_of<T: Owned>(
+  state: State,
+  of_build: OfBuild,
+  wanted: Wanted,
+  view: fn(Text, Test) -> T?,
+) -> Listing<T> {
   Wanted { from, limit, .. } = wanted
-  page = match (wanted.firmware, wanted.status) {
+  page = match (of_build.firmware, wanted.status) {
     (none, none) => state.tests.all().page(from, limit, view)
     (some(firmware), none) =>
       state.tests.all_with_key(it => it.firmware, firmware).page(from, limit, view)
