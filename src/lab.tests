@@ -1,4 +1,5 @@
 import random
+import tasks
 import server/saved_state
 import ./build { Verdict }
 import ./camera_test { Title }
@@ -904,4 +905,35 @@ test "whatever operators substitute, results are on what they used, and only wha
   }
 
   expect world.running().is_empty()
+}
+
+// Returns the name of the test that a claim would start. Finding it mustn't take longer than giving
+// about 2,000 tests their turns. A test counts CPU time in steps, so it's the same anywhere.
+fn World.quickly_find_next(self) -> Text? {
+  next = tasks.isolated(limits: tasks.Limits { cpu: :total(2ms) }, () => next_to_run(@state))
+  @test((try next).0).name
+}
+
+// Puts a test that already has these runs at the end of the queue.
+fn World.add_old(edit self, name: Str, models: Models, firmware: Title, runs: List<Run>) {
+  @ticks += 1
+  test = Test { name, firmware, models, queued_by: ito, queued_at: Moment.epoch(), runs }
+  @state.tests.insert(@ticks.zero_pad(6), test)
+}
+
+test "a claim is quick behind 100,000 tests of a retired camera, which resume when it's back" {
+  set_time_limit(120s)
+  var world = lab_of("A", "AAB", "AA", "A")
+  for tag in ["BODY-1", "BODY-2"] { world.change((state, _, _) => park(edit state, tag)) }
+  discarded = run_with("LENS-1", :pass, discarded_for: "LENS-1")
+  for i in 0..each(1_000, 100_000) {
+    world.add_old("old {i}", Models { body: "A" }, "0.{i / 5_000}", [discarded])
+  }
+
+  world.queue("new")
+  expect world.quickly_find_next() == "new"
+  world.report(world.start_named("new"), :pass)
+  expect world.quickly_find_next() is none
+  world.change((state, _, _) => return_to_service(edit state, "BODY-2"))
+  expect world.quickly_find_next() == "old 0"
 }
