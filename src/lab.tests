@@ -937,3 +937,74 @@ test "a claim is quick behind 100,000 tests of a retired camera, which resume wh
   world.change((state, _, _) => return_to_service(edit state, "BODY-2"))
   expect world.quickly_find_next() == "old 0"
 }
+
+fn run_on(rig: Rig, outcome: Outcome) -> Run {
+  run = run_with(rig.lens, outcome)
+  Run { ..run, assignment: Assignment { ..run.assignment, rig } }
+}
+
+// "1211" is bench 1, body 2, lens 1 and card 1.
+fn set_of(numbers: Str) -> Rig {
+  Rig {
+    bench: "BENCH-{numbers[0..1]}",
+    body: "BODY-{numbers[1..2]}",
+    lens: "LENS-{numbers[2..3]}",
+    card: "CARD-{numbers[3..4]}",
+  }
+}
+
+fn models_by(model_of: fn(Kind) -> equipment.Model?) -> Models {
+  Models {
+    bench: model_of(:bench),
+    body: model_of(:body),
+    lens: model_of(:lens),
+    card: model_of(:card),
+  }
+}
+
+type Lack = its_model | its_model_for_a_retry | a_spare | a_part_of_its_set
+
+test "a claim is quick behind any tests that lack the same equipment" {
+  set_time_limit(120s)
+  var world = lab_of("ABC", "ABC", "ABC", "ABC"), rng = random.new(1)
+  (lacked, lack) = (each(Kind.all), each(Lack.all))
+  for number in [1, 3] {
+    world.change((state, _, _) => park(edit state, tag_of(lacked, number)))
+  }
+
+  count = 4_000
+  (builds, priority) = each((count, Priority.normal), (1, Priority.urgent), (3, Priority.shelved))
+  for i in 0..count {
+    models = models_by(kind => match lack {
+      :a_spare | :a_part_of_its_set => none
+      else => if kind == lacked { "A" } else { equipment.Model(["A", "B", "C"][rng.below(3)]) }
+    })
+
+    runs: List<Run> = match lack {
+      :its_model => []
+      :its_model_for_a_retry => {
+        numbers = Kind.all.map(kind => match (models.of_kind(kind) else "")[..] {
+          "A" => "1"
+          "B" => "2"
+          else => "3"
+        })
+
+        [run_on(set_of(numbers.join("")), :fail)]
+      }
+      :a_spare => [
+        run_on(set_of("2222"), :fail),
+        run_on(set_of("3333").replacing(lacked, tag_of(lacked, 2)), :fail),
+      ]
+      :a_part_of_its_set => [
+        run_on(set_of("2222").replacing(lacked, tag_of(lacked, 1)), :fail),
+        run_on(set_of("2222"), :pass),
+      ]
+    }
+
+    world.add_old("old", models, "0.{i % builds}", runs)
+  }
+
+  world.set_priority("0.0", priority)
+  world.queue("new")
+  expect world.quickly_find_next() == "new"
+}
