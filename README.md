@@ -95,6 +95,11 @@ A run that's already claimed goes on, and a withdrawal still discards its runs.
 - A claim jumps over shelved tests a build at a time. Behind 10,000, it takes under 1 ms if they're
   in 100 builds, about 2 ms in 1,000, and 5 to 9 ms if each is a build of its own. Every build that's
   left `urgent` adds a little too.
+- A claim is about as quick however many tests name a model that's out of service, or lack or wait
+  for equipment in just the same way. Its time grows with the number of *different* needs: each mix of
+  named models is one, and so is each different history of failed sets. Behind 10,000 tests that all
+  differ, it takes 10 to 20 ms, so some hundreds of thousands could still get 422 `over_cpu`. While
+  tests of another priority are in the way, each build with queued tests also adds a little, as above.
 - Showing a build reads all of its tests, which takes about 2 ms for each thousand.
 
 ## Running it
@@ -237,7 +242,8 @@ substitution:
   substitution or an abandonment reaches the run whose id it names.
 
 **Checked on every change, but not proved:** the limit of 2,000 components. A claim that jumps over
-shelved tests checks that the builds it has found add up to the whole queue. A substitution checks
+shelved tests checks that the builds it has found add up to the whole queue, and one that skips tests
+with the same need checks that each test it tries is queued, at that priority. A substitution checks
 that its id is a new one, and that the parts that stay are of their kinds.
 
 **Only tested:**
@@ -249,6 +255,8 @@ that its id is a new one, and that the parts that stay are of their kinds.
   `lacks`.
 - That later tests can't keep a test waiting by taking turns with its equipment, and that a backlog
   for the same equipment doesn't idle the lab.
+- That a claim is quick behind tests that lack the same equipment, and that skipping them changes
+  nothing about which test starts.
 - A build's `counts`, the order of `unsettled` and its limit of 200, and the list of builds.
 - That a suite's entries become its tests, in order, and that a shelved build takes no new ones.
 - That a replaced run's id gets 404, which reason a refused substitution gives, and that a repeat

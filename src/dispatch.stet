@@ -156,28 +156,33 @@ pub fn Stock.offer(self, step: Step, models: Models) -> Offer {
   // It offers a set whenever the equipment for one is free.
   claim if @can_equip(step, models) { result is :ready(_) }
 
-  wants = @wants(step, models)
-  supply = Kind.all.map(kind => @supply(kind, wants[Int(kind)]))
-  missing = Kind.all.filter(kind => supply[Int(kind)] is :out_of_service)
+  missing = @lacks(step, models)
   if not missing.is_empty() { return :lacks(missing) }
 
-  // With no spare of some kind, one retry exchanges the rest. A second would show nothing new.
-  if step is :exchange_all(failed, failed_since) {
-    kept = Kind.all.filter(kind => wants[Int(kind)] is :exactly(_))
-    is_tried = kept.size == Kind.all.size or failed_since.any(rig => {
-      Kind.all.all(kind => kept.has(kind) or rig.part(kind) != failed.part(kind))
-    })
-
-    if is_tried { return :lacks(kept) }
-  }
-
-  if supply.has(:busy) { return :wait }
+  wants = @wants(step, models)
+  if Kind.all.any(kind => @supply(kind, wants[Int(kind)]) is :busy) { return :wait }
   :ready(Rig {
     bench: @pick(:bench, wants[Int(Kind.bench)], step),
     body: @pick(:body, wants[Int(Kind.body)], step),
     lens: @pick(:lens, wants[Int(Kind.lens)], step),
     card: @pick(:card, wants[Int(Kind.card)], step),
   })
+}
+
+// The kinds of equipment that a run can't get, however long it waits.
+pub fn Stock.lacks(self, step: Step, models: Models) -> List<Kind> {
+  wants = @wants(step, models)
+  missing = Kind.all.filter(kind => @supply(kind, wants[Int(kind)]) is :out_of_service)
+  if not missing.is_empty() { return missing }
+
+  // With no spare of some kind, one retry exchanges the rest. A second would show nothing new.
+  :exchange_all(failed, failed_since) = step else return []
+  kept = Kind.all.filter(kind => wants[Int(kind)] is :exactly(_))
+  is_tried = kept.size == Kind.all.size or failed_since.any(rig => {
+    Kind.all.all(kind => kept.has(kind) or rig.part(kind) != failed.part(kind))
+  })
+
+  if is_tried { kept } else { [] }
 }
 
 spec fn Stock.has_free(self, kind: Kind, tag: Tag) -> Bool {

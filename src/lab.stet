@@ -6,6 +6,7 @@ import ./diagnosis { Step, Swap, Trial }
 import ./dispatch { Awaited, Item, Stock }
 import ./equipment { Kind, Models, Owed, Rig, Tag }
 import ./line
+import ./needs
 import ./state { Priority, State, convicts, is_history_kept, is_on_record, last_seven }
 
 // This only limits and counts new tests, since one withdrawal can requeue any number of others.
@@ -14,6 +15,9 @@ pub const max_queued = 10_000
 
 // How many tests one change requeues. Everyone else's changes wait for it.
 const requeue_batch = 200
+
+// Looking up a need costs several tests' turns, and is wasted if their needs all differ.
+const turns_per_lookup = 8
 
 // Queues all of these tests under their ids, or none of them.
 pub fn queue(edit state: State, tests: [(Text, Test)], limit: Int = max_queued) {
@@ -157,7 +161,7 @@ fn first_to_run(
   }
 
   spec at_first = available
-  var from = "", builds: List<Text>? = none
+  var from = "", builds: List<Text>? = none, passed_over = 0
   loop {
     invariant if builds is some(known) { line.is_within(state, priority, known) }
     invariant every id: Text {
@@ -181,8 +185,19 @@ fn first_to_run(
 
       if state.priority_of(test.firmware) == priority {
         prove line.has(state, priority, row.key())
-        (rig, purpose) = take_turn(state, edit available, edit awaited, test) else continue
-        return (row.key(), rig, purpose)
+        if take_turn(state, edit available, edit awaited, test) is some((rig, purpose)) {
+          return (row.key(), rig, purpose)
+        }
+
+        // Each time that the walk has doubled, it tries to list the needs for a part of what it has
+        // cost. If it can, only the first test of each has to have a turn.
+        passed_over += 1
+        if not passed_over.is_power_of_two() { continue }
+        firsts = needs.first_of_each(state, available, priority, passed_over / turns_per_lookup)
+          else continue
+
+        behind = firsts.filter(id => id > row.key())
+        return first_among(state, priority, behind, edit available, edit awaited)
       }
 
       // The builds are only listed once another priority's test is in the way. Jumping ahead takes
@@ -197,6 +212,35 @@ fn first_to_run(
 
     from = try jump
   }
+}
+
+// Gives just these tests their turns, until one can start.
+fn first_among(
+  state: State,
+  priority: Priority,
+  ids: [Text],
+  edit available: Stock,
+  edit awaited: Awaited,
+) -> (Text, Rig, Purpose)? {
+  proved require is_held_stock(state, available)
+  claim is_held_stock(state, available)
+  claim if result is some((id, rig, purpose)) {
+    line.has(state, priority, id)
+      and state.tests.row(id) is some(test)
+      and is_fit_for(state, test, rig, purpose)
+  }
+
+  for id in ids {
+    test = state.tests.get(id) else panic("an index has found this test")
+    if test.provisional_status() is not :queued or state.priority_of(test.firmware) != priority {
+      panic("these are queued tests of this priority")
+    }
+
+    (rig, purpose) = take_turn(state, edit available, edit awaited, test) else continue
+    return (id, rig, purpose)
+  }
+
+  none
 }
 
 // Returns a queued test's next run if it can start now. Otherwise, it may keep equipment from the

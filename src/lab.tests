@@ -1008,3 +1008,83 @@ test "a claim is quick behind any tests that lack the same equipment" {
   world.queue("new")
   expect world.quickly_find_next() == "new"
 }
+
+fn firsts_slowly(state: State, priority: Priority) -> List<Text> {
+  available = stock(state)
+  var seen = Set<Text>(), firsts = List<Text>()
+  for (id, test) in state.tests.all_with_key(it => it.status, "queued").to_list() {
+    if state.priority_of(test.firmware) == priority
+        and seen.add(needs.of_test(id, test))
+        and test.finding() is :unsettled(step)
+        and available.offer(step, test.models) is not :lacks(_) {
+      firsts.push(id)
+    }
+  }
+
+  firsts
+}
+
+test "trying just the first test of each need misses none of the line" (
+  priorities: [Priority; 4],
+  seed: u64,
+) {
+  set_time_limit(120s)
+  var world = World(3), rng = random.new(seed)
+
+  // There are few different needs, and some differ only in what they owe or in a later failure.
+  var histories: List<List<Run>> = [[]]
+  for _ in 0..4 {
+    rig = set_of(Kind.all.map(_ => "{1 + rng.below(3)}").join(""))
+    run = run_on(rig, if rng.below(4) == 0 { :pass } else { :fail })
+    discarded_for = if rng.below(2) == 0 { some(rig.lens) } else { none }
+    histories.push(histories[rng.below(histories.size)] + [Run { ..run, discarded_for }])
+  }
+
+  for number in 0..4 { world.queue("first", Models { body: "A~" }, "{number}") }
+  for _ in 0..12 {
+    (runs, build) = (histories[rng.below(histories.size)], rng.below(4))
+    models = models_by(_ => {
+      if runs.is_empty() and rng.below(3) == 0 {
+        equipment.Model(["A", "B", "0"][rng.below(3)])
+      } else {
+        none
+      }
+    })
+
+    for _ in 0..[1, 2, 70][rng.below(3)] {
+      world.add_old("then", models, "{(build + rng.below(2)) % 4}", runs)
+    }
+  }
+
+  for number, priority in priorities { world.set_priority("{number}", priority) }
+  for _ in 0..12 {
+    (moved, is_leaving) = (tag_of(Kind.all[rng.below(4)], 1 + rng.below(3)), rng.below(3) == 0)
+    world.change((state, _, _) => {
+      if is_leaving { park(edit state, moved) } else { return_to_service(edit state, moved) }
+    })
+
+    expect next_to_run(world.state) == next_to_run_slowly(world.state)
+    if world.start() is none and rng.choice(world.running()) is some(id) {
+      world.change((state, _, _) => release(edit state, id))
+    }
+  }
+
+  // With too few lookups, there's no list rather than a part of one.
+  available = stock(world.state)
+  for priority in [Priority.urgent, Priority.normal] {
+    expected = firsts_slowly(world.state, priority)
+    for lookups in 0..=60 {
+      firsts = needs.first_of_each(world.state, available, priority, lookups)
+      expect firsts == expected or (firsts is none and lookups < 60)
+    }
+  }
+}
+
+test "a test that has failed a thousand times keeps its place behind tests that can't run" {
+  set_time_limit(120s)
+  var world = World(2)
+  for _ in 0..100 { world.queue("lacks a lens", Models { lens: "B" }) }
+  world.add_old("old", Models {}, "1.0", List.filled(1_000, run_with("LENS-1", :fail)))
+  world.queue("new")
+  _ = world.start_named("old")
+}

@@ -7,6 +7,7 @@ import ./equipment { Kind, Models, Owed, Rig, Tag, allows_model, is_part_of, tag
 import ./invariants {
   models_are_respected, nothing_is_shared, withdrawn_is_idle, withdrawn_is_requeued,
 }
+import ./needs
 
 pub const max_components = 2_000
 
@@ -17,13 +18,15 @@ pub data TestIndexes {
   firmware_if_queued: store.Index<Text>,
   firmware_if_new_and_queued: store.Index<Text>,
   firmware_and_status: store.Index<(Text, Text)>,
+  need: store.Index<Text>,  // Only a queued test has one.
+  need_and_firmware: store.Index<(Text, Text)>,
   running_run: store.Index<Text>,
   running_with: store.Index<Text>,
   relies_on: store.Index<Text>,
 }
 
 pub TestIndexes is store.Indexes<Text, Test> {
-  fn add_keys(edit self, _id: Text, test: Test) {
+  fn add_keys(edit self, test_id: Text, test: Test) {
     claim every key: Text {
       @status.has(key) == ((old self).status.has(key) or is_indexed_as(test, key))
     }
@@ -57,6 +60,9 @@ pub TestIndexes is store.Indexes<Text, Test> {
     if status is :queued {
       @firmware_if_queued.add(test.firmware)
       if test.runs.is_empty() { @firmware_if_new_and_queued.add(test.firmware) }
+      need = needs.of_test(test_id, test)
+      @need.add(need)
+      @need_and_firmware.add((need, test.firmware))
     }
 
     @firmware_and_status.add((test.firmware, status.name))
