@@ -1499,3 +1499,26 @@ test "any text is refused if it's blank, and otherwise kept as it's spelled and 
     }
   })
 }
+
+test "a test that lacks a spare gets a set that shares nothing with a later failure"
+    with scenarios {
+  with_server(() => {
+    People { admin, engineer, operator } = open_lab(2)
+    id = queue(engineer, "a")
+    run_on(operator, "first_run", "1111", "fail")
+    _ = admin.post("/components/BENCH-2/park", "")
+    run_on(operator, "exchange_all", "1222", "fail")
+    _ = admin.post("/components/BENCH-2/return", "")
+    _ = admin.post("/components/LENS-2/park", "")
+    run_on(operator, "exchange_all", "2212", "fail")
+    expect not engineer.get("/tests/{id}").contains("lacks")
+
+    (outcome, status) = each(("fail", "firmware_fault"), ("pass", "inconclusive"))
+    run_on(operator, "exchange_all", "2111", outcome)
+    expect engineer.get("/tests/{id}").text_at("status") == status
+    if outcome == "fail" {
+      faults = engineer.get("/faults")
+      expect [0, 1].map(i => set_of(faults, "items.0.evidence.{i}.")) == ["1222", "2111"]
+    }
+  })
+}
