@@ -153,6 +153,12 @@ pub fn Stock.offer(self, step: Step, models: Models) -> Offer {
     }
   }
 
+  // A test never lacks equipment while a set in service could show the firmware's fault.
+  claim if result is :lacks(_) and step is :exchange_all(failed, failed_since) {
+    not @has_spares(failed, models)
+      and every later in failed_since { not @has_spares(later, models) }
+  }
+
   // It offers a set whenever the equipment for one is free.
   claim if @can_equip(step, models) { result is :ready(_) }
 
@@ -203,6 +209,14 @@ spec fn Item.is_spare(self, failed: Rig, models: Models) -> Bool {
   @tag != tag_of(failed, @kind)
     and @availability is not :out_of_service
     and allows_model(models, @kind, @model)
+}
+
+spec fn Stock.has_spare(self, kind: Kind, failed: Rig, models: Models) -> Bool {
+  any _, item in @items { item.kind == kind and item.is_spare(failed, models) }
+}
+
+spec fn Stock.has_spares(self, failed: Rig, models: Models) -> Bool {
+  every kind in Kind.all { @has_spare(kind, failed, models) }
 }
 
 pub spec fn Stock.can_equip(self, step: Step, models: Models) -> Bool {

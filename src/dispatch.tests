@@ -1,3 +1,5 @@
+import random
+
 // "1211" is bench 1, body 2, lens 1 and card 1.
 fn rig(numbers: Str) -> Rig {
   Rig {
@@ -94,5 +96,43 @@ test "a retry only waits behind others if they await every spare that would do f
 
   for is_added in [true, false] {
     expect awaited.add(stock, :first_run, Models { body: "A" }) == is_added
+  }
+}
+
+test "a retry that lacks equipment gets a set apart from the earliest later failure that has one" (
+  seed: u64,
+) {
+  var rng = random.new(seed)
+  models = each(anything, Models { lens: "A" })
+  stock = three_sets(item => {
+    if item.tag == "LENS-3" { item.model = "B" }
+    if rng.below(3) == 0 { item.availability = :out_of_service }
+  })
+
+  sets = List
+    .filled_by(81, n => rig([27, 9, 3, 1].map(place => "{1 + n / place % 3}").join("")))
+    .filter(set => models.lens is none or set.lens != "LENS-3")
+  in_service = sets.filter(set => set.tags().all(tag => stock.item(tag).availability is :free))
+
+  var since = List<Rig>(), is_stuck = false
+  for _ in 0..30 {
+    failed = sets[rng.below(sets.size)]
+    if not failed.shares_with(rig("1111")) { continue }
+    since.push(failed)
+
+    // No set in service exchanges more of the first failure than this one did.
+    is_stuck = is_stuck or in_service.all(set => {
+      rig("1111").tags().all(tag => set.has(tag) or not failed.has(tag))
+    })
+
+    offer = stock.offer(:exchange_all(rig("1111"), since), models)
+    earliest = since.first_where(later => in_service.any(set => not set.shares_with(later)))
+    if not is_stuck {
+      expect offer == stock.offer(:exchange_all(rig("1111"), []), models)
+    } else if earliest is some(later) {
+      expect offer is :ready(set) and in_service.has(set) and not set.shares_with(later)
+    } else {
+      expect offer is :lacks(_)
+    }
   }
 }
