@@ -65,7 +65,8 @@ None.
 - First runs take the equipment that has rested longest. `exchange_all` takes what passed most
   recently, and waits for the same model as the one that failed if the lab has another in service.
 - If some kind has no spare, `exchange_all` exchanges the rest. If that fails too, the test stays
-  queued until there's a spare.
+  queued until there's a spare, or a set that shares nothing with a later failure. That set has the
+  models of that failure where the lab has twins in service.
 - An admin can park a component that's lost or on loan. That accuses nothing and requeues nothing.
 - A retry that needs a parked component waits for it, even if other equipment could stand in. An
   engineer can cancel the test instead.

@@ -5,7 +5,8 @@ equipment from faulty firmware. Engineers queue tests. Operators claim them, eac
 set of one bench, body, lens and card, and report a pass or a failure. After a failure:
 
 1. The test is retried on a set that shares nothing with the first (`exchange_all`). If it fails
-   there too, it's a **`firmware_fault`**, and the two runs are the evidence.
+   there too, it's a **`firmware_fault`**, and the two runs are the evidence. If it lacks the equipment
+   for that, it gets a set that shares nothing with a later failure, the earliest that has one.
 2. If it passes, that set's components are moved into the failing set one after another, until the
    test passes (`exchange_one`).
 3. The component that came out last is put back (`put_back`). If the failure returns, the set that
@@ -225,8 +226,12 @@ has always failed, and so holds its build back, is only tested.
 substitution:
 - It chooses from all of the lab's components, and knows which are free, busy or out of service.
 - `exchange_one` and `put_back` run on the very set that the diagnosis asked for.
-- The set that it works out for `exchange_all` keeps a part of the failed set only if no spare that
-  the test can use is in service. That the operator is then given this very set is only tested.
+- The set that it works out for `exchange_all` replaces each part of the first failure that has a
+  spare in service that the test can use. The one exception is a test that lacks equipment for that,
+  whose set may instead replace all of the earliest later failure that has a spare for every part.
+- It never finds that an `exchange_all` lacks equipment while one of the failures that it's given has
+  a spare for every part. That it's given all the failures that count, and that the operator then gets
+  the very set that it worked out, is only tested.
 - A first run gets an owed model of each kind for which one is in service and the test names none.
 - A claim starts the first test in line if its equipment, including those models, is free. That's the
   oldest queued urgent test, or if there's none, the oldest normal one. For `exchange_all`, it's proved

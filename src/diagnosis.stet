@@ -231,7 +231,9 @@ spec fn is_contradicted(trial: Trial, trials: [Trial]) -> Bool {
 spec fn follows_from(trials: [Trial], step: Step) -> Bool {
   match step {
     :first_run => trials.size == 0
-    :exchange_all(rig, _) | :put_back(rig) => trials.has(Trial { rig, outcome: :fail })
+    :exchange_all(rig, failed_since) => trials.has(Trial { rig, outcome: :fail })
+      and every later in failed_since { trials.has(Trial { rig: later, outcome: :fail }) }
+    :put_back(rig) => trials.has(Trial { rig, outcome: :fail })
     // A set that failed, with just one component replaced by one that has passed.
     :exchange_one(rig) => any failure in trials {
       failure.outcome is :fail and any kind in Kind.all {

@@ -142,15 +142,24 @@ pub fn Stock.offer(self, step: Step, models: Models) -> Offer {
     match step {
       :first_run => @has_models(rig, models)
       :exchange_one(exact) | :put_back(exact) => rig == exact
-      :exchange_all(failed, _) => if @has_models(failed, models) { @has_models(rig, models) }
+      :exchange_all(failed, failed_since) => if @has_models(failed, models)
+          and every later in failed_since { @has_models(later, models) } {
+        @has_models(rig, models)
+      }
     }
   }
 
-  // `exchange_all` keeps a component of the failure only if there's no spare for it in service.
-  claim if result is :ready(rig) and step is :exchange_all(failed, _) {
-    every _, item in @items {
-      if item.is_spare(failed, models) { tag_of(rig, item.kind) != tag_of(failed, item.kind) }
-    }
+  // `exchange_all` keeps a component of the first failure only if there's no spare for it in
+  // service, or if it's stuck there. Then it exchanges all of the earliest later failure that it
+  // can.
+  claim if result is :ready(rig) and step is :exchange_all(failed, failed_since) {
+    (every kind in Kind.all {
+      if @has_spare(kind, failed, models) { tag_of(rig, kind) != tag_of(failed, kind) }
+    })
+      or (@is_stuck(failed, failed_since, models) and any later in failed_since {
+        @is_earliest_with_spares(later, failed_since, models)
+          and every kind in Kind.all { tag_of(rig, kind) != tag_of(later, kind) }
+      })
   }
 
   // A test never lacks equipment while a set in service could show the firmware's fault.
@@ -165,7 +174,14 @@ pub fn Stock.offer(self, step: Step, models: Models) -> Offer {
   missing = @lacks(step, models)
   if not missing.is_empty() { return :lacks(missing) }
 
-  wants = @wants(step, models)
+  next = @redirected(step, models)
+  prove if step is :exchange_all(failed, failed_since) {
+    next is :exchange_all(avoided, _) and (avoided == failed or failed_since.has(avoided))
+  } else {
+    next == step
+  }
+
+  wants = @wants(next, models)
   if Kind.all.any(kind => @supply(kind, wants[Int(kind)]) is :busy) { return :wait }
   :ready(Rig {
     bench: @pick(:bench, wants[Int(Kind.bench)], step),
@@ -177,6 +193,38 @@ pub fn Stock.offer(self, step: Step, models: Models) -> Offer {
 
 // The kinds of equipment that a run can't get, however long it waits.
 pub fn Stock.lacks(self, step: Step, models: Models) -> List<Kind> {
+  @lacks_for(@redirected(step, models), models)
+}
+
+// Any two failures that share nothing blame the firmware. So an `exchange_all` that lacks equipment
+// for the first failure turns to the earliest later one that has a spare for every component.
+fn Stock.redirected(self, step: Step, models: Models) -> Step {
+  claim if @can_equip(step, models) { result == step }
+  claim result == step
+    or (step is :exchange_all(failed, failed_since)
+      and @is_stuck(failed, failed_since, models)
+      and result is :exchange_all(later, _)
+      and @is_earliest_with_spares(later, failed_since, models))
+
+  :exchange_all(_, failed_since) = step else return step
+  later = failed_since.first_where(rig => @can_exchange_all(rig, models)) else return step
+  if @lacks_for(step, models).is_empty() { step } else { :exchange_all(later, []) }
+}
+
+fn Stock.can_exchange_all(self, failed: Rig, models: Models) -> Bool {
+  claim result == @has_spares(failed, models)
+
+  Kind.all.all(kind => {
+    @supply(kind, :any_of(models.of_kind(kind), failed.part(kind))) is not :out_of_service
+  })
+}
+
+fn Stock.lacks_for(self, step: Step, models: Models) -> List<Kind> {
+  claim if @can_equip(step, models) { result.is_empty() }
+  claim if step is :exchange_all(failed, failed_since) and not result.is_empty() {
+    @is_stuck(failed, failed_since, models)
+  }
+
   wants = @wants(step, models)
   missing = Kind.all.filter(kind => @supply(kind, wants[Int(kind)]) is :out_of_service)
   if not missing.is_empty() { return missing }
@@ -184,7 +232,16 @@ pub fn Stock.lacks(self, step: Step, models: Models) -> List<Kind> {
   // With no spare of some kind, one retry exchanges the rest. A second would show nothing new.
   :exchange_all(failed, failed_since) = step else return []
   kept = Kind.all.filter(kind => wants[Int(kind)] is :exactly(_))
-  is_tried = kept.size == Kind.all.size or failed_since.any(rig => {
+  prove every kind in Kind.all {
+    if kept.has(kind) { not @has_spare(kind, failed, models) }
+  }
+
+  prove kept.is_empty() or any kind in Kind.all { kept.has(kind) }
+  prove if @can_equip(step, models) {
+    every kind in Kind.all { not kept.has(kind) }
+  }
+
+  is_tried = Kind.all.all(kind => kept.has(kind)) or failed_since.any(rig => {
     Kind.all.all(kind => kept.has(kind) or rig.part(kind) != failed.part(kind))
   })
 
@@ -219,6 +276,27 @@ spec fn Stock.has_spares(self, failed: Rig, models: Models) -> Bool {
   every kind in Kind.all { @has_spare(kind, failed, models) }
 }
 
+spec fn Stock.is_earliest_with_spares(self, failed: Rig, among: [Rig], models: Models) -> Bool {
+  @has_spares(failed, models) and any at, rig in among {
+    rig == failed and every earlier in 0..at { not @has_spares(among[earlier], models) }
+  }
+}
+
+// Some kind has no spare, and exchanging just the others is impossible or has already failed.
+spec fn Stock.is_stuck(self, failed: Rig, failed_since: [Rig], models: Models) -> Bool {
+  not @has_spares(failed, models)
+    and ((every kind in Kind.all { not @has_spare(kind, failed, models) })
+      or (any kind in Kind.all {
+        not @has_spare(kind, failed, models)
+          and @items.get(tag_of(failed, kind))?.availability == :out_of_service
+      })
+      or any later in failed_since {
+        every kind in Kind.all {
+          if @has_spare(kind, failed, models) { tag_of(later, kind) != tag_of(failed, kind) }
+        }
+      })
+}
+
 pub spec fn Stock.can_equip(self, step: Step, models: Models) -> Bool {
   match step {
     :first_run => every kind in Kind.all {
@@ -246,7 +324,7 @@ pub spec fn Stock.can_equip(self, step: Step, models: Models) -> Bool {
 pub fn Stock.hold(edit self, step: Step, models: Models) {
   claim @is_held_from(old self)
 
-  wants = @wants(step, models)
+  wants = @wants(@redirected(step, models), models)
   for kind in Kind.all {
     // The run that it's waiting for will free one of every kind, so any at all is easily had.
     want = wants[Int(kind)]
@@ -275,7 +353,8 @@ pub fn Awaited.new() -> Awaited { Awaited { wants: Map() } }
 // Adds what a test is waiting for, unless some of that is already awaited for the same purpose.
 // Returns whether it did.
 pub fn Awaited.add(edit self, stock: Stock, step: Step, models: Models) -> Bool {
-  (purpose, wants) = (camera_test.purpose_of(step), stock.wants(step, models))
+  purpose = camera_test.purpose_of(step)
+  wants = stock.wants(stock.redirected(step, models), models)
   busy = Kind.all.filter(kind => stock.supply(kind, wants[Int(kind)]) is :busy)
   if busy.any(kind => @has(purpose, kind, wants[Int(kind)])) { return false }
   for kind in busy {

@@ -136,3 +136,16 @@ test "a retry that lacks equipment gets a set apart from the earliest later fail
     }
   }
 }
+
+test "a retry waits for the set that's apart from a later failure, and holds it" {
+  var stock = three_sets(item => match item.tag[..] {
+    "BENCH-3" | "LENS-2" | "LENS-3" => item.availability = :out_of_service
+    "BENCH-2" => item.availability = :busy
+    else => {}
+  })
+
+  step = Step.exchange_all(rig("1111"), [rig("1222"), rig("2212")])
+  expect stock.offer(step, anything) == :wait and stock.offer(:first_run, anything) is :ready(_)
+  stock.hold(step, anything)
+  expect stock.item("LENS-1").availability is :busy
+}

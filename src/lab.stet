@@ -339,6 +339,10 @@ proof fn retry_has_models(state: State, test: Test, step: Step) {
     state.has_models(rig, test.models)
   }
 
+  claim if state.has_run_on_its_models(test) and step is :exchange_all(_, failed_since) {
+    every rig in failed_since { state.has_models(rig, test.models) }
+  }
+
   if state.has_run_on_its_models(test) {
     prove every trial in test.trials() { state.has_models(trial.rig, test.models) }
   }
