@@ -149,9 +149,8 @@ pub fn Stock.offer(self, step: Step, models: Models) -> Offer {
     }
   }
 
-  // `exchange_all` keeps a component of the first failure only if there's no spare for it in
-  // service, or if it's stuck there. Then it exchanges all of the earliest later failure that it
-  // can.
+  // `exchange_all` replaces each component of the first failure that has a spare in service. Only
+  // a test that's stuck there may replace all of a later failure instead.
   claim if result is :ready(rig) and step is :exchange_all(failed, failed_since) {
     (every kind in Kind.all {
       if @has_spare(kind, failed, models) { tag_of(rig, kind) != tag_of(failed, kind) }
@@ -183,12 +182,20 @@ pub fn Stock.offer(self, step: Step, models: Models) -> Offer {
 
   wants = @wants(next, models)
   if Kind.all.any(kind => @supply(kind, wants[Int(kind)]) is :busy) { return :wait }
-  :ready(Rig {
+  picked = Rig {
     bench: @pick(:bench, wants[Int(Kind.bench)], step),
     body: @pick(:body, wants[Int(Kind.body)], step),
     lens: @pick(:lens, wants[Int(Kind.lens)], step),
     card: @pick(:card, wants[Int(Kind.card)], step),
-  })
+  }
+
+  prove if next is :exchange_all(avoided, _) {
+    every kind in Kind.all {
+      if @has_spare(kind, avoided, models) { tag_of(picked, kind) != tag_of(avoided, kind) }
+    }
+  }
+
+  :ready(picked)
 }
 
 // The kinds of equipment that a run can't get, however long it waits.
