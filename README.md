@@ -92,15 +92,22 @@ A run that's already claimed goes on, and a withdrawal still discards its runs.
   lens model A, on a bench that another test then gets withdrawn. It owes that bench's model alone, so
   a pass with lens model B makes it `passed`, and its build may pass too. Where a model matters, name
   it in the test's `models`.
+- A twin that's out of service when the `exchange_all` is claimed can cost a sound component.
+- A withdrawal that discards all of a flaky test's failures can pass it, with no new run.
+- Returning a component drops its `evidence`, though the tests keep those runs.
+- A waiting test keeps a component of each model or tag that it needs, so a test behind it that needs
+  that very component waits too. Of first runs that wait for the same equipment, only the first keeps
+  any, and likewise for `exchange_all`. Every waiting `exchange_one` or `put_back` keeps its set.
 - A broken part in each of two sets can get the firmware blamed.
 - A claim jumps over shelved tests a build at a time. Behind 10,000, it takes under 1 ms if they're
   in 100 builds, about 2 ms in 1,000, and 5 to 9 ms if each is a build of its own. Every build that's
   left `urgent` adds a little too.
 - A claim is about as quick however many tests name a model that's out of service, or lack or wait
-  for equipment in just the same way. Its time grows with the number of *different* needs: each mix of
-  named models is one, and so is each different history of failed sets. Behind 10,000 tests that all
-  differ, it takes 10 to 20 ms, so some hundreds of thousands could still get 422 `over_cpu`. While
-  tests of another priority are in the way, each build with queued tests also adds a little, as above.
+  for equipment in just the same way. Behind a million, it takes under 1 ms. Its time grows with the
+  number of *different* needs in the queue: each mix of named models is one, and so is each different
+  history of failures. Behind 10,000 tests that all differ, it takes 10 to 20 ms, so some hundreds of
+  thousands could still get 422 `over_cpu`. While tests of another priority are in the way, each build
+  with queued tests also adds a little, as above.
 - Showing a build reads all of its tests, which takes about 2 ms for each thousand.
 
 ## Running it
@@ -259,7 +266,7 @@ that its id is a new one, and that the parts that stay are of their kinds.
 - Which of several free components is chosen, what runs while the first in line has to wait, and
   `lacks`.
 - That later tests can't keep a test waiting by taking turns with its equipment, and that a backlog
-  for the same equipment doesn't idle the lab.
+  of first runs or `exchange_all`s for the same equipment doesn't idle the lab.
 - That a claim is quick behind tests that lack the same equipment, and that skipping them changes
   nothing about which test starts.
 - A build's `counts`, the order of `unsettled` and its limit of 200, and the list of builds.
@@ -267,6 +274,7 @@ that its id is a new one, and that the parts that stay are of their kinds.
 - That a replaced run's id gets 404, which reason a refused substitution gives, and that a repeat
   with its `Idempotency-Key` gets the same answer.
 - Which of several owed models a test gets, `unverified`, and which tests a list by status shows.
+- That blank texts and an empty `firmware` are refused.
 - That the routes accept valid requests, their replies and their roles, who may release or abandon a
   run, which tests may be canceled, and the limit on the queue.
 - That each of the store's checks refuses a bad change.
