@@ -131,6 +131,15 @@ fn replace_the_queue(api: web.Client) {
   if verdicts != ["faulty", "incomplete", "incomplete"] { panic("a build was misjudged") }
 }
 
+fn abandon_a_retry(api: web.Client) {
+  first = json.decode<Run>(post(api, "/runs", "\{}").body)
+  failure = Report { outcome: "fail", remarks: "𠮷".repeat(2_000) }
+  _ = post(api, "/runs/{first.id}/report", json.encode(failure))
+  retry = json.decode<Run>(post(api, "/runs", "\{}").body)
+  _ = post(api, "/runs/{retry.id}/abandon", "\{}")
+  if count_tests(api, "canceled") != 1 { panic("a retry wasn't abandoned") }
+}
+
 fn main() {
   url = settings.url("URL") else panic("URL isn't set")
   var api = web.Client { site: web.site(url) }, server = start()
@@ -154,5 +163,7 @@ fn main() {
   if passed < 2 * sets { panic("too few tests have passed") }
   if passed + count_tests(api, "queued") != full_queue - 1 { panic("a test is missing") }
   replace_the_queue(api)
+  set_priority(api, "1.0", "shelved")
+  abandon_a_retry(api)
   if exec.stop(server, :term, 10s) is not :exited(0) { panic("the server didn't stop cleanly") }
 }
