@@ -200,6 +200,11 @@ pub fn Stock.offer(self, step: Step, models: Models) -> Offer {
 
 // The kinds of equipment that a run can't get, however long it waits.
 pub fn Stock.lacks(self, step: Step, models: Models) -> List<Kind> {
+  claim if step is :exchange_all(failed, failed_since) and not result.is_empty() {
+    not @has_spares(failed, models)
+      and every later in failed_since { not @has_spares(later, models) }
+  }
+
   @lacks_for(@redirected(step, models), models)
 }
 
