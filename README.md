@@ -99,6 +99,9 @@ A run that's already claimed goes on, and a withdrawal still discards its runs.
   that very component waits too. Of first runs that wait for the same equipment, only the first keeps
   any, and likewise for `exchange_all`. Every waiting `exchange_one` or `put_back` keeps its set.
 - A broken part in each of two sets can get the firmware blamed.
+- A test that failed because of a model, and was canceled, can be cleared by a pass with another.
+- A part that's substituted out can be prescribed again until an admin parks it. An `exchange_all`
+  repeats for as long as its operator gives it a part of the first failure, and it fails.
 - A claim jumps over shelved tests a build at a time. Behind 10,000, it takes under 1 ms if they're
   in 100 builds, about 2 ms in 1,000, and 5 to 9 ms if each is a build of its own. Every build that's
   left `urgent` adds a little too.
