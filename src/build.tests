@@ -1,20 +1,6 @@
-import ./camera_test { Assignment, Person, Report, Run }
-import ./component { Component, Withdrawal }
-import ./diagnosis { Outcome }
-import ./equipment { Model, Rig }
-
-const ito = Person { id: "ito", name: "Ito" }
-
-// Sets 1 and 2 are of model A, and set 3 is of model B.
-fn run_on(set: Int, outcome: Outcome, discarded_for: Tag? = none) -> Run {
-  rig = Rig { bench: "BENCH-{set}", body: "BODY-{set}", lens: "LENS-{set}", card: "CARD-{set}" }
-  at = Moment.epoch()
-  Run {
-    assignment: Assignment { id: "run", rig, purpose: :first_run, operator: ito, claimed_at: at },
-    report: Report { outcome, remarks: "", at },
-    discarded_for,
-  }
-}
+import ./component { Withdrawal }
+import ./equipment { Model }
+import ./fixtures { claimed_run, lab_of_sets, reported_run, rig, test_with }
 
 type History =
   | passed
@@ -29,72 +15,69 @@ type History =
   | running
   | faulty
 
+// Sets 1 and 2 are of model A, and set 3 is of model B.
 fn runs_of(history: History) -> List<Run> {
   match history {
-    :passed => [run_on(1, :pass)]
-    :flaky => [run_on(1, :fail), run_on(1, :pass)]
-    :owes_lens_b => [run_on(3, :fail, "LENS-3"), run_on(1, :pass)]
+    :passed => [reported_run(rig("1111"), :pass)]
+    :flaky => [reported_run(rig("1111"), :fail), reported_run(rig("1111"), :pass)]
+    :owes_lens_b => [reported_run(rig("3333"), :fail, "LENS-3"), reported_run(rig("1111"), :pass)]
     :owes_body_b_and_lens_b => [
-      run_on(3, :fail, "BODY-3"),
-      run_on(3, :fail, "LENS-3"),
-      run_on(1, :pass),
+      reported_run(rig("3333"), :fail, "BODY-3"),
+      reported_run(rig("3333"), :fail, "LENS-3"),
+      reported_run(rig("1111"), :pass),
     ]
     :canceled_unrun | :queued | :running => []
-    :canceled_after_pass => [run_on(3, :pass, "LENS-3")]
-    :canceled_after_failure => [run_on(2, :fail)]
-    :canceled_owing_lens_b => [run_on(3, :fail, "LENS-3")]
-    :faulty => [run_on(1, :fail), run_on(2, :fail)]
+    :canceled_after_pass => [reported_run(rig("3333"), :pass, "LENS-3")]
+    :canceled_after_failure => [reported_run(rig("2222"), :fail)]
+    :canceled_owing_lens_b => [reported_run(rig("3333"), :fail, "LENS-3")]
+    :faulty => [reported_run(rig("1111"), :fail), reported_run(rig("2222"), :fail)]
   }
 }
 
-fn test_with(history: History, models: Models = Models {}) -> Test {
+fn test_after(history: History, models: Models = Models {}) -> Test {
   Test {
+    ..test_with(runs_of(history)),
     name: "af",
-    firmware: "1.0",
     models,
-    queued_by: ito,
-    queued_at: Moment.epoch(),
     is_canceled: history.name.starts_with("canceled"),
-    running: if history is :running { run_on(2, :pass).assignment } else { none },
-    runs: runs_of(history),
+    running: if history is :running { claimed_run(rig("2222")) } else { none },
   }
 }
 
-fn lab_with(tests: [Test]) -> State {
-  var state = State {}
-  for kind in Kind.all {
-    for set in 1..=3 {
-      model = if set == 3 { "B" } else { "A" }
-      state.components.insert("{kind.name.upper_ascii()}-{set}", Component { kind, model })
-    }
-  }
-
+// The tests' ids are "00", "01" and so on.
+fn lab_holding(tests: [Test]) -> State {
+  var state = lab_of_sets("AAB")
   for at, test in tests { state.tests.insert(at.zero_pad(2), test) }
   state
 }
 
-fn is_first_cleared(tests: [Test]) -> Bool { not judge(lab_with(tests), "1.0").unsettled.has("00") }
+fn is_first_cleared(tests: [Test]) -> Bool {
+  not judge(lab_holding(tests), "1.0").unsettled.has("00")
+}
 
 test "only a later pass of the same build and name clears a test" {
-  (flaky, pass) = (test_with(:flaky), test_with(:passed))
+  (flaky, pass) = (test_after(:flaky), test_after(:passed))
   expect is_first_cleared([flaky, pass])
-  expect judge(lab_with([pass, flaky]), "1.0").unsettled == ["01"]
+  expect judge(lab_holding([pass, flaky]), "1.0").unsettled == ["01"]
   expect not is_first_cleared([flaky, Test { ..pass, name: "AF" }])
   expect not is_first_cleared([flaky, Test { ..pass, firmware: "1.1" }])
-  expect not is_first_cleared([flaky, test_with(each(:owes_lens_b, :canceled_after_pass, :queued))])
+  expect not is_first_cleared([
+    flaky,
+    test_after(each(:owes_lens_b, :canceled_after_pass, :queued)),
+  ])
 }
 
 test "each pass names all that the test names, and together they name all that it owes" {
-  owing = test_with(:owes_body_b_and_lens_b, Models { card: "A" })
-  body = test_with(:passed, Models { body: "B", card: "A" })
-  lens = test_with(:passed, Models { lens: "B", card: "A" })
+  owing = test_after(:owes_body_b_and_lens_b, Models { card: "A" })
+  body = test_after(:passed, Models { body: "B", card: "A" })
+  lens = test_after(:passed, Models { lens: "B", card: "A" })
   expect is_first_cleared([owing, body, lens])
   expect not is_first_cleared([owing, each(body, lens)])
-  expect not is_first_cleared([owing, body, test_with(:passed, Models { lens: "B" })])
+  expect not is_first_cleared([owing, body, test_after(:passed, Models { lens: "B" })])
 }
 
 test "a test is unsettled again once the pass that cleared it is discarded" {
-  var state = lab_with([test_with(:canceled_after_failure), test_with(:passed)])
+  var state = lab_holding([test_after(:canceled_after_failure), test_after(:passed)])
   expect judge(state, "1.0").verdict is :passed
   _ = state.tests.update("01", test => test.discard_runs_with("LENS-1"))
   expect judge(state, "1.0").unsettled == ["00"]
@@ -157,14 +140,14 @@ fn model_for(number: Int) -> Model? {
 
 test "the judgment of any tests matches a slow model" (drawn: [Drawn; 6], lost_set: u8) {
   tests = drawn.map(one => Test {
-    ..test_with(if one.has_passed { :passed } else { one.history }),
+    ..test_after(if one.has_passed { :passed } else { one.history }),
     name: if one.variety % 4 == 3 { "burst" } else { "af" },
     firmware: if one.variety / 4 % 4 == 3 { "1.1" } else { "1.0" },
     models: Models { body: model_for(one.variety / 16), lens: model_for(one.variety / 64) },
   })
 
   for size in 0..=tests.size {
-    var state = lab_with(tests[..size])
+    var state = lab_holding(tests[..size])
     _ = state.components.update("CARD-{lost_set % 8}", part => {
       part.standing = :withdrawn(Withdrawal { test_id: "", runs: [] })
     })

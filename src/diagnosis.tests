@@ -1,12 +1,4 @@
-// "1211" is bench 1, body 2, lens 1 and card 1.
-fn rig(numbers: Str) -> Rig {
-  Rig {
-    bench: "BENCH-{numbers[0..1]}",
-    body: "BODY-{numbers[1..2]}",
-    lens: "LENS-{numbers[2..3]}",
-    card: "CARD-{numbers[3..4]}",
-  }
-}
+import ./fixtures { rig }
 
 fn failed(numbers: Str) -> Trial { Trial { rig: rig(numbers), outcome: :fail } }
 

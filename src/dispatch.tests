@@ -1,21 +1,12 @@
 import random
-
-// "1211" is bench 1, body 2, lens 1 and card 1.
-fn rig(numbers: Str) -> Rig {
-  Rig {
-    bench: "BENCH-{numbers[0..1]}",
-    body: "BODY-{numbers[1..2]}",
-    lens: "LENS-{numbers[2..3]}",
-    card: "CARD-{numbers[3..4]}",
-  }
-}
+import ./fixtures { numbered, rig }
 
 // Three free components of each kind, all of model A, after `adjust` has seen each of them.
 fn three_sets(adjust: fn(edit Item)) -> Stock {
   var stock = Stock()
   for kind in Kind.all {
-    for numbers in ["1111", "2222", "3333"] {
-      var item = Item { tag: rig(numbers).part(kind), kind, model: "A", availability: :free }
+    for number in 1..=3 {
+      var item = Item { tag: numbered(kind, number), kind, model: "A", availability: :free }
       adjust(edit item)
       stock.put(item)
     }

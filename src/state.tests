@@ -1,47 +1,16 @@
 // These tests break each rule on purpose. The routes never do, so nothing else would notice if a
 // rule were weakened.
 import ./camera_test { Person, Purpose }
-import ./diagnosis { Outcome }
 import ./equipment { Models }
+import ./fixtures { claimed_run, lab_of_sets, reported_run, rig, test_with }
 
-const ito = Person { id: "ito", name: "Ito" }
-const first_set = Rig { bench: "BENCH-1", body: "BODY-1", lens: "LENS-1", card: "CARD-1" }
-const second_set = Rig { bench: "BENCH-2", body: "BODY-2", lens: "LENS-2", card: "CARD-2" }
-const other_lens = Rig { ..first_set, lens: "LENS-2" }
-
-fn assignment(id: Str, rig: Rig) -> Assignment {
-  Assignment { id, rig, purpose: :first_run, operator: ito, claimed_at: Moment.epoch() }
-}
-
-fn run(id: Str, rig: Rig, outcome: Outcome) -> Run {
-  Run {
-    assignment: assignment(id, rig),
-    report: Report { outcome, remarks: "", at: Moment.epoch() },
-  }
-}
-
-fn test_with(runs: List<Run>, running: Assignment? = none) -> Test {
-  queued_at = Moment.epoch()
-  Test {
-    name: "focus",
-    firmware: "1.0",
-    models: Models {},
-    queued_by: ito,
-    queued_at,
-    running,
-    runs,
-  }
-}
+const first_set = rig("1111")
+const second_set = rig("2222")
+const other_lens = rig("1121")
 
 // Two sets of equipment, and one test, whose id is "t".
 fn lab_with(test: Test) -> State {
-  var state = State {}
-  for rig in [first_set, second_set] {
-    for kind in Kind.all {
-      state.components.insert(rig.part(kind), Component { kind, model: "A" })
-    }
-  }
-
+  var state = lab_of_sets("AA")
   state.tests.insert("t", test)
   state
 }
@@ -54,15 +23,15 @@ fn is_allowed(before: State, user_id: Str, make_edit: fn(edit State)) -> Bool {
 }
 
 test "the store won't assign a component to two running tests" {
-  state = lab_with(test_with([], assignment("1", first_set)))
+  state = lab_with(test_with([], claimed_run(first_set, id: "1")))
   kind = each(Kind.all)
   overlapping = second_set.replacing(kind, first_set.part(kind))
-  expect state.tests.has_conflict("u", test_with([], assignment("2", overlapping)))
-  expect not state.tests.has_conflict("u", test_with([], assignment("2", second_set)))
+  expect state.tests.has_conflict("u", test_with([], claimed_run(overlapping, id: "2")))
+  expect not state.tests.has_conflict("u", test_with([], claimed_run(second_set, id: "2")))
 }
 
-fn may_start(state: State, rig: Rig) -> Bool {
-  is_allowed(state, "ito", after => after.tests.put("t", test_with([], assignment("1", rig))))
+fn may_start(state: State, set: Rig) -> Bool {
+  is_allowed(state, "ito", after => after.tests.put("t", test_with([], claimed_run(set, id: "1"))))
 }
 
 test "a run is given one component of each kind, all in service" {
@@ -75,7 +44,8 @@ test "a run is given one component of each kind, all in service" {
 }
 
 test "only its operator reports a run, and no report is changed" {
-  (earlier, latest) = (run("1", first_set, :fail), run("2", second_set, :pass))
+  (earlier, latest) =
+    (reported_run(first_set, :fail, id: "1"), reported_run(second_set, :pass, id: "2"))
   state = lab_with(test_with([earlier], latest.assignment))
   expect is_allowed(state, "ito", after => after.tests.put("t", test_with([earlier, latest])))
   expect not is_allowed(state, "sato", after => after.tests.put("t", test_with([earlier, latest])))
@@ -84,8 +54,8 @@ test "only its operator reports a run, and no report is changed" {
 
   forgeries: List<List<Run>> = [
     [],
-    [run("1", first_set, :pass)],
-    [earlier, run("2", other_lens, :pass)],
+    [reported_run(first_set, :pass, id: "1")],
+    [earlier, reported_run(other_lens, :pass, id: "2")],
     [earlier, latest, latest],
   ]
 
@@ -95,13 +65,13 @@ test "only its operator reports a run, and no report is changed" {
 }
 
 test "a discarded run never counts again" {
-  counted = run("1", first_set, :fail)
+  counted = reported_run(first_set, :fail, id: "1")
   state = lab_with(test_with([Run { ..counted, discarded_for: "LENS-1" }]))
   expect not is_allowed(state, "ito", after => after.tests.put("t", test_with([counted])))
 }
 
 test "a run is claimed in its operator's own name, and no claim is changed" {
-  claimed = assignment("1", first_set)
+  claimed = claimed_run(first_set, id: "1")
   expect not is_allowed(
     lab_with(test_with([])),
     "sato",
@@ -124,7 +94,7 @@ fn may_replace(claimed: Assignment, replacement: Assignment, user_id: Str = "ito
 }
 
 test "only its operator replaces a run, with one that differs by its id and one part" {
-  (claimed, replacement) = (assignment("1", first_set), assignment("2", other_lens))
+  (claimed, replacement) = (claimed_run(first_set, id: "1"), claimed_run(other_lens, id: "2"))
   expect may_replace(claimed, replacement)
   expect not may_replace(claimed, replacement, "sato")
 
@@ -141,13 +111,13 @@ test "only its operator replaces a run, with one that differs by its id and one 
 
 test "a run on an exact set is never replaced" {
   purpose = each(Purpose.all)
-  claimed = Assignment { ..assignment("1", first_set), purpose }
+  claimed = Assignment { ..claimed_run(first_set, id: "1"), purpose }
   expect may_replace(claimed, Assignment { ..claimed, id: "2", rig: other_lens })
     == (purpose is :first_run | :exchange_all)
 }
 
 test "a test stays what its engineer queued" {
-  queued = test_with([run("1", first_set, :fail)])
+  queued = test_with([reported_run(first_set, :fail, id: "1")])
   state = lab_with(queued)
   expect is_allowed(state, "ito", after => after.tests.put("t", Test {
     ..queued,
@@ -181,7 +151,7 @@ fn withdraw(edit state: State, tag: Tag, runs: List<Run>) {
 }
 
 test "a run is discarded only for a withdrawn component that it used" {
-  failure = run("1", first_set, :fail)
+  failure = reported_run(first_set, :fail, id: "1")
 
   // It's either on record already, or is reported by the change that discards it.
   var state = lab_with(each(test_with([failure]), test_with([], failure.assignment)))
@@ -210,7 +180,11 @@ fn may_withdraw(state: State, reported: Run, tag: Tag, evidence: List<Run>) -> B
 // The seven runs that convict LENS-1, if `passing` differs from the first set by its lens alone.
 fn against_lens(passing: Rig = other_lens) -> List<Run> {
   List.filled_by(7, i => {
-    if i % 2 == 0 { run("{i}", first_set, :fail) } else { run("{i}", passing, :pass) }
+    if i % 2 == 0 {
+      reported_run(first_set, :fail, id: "{i}")
+    } else {
+      reported_run(passing, :pass, id: "{i}")
+    }
   })
 }
 
@@ -251,7 +225,7 @@ test "a withdrawal's evidence is on record, in order, with nothing on its sets l
   var reordered = copy runs[..6]
   reordered.swap(at - 1, at)
   missing = runs[..at] + runs[at + 1..6]
-  contradicted = runs[..at] + [run("9", first_set, :pass)] + runs[at..6]
+  contradicted = runs[..at] + [reported_run(first_set, :pass, id: "9")] + runs[at..6]
   expect not is_cure("LENS-1", runs, each(reordered, missing, contradicted))
 
   one_cure_thrice = runs[..2] + runs[..2] + runs[..3]
@@ -270,7 +244,8 @@ test "a run that's discarded, or is about to be, is no evidence" {
 }
 
 test "every result that relied on a withdrawn component is requeued" {
-  (failure, pass) = (run("1", first_set, :fail), run("2", other_lens, :pass))
+  (failure, pass) =
+    (reported_run(first_set, :fail, id: "1"), reported_run(other_lens, :pass, id: "2"))
   var state = lab_with(test_with([failure, pass]))
   withdraw(edit state, "LENS-1", [])
 
@@ -308,7 +283,7 @@ test "no run starts for a shelved build, but one that has started goes on" {
   state.priorities.put("1.0", :shelved)
   expect not may_start(state, first_set)
 
-  pass = run("1", first_set, :pass)
+  pass = reported_run(first_set, :pass, id: "1")
   state.tests.put("t", test_with([], pass.assignment))
   expect is_allowed(state, "ito", after => after.tests.put("t", test_with([pass])))
 }
