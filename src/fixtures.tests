@@ -52,10 +52,10 @@ pub fn test_with(runs: List<Run>, running: Assignment? = none) -> Test {
 }
 
 // Each letter is the model of one component, so "AAB" is numbers 1 and 2 of model A, and 3 of B.
-pub fn lab_of(benches: Str, bodies: Str, lenses: Str, cards: Str) -> State {
+pub fn lab_by(models_of: fn(Kind) -> Text) -> State {
   var state = State {}
-  for at, models in [benches, bodies, lenses, cards] {
-    kind = Kind.all[at]
+  for kind in Kind.all {
+    models = models_of(kind)
     for i in 0..models.size {
       state.components.insert(numbered(kind, i + 1), Component { kind, model: models[i..i + 1] })
     }
@@ -64,5 +64,9 @@ pub fn lab_of(benches: Str, bodies: Str, lenses: Str, cards: Str) -> State {
   state
 }
 
+pub fn lab_of(benches: Str, bodies: Str, lenses: Str, cards: Str) -> State {
+  lab_by(kind => [benches, bodies, lenses, cards][Int(kind)])
+}
+
 // A lab that has these models of every kind.
-pub fn lab_of_sets(models: Str) -> State { lab_of(models, models, models, models) }
+pub fn lab_of_sets(models: Str) -> State { lab_by(_ => models) }

@@ -3,27 +3,14 @@ import tasks
 import server/saved_state
 import ./build { Verdict }
 import ./camera_test { Title }
-import ./equipment { Models }
 import ./diagnosis { Outcome }
-
-const ito = Person { id: "ito", name: "Ito" }
+import ./equipment { Model, Models }
+import ./fixtures { ito, lab_by, lab_of, lab_of_sets, numbered, reported_run, rig, test_with }
 
 // A lab without the server. Each change has to pass the store's rules, and takes a second.
-type World { state: State = State {}, ticks: Int = 0 }
+type World { state: State, ticks: Int = 0 }
 
-fn World.new(sets: Int) -> World {
-  var world = World {}
-  for kind in Kind.all {
-    for number in 1..=sets {
-      model = if number <= 2 { "A" } else { "B" }
-      world.state.components.insert(tag_of(kind, number), component.Component { kind, model })
-    }
-  }
-
-  world
-}
-
-fn tag_of(kind: Kind, number: Int) -> Tag { "{kind.name.upper_ascii()}-{number}" }
+fn World.new(take state: State) -> World { World { state } }
 
 fn World.change(edit self, make: fn(edit State, Text, Moment)) {
   @ticks += 1
@@ -63,6 +50,22 @@ fn World.substitute(edit self, id: Str, tag: Tag) -> Bool {
   is_accepted
 }
 
+fn World.release(edit self, id: Str) { @change((state, _, _) => release(edit state, id)) }
+
+fn World.register(edit self, kind: Kind, number: Int, model: Model) {
+  @state.components.insert(numbered(kind, number), Component { kind, model })
+}
+
+fn World.park(edit self, tag: Tag) { @change((state, _, _) => park(edit state, tag)) }
+
+fn World.return_to_service(edit self, tag: Tag) {
+  @change((state, _, _) => return_to_service(edit state, tag))
+}
+
+fn World.requeue_some(edit self, tag: Tag) {
+  @change((state, _, now) => requeue_some(edit state, tag, now))
+}
+
 fn World.test(self, id: Str) -> Test { @state.tests.get(id) else panic("no such test") }
 
 fn World.status(self, id: Str) -> Status { @state.status_of(@test(id)) }
@@ -77,7 +80,7 @@ fn World.withdrawn(self) -> List<Tag> {
   })
 }
 
-fn parts(rig: Rig) -> Set<Tag> { Set.of([rig.bench, rig.body, rig.lens, rig.card]) }
+fn parts(set: Rig) -> Set<Tag> { Set.of([set.bench, set.body, set.lens, set.card]) }
 
 fn World.are_alike(self, one: Tag, other: Tag) -> Bool {
   (a, b) = (@state.components.get(one), @state.components.get(other))
@@ -98,8 +101,8 @@ fn World.expect_rules_hold(self) {
       expect failed.any(a => failed.any(b => not a.has_any(b)))
     }
 
-    for rig in test.runs.map(run => run.assignment.rig) {
-      model = @state.components.get(rig.body)?.model
+    for run in test.runs {
+      model = @state.components.get(run.assignment.rig.body)?.model
       expect test.models.body is none or test.models.body == model
     }
 
@@ -152,8 +155,7 @@ fn World.expect_only_new_tests_take_room(self) {
       and @state.priority_of(test.firmware) is not :shelved
   })
 
-  queued_at = Moment.epoch()
-  next = Test { name: "next", firmware: "next", models: Models {}, queued_by: ito, queued_at }
+  next = Test { ..test_with([]), firmware: "next" }
   for size in 1..=2 {
     var state = copy @state
     suite = List.filled_by(size, i => ("next-{i}", copy next))
@@ -212,7 +214,7 @@ fn nth(ids: [Text], n: u8) -> Text? {
 
 test "the rules hold whatever people do, in whatever order" (events: [Event; 24]) {
   set_time_limit(120s)
-  var world = World(4)
+  var world = World(lab_of_sets("AABB"))
   for number in 1..=4 { world.queue("focus", firmware: "{number}") }
 
   for event in events {
@@ -229,12 +231,10 @@ test "the rules hold whatever people do, in whatever order" (events: [Event; 24]
       :report_one(n, outcome) => if nth(world.running(), n) is some(id) {
         world.report(id, outcome)
       }
-      :release_one(n) => if nth(world.running(), n) is some(id) {
-        world.change((state, _, _) => release(edit state, id))
-      }
+      :release_one(n) => if nth(world.running(), n) is some(id) { world.release(id) }
       :abandon_one(n) => if nth(world.running(), n) is some(id) { world.try_to_abandon(id) }
       :substitute_one(n, kind, number) => if nth(world.running(), n) is some(id) {
-        _ = world.substitute(id, tag_of(kind, number))
+        _ = world.substitute(id, numbered(kind, number))
       }
       :cancel_one(n) => if nth(world.state.tests.all().keys(), n) is some(id) {
         world.change(
@@ -242,13 +242,12 @@ test "the rules hold whatever people do, in whatever order" (events: [Event; 24]
         )
       }
       :park_part(kind, number) => world.change((state, _, _) => {
-        park(edit state, tag_of(kind, number)) catch error.Error { status: 409, .. } {}
+        park(edit state, numbered(kind, number)) catch error.Error { status: 409, .. } {}
       })
-      :return_part(kind, number) =>
-        world.change((state, _, _) => { return_to_service(edit state, tag_of(kind, number)) })
+      :return_part(kind, number) => world.return_to_service(numbered(kind, number))
       :work_with_broken(kind, number) => {
         world.queue("burst")
-        _ = world.work(12, (_, used) => used.has(tag_of(kind, number)))
+        _ = world.work(12, (_, used) => used.has(numbered(kind, number)))
       }
     }
 
@@ -258,8 +257,8 @@ test "the rules hold whatever people do, in whatever order" (events: [Event; 24]
 }
 
 test "in a busy lab, just the broken component and the real bug are blamed" {
-  broken = tag_of(each(Kind.all), each(1..=4))
-  var world = World(4)
+  broken = numbered(each(Kind.all), each(1..=4))
+  var world = World(lab_of_sets("AABB"))
   for name in ["a", "b", "bug", "c", "d", "e", "f", "g"] { world.queue(name) }
 
   expect world.work(100, (test, used) => test.name == "bug" or used.has(broken))
@@ -271,7 +270,7 @@ test "in a busy lab, just the broken component and the real bug are blamed" {
 }
 
 test "a hundred tests that fail three times in ten leave nearly all of the equipment in service" {
-  var world = World(6), rng = random.new(1)
+  var world = World(lab_of_sets("AABBBB")), rng = random.new(1)
   for _ in 0..100 { world.queue("flaky") }
   while world.start() is some(id) {
     world.report(id, if rng.below(10) < 3 { :fail } else { :pass })
@@ -296,7 +295,7 @@ fn World.chance_of_withdrawal(take self, failure_chance: F64) -> F64 {
 }
 
 test "however often tests fail by chance, fewer than one in a hundred costs a component" {
-  var world = World(each(2, 3))
+  var world = World(lab_of_sets(each("AA", "AAB")))
   world.queue("flaky")
   expect world.chance_of_withdrawal(F64(each(1..20)) / 20.0) < 0.01
 }
@@ -306,30 +305,23 @@ test "firmware that has failed because of a model is never called passed" (
   test_count: Number,
   seed: u64,
 ) {
-  var world = World(0), rng = random.new(seed)
-  for kind in Kind.all {
-    for number in 1..=3 {
-      model = ["A", "B", "C"][rng.below(3)]
-      world.state.components.insert(tag_of(kind, number), component.Component { kind, model })
-    }
-  }
+  var rng = random.new(seed)
+  var world = World(lab_by(_ => List.filled_by(3, _ => ["A", "B", "C"][rng.below(3)]).join("")))
 
   // Runs end in any order, and the components of that kind come and go.
   for _ in 0..test_count { world.queue("focus") }
   for _ in 0..40 {
-    (moved, is_leaving) = (tag_of(faulty_kind, 1 + rng.below(3)), rng.below(4) == 0)
-    world.change((state, _, _) => {
-      if is_leaving and not state.is_withdrawn(moved) {
-        park(edit state, moved)
-      } else {
-        return_to_service(edit state, moved)
-      }
-    })
+    (moved, is_leaving) = (numbered(faulty_kind, 1 + rng.below(3)), rng.below(4) == 0)
+    if is_leaving and not world.state.is_withdrawn(moved) {
+      world.park(moved)
+    } else {
+      world.return_to_service(moved)
+    }
 
     while world.start() is not none {}
     id = rng.choice(world.running()) else continue
     run = world.test(id).running else panic("it's running")
-    has_model = world.are_alike(run.rig.part(faulty_kind), tag_of(faulty_kind, 1))
+    has_model = world.are_alike(run.rig.part(faulty_kind), numbered(faulty_kind, 1))
     world.report(id, if has_model { :fail } else { :pass })
     for test in world.state.tests.all().values() {
       if test.runs.any(done => done.report.outcome is :fail) {
@@ -340,7 +332,7 @@ test "firmware that has failed because of a model is never called passed" (
 }
 
 test "a retry isn't starved by later tests that take turns with its equipment" {
-  var world = World(2)
+  var world = World(lab_of_sets("AA"))
   world.queue("focus")
   id = world.start() else panic("the lab is idle")
   world.report(id, :fail)
@@ -356,7 +348,7 @@ test "a retry isn't starved by later tests that take turns with its equipment" {
 }
 
 test "a retry isn't starved because an older test is waiting for other equipment" {
-  var world = World(3)
+  var world = World(lab_of_sets("AAB"))
   for _ in 0..2 {
     world.queue("backlog", Models { bench: "B", body: "B", lens: "B", card: "B" })
   }
@@ -395,13 +387,8 @@ test "however much else is queued, a broken component is soon withdrawn" (
   seed: u64,
 ) {
   set_time_limit(120s)
-  var world = World(0), rng = random.new(seed)
-  for kind in Kind.all {
-    for number in 1..=5 {
-      model = if number == 5 { "X" } else if rng.below(2) == 0 { "A" } else { "B" }
-      world.state.components.insert(tag_of(kind, number), component.Component { kind, model })
-    }
-  }
+  var rng = random.new(seed)
+  var world = World(lab_by(_ => List.filled_by(4, _ => ["A", "B"][rng.below(2)]).join("") + "X"))
 
   // After the first run come at most ten retries, and each may wait a round for its equipment.
   rounds = 1 + 10 * 2
@@ -410,7 +397,7 @@ test "however much else is queued, a broken component is soon withdrawn" (
     for _ in 0..=rounds { world.queue("backlog", fifth_set) }
   }
 
-  broken = tag_of(broken_kind, broken_number)
+  broken = numbered(broken_kind, broken_number)
   for _ in 0..5 { world.queue("first") }
   for _ in 0..rounds {
     for _ in 0..5 { world.queue("later") }
@@ -421,7 +408,7 @@ test "however much else is queued, a broken component is soon withdrawn" (
 }
 
 test "a backlog for one busy model doesn't hold up a test for another" {
-  var world = World(3)
+  var world = World(lab_of_sets("AAB"))
   for _ in 0..5 { world.queue("backlog", Models { body: "B", lens: "A" }) }
   world.queue("other")
   _ = world.start()
@@ -429,7 +416,7 @@ test "a backlog for one busy model doesn't hold up a test for another" {
 }
 
 test "failures that wait for one busy spare don't hold up a test for another model" {
-  var world = World(4)
+  var world = World(lab_of_sets("AABB"))
   world.queue("soak", Models { body: "B" })
   _ = world.start()
   for _ in 0..5 {
@@ -439,20 +426,6 @@ test "failures that wait for one busy spare don't hold up a test for another mod
 
   world.queue("other", Models { body: "A" })
   expect world.start() is some(id) and world.test(id).name == "other"
-}
-
-// Each letter is the model of one component, so "AAB" is numbers 1 and 2 of model A, and 3 of B.
-fn lab_of(benches: Str, bodies: Str, lenses: Str, cards: Str) -> World {
-  var world = World(0)
-  for at, models in [benches, bodies, lenses, cards] {
-    kind = Kind.all[at]
-    for i in 0..models.size {
-      part = component.Component { kind, model: models[i..i + 1] }
-      world.state.components.insert(tag_of(kind, i + 1), part)
-    }
-  }
-
-  world
 }
 
 const eight = "AAAAAAAA"
@@ -481,7 +454,7 @@ fn World.work_until_y(edit self) -> (Int, Assignment) {
 }
 
 test "normal tests don't starve an urgent exchange_all that waits behind another" {
-  var world = lab_of(eight, "AABBCC", "AABBBBBB", eight)
+  var world = World(lab_of(eight, "AABBCC", "AABBBBBB", eight))
   for name in ["x", "soak"] { world.queue(name, Models { body: "C", lens: "B" }, "2.0") }
   world.queue("y", Models { body: "A", lens: "A" }, "2.0")
   world.set_priority("2.0", :urgent)
@@ -495,7 +468,7 @@ test "normal tests don't starve an urgent exchange_all that waits behind another
 }
 
 test "normal tests don't starve an urgent first run that waits behind another" {
-  var world = lab_of(eight, "ABC", "ABBBBBBB", eight)
+  var world = World(lab_of(eight, "ABC", "ABBBBBBB", eight))
   world.queue("soak", Models { body: "C", lens: "B" }, "2.0")
   world.queue_tests_that_take_turns()
   for name in ["soak", "turn", "turn"] { _ = world.start_named(name) }
@@ -506,7 +479,7 @@ test "normal tests don't starve an urgent first run that waits behind another" {
 }
 
 test "a hundred tests that wait for one body leave the other bodies their lenses" {
-  var world = lab_of(eight, "ABC", "ABBBBBBB", eight)
+  var world = World(lab_of(eight, "ABC", "ABBBBBBB", eight))
   for _ in 0..101 { world.queue("backlog", Models { body: "C", lens: "B" }) }
   _ = world.start_named("backlog")
   world.queue("a", Models { body: "A", lens: "B" })
@@ -517,8 +490,8 @@ test "a hundred tests that wait for one body leave the other bodies their lenses
 // The models of one of the lab's first eight bodies, and of one of its first eight lenses.
 fn World.draw_models(self, edit rng: random.Rng) -> Models {
   Models {
-    body: @state.components.get(tag_of(:body, 1 + rng.below(8)))?.model,
-    lens: @state.components.get(tag_of(:lens, 1 + rng.below(8)))?.model,
+    body: @state.components.get(numbered(:body, 1 + rng.below(8)))?.model,
+    lens: @state.components.get(numbered(:lens, 1 + rng.below(8)))?.model,
   }
 }
 
@@ -547,7 +520,7 @@ test "no test goes on waiting while later ones take turns with all that it needs
   var rng = random.new(seed)
   [bodies, lenses] = List.filled_by(2, _ => List.filled_by(8, _ => "{rng.below(6)}").join(""))
     else panic("there are two")
-  var world = lab_of(eight.repeat(3), bodies + eight, lenses + eight, eight.repeat(3))
+  var world = World(lab_of(eight.repeat(3), bodies + eight, lenses + eight, eight.repeat(3)))
 
   // The runs of these tests that aren't reported here never end.
   ahead = 6
@@ -585,7 +558,7 @@ test "whatever else they need, tests that wait for one body keep no more than th
   have_failed: Bool,
   seed: u64,
 ) {
-  var world = lab_of(eight, "CCAAAAAA", "11223344", "11223344"), rng = random.new(seed)
+  var world = World(lab_of(eight, "CCAAAAAA", "11223344", "11223344")), rng = random.new(seed)
   world.queue("soak", Models { body: "C" })
   _ = world.start_named("soak")
   for _ in 0..20 {
@@ -601,7 +574,7 @@ test "whatever else they need, tests that wait for one body keep no more than th
 }
 
 test "a long history is requeued in batches, and nothing is concluded from it meanwhile" {
-  var world = World(2)
+  var world = World(lab_of_sets("AA"))
   for _ in 0..2 {
     world.queue("old")
     id = world.start() else panic("the lab is idle")
@@ -624,26 +597,24 @@ test "a long history is requeued in batches, and nothing is concluded from it me
   expect return_to_service(edit world.state, "BENCH-1") fails error.Error { status: 409, .. }
 
   // The later one fails on the second set too, before the requeueing has got to it.
-  rig = world.test(convicts).runs[1].assignment.rig
+  second_set = world.test(convicts).runs[1].assignment.rig
   _ = world.state.tests.update("late", test => {
-    test.running = Assignment { ..failure.assignment, id: "retry", rig }
+    test.running = Assignment { ..failure.assignment, id: "retry", rig: second_set }
   })
 
   world.report("late", :fail)
   expect world.status("late") is :queued
 
-  for _ in 0..2 {
-    world.change((state, _, now) => requeue_some(edit state, "BENCH-1", now))
-  }
+  for _ in 0..2 { world.requeue_some("BENCH-1") }
 
   world.expect_rules_hold()
   expect world.state.tests.count_by(it => it.status, "queued") == 2 * requeue_batch + 2
-  world.change((state, _, _) => return_to_service(edit state, "BENCH-1"))
+  world.return_to_service("BENCH-1")
 }
 
 test "a withdrawal that requeues a long history leaves room for new tests" {
   set_time_limit(120s)
-  var world = World(2)
+  var world = World(lab_of_sets("AA"))
   world.queue("old")
   id = world.start() else panic("the lab is idle")
   world.report(id, :pass)
@@ -656,39 +627,27 @@ test "a withdrawal that requeues a long history leaves room for new tests" {
   }
 
   while world.state.components.get("BODY-1")?.requeue_at is not none {
-    world.change((state, _, now) => requeue_some(edit state, "BODY-1", now))
+    world.requeue_some("BODY-1")
   }
 
   expect world.state.tests.count_by(it => it.status, "queued") == max_queued + 1
   world.queue("new")
 }
 
-// A run with this lens, and the first of each other kind.
-fn run_with(lens: Tag, outcome: Outcome, discarded_for: Tag? = none) -> Run {
-  (rig, at) = (Rig { bench: "BENCH-1", body: "BODY-1", lens, card: "CARD-1" }, Moment.epoch())
-  Run {
-    assignment: Assignment { id: "run", rig, purpose: :first_run, operator: ito, claimed_at: at },
-    report: Report { outcome, remarks: "", at },
-    discarded_for,
-  }
-}
-
 // Two sets of model A and two of B, and one test, whose id is "stored".
 fn world_with(runs: List<Run>) -> World {
-  var world = World(4)
-  queued_at = Moment.epoch()
-  test = Test { name: "focus", firmware: "1.0", models: Models {}, queued_by: ito, queued_at, runs }
-  world.state.tests.insert("stored", test)
+  var world = World(lab_of_sets("AABB"))
+  world.state.tests.insert("stored", test_with(runs))
   world
 }
 
 test "each owed model is listed once, in the order of the failures" {
   world = world_with([
-    run_with("LENS-1", :fail, discarded_for: "CARD-1"),
-    run_with("LENS-3", :fail, discarded_for: "LENS-3"),
-    run_with("LENS-1", :pass, discarded_for: "BODY-1"),
-    run_with("LENS-1", :fail, discarded_for: "LENS-1"),
-    run_with("LENS-4", :fail, discarded_for: "LENS-4"),
+    reported_run(rig("1111"), :fail, discarded_for: "CARD-1"),
+    reported_run(rig("1131"), :fail, discarded_for: "LENS-3"),
+    reported_run(rig("1111"), :pass, discarded_for: "BODY-1"),
+    reported_run(rig("1111"), :fail, discarded_for: "LENS-1"),
+    reported_run(rig("1141"), :fail, discarded_for: "LENS-4"),
   ])
 
   owed = world.state.owed_by(world.test("stored"))
@@ -698,9 +657,9 @@ test "each owed model is listed once, in the order of the failures" {
 test "an earlier or a later pass with the model will do, while it counts" {
   is_discarded = each(false, true)
   runs: List<Run> = [
-    run_with("LENS-1", :fail, discarded_for: "LENS-1"),
-    run_with("LENS-2", :pass, discarded_for: if is_discarded { "LENS-2" } else { none }),
-    run_with("LENS-3", :pass),
+    reported_run(rig("1111"), :fail, discarded_for: "LENS-1"),
+    reported_run(rig("1121"), :pass, discarded_for: if is_discarded { "LENS-2" } else { none }),
+    reported_run(rig("1131"), :pass),
   ]
 
   expect world_with(each(runs, runs.reversed())).status("stored")
@@ -709,27 +668,25 @@ test "an earlier or a later pass with the model will do, while it counts" {
 
 test "a requeued test gets the first model that it owes with one in service" {
   var world = world_with([
-    run_with("LENS-3", :fail, discarded_for: "LENS-3"),
-    run_with("LENS-1", :fail, discarded_for: "LENS-1"),
+    reported_run(rig("1131"), :fail, discarded_for: "LENS-3"),
+    reported_run(rig("1111"), :fail, discarded_for: "LENS-1"),
   ])
 
-  world.state.components.insert("LENS-0", component.Component { kind: :lens, model: "C" })
+  world.register(:lens, 0, "C")
   for lens in ["LENS-3", "LENS-4", "LENS-1", "LENS-2", "LENS-0"] {
     expect world.start() == "stored" and world.test("stored").running?.rig.lens == lens
-    world.change((state, _, _) => {
-      release(edit state, "stored")
-      park(edit state, lens)
-    })
+    world.release("stored")
+    world.park(lens)
   }
 }
 
 test "a requeued test waits for the models that it owes, and later tests don't take turns with them" {
   var world = world_with([
-    run_with("LENS-3", :fail, discarded_for: "LENS-3"),
-    run_with("LENS-1", :fail, discarded_for: "CARD-1"),
+    reported_run(rig("1131"), :fail, discarded_for: "LENS-3"),
+    reported_run(rig("1111"), :fail, discarded_for: "CARD-1"),
   ])
 
-  for tag in ["LENS-3", "CARD-1"] { world.change((state, _, _) => park(edit state, tag)) }
+  for tag in ["LENS-3", "CARD-1"] { world.park(tag) }
 
   // Ids that are numbers come before "stored" in the queue, and "then" comes after it.
   world.queue("earlier", Models { lens: "B", card: "B" })
@@ -752,7 +709,7 @@ test "a requeued test waits for the models that it owes, and later tests don't t
 fn World.verdict(self, firmware: Text) -> Verdict { build.judge(@state, firmware).verdict }
 
 test "a build is incomplete from the moment of a withdrawal, before its tests are requeued" {
-  var world = World(1)
+  var world = World(lab_of_sets("A"))
   for _ in 0..300 { world.queue("old") }
   world.queue("only", firmware: "1.1")
   world.queue("fails", firmware: "2.0")
@@ -760,10 +717,7 @@ test "a build is incomplete from the moment of a withdrawal, before its tests ar
     world.report(id, if world.test(id).name == "fails" { :fail } else { :pass })
   }
 
-  for kind in Kind.all {
-    world.state.components.insert(tag_of(kind, 2), component.Component { kind, model: "A" })
-  }
-
+  for kind in Kind.all { world.register(kind, 2, "A") }
   while world.withdrawn().is_empty() {
     expect world.verdict("1.1") is :passed
     id = world.start() else panic("the lab is idle")
@@ -772,7 +726,7 @@ test "a build is incomplete from the moment of a withdrawal, before its tests ar
 
   expect world.withdrawn() == ["LENS-1"] and world.verdict("2.0") is :passed
   expect world.verdict("1.1") is :incomplete and build.judge(world.state, "1.1").counts.passed == 1
-  world.change((state, _, now) => requeue_some(edit state, "LENS-1", now))
+  world.requeue_some("LENS-1")
   expect world.verdict("1.1") is :incomplete and build.judge(world.state, "1.1").counts.queued == 1
 }
 
@@ -787,7 +741,7 @@ fn World.start_named(edit self, name: Str) -> Text {
 }
 
 test "a waiting urgent test keeps equipment from older normal tests" {
-  var world = World(2)
+  var world = World(lab_of_sets("AA"))
   for _ in 0..3 { world.queue("old") }
   world.queue("new", firmware: "2.0")
   world.set_priority("2.0", :urgent)
@@ -800,7 +754,7 @@ test "a waiting urgent test keeps equipment from older normal tests" {
 }
 
 test "a normal test runs if no urgent one can, and a priority covers tests that are queued later" {
-  var world = World(2)
+  var world = World(lab_of_sets("AA"))
   for _ in 0..2 { world.queue("old") }
   world.queue("lacks a lens", Models { lens: "B" }, firmware: "2.0")
   world.set_priority("2.0", :urgent)
@@ -813,7 +767,7 @@ test "a normal test runs if no urgent one can, and a priority covers tests that 
 }
 
 test "a shelved build's tests keep their places" {
-  var world = World(2)
+  var world = World(lab_of_sets("AA"))
   for (name, firmware) in [("a", "2.0"), ("b", "2.0"), ("c", "1.0"), ("d", "2.0"), ("e", "1.0")] {
     world.queue(name, firmware: Title(firmware))
   }
@@ -825,7 +779,7 @@ test "a shelved build's tests keep their places" {
 }
 
 test "a shelved build's report can withdraw a component" {
-  var world = World(2)
+  var world = World(lab_of_sets("AA"))
   world.queue("focus")
   for outcome in [Outcome.fail, :pass, :pass, :fail, :pass, :fail, :pass, :fail] {
     world.set_priority("1.0", :normal)
@@ -844,8 +798,8 @@ fn next_to_run_slowly(state: State) -> (Text, Rig, Purpose)? {
   queued = state.tests.all().to_list().filter(((_, test)) => state.status_of(test) is :queued)
   for priority in [Priority.urgent, Priority.normal] {
     for (id, test) in queued.filter(row => state.priority_of(row.1.firmware) == priority) {
-      if take_turn(state, edit available, edit awaited, test) is some((rig, purpose)) {
-        return (id, rig, purpose)
+      if take_turn(state, edit available, edit awaited, test) is some((set, purpose)) {
+        return (id, set, purpose)
       }
     }
   }
@@ -857,7 +811,7 @@ test "jumping over other priorities' tests misses none of the line" (
   priorities: [Priority; 4],
   seed: u64,
 ) {
-  var world = World(3), rng = random.new(seed)
+  var world = World(lab_of_sets("AAB")), rng = random.new(seed)
   for number in 0..4 { world.queue("first", firmware: "{number}") }
 
   // The builds' tests come in stretches, of which many need a lens that's scarce or missing.
@@ -880,8 +834,8 @@ test "whatever operators substitute, results are on what they used, and only wha
   broken_kind: Kind,
   seed: u64,
 ) {
-  var world = World(4), rng = random.new(seed)
-  broken = tag_of(broken_kind, 1)
+  var world = World(lab_of_sets("AABB")), rng = random.new(seed)
+  broken = numbered(broken_kind, 1)
   for _ in 0..3 { world.queue("focus") }
 
   // What's on the bench of each running test, as its operator knows it.
@@ -893,7 +847,7 @@ test "whatever operators substitute, results are on what they used, and only wha
 
     id = rng.choice(world.running()) else break
     kind = Kind.all[rng.below(4)]
-    tag = tag_of(kind, 1 + rng.below(4))
+    tag = numbered(kind, 1 + rng.below(4))
     if world.substitute(id, tag) { benches[id] = benches[id].replacing(kind, tag) }
     if rng.below(2) == 0 { continue }
 
@@ -917,15 +871,14 @@ fn World.quickly_find_next(self) -> Text? {
 // Puts a test that already has these runs at the end of the queue.
 fn World.add_old(edit self, name: Str, models: Models, firmware: Title, runs: List<Run>) {
   @ticks += 1
-  test = Test { name, firmware, models, queued_by: ito, queued_at: Moment.epoch(), runs }
-  @state.tests.insert(@ticks.zero_pad(6), test)
+  @state.tests.insert(@ticks.zero_pad(6), Test { ..test_with(runs), name, firmware, models })
 }
 
 test "a claim is quick behind 100,000 tests of a retired camera, which resume when it's back" {
   set_time_limit(120s)
-  var world = lab_of("A", "AAB", "AA", "A")
-  for tag in ["BODY-1", "BODY-2"] { world.change((state, _, _) => park(edit state, tag)) }
-  discarded = run_with("LENS-1", :pass, discarded_for: "LENS-1")
+  var world = World(lab_of("A", "AAB", "AA", "A"))
+  for tag in ["BODY-1", "BODY-2"] { world.park(tag) }
+  discarded = reported_run(rig("1111"), :pass, discarded_for: "LENS-1")
   for i in 0..each(1_000, 100_000) {
     world.add_old("old {i}", Models { body: "A" }, "0.{i / 5_000}", [discarded])
   }
@@ -934,23 +887,8 @@ test "a claim is quick behind 100,000 tests of a retired camera, which resume wh
   expect world.quickly_find_next() == "new"
   world.report(world.start_named("new"), :pass)
   expect world.quickly_find_next() is none
-  world.change((state, _, _) => return_to_service(edit state, "BODY-2"))
+  world.return_to_service("BODY-2")
   expect world.quickly_find_next() == "old 0"
-}
-
-fn run_on(rig: Rig, outcome: Outcome) -> Run {
-  run = run_with(rig.lens, outcome)
-  Run { ..run, assignment: Assignment { ..run.assignment, rig } }
-}
-
-// "1211" is bench 1, body 2, lens 1 and card 1.
-fn set_of(numbers: Str) -> Rig {
-  Rig {
-    bench: "BENCH-{numbers[0..1]}",
-    body: "BODY-{numbers[1..2]}",
-    lens: "LENS-{numbers[2..3]}",
-    card: "CARD-{numbers[3..4]}",
-  }
 }
 
 fn models_by(model_of: fn(Kind) -> equipment.Model?) -> Models {
@@ -966,11 +904,9 @@ type Lack = its_model | its_model_for_a_retry | a_spare | a_part_of_its_set
 
 test "a claim is quick behind any tests that lack the same equipment" {
   set_time_limit(120s)
-  var world = lab_of("ABC", "ABC", "ABC", "ABC"), rng = random.new(1)
+  var world = World(lab_of("ABC", "ABC", "ABC", "ABC")), rng = random.new(1)
   (lacked, lack) = (each(Kind.all), each(Lack.all))
-  for number in [1, 3] {
-    world.change((state, _, _) => park(edit state, tag_of(lacked, number)))
-  }
+  for number in [1, 3] { world.park(numbered(lacked, number)) }
 
   count = 4_000
   (builds, priority) = each((count, Priority.normal), (1, Priority.urgent), (3, Priority.shelved))
@@ -989,15 +925,15 @@ test "a claim is quick behind any tests that lack the same equipment" {
           else => "3"
         })
 
-        [run_on(set_of(numbers.join("")), :fail)]
+        [reported_run(rig(numbers.join("")), :fail)]
       }
       :a_spare => [
-        run_on(set_of("2222"), :fail),
-        run_on(set_of("3333").replacing(lacked, tag_of(lacked, 2)), :fail),
+        reported_run(rig("2222"), :fail),
+        reported_run(rig("3333").replacing(lacked, numbered(lacked, 2)), :fail),
       ]
       :a_part_of_its_set => [
-        run_on(set_of("2222").replacing(lacked, tag_of(lacked, 1)), :fail),
-        run_on(set_of("2222"), :pass),
+        reported_run(rig("2222").replacing(lacked, numbered(lacked, 1)), :fail),
+        reported_run(rig("2222"), :pass),
       ]
     }
 
@@ -1029,14 +965,14 @@ test "trying just the first test of each need misses none of the line" (
   seed: u64,
 ) {
   set_time_limit(120s)
-  var world = World(3), rng = random.new(seed)
+  var world = World(lab_of_sets("AAB")), rng = random.new(seed)
 
   // There are few different needs, and some differ only in what they owe or in a later failure.
   var histories: List<List<Run>> = [[]]
   for _ in 0..4 {
-    rig = set_of(Kind.all.map(_ => "{1 + rng.below(3)}").join(""))
-    run = run_on(rig, if rng.below(4) == 0 { :pass } else { :fail })
-    discarded_for = if rng.below(2) == 0 { some(rig.lens) } else { none }
+    set = rig(Kind.all.map(_ => "{1 + rng.below(3)}").join(""))
+    run = reported_run(set, if rng.below(4) == 0 { :pass } else { :fail })
+    discarded_for = if rng.below(2) == 0 { some(set.lens) } else { none }
     histories.push(histories[rng.below(histories.size)] + [Run { ..run, discarded_for }])
   }
 
@@ -1058,15 +994,10 @@ test "trying just the first test of each need misses none of the line" (
 
   for number, priority in priorities { world.set_priority("{number}", priority) }
   for _ in 0..12 {
-    (moved, is_leaving) = (tag_of(Kind.all[rng.below(4)], 1 + rng.below(3)), rng.below(3) == 0)
-    world.change((state, _, _) => {
-      if is_leaving { park(edit state, moved) } else { return_to_service(edit state, moved) }
-    })
-
+    (moved, is_leaving) = (numbered(Kind.all[rng.below(4)], 1 + rng.below(3)), rng.below(3) == 0)
+    if is_leaving { world.park(moved) } else { world.return_to_service(moved) }
     expect next_to_run(world.state) == next_to_run_slowly(world.state)
-    if world.start() is none and rng.choice(world.running()) is some(id) {
-      world.change((state, _, _) => release(edit state, id))
-    }
+    if world.start() is none and rng.choice(world.running()) is some(id) { world.release(id) }
   }
 
   // With too few lookups, there's no list rather than a part of one.
@@ -1082,9 +1013,9 @@ test "trying just the first test of each need misses none of the line" (
 
 test "a test that has failed a thousand times keeps its place behind tests that can't run" {
   set_time_limit(120s)
-  var world = World(2)
+  var world = World(lab_of_sets("AA"))
   for _ in 0..100 { world.queue("lacks a lens", Models { lens: "B" }) }
-  world.add_old("old", Models {}, "1.0", List.filled(1_000, run_with("LENS-1", :fail)))
+  world.add_old("old", Models {}, "1.0", List.filled(1_000, reported_run(rig("1111"), :fail)))
   world.queue("new")
   _ = world.start_named("old")
 }
