@@ -3,6 +3,8 @@ import json
 import tasks
 import server/access_test { Customer }
 import server/request_search
+import ./fixtures { rig }
+import ./equipment { Rig }
 import server/scenarios {
   Reply, TestClient, anonymous, as_user, becomes_true, day, kill, start, wait,
 }
@@ -142,31 +144,50 @@ fn open_lab(sets: Int, of_model_b: Str = "") -> People {
   }
 }
 
-fn equipment_of(run: Reply) -> List<Text> { kinds.map(kind => run.text_at("equipment.{kind}")) }
+fn park(admin: TestClient, tag: Str) -> Reply { admin.post("/components/{tag}/park", "") }
+
+fn return_to_service(admin: TestClient, tag: Str) -> Reply {
+  admin.post("/components/{tag}/return", "")
+}
+
+fn claim_run(operator: TestClient) -> Reply { operator.post("/runs", "") }
+
+fn release(operator: TestClient, run: Reply) -> Reply {
+  operator.post("/runs/{run.text_at("id")}/release", "")
+}
+
+// Reads a run's set. `path` leads to the run, as "runs.0." does.
+fn rig_in(reply: Reply, path: Str = "") -> Rig {
+  Rig {
+    bench: reply.text_at("{path}equipment.bench"),
+    body: reply.text_at("{path}equipment.body"),
+    lens: reply.text_at("{path}equipment.lens"),
+    card: reply.text_at("{path}equipment.card"),
+  }
+}
 
 test "a claim starts the oldest test, whose equipment is taken until it's released" with scenarios {
   with_server(() => {
     People { admin, engineer, operator } = open_lab(1)
-    expect operator.post("/runs", "").status() == 204
+    expect claim_run(operator).status() == 204
     first = queue(engineer, "focus")
     _ = queue(engineer, "burst")
 
-    run = operator.post("/runs", "")
+    run = claim_run(operator)
     expect run.text_at("test_id") == first
-    expect equipment_of(run) == ["BENCH-1", "BODY-1", "LENS-1", "CARD-1"]
+    expect rig_in(run) == rig("1111")
     expect engineer.post("/tests/{first}/cancel", "").status() == 409
 
     kill()
     start([])
     wait(day)
-    expect operator.post("/runs", "").status() == 204
+    expect claim_run(operator).status() == 204
     expect operator.get("/runs").text_at("items.0.id") == run.text_at("id")
 
-    release = "/runs/{run.text_at("id")}/release"
-    expect engineer.post(release, "").status() == 403
-    expect each(operator, admin).post(release, "").status() == 204
-    expect operator.post(release, "").status() == 404
-    expect operator.post("/runs", "").text_at("test_id") == first
+    expect release(engineer, run).status() == 403
+    expect release(each(operator, admin), run).status() == 204
+    expect release(operator, run).status() == 404
+    expect claim_run(operator).text_at("test_id") == first
   })
 }
 
@@ -176,7 +197,7 @@ test "a test that's canceled, or has no equipment, doesn't hold up the next" wit
     _ = engineer.post("/tests", `{"name":"tilt","firmware":"1.0","models":{"lens":"tilt-shift"}}`)
     _ = engineer.post("/tests/{queue(engineer, "burst")}/cancel", "")
     _ = queue(engineer, "focus")
-    expect operator.post("/runs", "").text_at("name") == "focus"
+    expect claim_run(operator).text_at("name") == "focus"
   })
 }
 
@@ -186,10 +207,10 @@ test "operators who claim at the same time get different tests and equipment" wi
     for name in ["focus", "burst", "flash"] { _ = queue(engineer, name) }
 
     clients = [admin, engineer, operator]
-    replies = simulate(only: [], () => tasks.map_index(3, i => clients[i].post("/runs", "")))
+    replies = simulate(only: [], () => tasks.map_index(3, i => claim_run(clients[i])))
     runs = replies.filter(reply => reply.status() == 201)
     expect runs.size == 2 and runs[0].text_at("test_id") != runs[1].text_at("test_id")
-    expect Set.of(runs.flat_map(run => equipment_of(run))).size == 8
+    expect Set.of(runs.flat_map(run => rig_in(run).tags())).size == 8
   })
 }
 
@@ -199,14 +220,14 @@ fn report(operator: TestClient, run: Reply, outcome: Str) -> Reply {
 
 // Claims the next run and reports this outcome, and returns the reply, which shows the test.
 fn run_once(operator: TestClient, outcome: Str) -> Reply {
-  report(operator, operator.post("/runs", ""), outcome)
+  report(operator, claim_run(operator), outcome)
 }
 
 test "a run is reported once, by the operator who claimed it" with scenarios {
   with_server(() => {
     People { admin, engineer, operator } = open_lab(1)
     id = queue(engineer, "focus")
-    run = operator.post("/runs", "")
+    run = claim_run(operator)
     expect report(admin, run, "fail").status() == 403
     expect report(operator, run, "maybe").status() == 400
 
@@ -215,7 +236,7 @@ test "a run is reported once, by the operator who claimed it" with scenarios {
     expect report(operator, run, "fail").status() == 404
     expect engineer.get("/tests/{id}").text_at("runs.0.remarks") == "問題なし"
     expect engineer.post("/tests/{id}/cancel", "").status() == 409
-    expect operator.post("/runs", "").status() == 204
+    expect claim_run(operator).status() == 204
   })
 }
 
@@ -230,12 +251,9 @@ test "firmware that fails on two separate sets is reported, with both runs" with
 
     faults = engineer.get("/faults?firmware=1.0")
     expect faults.text_at("items.0.test_id") == id
-    for i in 0..2 {
+    for i, numbers in ["1111", "2222"] {
       expect faults.text_at("items.0.evidence.{i}.outcome") == "fail"
-      for kind in kinds {
-        expect faults.text_at("items.0.evidence.{i}.equipment.{kind}")
-          == "{kind.upper_ascii()}-{i + 1}"
-      }
+      expect rig_in(faults, "items.0.evidence.{i}.") == rig(numbers)
     }
 
     expect engineer.get("/faults?firmware=1.1").int_at("items.size") == 0
@@ -256,15 +274,10 @@ test "a failure that never returns leaves the test inconclusive" with scenarios 
   })
 }
 
-// Claims the next run, which has to have this purpose and set, and reports this outcome. "2111" is
-// BENCH-2, BODY-1, LENS-1 and CARD-1.
+// Claims the next run, which has to have this purpose and set, and reports this outcome.
 fn run_on(operator: TestClient, purpose: Str, numbers: Str, outcome: Str) {
-  run = operator.post("/runs", "")
-  expect run.text_at("purpose") == purpose
-  for i, kind in kinds {
-    expect run.text_at("equipment.{kind}") == "{kind.upper_ascii()}-{numbers[i..i + 1]}"
-  }
-
+  run = claim_run(operator)
+  expect run.text_at("purpose") == purpose and rig_in(run) == rig(numbers)
   expect report(operator, run, outcome).status() == 200
 }
 
@@ -313,7 +326,7 @@ test "if the last put_back passes, the test is inconclusive" with scenarios {
     shown = engineer.get("/tests/{id}")
     expect shown.text_at("status") == "inconclusive" and not shown.contains("unverified")
     expect withdrawn_count(engineer) == 0 and not shown.contains("discarded_for")
-    expect operator.post("/runs", "").status() == 204
+    expect claim_run(operator).status() == 204
   })
 }
 
@@ -350,9 +363,9 @@ test "a repeat that fails apart from an earlier failure blames the firmware" wit
 // Works through the queue, failing each run that has a broken component, or whose test finds a bug.
 fn work(operator: TestClient, broken: [Text], finds_bug: Str = "") {
   loop {
-    run = operator.post("/runs", "")
+    run = claim_run(operator)
     if run.status() == 204 { return }
-    has_failed = run.text_at("name") == finds_bug or equipment_of(run).any(tag => broken.has(tag))
+    has_failed = run.text_at("name") == finds_bug or rig_in(run).tags().any(tag => broken.has(tag))
     outcome = if has_failed { "fail" } else { "pass" }
     expect report(operator, run, outcome).status() == 200
     wait(1m)
@@ -453,7 +466,7 @@ fn requeue_after_failing(people: People) -> Text {
   _ = queue(engineer, "focus")
   second = queue(engineer, "burst")
   run_on(operator, "first_run", "1111", "fail")
-  retry = operator.post("/runs", "")
+  retry = claim_run(operator)
   run_on(operator, "first_run", "1111", "fail")
   expect report(operator, retry, "pass").status() == 200
   for numbers in ["2111", "2211"] { run_on(operator, "exchange_one", numbers, "fail") }
@@ -486,7 +499,7 @@ test "a requeued test runs without its owed model if none is in service" with sc
   with_server(() => {
     people = open_lab(2)
     id = requeue_after_failing(people)
-    _ = people.admin.post("/components/LENS-2/park", "")
+    _ = park(people.admin, "LENS-2")
     expect not people.engineer.get("/tests/{id}").contains("lacks")
     shown = run_once(people.operator, "pass")
     expect shown.text_at("id") == id and shown.text_at("runs.1.equipment.lens") == "LENS-3"
@@ -499,7 +512,7 @@ test "a test that owes a pass shows nothing as unverified while a failure of it 
   with_server(() => {
     people = open_lab(2)
     id = requeue_after_failing(people)
-    _ = people.admin.post("/components/LENS-2/park", "")
+    _ = park(people.admin, "LENS-2")
     for outcome in ["fail", "pass", "pass", "pass"] { _ = run_once(people.operator, outcome) }
 
     shown = people.engineer.get("/tests/{id}")
@@ -512,17 +525,17 @@ test "a parked component isn't handed out, and its results stand" with scenarios
     People { admin, engineer, operator } = open_lab(1)
     done = queue(engineer, "flash")
     work(operator, [])
-    expect engineer.post("/components/LENS-1/park", "").status() == 403
-    expect admin.post("/components/LENS-9/park", "").status() == 404
-    expect admin.post("/components/LENS-1/park", "").text_at("standing") == "parked"
+    expect park(engineer, "LENS-1").status() == 403
+    expect park(admin, "LENS-9").status() == 404
+    expect park(admin, "LENS-1").text_at("standing") == "parked"
 
     next = queue(engineer, "focus")
-    expect operator.post("/runs", "").status() == 204
+    expect claim_run(operator).status() == 204
     expect engineer.get("/tests/{next}").json_at("lacks") == `["lens"]`
     expect engineer.get("/tests/{done}").text_at("status") == "passed"
 
-    expect admin.post("/components/LENS-1/return", "").text_at("standing") == "in_service"
-    expect operator.post("/runs", "").text_at("test_id") == next
+    expect return_to_service(admin, "LENS-1").text_at("standing") == "in_service"
+    expect claim_run(operator).text_at("test_id") == next
   })
 }
 
@@ -531,12 +544,12 @@ test "a repaired component is used again, and its old failures stay discarded" w
     People { admin, engineer, operator } = open_lab(2)
     id = queue(engineer, "focus")
     work(operator, ["LENS-1"])
-    expect admin.post("/components/LENS-1/park", "").status() == 409
-    expect engineer.post("/components/LENS-1/return", "").status() == 403
-    expect admin.post("/components/LENS-1/return", "").status() == 200
+    expect park(admin, "LENS-1").status() == 409
+    expect return_to_service(engineer, "LENS-1").status() == 403
+    expect return_to_service(admin, "LENS-1").status() == 200
     expect engineer.get("/tests/{id}").text_at("status") == "passed"
 
-    _ = admin.post("/components/LENS-2/park", "")
+    _ = park(admin, "LENS-2")
     _ = queue(engineer, "burst")
     expect run_once(operator, "pass").text_at("runs.0.equipment.lens") == "LENS-1"
   })
@@ -545,7 +558,7 @@ test "a repaired component is used again, and its old failures stay discarded" w
 test "with one bench a lens is still found out, but firmware isn't blamed" with scenarios {
   with_server(() => {
     People { admin, engineer, operator } = open_lab(2)
-    _ = admin.post("/components/BENCH-2/park", "")
+    _ = park(admin, "BENCH-2")
     id = queue(engineer, "focus")
     for _ in 0..2 {
       expect run_once(operator, "fail").text_at("status") == "queued"
@@ -569,7 +582,7 @@ test "whatever fails, a report and its withdrawal are saved together, and once" 
       _ = run_once(operator, outcome)
     }
 
-    run = operator.post("/runs", "")
+    run = claim_run(operator)
     with_key = operator.with_header("idempotency-key", "last-run")
 
     reply = simulate(() => report(with_key, run, "fail"))
@@ -587,10 +600,10 @@ test "when a report and a release race, only one of them happens" with scenarios
   with_server(() => {
     People { admin, engineer, operator } = open_lab(1)
     id = queue(engineer, "focus")
-    run = operator.post("/runs", "")
+    run = claim_run(operator)
     statuses = simulate(only: [], () => tasks.map_index(2, i => {
       if i == 0 { return report(operator, run, "pass").status() }
-      admin.post("/runs/{run.text_at("id")}/release", "").status()
+      release(admin, run).status()
     }))
 
     status = engineer.get("/tests/{id}").text_at("status")
@@ -620,25 +633,25 @@ fn set_up_team(name: Str) -> Customer {
     json.object().put("name", name).put("firmware", "1.0").object("models", models).finish()
   _ = engineer.post("/tests", new_test)
   for outcome in ["fail", "pass"] { _ = run_once(operator, outcome) }
-  expect abandon(operator, operator.post("/runs", "")).status() == 200
+  expect abandon(operator, claim_run(operator)).status() == 200
 
-  bench = "/components/{name.upper_ascii()}-BENCH-1"
+  bench = "{name.upper_ascii()}-BENCH-1"
   _ = engineer.post("/tests", new_test)
   for outcome in ["fail", "pass", "pass", "fail", "pass", "fail", "pass", "fail"] {
     _ = run_once(operator, outcome)
   }
 
-  expect admin.get(bench).text_at("standing") == "withdrawn"
-  _ = admin.post("{bench}/return", "")
+  expect admin.get("/components/{bench}").text_at("standing") == "withdrawn"
+  _ = return_to_service(admin, bench)
 
   for _ in 0..3 { _ = engineer.post("/tests", new_test) }
   for _ in 0..2 { _ = run_once(operator, "fail") }
-  _ = admin.post("{bench}/park", "")
+  _ = park(admin, bench)
   _ = queue_suite(engineer, "{name} 2.0", [name])
   _ = set_priority(engineer, "{name} 2.0", "urgent")
   _ = engineer.post("/tests/{engineer.post("/tests", new_test).text_at("id")}/cancel", "")
-  _ = admin.post("/runs/{operator.post("/runs", "").text_at("id")}/release", "")
-  var run = operator.post("/runs", "")
+  _ = release(admin, claim_run(operator))
+  var run = claim_run(operator)
   for number in 1..=2 {
     run = substitute(operator, run, "{name.upper_ascii()}-LENS-{number}")
   }
@@ -671,13 +684,13 @@ test "no sequence of requests breaks a rule or gets a 500" (seed: request_search
 test "requeueing a long history carries on after a crash" with scenarios {
   with_server(() => {
     People { admin, engineer, operator } = open_lab(2)
-    _ = admin.post("/components/BENCH-2/park", "")
+    _ = park(admin, "BENCH-2")
     for _ in 0..210 { _ = queue(engineer, "flash", firmware: "0.9") }
     work(operator, [])
 
     _ = queue(engineer, "focus")
     _ = run_once(operator, "fail")
-    _ = admin.post("/components/BENCH-2/return", "")
+    _ = return_to_service(admin, "BENCH-2")
     for outcome in ["pass", "pass", "fail", "pass", "fail", "pass", "fail"] {
       _ = run_once(operator, outcome)
     }
@@ -787,7 +800,7 @@ test "a build is incomplete until all of its tests have passed" with scenarios {
     expect queue_suite(engineer, "2.0", ["a", "b", "c"]).status() == 201
     expect verdict_of(operator, "2.0") == "incomplete" and counts_of(operator, "2.0") == "3 queued"
     for _ in 0..2 { _ = run_once(operator, "pass") }
-    last = operator.post("/runs", "")
+    last = claim_run(operator)
     expect verdict_of(operator, "2.0") == "incomplete"
     expect counts_of(operator, "2.0") == "1 running, 2 passed"
     _ = report(operator, last, "pass")
@@ -945,10 +958,10 @@ fn leave_a_retry_waiting(people: People) -> Reply {
   _ = queue_suite(engineer, "1.0", ["a", "b"])
   _ = queue(engineer, "c", firmware: "2.0")
   run_on(operator, "first_run", "1111", "fail")
-  (retry, other) = (operator.post("/runs", ""), operator.post("/runs", ""))
+  (retry, other) = (claim_run(operator), claim_run(operator))
   expect other.text_at("name") == "b" and other.text_at("equipment.bench") == "BENCH-1"
   _ = report(operator, retry, "pass")
-  expect operator.post("/runs", "").status() == 204
+  expect claim_run(operator).status() == 204
   other
 }
 
@@ -957,9 +970,9 @@ test "a waiting normal test keeps no equipment from an urgent one" with scenario
     people = open_lab(2)
     _ = leave_a_retry_waiting(people)
     _ = set_priority(people.engineer, "2.0", "urgent")
-    run = people.operator.post("/runs", "")
+    run = claim_run(people.operator)
     expect run.text_at("name") == "c"
-    expect equipment_of(run) == ["BENCH-2", "BODY-2", "LENS-2", "CARD-2"]
+    expect rig_in(run) == rig("2222")
   })
 }
 
@@ -969,14 +982,14 @@ test "a shelved retry keeps no equipment waiting, and a claimed run goes on" wit
     People { engineer, operator, .. } = people
     claimed = leave_a_retry_waiting(people)
     expect set_priority(engineer, "1.0", "shelved").text_at("priority") == "shelved"
-    run = operator.post("/runs", "")
+    run = claim_run(operator)
     expect run.text_at("name") == "c"
-    expect equipment_of(run) == ["BENCH-2", "BODY-2", "LENS-2", "CARD-2"]
+    expect rig_in(run) == rig("2222")
     for ended in [claimed, run] {
       expect report(operator, ended, "pass").text_at("status") == "passed"
     }
 
-    expect operator.post("/runs", "").status() == 204
+    expect claim_run(operator).status() == 204
     cancel(engineer, engineer.get("/tests?status=queued").text_at("items.0.id"))
     expect counts_of(operator, "1.0") == "1 passed, 1 canceled"
   })
@@ -993,7 +1006,7 @@ test "a withdrawal reaches a shelved build, whose rerun waits until it's back" w
     work(operator, ["LENS-1"])
     expect verdict_of(operator, "1.0") == "incomplete"
     expect counts_of(operator, "1.0") == "1 queued, 1 passed"
-    expect operator.post("/runs", "").status() == 204
+    expect claim_run(operator).status() == 204
     expect engineer.post("/tests", `{"name":"d","firmware":"1.0"}`).status() == 409
     expect queue_suite(engineer, "1.0", ["d"]).status() == 409
 
@@ -1029,7 +1042,7 @@ test "when shelving races a claim and a suite, neither gets in after it" with sc
     _ = queue(engineer, "a")
     replies = simulate(only: [], () => tasks.map_index(3, i => match i {
       0 => set_priority(admin, "1.0", "shelved")
-      1 => operator.post("/runs", "")
+      1 => claim_run(operator)
       else => queue_suite(engineer, "1.0", ["b", "c"])
     }))
 
@@ -1045,27 +1058,18 @@ fn substitute(operator: TestClient, run: Reply, tag: Str) -> Reply {
   operator.post("/runs/{run.text_at("id")}/substitute", json.object().put("tag", tag).finish())
 }
 
-// Returns a run's set as "2111", for BENCH-2, BODY-1, LENS-1 and CARD-1. `path` leads to the run.
-fn set_of(reply: Reply, path: Str = "") -> Text {
-  numbers = kinds.map(kind => {
-    reply.text_at("{path}equipment.{kind}").replace("{kind.upper_ascii()}-", "")
-  })
-
-  numbers.join("")
-}
-
 test "a substitution is safe to repeat, survives a restart and is what the result is recorded on"
     with scenarios {
   with_server(() => {
     People { engineer, operator, .. } = open_lab(2)
     id = queue(engineer, "a")
-    claimed = operator.post("/runs", "")
-    expect set_of(claimed) == "1111"
+    claimed = claim_run(operator)
+    expect rig_in(claimed) == rig("1111")
 
     wait(1m)
     with_key = operator.with_header("idempotency-key", "lens")
     run = substitute(with_key, claimed, "LENS-2")
-    expect run.status() == 200 and set_of(run) == "1121"
+    expect run.status() == 200 and rig_in(run) == rig("1121")
     expect run.text_at("test_id") == id and run.text_at("purpose") == "first_run"
     expect run.text_at("operator") == "ito"
     expect run.text_at("claimed_at") > claimed.text_at("claimed_at")
@@ -1078,7 +1082,7 @@ test "a substitution is safe to repeat, survives a restart and is what the resul
     expect report(operator, claimed, "fail").status() == 404
     shown = report(operator, run, "pass")
     expect shown.text_at("status") == "passed" and shown.int_at("runs.size") == 1
-    expect set_of(shown, "runs.0.") == "1121"
+    expect rig_in(shown, "runs.0.") == rig("1121")
   })
 }
 
@@ -1086,9 +1090,9 @@ test "the part that comes out is free for the next claim" with scenarios {
   with_server(() => {
     People { engineer, operator, .. } = open_lab(2)
     _ = queue_suite(engineer, "1.0", ["a", "b"])
-    expect set_of(substitute(operator, operator.post("/runs", ""), "LENS-2")) == "1121"
-    next = operator.post("/runs", "")
-    expect next.text_at("name") == "b" and set_of(next) == "2212"
+    expect rig_in(substitute(operator, claim_run(operator), "LENS-2")) == rig("1121")
+    next = claim_run(operator)
+    expect next.text_at("name") == "b" and rig_in(next) == rig("2212")
   })
 }
 
@@ -1097,12 +1101,8 @@ test "a failure after several substitutions is retried apart from the set that w
   with_server(() => {
     People { engineer, operator, .. } = open_lab(2)
     id = queue(engineer, "a")
-    run = substitute(
-      operator,
-      substitute(operator, operator.post("/runs", ""), "BENCH-2"),
-      "CARD-2",
-    )
-    expect set_of(run) == "2112"
+    run = substitute(operator, substitute(operator, claim_run(operator), "BENCH-2"), "CARD-2")
+    expect rig_in(run) == rig("2112")
     wait(1m)
     again = substitute(operator, run, "CARD-2")
     expect again.status() == 200 and again.body == run.body
@@ -1111,7 +1111,7 @@ test "a failure after several substitutions is retried apart from the set that w
     run_on(operator, "exchange_all", "1221", "fail")
     expect engineer.get("/tests/{id}").text_at("status") == "firmware_fault"
     faults = engineer.get("/faults")
-    expect [0, 1].map(i => set_of(faults, "items.0.evidence.{i}.")) == ["2112", "1221"]
+    expect [0, 1].map(i => rig_in(faults, "items.0.evidence.{i}.")) == [rig("2112"), rig("1221")]
   })
 }
 
@@ -1121,18 +1121,18 @@ test "an exchange_all takes a substitute, and the retries on exact sets don't" w
     _ = register(admin, "CARD-3", "card", "B")
     _ = queue(engineer, "a")
     run_on(operator, "first_run", "1111", "fail")
-    claimed = operator.post("/runs", "")
-    expect set_of(claimed) == "2222"
+    claimed = claim_run(operator)
+    expect rig_in(claimed) == rig("2222")
     run = substitute(operator, claimed, "CARD-3")
-    expect set_of(run) == "2223" and run.text_at("purpose") == "exchange_all"
+    expect rig_in(run) == rig("2223") and run.text_at("purpose") == "exchange_all"
     expect report(operator, run, "pass").status() == 200
 
-    for (purpose, set, outcome) in [
+    for (purpose, numbers, outcome) in [
       ("exchange_one", "2111", "pass"),
       ("put_back", "1111", "fail"),
     ] {
-      exact = operator.post("/runs", "")
-      expect exact.text_at("purpose") == purpose and set_of(exact) == set
+      exact = claim_run(operator)
+      expect exact.text_at("purpose") == purpose and rig_in(exact) == rig(numbers)
       for tag in ["CARD-3", "CARD-1"] { expect_refused(operator, exact, tag, "exact_set") }
       expect report(operator, exact, outcome).status() == 200
     }
@@ -1151,7 +1151,7 @@ test "a pass stands when the part that came out is withdrawn" with scenarios {
   with_server(() => {
     People { engineer, operator, .. } = open_lab(2)
     id = queue(engineer, "a")
-    _ = report(operator, substitute(operator, operator.post("/runs", ""), "LENS-2"), "pass")
+    _ = report(operator, substitute(operator, claim_run(operator), "LENS-2"), "pass")
     _ = queue(engineer, "b")
     work(operator, ["LENS-1"])
     expect engineer.get("/components/LENS-1").text_at("standing") == "withdrawn"
@@ -1166,7 +1166,7 @@ test "a substitution needs the run's own operator, a registered tag and a runnin
   with_server(() => {
     People { admin, engineer, operator } = open_lab(2)
     _ = queue(engineer, "a")
-    run = operator.post("/runs", "")
+    run = claim_run(operator)
     for other in [hire(admin, "kato", "operator"), admin] {
       for tag in ["LENS-2", "LENS-1"] { expect substitute(other, run, tag).status() == 403 }
     }
@@ -1185,10 +1185,10 @@ test "a substitute has to be free, in service and of the model that the test nam
     People { admin, engineer, operator } = open_lab(3, of_model_b: "CARD-3")
     _ = queue(engineer, "finds the lens")
     work(operator, ["LENS-1"])
-    _ = admin.post("/components/BODY-3/park", "")
+    _ = park(admin, "BODY-3")
     _ = engineer.post("/tests", `{"name":"a","firmware":"1.0","models":{"card":"A"}}`)
     _ = queue(engineer, "b")
-    (run, other) = (operator.post("/runs", ""), operator.post("/runs", ""))
+    (run, other) = (claim_run(operator), claim_run(operator))
     expect_refused(operator, run, other.text_at("equipment.bench"), "in_use")
     expect_refused(operator, run, "LENS-1", "withdrawn")
     expect_refused(operator, run, "BODY-3", "parked")
@@ -1201,12 +1201,13 @@ test "a part that has been parked since the claim has to be substituted first" w
   with_server(() => {
     People { admin, engineer, operator } = open_lab(2)
     _ = queue(engineer, "a")
-    run = operator.post("/runs", "")
-    _ = admin.post("/components/CARD-1/park", "")
+    run = claim_run(operator)
+    _ = park(admin, "CARD-1")
     expect_refused(operator, run, "LENS-2", "parked")
     expect substitute(operator, run, "LENS-2").text_at("message") == "The card is parked."
     expect substitute(operator, run, "CARD-1").body == run.body
-    expect set_of(substitute(operator, substitute(operator, run, "CARD-2"), "LENS-2")) == "1122"
+    expect rig_in(substitute(operator, substitute(operator, run, "CARD-2"), "LENS-2"))
+      == rig("1122")
   })
 }
 
@@ -1214,7 +1215,7 @@ test "a shelved build's run goes on, but takes no substitute" with scenarios {
   with_server(() => {
     People { engineer, operator, .. } = open_lab(2)
     _ = queue(engineer, "a")
-    run = operator.post("/runs", "")
+    run = claim_run(operator)
     _ = set_priority(engineer, "1.0", "shelved")
     expect_refused(operator, run, "LENS-2", "shelved")
     expect substitute(operator, run, "LENS-1").body == run.body
@@ -1226,7 +1227,7 @@ test "an operator may take a part that a waiting retry is keeping" with scenario
   with_server(() => {
     people = open_lab(2)
     run = substitute(people.operator, leave_a_retry_waiting(people), "BENCH-2")
-    expect set_of(run) == "2111"
+    expect rig_in(run) == rig("2111")
     expect report(people.operator, run, "pass").text_at("status") == "passed"
     run_on(people.operator, "exchange_one", "2111", "pass")
   })
@@ -1238,8 +1239,9 @@ test "an exchange_all that fails with a part of the first failure doesn't blame 
     People { engineer, operator, .. } = open_lab(2)
     id = queue(engineer, "a")
     run_on(operator, "first_run", "1111", "fail")
-    run = substitute(operator, operator.post("/runs", ""), "LENS-1")
-    expect set_of(run) == "2212" and report(operator, run, "fail").text_at("status") == "queued"
+    run = substitute(operator, claim_run(operator), "LENS-1")
+    expect rig_in(run) == rig("2212")
+      and report(operator, run, "fail").text_at("status") == "queued"
 
     work(operator, ["LENS-1"])
     expect engineer.get("/tests/{id}").text_at("status") == "passed"
@@ -1251,7 +1253,7 @@ test "a substitute of another model doesn't pay for the model that a test owes" 
   with_server(() => {
     people = open_lab(2)
     id = requeue_after_failing(people)
-    run = substitute(people.operator, people.operator.post("/runs", ""), "LENS-3")
+    run = substitute(people.operator, claim_run(people.operator), "LENS-3")
     shown = report(people.operator, run, "pass")
     expect shown.text_at("id") == id
     expect shown.text_at("status") == "inconclusive" and shown.json_at("unverified") == lens_a
@@ -1262,9 +1264,9 @@ test "when two substitutions and a claim race for a part, just one gets it" with
   with_server(() => {
     People { engineer, operator, .. } = open_lab(3)
     _ = queue_suite(engineer, "1.0", ["a", "b", "c"])
-    runs = [operator.post("/runs", ""), operator.post("/runs", "")]
+    runs = [claim_run(operator), claim_run(operator)]
     replies = simulate(only: [], () => tasks.map_index(3, i => {
-      if i < 2 { substitute(operator, runs[i], "LENS-3") } else { operator.post("/runs", "") }
+      if i < 2 { substitute(operator, runs[i], "LENS-3") } else { claim_run(operator) }
     }))
 
     expect replies[2].status() == 201
@@ -1279,15 +1281,15 @@ test "when a report and a substitution race, only one of them happens" with scen
   with_server(() => {
     People { engineer, operator, .. } = open_lab(2)
     id = queue(engineer, "a")
-    run = operator.post("/runs", "")
+    run = claim_run(operator)
     statuses = simulate(only: [], () => tasks.map_index(2, i => {
       if i == 0 { return report(operator, run, "pass").status() }
       substitute(operator, run, "LENS-2").status()
     }))
 
     shown = engineer.get("/tests/{id}")
-    expect (statuses == [200, 404] and set_of(shown, "runs.0.") == "1111")
-      or (statuses == [404, 200] and set_of(shown, "running.") == "1121")
+    expect (statuses == [200, 404] and rig_in(shown, "runs.0.") == rig("1111"))
+      or (statuses == [404, 200] and rig_in(shown, "running.") == rig("1121"))
   })
 }
 
@@ -1296,17 +1298,17 @@ test "whatever fails, a test keeps running through a substitution, which happens
   with_server(() => {
     People { engineer, operator, .. } = open_lab(2)
     _ = queue(engineer, "a")
-    claimed = operator.post("/runs", "")
+    claimed = claim_run(operator)
     with_key = operator.with_header("idempotency-key", "lens")
 
     reply = simulate(() => substitute(with_key, claimed, "LENS-2"))
     running = operator.get("/runs")
-    is_saved = set_of(running, "items.0.") == "1121"
+    is_saved = rig_in(running, "items.0.") == rig("1121")
     expect is_saved
       or (running.json_at("items.0") == claimed.body and reply.end is not :status(200))
 
     repeat = substitute(with_key, claimed, "LENS-2")
-    expect repeat.status() == 200 and set_of(repeat) == "1121"
+    expect repeat.status() == 200 and rig_in(repeat) == rig("1121")
     if is_saved { expect running.json_at("items.0") == repeat.body }
     expect operator.get("/runs").json_at("items") == "[{repeat.body}]"
   })
@@ -1325,8 +1327,8 @@ test "an abandoned retry accuses nothing, and holds its build back until it's cl
     run_on(operator, "exchange_all", "2222", "pass")
     run_on(operator, "exchange_one", "2111", "fail")
     _ = queue(engineer, "b")
-    run = operator.post("/runs", "")
-    expect set_of(run) == "2211"
+    run = claim_run(operator)
+    expect rig_in(run) == rig("2211")
     for other in [hire(admin, "kato", "operator"), engineer] {
       expect abandon(other, run).status() == 403
     }
@@ -1336,7 +1338,7 @@ test "an abandoned retry accuses nothing, and holds its build back until it's cl
     expect shown.text_at("status") == "canceled" and shown.int_at("runs.size") == 3
     expect abandon(operator, run).status() == 404 and report(operator, run, "pass").status() == 404
 
-    next = operator.post("/runs", "")
+    next = claim_run(operator)
     expect next.text_at("name") == "b" and abandon(engineer, next).status() == 403
     refusal = abandon(operator, next)
     expect refusal.status() == 409 and refusal.text_at("error") == "first_run"
@@ -1357,14 +1359,14 @@ test "an admin can abandon another's exchange_all" with scenarios {
     People { admin, engineer, operator } = open_lab(2)
     _ = queue(engineer, "a")
     run_on(operator, "first_run", "1111", "fail")
-    run = operator.post("/runs", "")
-    expect run.text_at("purpose") == "exchange_all" and set_of(run) == "2222"
+    run = claim_run(operator)
+    expect run.text_at("purpose") == "exchange_all" and rig_in(run) == rig("2222")
 
     shown = abandon(admin, run)
     expect shown.status() == 200
     expect shown.text_at("status") == "canceled" and shown.int_at("runs.size") == 1
     expect operator.get("/runs").int_at("items.size") == 0
-    expect operator.post("/runs", "").status() == 204
+    expect claim_run(operator).status() == 204
   })
 }
 
@@ -1375,7 +1377,7 @@ test "an abandoned retry holds its build back even if its failure was discarded 
     id = queue(engineer, "a")
     run_on(operator, "first_run", "1111", "fail")
     run_on(operator, "exchange_all", "2222", "pass")
-    run = operator.post("/runs", "")
+    run = claim_run(operator)
     _ = queue_suite(engineer, "1.0", ["b", "c"])
     work(operator, ["BENCH-1"])
 
@@ -1391,7 +1393,7 @@ test "when a retry is reported and abandoned at once, only one of them happens" 
     People { admin, engineer, operator } = open_lab(2)
     id = queue(engineer, "a")
     run_on(operator, "first_run", "1111", "fail")
-    run = operator.post("/runs", "")
+    run = claim_run(operator)
     statuses = simulate(only: [], () => tasks.map_index(2, i => {
       if i == 0 { report(operator, run, "fail").status() } else { abandon(admin, run).status() }
     }))
@@ -1506,10 +1508,10 @@ test "a test that lacks a spare gets a set that shares nothing with a later fail
     People { admin, engineer, operator } = open_lab(2)
     id = queue(engineer, "a")
     run_on(operator, "first_run", "1111", "fail")
-    _ = admin.post("/components/BENCH-2/park", "")
+    _ = park(admin, "BENCH-2")
     run_on(operator, "exchange_all", "1222", "fail")
-    _ = admin.post("/components/BENCH-2/return", "")
-    _ = admin.post("/components/LENS-2/park", "")
+    _ = return_to_service(admin, "BENCH-2")
+    _ = park(admin, "LENS-2")
     run_on(operator, "exchange_all", "2212", "fail")
     expect not engineer.get("/tests/{id}").contains("lacks")
 
@@ -1518,7 +1520,7 @@ test "a test that lacks a spare gets a set that shares nothing with a later fail
     expect engineer.get("/tests/{id}").text_at("status") == status
     if outcome == "fail" {
       faults = engineer.get("/faults")
-      expect [0, 1].map(i => set_of(faults, "items.0.evidence.{i}.")) == ["1222", "2111"]
+      expect [0, 1].map(i => rig_in(faults, "items.0.evidence.{i}.")) == [rig("1222"), rig("2111")]
     }
   })
 }
