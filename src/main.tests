@@ -3,24 +3,17 @@ import json
 import tasks
 import server/access_test { Customer }
 import server/request_search
+import server/scenarios { Reply, TestClient, anonymous, becomes_true, day, kill, start, wait }
 import ./fixtures { rig }
-import ./equipment { Rig }
-import server/scenarios {
-  Reply, TestClient, anonymous, as_user, becomes_true, day, kill, start, wait,
+import ./scenes/steps {
+  People, abandon, add_member, cancel, claim_run, counts_of, hire, kinds, leave_a_retry_waiting,
+  lens_a, log_in, open_lab, park, queue, queue_suite, register, release, report,
+  requeue_after_failing, return_to_service, rig_in, run_on, run_once, set_priority, show_build,
+  substitute, unsettled_of, verdict_of, withdrawn_count, work,
 }
 
-fn with_server(scene: fn()) {
+pub fn with_server(scene: fn()) {
   scenarios.run(main, settings: ["ADMIN_NAME=admin", "ADMIN_PASSWORD=admin password"], scene)
-}
-
-fn log_in(name: Str) -> TestClient {
-  body = json.object().put("name", name).put("password", "{name} password").finish()
-  as_user(name).with_login(anonymous().post("/login", body))
-}
-
-fn register(client: TestClient, tag: Str, kind: Str, model: Str = "A") -> Reply {
-  body = json.object().put("tag", tag).put("kind", kind).put("model", model).finish()
-  client.post("/components", body)
 }
 
 test "a tag is registered once, in one spelling, and survives a crash" with scenarios {
@@ -35,16 +28,6 @@ test "a tag is registered once, in one spelling, and survives a crash" with scen
     start([])
     expect register(admin, "LENS-1", "body").status() == 409
   })
-}
-
-fn add_member(admin: TestClient, name: Str, role: Str) -> Reply {
-  body = json.object().put("name", name).put("password", "{name} password").put("role", role)
-  admin.post("/members", body.finish())
-}
-
-fn hire(admin: TestClient, name: Str, role: Str) -> TestClient {
-  expect add_member(admin, name, role).status() == 201
-  log_in(name)
 }
 
 test "only an admin adds and removes people" with scenarios {
@@ -92,14 +75,6 @@ test "a member replaces the password that the admin gave them" with scenarios {
   })
 }
 
-// Returns the new test's id.
-fn queue(engineer: TestClient, name: Str, firmware: Str = "1.0") -> Text {
-  reply =
-    engineer.post("/tests", json.object().put("name", name).put("firmware", firmware).finish())
-  expect reply.status() == 201
-  reply.text_at("id")
-}
-
 test "engineers queue and cancel tests, and everyone can list them" with scenarios {
   with_server(() => {
     admin = log_in("admin")
@@ -120,50 +95,6 @@ test "engineers queue and cancel tests, and everyone can list them" with scenari
     next = ito.get("/tests?limit=2").text_at("next")
     expect ito.get("/tests?from={next}").text_at("items.0.firmware") == "1.1"
   })
-}
-
-const kinds = ["bench", "body", "lens", "card"]
-
-data People { admin: TestClient, engineer: TestClient, operator: TestClient }
-
-// Registers BENCH-1, BODY-1, LENS-1, CARD-1 and so on, and hires two people. The equipment is of
-// model A, apart from `of_model_b`.
-fn open_lab(sets: Int, of_model_b: Str = "") -> People {
-  admin = log_in("admin")
-  for number in 1..=sets {
-    for kind in kinds {
-      tag = "{kind.upper_ascii()}-{number}"
-      expect register(admin, tag, kind, if tag == of_model_b { "B" } else { "A" }).status() == 201
-    }
-  }
-
-  People {
-    admin,
-    engineer: hire(admin, "sato", "engineer"),
-    operator: hire(admin, "ito", "operator"),
-  }
-}
-
-fn park(admin: TestClient, tag: Str) -> Reply { admin.post("/components/{tag}/park", "") }
-
-fn return_to_service(admin: TestClient, tag: Str) -> Reply {
-  admin.post("/components/{tag}/return", "")
-}
-
-fn claim_run(operator: TestClient) -> Reply { operator.post("/runs", "") }
-
-fn release(operator: TestClient, run: Reply) -> Reply {
-  operator.post("/runs/{run.text_at("id")}/release", "")
-}
-
-// Reads a run's set. `path` leads to the run, as "runs.0." does.
-fn rig_in(reply: Reply, path: Str = "") -> Rig {
-  Rig {
-    bench: reply.text_at("{path}equipment.bench"),
-    body: reply.text_at("{path}equipment.body"),
-    lens: reply.text_at("{path}equipment.lens"),
-    card: reply.text_at("{path}equipment.card"),
-  }
 }
 
 test "a claim starts the oldest test, whose equipment is taken until it's released" with scenarios {
@@ -212,15 +143,6 @@ test "operators who claim at the same time get different tests and equipment" wi
     expect runs.size == 2 and runs[0].text_at("test_id") != runs[1].text_at("test_id")
     expect Set.of(runs.flat_map(run => rig_in(run).tags())).size == 8
   })
-}
-
-fn report(operator: TestClient, run: Reply, outcome: Str) -> Reply {
-  operator.post("/runs/{run.text_at("id")}/report", json.object().put("outcome", outcome).finish())
-}
-
-// Claims the next run and reports this outcome, and returns the reply, which shows the test.
-fn run_once(operator: TestClient, outcome: Str) -> Reply {
-  report(operator, claim_run(operator), outcome)
 }
 
 test "a run is reported once, by the operator who claimed it" with scenarios {
@@ -272,17 +194,6 @@ test "a failure that never returns leaves the test inconclusive" with scenarios 
       expect shown.text_at("runs.{i}.purpose") == purpose
     }
   })
-}
-
-// Claims the next run, which has to have this purpose and set, and reports this outcome.
-fn run_on(operator: TestClient, purpose: Str, numbers: Str, outcome: Str) {
-  run = claim_run(operator)
-  expect run.text_at("purpose") == purpose and rig_in(run) == rig(numbers)
-  expect report(operator, run, outcome).status() == 200
-}
-
-fn withdrawn_count(client: TestClient) -> Int {
-  client.get("/components?standing=withdrawn").int_at("items.size")
 }
 
 fn swap_bench_once(operator: TestClient) {
@@ -360,18 +271,6 @@ test "a repeat that fails apart from an earlier failure blames the firmware" wit
   })
 }
 
-// Works through the queue, failing each run that has a broken component, or whose test finds a bug.
-fn work(operator: TestClient, broken: [Text], finds_bug: Str = "") {
-  loop {
-    run = claim_run(operator)
-    if run.status() == 204 { return }
-    has_failed = run.text_at("name") == finds_bug or rig_in(run).tags().any(tag => broken.has(tag))
-    outcome = if has_failed { "fail" } else { "pass" }
-    expect report(operator, run, outcome).status() == 200
-    wait(1m)
-  }
-}
-
 test "a faulty component is withdrawn with evidence, and an earlier pass on it is run again"
     with scenarios {
   with_server(() => {
@@ -419,8 +318,6 @@ test "firmware that was blamed for two faulty components is cleared once they're
   })
 }
 
-const lens_a = `[{"kind":"lens","model":"A"}]`
-
 test "a test that has only passed without the model that it failed with is inconclusive"
     with scenarios {
   with_server(() => {
@@ -457,28 +354,6 @@ test "a discarded pass leaves nothing owed" with scenarios {
     expect shown.text_at("runs.1.equipment.lens") == "LENS-2"
     expect shown.text_at("status") == "passed" and not shown.contains("unverified")
   })
-}
-
-// Two tests fail on the first set, and the first of them gets LENS-1 withdrawn. LENS-3, of model B,
-// is then registered. Returns the second test's id.
-fn requeue_after_failing(people: People) -> Text {
-  People { admin, engineer, operator } = people
-  _ = queue(engineer, "focus")
-  second = queue(engineer, "burst")
-  run_on(operator, "first_run", "1111", "fail")
-  retry = claim_run(operator)
-  run_on(operator, "first_run", "1111", "fail")
-  expect report(operator, retry, "pass").status() == 200
-  for numbers in ["2111", "2211"] { run_on(operator, "exchange_one", numbers, "fail") }
-  for _ in 0..3 {
-    run_on(operator, "exchange_one", "2221", "pass")
-    run_on(operator, "put_back", "2211", "fail")
-  }
-
-  expect register(admin, "LENS-3", "lens", "B").status() == 201
-  shown = engineer.get("/tests/{second}")
-  expect shown.text_at("status") == "queued" and not shown.contains("unverified")
-  second
 }
 
 test "a requeued test gets the model that it failed with" with scenarios {
@@ -706,11 +581,6 @@ test "requeueing a long history carries on after a crash" with scenarios {
   })
 }
 
-fn queue_suite(engineer: TestClient, firmware: Str, names: [Str]) -> Reply {
-  tests = names.map(name => json.object().put("name", name).finish()).join(",")
-  engineer.post("/suites", "\{\"firmware\":{json.quote(firmware)},\"tests\":[{tests}]}")
-}
-
 test "a suite is queued in order, as ordinary tests" with scenarios {
   with_server(() => {
     People { engineer, operator, .. } = open_lab(2, of_model_b: "LENS-2")
@@ -767,31 +637,6 @@ test "suites that are sent at the same time aren't mixed" with scenarios {
     order = List.filled_by(4, i => listed.text_at("items.{i}.firmware")).join("")
     expect order == "0011" or order == "1100"
   })
-}
-
-fn show_build(client: TestClient, firmware: Str) -> Reply {
-  client.get("/builds?firmware={firmware.percent_encode()}")
-}
-
-fn verdict_of(client: TestClient, firmware: Str) -> Text {
-  show_build(client, firmware).text_at("items.0.verdict")
-}
-
-const all_statuses = ["queued", "running", "passed", "firmware_fault", "inconclusive", "canceled"]
-
-// Returns the counts that aren't 0, as in "1 queued, 2 passed". All six have to be shown.
-fn counts_of(client: TestClient, firmware: Str) -> Text {
-  shown = show_build(client, firmware)
-  counts = all_statuses.filter_map(status => {
-    count = shown.int_at("items.0.counts.{status}")
-    if count == 0 { none } else { "{count} {status}" }
-  })
-
-  counts.join(", ")
-}
-
-fn unsettled_of(client: TestClient, firmware: Str) -> List<Text> {
-  json.decode<List<Text>>(show_build(client, firmware).json_at("items.0.unsettled"))
 }
 
 test "a build is incomplete until all of its tests have passed" with scenarios {
@@ -869,10 +714,6 @@ test "a test that owes a model is only cleared by a pass that names it" with sce
   })
 }
 
-fn cancel(engineer: TestClient, id: Str) {
-  expect engineer.post("/tests/{id}/cancel", "").status() == 200
-}
-
 test "canceling a test doesn't hide its failure from the build" with scenarios {
   with_server(() => {
     People { engineer, operator, .. } = open_lab(2)
@@ -918,11 +759,6 @@ test "a build shows its oldest 200 unsettled tests" with scenarios {
   })
 }
 
-fn set_priority(engineer: TestClient, firmware: Str, priority: Str) -> Reply {
-  body = json.object().put("firmware", firmware).put("priority", priority).finish()
-  engineer.post("/builds/priority", body)
-}
-
 test "urgent builds' tests go first, oldest first, even after a restart" with scenarios {
   with_server(() => {
     People { engineer, operator, .. } = open_lab(2)
@@ -949,20 +785,6 @@ test "urgent builds' tests go first, oldest first, even after a restart" with sc
     expect set_priority(engineer, "1.0", "high").status() == 400
     expect set_priority(operator, "1.0", "urgent").status() == 403
   })
-}
-
-// Test a, of 1.0, is left waiting for 2111 while b has 1111, and so keeps BENCH-2 from c, of 2.0.
-// Returns b's run.
-fn leave_a_retry_waiting(people: People) -> Reply {
-  People { engineer, operator, .. } = people
-  _ = queue_suite(engineer, "1.0", ["a", "b"])
-  _ = queue(engineer, "c", firmware: "2.0")
-  run_on(operator, "first_run", "1111", "fail")
-  (retry, other) = (claim_run(operator), claim_run(operator))
-  expect other.text_at("name") == "b" and other.text_at("equipment.bench") == "BENCH-1"
-  _ = report(operator, retry, "pass")
-  expect claim_run(operator).status() == 204
-  other
 }
 
 test "a waiting normal test keeps no equipment from an urgent one" with scenarios {
@@ -1052,10 +874,6 @@ test "when shelving races a claim and a suite, neither gets in after it" with sc
     expect replies[0].int_at("counts.queued") == 1 - running + added
     expect replies[0].body == show_build(operator, "1.0").json_at("items.0")
   })
-}
-
-fn substitute(operator: TestClient, run: Reply, tag: Str) -> Reply {
-  operator.post("/runs/{run.text_at("id")}/substitute", json.object().put("tag", tag).finish())
 }
 
 test "a substitution is safe to repeat, survives a restart and is what the result is recorded on"
@@ -1312,10 +1130,6 @@ test "whatever fails, a test keeps running through a substitution, which happens
     if is_saved { expect running.json_at("items.0") == repeat.body }
     expect operator.get("/runs").json_at("items") == "[{repeat.body}]"
   })
-}
-
-fn abandon(operator: TestClient, run: Reply) -> Reply {
-  operator.post("/runs/{run.text_at("id")}/abandon", "")
 }
 
 test "an abandoned retry accuses nothing, and holds its build back until it's cleared"
