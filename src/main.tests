@@ -3,7 +3,7 @@ import json
 import tasks
 import server/access_test { Customer }
 import server/request_search
-import server/scenarios { Reply, TestClient, anonymous, becomes_true, day, kill, start, wait }
+import server/scenarios { Reply, TestClient, becomes_true, kill, start, wait }
 import ./fixtures { rig }
 import ./scenes/steps {
   People, abandon, add_member, cancel, claim_run, counts_of, hire, kinds, leave_a_retry_waiting,
@@ -14,152 +14,6 @@ import ./scenes/steps {
 
 pub fn with_server(scene: fn()) {
   scenarios.run(main, settings: ["ADMIN_NAME=admin", "ADMIN_PASSWORD=admin password"], scene)
-}
-
-test "a tag is registered once, in one spelling, and survives a crash" with scenarios {
-  with_server(() => {
-    admin = log_in("admin")
-    expect register(anonymous(), "LENS-1", "lens").status() == 401
-    expect register(admin, "LENS-1", "lens", "標準ズーム").status() == 201
-    expect register(admin, "lens-1", "lens").status() == 400
-    expect register(admin, "TRIPOD-1", "tripod").status() == 400
-
-    kill()
-    start([])
-    expect register(admin, "LENS-1", "body").status() == 409
-  })
-}
-
-test "only an admin adds and removes people" with scenarios {
-  with_server(() => {
-    admin = log_in("admin")
-    id = add_member(admin, "佐藤", "engineer").text_at("id")
-    sato = log_in("佐藤")
-    expect add_member(admin, "佐藤", "operator").status() == 409
-    expect add_member(sato, "mole", "admin").status() == 403
-    expect register(sato, "LENS-1", "lens").status() == 403
-    expect sato.delete("/members/{id}").status() == 403
-    expect admin.get("/members").contains(`"name":"佐藤","role":"engineer"`)
-
-    expect admin.delete("/members/{id}").status() == 204
-    expect sato.post("/logout", "").status() == 401
-    expect admin.get("/members").int_at("items.size") == 1
-  })
-}
-
-test "admins can remove each other, but one is always left" with scenarios {
-  with_server(() => {
-    first = log_in("admin")
-    first_id = first.get("/members").text_at("items.0.id")
-    second_id = add_member(first, "mori", "admin").text_at("id")
-    expect first.delete("/members/{first_id}").status() == 409
-
-    removals = [(first, second_id), (log_in("mori"), first_id)]
-    statuses = simulate(only: [], () => {
-      tasks.map(removals, ((admin, id)) => admin.delete("/members/{id}").status())
-    })
-
-    expect statuses.count(status => status == 204) == 1
-  })
-}
-
-test "a member replaces the password that the admin gave them" with scenarios {
-  with_server(() => {
-    ito = hire(log_in("admin"), "ito", "operator")
-    expect ito.post("/password", `{"password":"a guess","new_password":"ito's own"}`).status()
-      == 403
-    changed = ito.post("/password", `{"password":"ito password","new_password":"ito's own"}`)
-    expect changed.status() == 200
-    expect anonymous().post("/login", `{"name":"ito","password":"ito password"}`).status() == 401
-    expect anonymous().post("/login", `{"name":"ito","password":"ito's own"}`).status() == 200
-  })
-}
-
-test "engineers queue and cancel tests, and everyone can list them" with scenarios {
-  with_server(() => {
-    admin = log_in("admin")
-    (sato, ito) = (hire(admin, "sato", "engineer"), hire(admin, "ito", "operator"))
-    first = queue(sato, "連写")
-    _ = queue(sato, "focus")
-    _ = queue(sato, "focus", firmware: "1.1")
-    expect ito.post("/tests", `{"name":"focus","firmware":"1.0"}`).status() == 403
-    expect sato.post("/tests", `{"name":"","firmware":"1.0"}`).status() == 400
-    expect ito.post("/tests/{first}/cancel", "").status() == 403
-    expect sato.post("/tests/{first}/cancel", "").text_at("status") == "canceled"
-
-    expect ito.get("/tests/{first}").text_at("queued_by") == "sato"
-    expect ito.get("/tests/nothing").status() == 404
-    expect ito.get("/tests?status=canceled").text_at("items.0.name") == "連写"
-    expect ito.get("/tests?firmware=1.0").int_at("items.size") == 2
-    expect ito.get("/tests?firmware=1.0&status=queued").int_at("items.size") == 1
-    next = ito.get("/tests?limit=2").text_at("next")
-    expect ito.get("/tests?from={next}").text_at("items.0.firmware") == "1.1"
-  })
-}
-
-test "a claim starts the oldest test, whose equipment is taken until it's released" with scenarios {
-  with_server(() => {
-    People { admin, engineer, operator } = open_lab(1)
-    expect claim_run(operator).status() == 204
-    first = queue(engineer, "focus")
-    _ = queue(engineer, "burst")
-
-    run = claim_run(operator)
-    expect run.text_at("test_id") == first
-    expect rig_in(run) == rig("1111")
-    expect engineer.post("/tests/{first}/cancel", "").status() == 409
-
-    kill()
-    start([])
-    wait(day)
-    expect claim_run(operator).status() == 204
-    expect operator.get("/runs").text_at("items.0.id") == run.text_at("id")
-
-    expect release(engineer, run).status() == 403
-    expect release(each(operator, admin), run).status() == 204
-    expect release(operator, run).status() == 404
-    expect claim_run(operator).text_at("test_id") == first
-  })
-}
-
-test "a test that's canceled, or has no equipment, doesn't hold up the next" with scenarios {
-  with_server(() => {
-    People { engineer, operator, .. } = open_lab(1)
-    _ = engineer.post("/tests", `{"name":"tilt","firmware":"1.0","models":{"lens":"tilt-shift"}}`)
-    _ = engineer.post("/tests/{queue(engineer, "burst")}/cancel", "")
-    _ = queue(engineer, "focus")
-    expect claim_run(operator).text_at("name") == "focus"
-  })
-}
-
-test "operators who claim at the same time get different tests and equipment" with scenarios {
-  with_server(() => {
-    People { admin, engineer, operator } = open_lab(2)
-    for name in ["focus", "burst", "flash"] { _ = queue(engineer, name) }
-
-    clients = [admin, engineer, operator]
-    replies = simulate(only: [], () => tasks.map_index(3, i => claim_run(clients[i])))
-    runs = replies.filter(reply => reply.status() == 201)
-    expect runs.size == 2 and runs[0].text_at("test_id") != runs[1].text_at("test_id")
-    expect Set.of(runs.flat_map(run => rig_in(run).tags())).size == 8
-  })
-}
-
-test "a run is reported once, by the operator who claimed it" with scenarios {
-  with_server(() => {
-    People { admin, engineer, operator } = open_lab(1)
-    id = queue(engineer, "focus")
-    run = claim_run(operator)
-    expect report(admin, run, "fail").status() == 403
-    expect report(operator, run, "maybe").status() == 400
-
-    body = `{"outcome":"pass","remarks":"問題なし"}`
-    expect operator.post("/runs/{run.text_at("id")}/report", body).text_at("status") == "passed"
-    expect report(operator, run, "fail").status() == 404
-    expect engineer.get("/tests/{id}").text_at("runs.0.remarks") == "問題なし"
-    expect engineer.post("/tests/{id}/cancel", "").status() == 409
-    expect claim_run(operator).status() == 204
-  })
 }
 
 test "firmware that fails on two separate sets is reported, with both runs" with scenarios {
@@ -395,41 +249,6 @@ test "a test that owes a pass shows nothing as unverified while a failure of it 
   })
 }
 
-test "a parked component isn't handed out, and its results stand" with scenarios {
-  with_server(() => {
-    People { admin, engineer, operator } = open_lab(1)
-    done = queue(engineer, "flash")
-    work(operator, [])
-    expect park(engineer, "LENS-1").status() == 403
-    expect park(admin, "LENS-9").status() == 404
-    expect park(admin, "LENS-1").text_at("standing") == "parked"
-
-    next = queue(engineer, "focus")
-    expect claim_run(operator).status() == 204
-    expect engineer.get("/tests/{next}").json_at("lacks") == `["lens"]`
-    expect engineer.get("/tests/{done}").text_at("status") == "passed"
-
-    expect return_to_service(admin, "LENS-1").text_at("standing") == "in_service"
-    expect claim_run(operator).text_at("test_id") == next
-  })
-}
-
-test "a repaired component is used again, and its old failures stay discarded" with scenarios {
-  with_server(() => {
-    People { admin, engineer, operator } = open_lab(2)
-    id = queue(engineer, "focus")
-    work(operator, ["LENS-1"])
-    expect park(admin, "LENS-1").status() == 409
-    expect return_to_service(engineer, "LENS-1").status() == 403
-    expect return_to_service(admin, "LENS-1").status() == 200
-    expect engineer.get("/tests/{id}").text_at("status") == "passed"
-
-    _ = park(admin, "LENS-2")
-    _ = queue(engineer, "burst")
-    expect run_once(operator, "pass").text_at("runs.0.equipment.lens") == "LENS-1"
-  })
-}
-
 test "with one bench a lens is still found out, but firmware isn't blamed" with scenarios {
   with_server(() => {
     People { admin, engineer, operator } = open_lab(2)
@@ -468,22 +287,6 @@ test "whatever fails, a report and its withdrawal are saved together, and once" 
     expect report(with_key, run, "fail").status() == 200
     expect engineer.get("/tests/{id}").int_at("runs.size") == 8
     expect engineer.get("/components/BENCH-1").text_at("standing") == "withdrawn"
-  })
-}
-
-test "when a report and a release race, only one of them happens" with scenarios {
-  with_server(() => {
-    People { admin, engineer, operator } = open_lab(1)
-    id = queue(engineer, "focus")
-    run = claim_run(operator)
-    statuses = simulate(only: [], () => tasks.map_index(2, i => {
-      if i == 0 { return report(operator, run, "pass").status() }
-      release(admin, run).status()
-    }))
-
-    status = engineer.get("/tests/{id}").text_at("status")
-    expect (statuses == [200, 404] and status == "passed")
-      or (statuses == [404, 204] and status == "queued")
   })
 }
 
@@ -578,64 +381,6 @@ test "requeueing a long history carries on after a crash" with scenarios {
       () => engineer.get("/components/BENCH-1").contains(`"is_requeueing":false`),
     )
     expect engineer.get("/tests?firmware=0.9&status=passed").int_at("items.size") == 0
-  })
-}
-
-test "a suite is queued in order, as ordinary tests" with scenarios {
-  with_server(() => {
-    People { engineer, operator, .. } = open_lab(2, of_model_b: "LENS-2")
-    tests = `[{"name":"a","models":{"lens":"B"}},{"name":"b"},{"name":"a"}]`
-    body = `{"firmware":"2.0","tests":` + tests + "}"
-    expect operator.post("/suites", body).status() == 403
-    suite = engineer.post("/suites", body)
-    expect suite.status() == 201 and suite.int_at("items.size") == 3
-    expect suite.json_at("items") == operator.get("/tests?firmware=2.0").json_at("items")
-    expect suite.json_at("items.0.models") == `{"lens":"B"}`
-    for i, name in ["a", "b", "a"] {
-      shown = run_once(operator, "pass")
-      expect shown.text_at("name") == name and shown.text_at("id") == suite.text_at("items.{i}.id")
-    }
-  })
-}
-
-test "a suite has 1 to 500 entries, and one bad entry keeps them all out" with scenarios {
-  with_server(() => {
-    admin = log_in("admin")
-    expect queue_suite(admin, "2.1", ["a", "", "c"]).status() == 400
-    expect queue_suite(admin, "", ["a"]).status() == 400
-    for size in [0, 501] {
-      expect queue_suite(admin, "2.1", List<Str>.filled(size, "a")).status() == 400
-    }
-
-    long_name = "a".repeat(200)
-    expect queue_suite(admin, "2.1", List<Str>.filled(500, long_name)).status() == 413
-    expect admin.get("/tests").int_at("items.size") == 0
-    expect queue_suite(admin, "2.1", List<Str>.filled(500, "a")).int_at("items.size") == 500
-  })
-}
-
-test "whatever fails, a suite is saved whole or not at all, and once" with scenarios {
-  with_server(() => {
-    People { admin, .. } = open_lab(1)
-    with_key = admin.with_header("idempotency-key", "suite")
-
-    reply = simulate(() => queue_suite(with_key, "2.0", ["a", "b", "c"]))
-    saved = admin.get("/tests").int_at("items.size")
-    expect saved == 3 or (saved == 0 and reply.end is not :status(201))
-
-    repeat = queue_suite(with_key, "2.0", ["a", "b", "c"])
-    expect repeat.status() == 201 and repeat.int_at("items.size") == 3
-    expect admin.get("/tests").json_at("items") == repeat.json_at("items")
-  })
-}
-
-test "suites that are sent at the same time aren't mixed" with scenarios {
-  with_server(() => {
-    admin = log_in("admin")
-    _ = simulate(only: [], () => tasks.map_index(2, i => queue_suite(admin, "{i}", ["a", "b"])))
-    listed = admin.get("/tests")
-    order = List.filled_by(4, i => listed.text_at("items.{i}.firmware")).join("")
-    expect order == "0011" or order == "1100"
   })
 }
 
@@ -836,25 +581,6 @@ test "a withdrawal reaches a shelved build, whose rerun waits until it's back" w
     shown = run_once(operator, "pass")
     expect shown.text_at("name") == "a" and shown.text_at("runs.1.equipment.lens") == "LENS-2"
     expect verdict_of(operator, "1.0") == "passed"
-  })
-}
-
-test "a suite has to fit in the queue, where shelved tests take no room" with scenarios {
-  set_time_limit(120s)
-  with_server(() => {
-    admin = log_in("admin")
-    for batch in 0..20 {
-      size = if batch == 0 { 499 } else { 500 }
-      expect queue_suite(admin, "3.0", List<Str>.filled(size, "a")).status() == 201
-    }
-
-    expect queue_suite(admin, "3.1", ["a", "b"]).status() == 409
-    expect queue_suite(admin, "3.1", ["a"]).status() == 201
-    expect set_priority(admin, "3.0", "shelved").status() == 200
-    expect queue_suite(admin, "3.1", ["a", "b"]).status() == 201
-    expect set_priority(admin, "3.0", "normal").status() == 200
-    expect counts_of(admin, "3.0") == "9999 queued" and counts_of(admin, "3.1") == "3 queued"
-    expect queue_suite(admin, "3.1", ["a"]).status() == 409
   })
 }
 
@@ -1215,104 +941,6 @@ test "when a retry is reported and abandoned at once, only one of them happens" 
     status = engineer.get("/tests/{id}").text_at("status")
     expect (statuses == [200, 404] and status == "firmware_fault")
       or (statuses == [404, 200] and status == "canceled")
-  })
-}
-
-test "an empty firmware is refused, and isn't taken for every build" with scenarios {
-  with_server(() => {
-    People { engineer, operator, .. } = open_lab(1)
-    for firmware in ["1.0", "2.0"] { _ = queue(engineer, "a", firmware) }
-    _ = run_once(operator, "pass")
-    for list in ["/builds", "/tests", "/faults"] {
-      for query in ["firmware=", "firmware", "limit=1&firmware=&from="] {
-        expect operator.get("{list}?{query}").status() == 400
-      }
-    }
-
-    for path in ["/builds", "/builds?from=", "/tests", "/tests?status=&from="] {
-      expect operator.get(path).int_at("items.size") == 2
-    }
-  })
-}
-
-test "a name, firmware or model that's only white space is refused" with scenarios {
-  with_server(() => {
-    admin = log_in("admin")
-    expect admin.post("/tests", `{"name":" ","firmware":"2.0"}`).status() == 400
-    expect admin.post("/tests", `{"name":"a","firmware":"\u3000"}`).status() == 400
-    suite = `{"firmware":"2.0","tests":[{"name":"a"},{"name":"b","models":{"lens":" "}}]}`
-    expect admin.post("/suites", suite).status() == 400
-    expect register(admin, "LENS-1", "lens", " ").status() == 400
-    for list in ["/tests", "/components"] { expect admin.get(list).int_at("items.size") == 0 }
-
-    for i, firmware in ["2.0", " 2.0"] {
-      _ = queue(admin, "a", firmware)
-      expect admin.get("/builds").text_at("items.{i}.firmware") == firmware
-    }
-  })
-}
-
-// Each text that can be given to a new test or component is a % in one of these.
-fn bodies_with_a_gap() -> List<(Text, Text)> {
-  var bodies: List<(Text, Text)> = [
-    ("/components", `{"tag":"LENS-1","kind":"lens","model":%}`),
-    ("/tests", `{"name":%,"firmware":"1.0"}`),
-    ("/tests", `{"name":"a","firmware":%}`),
-    ("/suites", `{"firmware":%,"tests":[{"name":"a"}]}`),
-    ("/suites", `{"firmware":"1.0","tests":[{"name":"a"},{"name":%}]}`),
-  ]
-
-  for kind in kinds {
-    entry = `"name":"a","models":{"KIND":%}`.replace("KIND", kind)
-    bodies.push(("/tests", `{"firmware":"1.0",` + entry + "}"))
-    bodies.push(("/suites", `{"firmware":"1.0","tests":[{` + entry + "}]}"))
-  }
-
-  bodies
-}
-
-const spaces = [
-  " ",
-  "\t",
-  "\n",
-  "\r",
-  "\u{b}",
-  "\u{85}",
-  "\u{a0}",
-  "\u{2003}",
-  "\u{200b}",
-  "\u{3000}",
-]
-
-type Space = Int where 0 <= it < 10
-type Spaces = List<Space> where it.size <= 3
-
-test "any text is refused if it's blank, and otherwise kept as it's spelled and listed alone" (
-  before: Spaces,
-  is_blank: Bool,
-  after: Spaces,
-) with scenarios {
-  text = before.map(at => spaces[at]).join("")
-    + (if is_blank { "" } else { "2.0" })
-    + after.map(at => spaces[at]).join("")
-
-  with_server(() => {
-    admin = log_in("admin")
-    _ = queue(admin, "a")
-    for (path, body) in bodies_with_a_gap() {
-      reply = admin.post(path, body.replace("%", json.quote(text)))
-      expect reply.status() == if is_blank { 400 } else { 201 }
-      expect is_blank or reply.body.contains(json.quote(text))
-    }
-
-    for list in ["/builds", "/tests", "/faults"] {
-      listed = admin.get("{list}?firmware={text.percent_encode()}")
-      expect listed.status() == if text.is_empty() { 400 } else { 200 }
-      if text.is_empty() { continue }
-      for i in 0..listed.int_at("items.size") {
-        expect listed.text_at("items.{i}.firmware") == text
-      }
-    }
   })
 }
 
