@@ -3,7 +3,7 @@ import json
 import tasks
 import server/access_test { Customer }
 import server/request_search
-import server/scenarios { Reply, TestClient, becomes_true, kill, start, wait }
+import server/scenarios { Reply, TestClient, kill, start, wait }
 import ./fixtures { rig }
 import ./scenes/steps {
   People, abandon, add_member, cancel, claim_run, counts_of, hire, kinds, leave_a_retry_waiting,
@@ -14,280 +14,6 @@ import ./scenes/steps {
 
 pub fn with_server(scene: fn()) {
   scenarios.run(main, settings: ["ADMIN_NAME=admin", "ADMIN_PASSWORD=admin password"], scene)
-}
-
-test "firmware that fails on two separate sets is reported, with both runs" with scenarios {
-  with_server(() => {
-    People { engineer, operator, .. } = open_lab(2)
-    id = queue(engineer, "focus")
-    expect run_once(operator, "fail").text_at("status") == "queued"
-    expect engineer.get("/faults").int_at("items.size") == 0
-    expect run_once(operator, "fail").text_at("status") == "firmware_fault"
-    expect engineer.post("/tests/{id}/cancel", "").status() == 409
-
-    faults = engineer.get("/faults?firmware=1.0")
-    expect faults.text_at("items.0.test_id") == id
-    for i, numbers in ["1111", "2222"] {
-      expect faults.text_at("items.0.evidence.{i}.outcome") == "fail"
-      expect rig_in(faults, "items.0.evidence.{i}.") == rig(numbers)
-    }
-
-    expect engineer.get("/faults?firmware=1.1").int_at("items.size") == 0
-  })
-}
-
-test "a failure that never returns leaves the test inconclusive" with scenarios {
-  with_server(() => {
-    People { engineer, operator, .. } = open_lab(2)
-    id = queue(engineer, "focus")
-    for outcome in ["fail", "pass", "pass", "pass"] { _ = run_once(operator, outcome) }
-
-    shown = engineer.get("/tests/{id}")
-    expect shown.text_at("status") == "inconclusive"
-    for i, purpose in ["first_run", "exchange_all", "exchange_one", "put_back"] {
-      expect shown.text_at("runs.{i}.purpose") == purpose
-    }
-  })
-}
-
-fn swap_bench_once(operator: TestClient) {
-  run_on(operator, "first_run", "1111", "fail")
-  run_on(operator, "exchange_all", "2222", "pass")
-  run_on(operator, "exchange_one", "2111", "pass")
-  run_on(operator, "put_back", "1111", "fail")
-}
-
-test "a component is withdrawn only once the swap has worked three times" with scenarios {
-  with_server(() => {
-    People { engineer, operator, .. } = open_lab(2)
-    id = queue(engineer, "focus")
-    swap_bench_once(operator)
-    for _ in 0..2 {
-      expect engineer.get("/tests/{id}").text_at("status") == "queued"
-      run_on(operator, "exchange_one", "2111", "pass")
-      expect withdrawn_count(engineer) == 0
-      run_on(operator, "put_back", "1111", "fail")
-    }
-
-    (shown, bench) = (engineer.get("/tests/{id}"), engineer.get("/components/BENCH-1"))
-    expect shown.text_at("status") == "passed" and not shown.contains("unverified")
-    expect bench.text_at("standing") == "withdrawn" and bench.int_at("evidence.size") == 7
-    for i, run in [0, 2, 3, 4, 5, 6, 7] {
-      expect bench.text_at("evidence.{i}.id") == shown.text_at("runs.{run}.id")
-    }
-  })
-}
-
-test "if the last put_back passes, the test is inconclusive" with scenarios {
-  with_server(() => {
-    People { engineer, operator, .. } = open_lab(2)
-    id = queue(engineer, "focus")
-    swap_bench_once(operator)
-    for outcome in ["fail", "pass"] {
-      run_on(operator, "exchange_one", "2111", "pass")
-      run_on(operator, "put_back", "1111", outcome)
-    }
-
-    shown = engineer.get("/tests/{id}")
-    expect shown.text_at("status") == "inconclusive" and not shown.contains("unverified")
-    expect withdrawn_count(engineer) == 0 and not shown.contains("discarded_for")
-    expect claim_run(operator).status() == 204
-  })
-}
-
-test "if the set that passed fails in a repeat, the test is inconclusive at once" with scenarios {
-  with_server(() => {
-    People { engineer, operator, .. } = open_lab(2)
-    id = queue(engineer, "focus")
-    swap_bench_once(operator)
-    run_on(operator, "exchange_one", "2111", "fail")
-    expect engineer.get("/tests/{id}").text_at("status") == "inconclusive"
-    expect withdrawn_count(engineer) == 0
-  })
-}
-
-test "a repeat that fails apart from an earlier failure blames the firmware" with scenarios {
-  with_server(() => {
-    People { engineer, operator, .. } = open_lab(2)
-    id = queue(engineer, "focus")
-    run_on(operator, "first_run", "1111", "fail")
-    run_on(operator, "exchange_all", "2222", "pass")
-    for numbers in ["2111", "2211", "2221"] { run_on(operator, "exchange_one", numbers, "fail") }
-    run_on(operator, "exchange_one", "2222", "pass")
-    run_on(operator, "put_back", "2221", "fail")
-    run_on(operator, "exchange_one", "2222", "fail")
-
-    (shown, faults) = (engineer.get("/tests/{id}"), engineer.get("/faults"))
-    expect shown.text_at("status") == "firmware_fault" and withdrawn_count(engineer) == 0
-    for i, run in [0, 7] {
-      expect faults.text_at("items.0.evidence.{i}.id") == shown.text_at("runs.{run}.id")
-    }
-  })
-}
-
-test "a faulty component is withdrawn with evidence, and an earlier pass on it is run again"
-    with scenarios {
-  with_server(() => {
-    People { engineer, operator, .. } = open_lab(2)
-    kind = each("bench", "body", "lens", "card")
-    faulty = "{kind.upper_ascii()}-1"
-    (on_first_set, on_second_set) = (queue(engineer, "flash"), queue(engineer, "burst"))
-    work(operator, [])
-    failing = queue(engineer, "focus")
-    work(operator, [faulty])
-
-    withdrawn = engineer.get("/components?standing=withdrawn")
-    expect withdrawn.int_at("items.size") == 1 and withdrawn.text_at("items.0.tag") == faulty
-    shown = engineer.get("/components/{faulty}")
-    for i, outcome in ["fail", "pass", "fail", "pass", "fail", "pass", "fail"] {
-      expect shown.text_at("evidence.{i}.outcome") == outcome
-      expect (shown.text_at("evidence.{i}.equipment.{kind}") == faulty) == (outcome == "fail")
-    }
-
-    expect engineer.get("/tests/{failing}").text_at("status") == "passed"
-    expect engineer.get("/tests/{on_second_set}").int_at("runs.size") == 1
-    again = engineer.get("/tests/{on_first_set}")
-    expect again.text_at("runs.0.discarded_for") == faulty
-    expect again.text_at("runs.1.equipment.{kind}") != faulty
-      and again.text_at("status") == "passed"
-  })
-}
-
-test "firmware that was blamed for two faulty components is cleared once they're found"
-    with scenarios {
-  with_server(() => {
-    People { engineer, operator, .. } = open_lab(3)
-    broken: List<Text> = ["LENS-1", "CARD-2"]
-    blamed = queue(engineer, "focus")
-    work(operator, broken)
-    expect engineer.get("/faults").text_at("items.0.test_id") == blamed
-
-    for name in ["burst", "flash"] { _ = queue(engineer, name) }
-    work(operator, broken)
-    expect engineer.get("/faults").int_at("items.size") == 0
-    expect engineer.get("/tests?status=passed").int_at("items.size") == 3
-    for tag in broken {
-      expect engineer.get("/components/{tag}").text_at("standing") == "withdrawn"
-    }
-  })
-}
-
-test "a test that has only passed without the model that it failed with is inconclusive"
-    with scenarios {
-  with_server(() => {
-    People { engineer, operator, .. } = open_lab(2, of_model_b: "LENS-2")
-    id = queue(engineer, "focus")
-    work(operator, ["LENS-1"])
-    if each(false, true) {
-      kill()
-      start([])
-    }
-
-    expect engineer.get("/components/LENS-1").text_at("standing") == "withdrawn"
-    shown = engineer.get("/tests/{id}")
-    expect shown.int_at("runs.size") == 10
-    expect shown.text_at("status") == "inconclusive" and shown.json_at("unverified") == lens_a
-    for filter in ["", "&firmware=1.0"] {
-      listed = engineer.get("/tests?status=inconclusive{filter}")
-      expect listed.text_at("items.0.id") == id and listed.json_at("items.0.unverified") == lens_a
-      expect engineer.get("/tests?status=passed{filter}").int_at("items.size") == 0
-    }
-  })
-}
-
-test "a discarded pass leaves nothing owed" with scenarios {
-  with_server(() => {
-    People { engineer, operator, .. } = open_lab(2, of_model_b: "LENS-2")
-    first = queue(engineer, "flash")
-    for name in ["burst", "focus"] { _ = queue(engineer, name) }
-    for numbers in ["1111", "2222"] { run_on(operator, "first_run", numbers, "pass") }
-    work(operator, ["LENS-1"])
-
-    shown = engineer.get("/tests/{first}")
-    expect shown.text_at("runs.0.discarded_for") == "LENS-1"
-    expect shown.text_at("runs.1.equipment.lens") == "LENS-2"
-    expect shown.text_at("status") == "passed" and not shown.contains("unverified")
-  })
-}
-
-test "a requeued test gets the model that it failed with" with scenarios {
-  with_server(() => {
-    people = open_lab(2)
-    id = requeue_after_failing(people)
-    shown = run_once(people.operator, "pass")
-    expect shown.text_at("id") == id and shown.text_at("runs.1.purpose") == "first_run"
-    expect shown.text_at("runs.1.equipment.lens") == "LENS-2"
-    expect shown.text_at("status") == "passed" and not shown.contains("unverified")
-    expect people.engineer.get("/tests?status=passed").int_at("items.size") == 2
-    expect people.engineer.get("/tests?status=inconclusive&limit=1").body
-      == `{"items":[],"next":null}`
-  })
-}
-
-test "a requeued test runs without its owed model if none is in service" with scenarios {
-  with_server(() => {
-    people = open_lab(2)
-    id = requeue_after_failing(people)
-    _ = park(people.admin, "LENS-2")
-    expect not people.engineer.get("/tests/{id}").contains("lacks")
-    shown = run_once(people.operator, "pass")
-    expect shown.text_at("id") == id and shown.text_at("runs.1.equipment.lens") == "LENS-3"
-    expect shown.text_at("status") == "inconclusive" and shown.json_at("unverified") == lens_a
-  })
-}
-
-test "a test that owes a pass shows nothing as unverified while a failure of it counts"
-    with scenarios {
-  with_server(() => {
-    people = open_lab(2)
-    id = requeue_after_failing(people)
-    _ = park(people.admin, "LENS-2")
-    for outcome in ["fail", "pass", "pass", "pass"] { _ = run_once(people.operator, outcome) }
-
-    shown = people.engineer.get("/tests/{id}")
-    expect shown.text_at("status") == "inconclusive" and not shown.contains("unverified")
-  })
-}
-
-test "with one bench a lens is still found out, but firmware isn't blamed" with scenarios {
-  with_server(() => {
-    People { admin, engineer, operator } = open_lab(2)
-    _ = park(admin, "BENCH-2")
-    id = queue(engineer, "focus")
-    for _ in 0..2 {
-      expect run_once(operator, "fail").text_at("status") == "queued"
-    }
-
-    expect engineer.get("/tests?status=queued").json_at("items.0.lacks") == `["bench"]`
-
-    _ = queue(engineer, "burst")
-    work(operator, ["LENS-1"], finds_bug: "focus")
-    expect engineer.get("/components/LENS-1").text_at("standing") == "withdrawn"
-    expect engineer.get("/tests/{id}").text_at("status") == "queued"
-  })
-}
-
-// This runs many times, with a crash, a power loss or a disk fault at each point in turn.
-test "whatever fails, a report and its withdrawal are saved together, and once" with scenarios {
-  with_server(() => {
-    People { engineer, operator, .. } = open_lab(2)
-    id = queue(engineer, "focus")
-    for outcome in ["fail", "pass", "pass", "fail", "pass", "fail", "pass"] {
-      _ = run_once(operator, outcome)
-    }
-
-    run = claim_run(operator)
-    with_key = operator.with_header("idempotency-key", "last-run")
-
-    reply = simulate(() => report(with_key, run, "fail"))
-    is_saved = engineer.get("/tests/{id}").int_at("runs.size") == 8
-    if reply.end is :status(200) { expect is_saved }
-    expect (engineer.get("/components/BENCH-1").text_at("standing") == "withdrawn") == is_saved
-
-    expect report(with_key, run, "fail").status() == 200
-    expect engineer.get("/tests/{id}").int_at("runs.size") == 8
-    expect engineer.get("/components/BENCH-1").text_at("standing") == "withdrawn"
-  })
 }
 
 // There's only one lab, so each "customer" is a team in it, whose tests use its own two sets. It's
@@ -357,31 +83,6 @@ test "no sequence of requests breaks a rule or gets a 500" (seed: request_search
     with scenarios {
   set_time_limit(5m)
   request_search.run(with_server, seed, set_up_team)
-}
-
-test "requeueing a long history carries on after a crash" with scenarios {
-  with_server(() => {
-    People { admin, engineer, operator } = open_lab(2)
-    _ = park(admin, "BENCH-2")
-    for _ in 0..210 { _ = queue(engineer, "flash", firmware: "0.9") }
-    work(operator, [])
-
-    _ = queue(engineer, "focus")
-    _ = run_once(operator, "fail")
-    _ = return_to_service(admin, "BENCH-2")
-    for outcome in ["pass", "pass", "fail", "pass", "fail", "pass", "fail"] {
-      _ = run_once(operator, outcome)
-    }
-
-    kill()
-    start([])
-
-    expect becomes_true(
-      1m,
-      () => engineer.get("/components/BENCH-1").contains(`"is_requeueing":false`),
-    )
-    expect engineer.get("/tests?firmware=0.9&status=passed").int_at("items.size") == 0
-  })
 }
 
 test "a build is incomplete until all of its tests have passed" with scenarios {
@@ -941,28 +642,5 @@ test "when a retry is reported and abandoned at once, only one of them happens" 
     status = engineer.get("/tests/{id}").text_at("status")
     expect (statuses == [200, 404] and status == "firmware_fault")
       or (statuses == [404, 200] and status == "canceled")
-  })
-}
-
-test "a test that lacks a spare gets a set that shares nothing with a later failure"
-    with scenarios {
-  with_server(() => {
-    People { admin, engineer, operator } = open_lab(2)
-    id = queue(engineer, "a")
-    run_on(operator, "first_run", "1111", "fail")
-    _ = park(admin, "BENCH-2")
-    run_on(operator, "exchange_all", "1222", "fail")
-    _ = return_to_service(admin, "BENCH-2")
-    _ = park(admin, "LENS-2")
-    run_on(operator, "exchange_all", "2212", "fail")
-    expect not engineer.get("/tests/{id}").contains("lacks")
-
-    (outcome, status) = each(("fail", "firmware_fault"), ("pass", "inconclusive"))
-    run_on(operator, "exchange_all", "2111", outcome)
-    expect engineer.get("/tests/{id}").text_at("status") == status
-    if outcome == "fail" {
-      faults = engineer.get("/faults")
-      expect [0, 1].map(i => rig_in(faults, "items.0.evidence.{i}.")) == [rig("1222"), rig("2111")]
-    }
   })
 }

@@ -166,6 +166,13 @@ pub fn work(operator: TestClient, broken: [Text], finds_bug: Str = "") {
 
 // Situations that several subjects start from.
 
+pub fn swap_bench_once(operator: TestClient) {
+  run_on(operator, "first_run", "1111", "fail")
+  run_on(operator, "exchange_all", "2222", "pass")
+  run_on(operator, "exchange_one", "2111", "pass")
+  run_on(operator, "put_back", "1111", "fail")
+}
+
 // The `unverified` of a test that owes a pass with the model of LENS-1.
 pub const lens_a = `[{"kind":"lens","model":"A"}]`
 
