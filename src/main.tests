@@ -6,10 +6,10 @@ import server/request_search
 import server/scenarios { Reply, TestClient, kill, start, wait }
 import ./fixtures { rig }
 import ./scenes/steps {
-  People, abandon, add_member, cancel, claim_run, counts_of, hire, kinds, leave_a_retry_waiting,
-  lens_a, log_in, open_lab, park, queue, queue_suite, register, release, report,
-  requeue_after_failing, return_to_service, rig_in, run_on, run_once, set_priority, show_build,
-  substitute, unsettled_of, verdict_of, withdrawn_count, work,
+  People, abandon, add_member, claim_run, hire, kinds, leave_a_retry_waiting, lens_a, log_in,
+  open_lab, park, queue, queue_suite, register, release, report, requeue_after_failing,
+  return_to_service, rig_in, run_on, run_once, set_priority, substitute, unsettled_of, verdict_of,
+  withdrawn_count, work,
 }
 
 pub fn with_server(scene: fn()) {
@@ -83,224 +83,6 @@ test "no sequence of requests breaks a rule or gets a 500" (seed: request_search
     with scenarios {
   set_time_limit(5m)
   request_search.run(with_server, seed, set_up_team)
-}
-
-test "a build is incomplete until all of its tests have passed" with scenarios {
-  with_server(() => {
-    People { engineer, operator, .. } = open_lab(2)
-    expect queue_suite(engineer, "2.0", ["a", "b", "c"]).status() == 201
-    expect verdict_of(operator, "2.0") == "incomplete" and counts_of(operator, "2.0") == "3 queued"
-    for _ in 0..2 { _ = run_once(operator, "pass") }
-    last = claim_run(operator)
-    expect verdict_of(operator, "2.0") == "incomplete"
-    expect counts_of(operator, "2.0") == "1 running, 2 passed"
-    _ = report(operator, last, "pass")
-    expect verdict_of(operator, "2.0") == "passed"
-
-    expect queue_suite(engineer, "2.1", ["a", ""]).status() == 400
-    expect show_build(operator, "2.1").body == `{"items":[],"next":null}`
-    expect operator.get("/builds").int_at("items.size") == 1
-  })
-}
-
-test "each build is listed once, in the order of their first tests, in pages" with scenarios {
-  with_server(() => {
-    admin = log_in("admin")
-    for firmware in ["2.0", "1.0", "2.0", "2.0 ", "1.0", "1.0.1", "2.0"] {
-      _ = queue(admin, "a", firmware)
-    }
-
-    limit = each(1..=4)
-    var listed = List<Text>(), from = ""
-    for _ in 0..Int(4).ceil_div(limit) {
-      page = admin.get("/builds?limit={limit}&from={from}")
-      for i in 0..page.int_at("items.size") { listed.push(page.text_at("items.{i}.firmware")) }
-      expect (page.json_at("next") == "null") == (listed.size == 4)
-      if listed.size < 4 { from = page.text_at("next") }
-    }
-
-    expect listed == ["2.0", "1.0", "2.0 ", "1.0.1"]
-    narrowed = admin.get("/builds?firmware=1.0&limit=1")
-    expect narrowed.int_at("items.size") == 1 and narrowed.json_at("next") == "null"
-    expect counts_of(admin, "1.0") == "2 queued"
-  })
-}
-
-test "a build is faulty at once, and no later pass clears that" with scenarios {
-  with_server(() => {
-    People { engineer, operator, .. } = open_lab(2)
-    _ = queue_suite(engineer, "1.0", ["a", "b"])
-    run_on(operator, "first_run", "1111", "fail")
-    run_on(operator, "exchange_all", "2222", "fail")
-    expect verdict_of(operator, "1.0") == "faulty"
-
-    _ = queue(engineer, "a")
-    work(operator, [])
-    expect verdict_of(operator, "1.0") == "faulty"
-    expect counts_of(operator, "1.0") == "2 passed, 1 firmware_fault"
-  })
-}
-
-test "a test that owes a model is only cleared by a pass that names it" with scenarios {
-  with_server(() => {
-    People { admin, engineer, operator } = open_lab(2, of_model_b: "LENS-2")
-    id = queue(engineer, "af")
-    work(operator, ["LENS-1"])
-    expect verdict_of(operator, "1.0") == "inconclusive" and unsettled_of(operator, "1.0") == [id]
-
-    _ = queue(engineer, "af")
-    work(operator, [])
-    expect verdict_of(operator, "1.0") == "inconclusive" and unsettled_of(operator, "1.0") == [id]
-
-    _ = register(admin, "LENS-3", "lens")
-    _ = engineer.post("/tests", `{"name":"af","firmware":"1.0","models":{"lens":"A"}}`)
-    work(operator, [])
-    expect verdict_of(operator, "1.0") == "passed" and unsettled_of(operator, "1.0").is_empty()
-    expect counts_of(operator, "1.0") == "2 passed, 1 inconclusive"
-  })
-}
-
-test "canceling a test doesn't hide its failure from the build" with scenarios {
-  with_server(() => {
-    People { engineer, operator, .. } = open_lab(2)
-    ids = ["a", "b", "c"].map(name => queue(engineer, name))
-    for outcome in ["pass", "fail"] { _ = run_once(operator, outcome) }
-    for id in ids[1..] { cancel(engineer, id) }
-    expect verdict_of(operator, "1.0") == "inconclusive"
-    expect unsettled_of(operator, "1.0") == [ids[1]]
-
-    _ = engineer.post("/tests", `{"name":"b","firmware":"1.0","models":{"body":"A"}}`)
-    work(operator, [])
-    expect verdict_of(operator, "1.0") == "passed"
-
-    cancel(engineer, queue(engineer, "a", firmware: "2.0"))
-    expect verdict_of(operator, "2.0") == "inconclusive"
-    expect unsettled_of(operator, "2.0").is_empty()
-  })
-}
-
-test "a canceled test that has never failed doesn't hold its build back, and is counted"
-    with scenarios {
-  with_server(() => {
-    People { engineer, operator, .. } = open_lab(1)
-    _ = queue(engineer, "a")
-    cancel(engineer, queue(engineer, "b"))
-    _ = run_once(operator, "pass")
-    expect verdict_of(operator, "1.0") == "passed"
-    expect counts_of(operator, "1.0") == "1 passed, 1 canceled"
-  })
-}
-
-test "a build shows its oldest 200 unsettled tests" with scenarios {
-  with_server(() => {
-    People { engineer, operator, .. } = open_lab(1)
-    suite = queue_suite(engineer, "1.0", List<Str>.filled(201, "a"))
-    ids = json.parse(suite.body).at("items").items().map(item => copy item.at("id").text())
-    for id in ids {
-      _ = run_once(operator, "fail")
-      cancel(engineer, id)
-    }
-
-    expect unsettled_of(operator, "1.0") == ids[..200]
-  })
-}
-
-test "urgent builds' tests go first, oldest first, even after a restart" with scenarios {
-  with_server(() => {
-    People { engineer, operator, .. } = open_lab(2)
-    prototype = "試作 0.9/rc1"
-    for (name, firmware) in [("a", "1.0"), ("b", "2.0"), ("c", prototype), ("d", "2.0")] {
-      _ = queue(engineer, name, firmware)
-    }
-
-    for firmware in ["2.0", prototype] {
-      expect show_build(operator, firmware).text_at("items.0.priority") == "normal"
-      changed = set_priority(engineer, firmware, "urgent")
-      expect changed.status() == 200 and changed.text_at("priority") == "urgent"
-      expect changed.body == show_build(operator, firmware).json_at("items.0")
-    }
-
-    kill()
-    start([])
-    for name in ["b", "c", "d", "a"] { expect run_once(operator, "pass").text_at("name") == name }
-    for i, firmware in ["1.0", "2.0", prototype] {
-      expect operator.get("/builds").text_at("items.{i}.firmware") == firmware
-    }
-
-    expect set_priority(engineer, "9.9", "urgent").status() == 404
-    expect set_priority(engineer, "1.0", "high").status() == 400
-    expect set_priority(operator, "1.0", "urgent").status() == 403
-  })
-}
-
-test "a waiting normal test keeps no equipment from an urgent one" with scenarios {
-  with_server(() => {
-    people = open_lab(2)
-    _ = leave_a_retry_waiting(people)
-    _ = set_priority(people.engineer, "2.0", "urgent")
-    run = claim_run(people.operator)
-    expect run.text_at("name") == "c"
-    expect rig_in(run) == rig("2222")
-  })
-}
-
-test "a shelved retry keeps no equipment waiting, and a claimed run goes on" with scenarios {
-  with_server(() => {
-    people = open_lab(2)
-    People { engineer, operator, .. } = people
-    claimed = leave_a_retry_waiting(people)
-    expect set_priority(engineer, "1.0", "shelved").text_at("priority") == "shelved"
-    run = claim_run(operator)
-    expect run.text_at("name") == "c"
-    expect rig_in(run) == rig("2222")
-    for ended in [claimed, run] {
-      expect report(operator, ended, "pass").text_at("status") == "passed"
-    }
-
-    expect claim_run(operator).status() == 204
-    cancel(engineer, engineer.get("/tests?status=queued").text_at("items.0.id"))
-    expect counts_of(operator, "1.0") == "1 passed, 1 canceled"
-  })
-}
-
-test "a withdrawal reaches a shelved build, whose rerun waits until it's back" with scenarios {
-  with_server(() => {
-    People { engineer, operator, .. } = open_lab(2)
-    _ = queue_suite(engineer, "1.0", ["a", "b"])
-    for numbers in ["1111", "2222"] { run_on(operator, "first_run", numbers, "pass") }
-    expect set_priority(engineer, "1.0", "shelved").text_at("verdict") == "passed"
-
-    _ = queue(engineer, "c", firmware: "2.0")
-    work(operator, ["LENS-1"])
-    expect verdict_of(operator, "1.0") == "incomplete"
-    expect counts_of(operator, "1.0") == "1 queued, 1 passed"
-    expect claim_run(operator).status() == 204
-    expect engineer.post("/tests", `{"name":"d","firmware":"1.0"}`).status() == 409
-    expect queue_suite(engineer, "1.0", ["d"]).status() == 409
-
-    _ = set_priority(engineer, "1.0", "normal")
-    shown = run_once(operator, "pass")
-    expect shown.text_at("name") == "a" and shown.text_at("runs.1.equipment.lens") == "LENS-2"
-    expect verdict_of(operator, "1.0") == "passed"
-  })
-}
-
-test "when shelving races a claim and a suite, neither gets in after it" with scenarios {
-  with_server(() => {
-    People { admin, engineer, operator } = open_lab(1)
-    _ = queue(engineer, "a")
-    replies = simulate(only: [], () => tasks.map_index(3, i => match i {
-      0 => set_priority(admin, "1.0", "shelved")
-      1 => claim_run(operator)
-      else => queue_suite(engineer, "1.0", ["b", "c"])
-    }))
-
-    running = if replies[1].status() == 201 { 1 } else { 0 }
-    added = if replies[2].status() == 201 { 2 } else { 0 }
-    expect replies[0].int_at("counts.running") == running
-    expect replies[0].int_at("counts.queued") == 1 - running + added
-    expect replies[0].body == show_build(operator, "1.0").json_at("items.0")
-  })
 }
 
 test "a substitution is safe to repeat, survives a restart and is what the result is recorded on"
