@@ -5,7 +5,7 @@ import ../fixtures { rig }
 import ../main { with_server }
 import ./steps {
   People, abandon, claim_run, hire, open_lab, queue, queue_suite, report, rig_in, run_on, run_once,
-  unsettled_of, verdict_of, withdrawn_count, work,
+  set_priority, unsettled_of, verdict_of, withdrawn_count, work,
 }
 
 test "an abandoned retry accuses nothing, and holds its build back until it's cleared"
@@ -75,6 +75,22 @@ test "an abandoned retry holds its build back even if its failure was discarded 
     expect shown.text_at("status") == "canceled"
     expect shown.text_at("runs.0.discarded_for") == "BENCH-1"
     expect verdict_of(operator, "1.0") == "inconclusive" and unsettled_of(operator, "1.0") == [id]
+  })
+}
+
+test "a shelved build's retry can be abandoned, and holds the build back later" with scenarios {
+  with_server(() => {
+    People { engineer, operator, .. } = open_lab(2)
+    id = queue(engineer, "a")
+    _ = run_once(operator, "fail")
+    retry = claim_run(operator)
+    expect set_priority(engineer, "1.0", "shelved").status() == 200
+    shown = abandon(operator, retry)
+    expect shown.status() == 200 and shown.text_at("status") == "canceled"
+
+    expect set_priority(engineer, "1.0", "normal").status() == 200
+    expect verdict_of(operator, "1.0") == "inconclusive" and unsettled_of(operator, "1.0") == [id]
+    expect claim_run(operator).status() == 204
   })
 }
 

@@ -1,8 +1,10 @@
 // Registering, parking and returning equipment.
 import server/scenarios { anonymous, kill, start }
+import ../fixtures { rig }
 import ../main { with_server }
 import ./steps {
-  People, claim_run, log_in, open_lab, park, queue, register, return_to_service, run_once, work,
+  People, claim_run, log_in, open_lab, park, queue, register, return_to_service, rig_in, run_on,
+  run_once, work,
 }
 
 test "a tag is registered once, in one spelling, and survives a crash" with scenarios {
@@ -35,6 +37,26 @@ test "a parked component isn't handed out, and its results stand" with scenarios
 
     expect return_to_service(admin, "LENS-1").text_at("standing") == "in_service"
     expect claim_run(operator).text_at("test_id") == next
+  })
+}
+
+test "a retry on an exact set waits for its parked part, and is passed over" with scenarios {
+  with_server(() => {
+    People { admin, engineer, operator } = open_lab(2)
+    id = queue(engineer, "a")
+    run_on(operator, "first_run", "1111", "fail")
+    run_on(operator, "exchange_all", "2222", "pass")
+    _ = park(admin, "CARD-1")
+    _ = queue(engineer, "b")
+    expect engineer.get("/tests/{id}").json_at("lacks") == `["card"]`
+    other = run_once(operator, "pass")
+    expect other.text_at("name") == "b" and other.text_at("status") == "passed"
+    expect claim_run(operator).status() == 204
+
+    _ = return_to_service(admin, "CARD-1")
+    retry = claim_run(operator)
+    expect retry.text_at("test_id") == id
+    expect retry.text_at("purpose") == "exchange_one" and rig_in(retry) == rig("2111")
   })
 }
 

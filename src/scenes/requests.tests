@@ -2,7 +2,36 @@
 import json
 import server/scenarios
 import ../main { with_server }
-import ./steps { People, kinds, log_in, open_lab, queue, register, run_once }
+import ./steps {
+  People, claim_run, hire, kinds, log_in, open_lab, queue, queue_suite, register, register_sets,
+  run_once, work,
+}
+
+test "every list is sent in pages, of 50 unless its limit says otherwise" with scenarios {
+  with_server(() => {
+    admin = log_in("admin")
+    _ = hire(admin, "ito", "operator")
+    register_sets(admin, 2)
+    for firmware in ["1.0", "2.0"] { _ = queue(admin, "bug", firmware) }
+    work(admin, [], finds_bug: "bug")
+    _ = queue_suite(admin, "1.0", List<Str>.filled(49, "a"))
+    for _ in 0..2 { _ = claim_run(admin) }
+
+    for list in ["/members", "/components", "/tests", "/runs", "/faults", "/builds"] {
+      (whole, first) = (admin.get(list), admin.get("{list}?limit=1"))
+      second = admin.get("{list}?limit=1&from={first.text_at("next")}")
+      for i, page in [first, second] {
+        expect page.json_at("items") == "[{whole.json_at("items.{i}")}]"
+      }
+
+      for limit in ["0", "201", ""] { expect admin.get("{list}?limit={limit}").status() == 400 }
+    }
+
+    tests = admin.get("/tests")
+    expect tests.int_at("items.size") == 50
+    expect admin.get("/tests?from={tests.text_at("next")}").int_at("items.size") == 1
+  })
+}
 
 test "an empty firmware is refused, and isn't taken for every build" with scenarios {
   with_server(() => {
@@ -17,6 +46,28 @@ test "an empty firmware is refused, and isn't taken for every build" with scenar
 
     for path in ["/builds", "/builds?from=", "/tests", "/tests?status=&from="] {
       expect operator.get(path).int_at("items.size") == 2
+    }
+  })
+}
+
+test "each text may be as long as its limit in characters, and no longer" with scenarios {
+  with_server(() => {
+    People { admin, engineer, operator } = open_lab(2)
+    _ = queue(engineer, "a")
+    run = claim_run(operator)
+    for (extra, if_added, if_reported) in [(1, 400, 400), (0, 201, 200)] {
+      expect register(admin, "T".repeat(40 + extra), "lens").status() == if_added
+      expect register(admin, "LENS-3", "lens", "𠮷".repeat(80 + extra)).status() == if_added
+
+      title = "𠮷".repeat(200 + extra)
+      for (long, short) in [("name", "firmware"), ("firmware", "name")] {
+        body = json.object().put(long, title).put(short, "a").finish()
+        expect engineer.post("/tests", body).status() == if_added
+      }
+
+      pass =
+        json.object().put("outcome", "pass").put("remarks", "𠮷".repeat(2_000 + extra)).finish()
+      expect operator.post("/runs/{run.text_at("id")}/report", pass).status() == if_reported
     }
   })
 }

@@ -3,8 +3,8 @@ import server/scenarios
 import ../fixtures { rig }
 import ../main { with_server }
 import ./steps {
-  People, claim_run, open_lab, park, queue, return_to_service, rig_in, run_on, run_once,
-  swap_bench_once, withdrawn_count, work,
+  People, claim_run, open_lab, park, queue, register, release, return_to_service, rig_in, run_on,
+  run_once, swap_bench_once, withdrawn_count, work,
 }
 
 test "firmware that fails on two separate sets is reported, with both runs" with scenarios {
@@ -64,17 +64,26 @@ test "with one bench a lens is still found out, but firmware isn't blamed" with 
   })
 }
 
+// Leaves a test with three failures that all share parts, and with no spare for the lens of the
+// first. Returns its id.
+fn fail_as_spares_come_and_go(people: People) -> Text {
+  People { admin, engineer, operator } = people
+  id = queue(engineer, "a")
+  run_on(operator, "first_run", "1111", "fail")
+  _ = park(admin, "BENCH-2")
+  run_on(operator, "exchange_all", "1222", "fail")
+  _ = return_to_service(admin, "BENCH-2")
+  _ = park(admin, "LENS-2")
+  run_on(operator, "exchange_all", "2212", "fail")
+  id
+}
+
 test "a test that lacks a spare gets a set that shares nothing with a later failure"
     with scenarios {
   with_server(() => {
-    People { admin, engineer, operator } = open_lab(2)
-    id = queue(engineer, "a")
-    run_on(operator, "first_run", "1111", "fail")
-    _ = park(admin, "BENCH-2")
-    run_on(operator, "exchange_all", "1222", "fail")
-    _ = return_to_service(admin, "BENCH-2")
-    _ = park(admin, "LENS-2")
-    run_on(operator, "exchange_all", "2212", "fail")
+    people = open_lab(2)
+    People { engineer, operator, .. } = people
+    id = fail_as_spares_come_and_go(people)
     expect not engineer.get("/tests/{id}").contains("lacks")
 
     (outcome, status) = each(("fail", "firmware_fault"), ("pass", "inconclusive"))
@@ -84,6 +93,27 @@ test "a test that lacks a spare gets a set that shares nothing with a later fail
       faults = engineer.get("/faults")
       expect [0, 1].map(i => rig_in(faults, "items.0.evidence.{i}.")) == [rig("1222"), rig("2111")]
     }
+  })
+}
+
+test "if no failure has a spare for every part, a test shows what the first one lacks"
+    with scenarios {
+  with_server(() => {
+    people = open_lab(2)
+    People { admin, engineer, operator } = people
+    id = fail_as_spares_come_and_go(people)
+    _ = park(admin, "CARD-1")
+    expect engineer.get("/tests/{id}").json_at("lacks") == `["lens"]`
+    expect claim_run(operator).status() == 204
+
+    _ = register(admin, "CARD-3", "card", "B")
+    expect not engineer.get("/tests/{id}").contains("lacks")
+    run = claim_run(operator)
+    expect rig_in(run) == rig("2113")
+
+    _ = release(operator, run)
+    _ = return_to_service(admin, "CARD-1")
+    expect rig_in(claim_run(operator)) == rig("2111")
   })
 }
 

@@ -3,7 +3,9 @@ import tasks
 import server/scenarios { day, kill, start, wait }
 import ../fixtures { rig }
 import ../main { with_server }
-import ./steps { People, claim_run, open_lab, queue, release, report, rig_in }
+import ./steps {
+  People, add_member, claim_run, hire, log_in, open_lab, queue, release, report, rig_in, run_on,
+}
 
 test "a claim starts the oldest test, whose equipment is taken until it's released" with scenarios {
   with_server(() => {
@@ -67,6 +69,29 @@ test "a run is reported once, by the operator who claimed it" with scenarios {
     expect engineer.get("/tests/{id}").text_at("runs.0.remarks") == "問題なし"
     expect engineer.post("/tests/{id}/cancel", "").status() == 409
     expect claim_run(operator).status() == 204
+  })
+}
+
+test "a claim outlasts its operator's removal, until an admin releases it" with scenarios {
+  with_server(() => {
+    People { admin, engineer, .. } = open_lab(2)
+    leaver_id = add_member(admin, "kato", "operator").text_at("id")
+    leaver = log_in("kato")
+    id = queue(engineer, "a")
+    run_on(leaver, "first_run", "1111", "fail")
+    retry = claim_run(leaver)
+    expect admin.delete("/members/{leaver_id}").status() == 204
+
+    expect admin.get("/runs").json_at("items") == "[{retry.body}]"
+    expect admin.get("/tests/{id}").text_at("runs.0.operator") == "kato"
+    expect report(leaver, retry, "pass").status() == 401
+    for other in [admin, hire(admin, "kato", "operator")] {
+      expect report(other, retry, "pass").status() == 403
+    }
+
+    expect release(admin, retry).status() == 204
+    next = claim_run(admin)
+    expect next.text_at("purpose") == "exchange_all" and rig_in(next) == rig("2222")
   })
 }
 

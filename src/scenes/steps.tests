@@ -31,19 +31,23 @@ pub fn register(client: TestClient, tag: Str, kind: Str, model: Str = "A") -> Re
   client.post("/components", body)
 }
 
-pub data People { admin: TestClient, engineer: TestClient, operator: TestClient }
-
-// Registers BENCH-1, BODY-1, LENS-1, CARD-1 and so on, and hires two people. The equipment is of
-// model A, apart from `of_model_b`.
-pub fn open_lab(sets: Int, of_model_b: Str = "") -> People {
-  admin = log_in("admin")
+// Registers BENCH-1, BODY-1, LENS-1, CARD-1 and so on, all of model A apart from `of_model_b`.
+pub fn register_sets(admin: TestClient, sets: Int, of_model_b: Str = "") {
   for number in 1..=sets {
     for kind in kinds {
       tag = "{kind.upper_ascii()}-{number}"
-      expect register(admin, tag, kind, if tag == of_model_b { "B" } else { "A" }).status() == 201
+      model = if tag == of_model_b { "B" } else { "A" }
+      expect register(admin, tag, kind, model).status() == 201
     }
   }
+}
 
+pub data People { admin: TestClient, engineer: TestClient, operator: TestClient }
+
+// Registers the sets, and hires two people.
+pub fn open_lab(sets: Int, of_model_b: Str = "") -> People {
+  admin = log_in("admin")
+  register_sets(admin, sets, of_model_b)
   People {
     admin,
     engineer: hire(admin, "sato", "engineer"),

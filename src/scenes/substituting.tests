@@ -161,6 +161,22 @@ test "a part that has been parked since the claim has to be substituted first" w
   })
 }
 
+test "a run with two parked parts takes no substitute, but can be reported" with scenarios {
+  with_server(() => {
+    People { admin, engineer, operator } = open_lab(2)
+    _ = queue(engineer, "a")
+    run = claim_run(operator)
+    for tag in ["LENS-1", "CARD-1"] { _ = park(admin, tag) }
+    for tag in ["LENS-2", "CARD-2"] { expect_refused(operator, run, tag, "parked") }
+
+    shown = report(operator, run, "pass")
+    expect shown.text_at("status") == "passed" and rig_in(shown, "runs.0.") == rig("1111")
+    parked = operator.get("/components?standing=parked")
+    expect parked.int_at("items.size") == 2
+    for i, tag in ["CARD-1", "LENS-1"] { expect parked.text_at("items.{i}.tag") == tag }
+  })
+}
+
 test "a shelved build's run goes on, but takes no substitute" with scenarios {
   with_server(() => {
     People { engineer, operator, .. } = open_lab(2)

@@ -2,8 +2,8 @@
 import server/scenarios { becomes_true, kill, start }
 import ../main { with_server }
 import ./steps {
-  People, claim_run, open_lab, park, queue, report, return_to_service, run_on, run_once,
-  swap_bench_once, withdrawn_count, work,
+  People, claim_run, open_lab, park, queue, register, report, return_to_service, rig_in, run_on,
+  run_once, swap_bench_once, withdrawn_count, work,
 }
 
 test "a component is withdrawn only once the swap has worked three times" with scenarios {
@@ -71,6 +71,37 @@ test "firmware that was blamed for two faulty components is cleared once they're
     for tag in broken {
       expect engineer.get("/components/{tag}").text_at("standing") == "withdrawn"
     }
+  })
+}
+
+test "a withdrawal stands though its evidence is discarded, until the component is returned"
+    with scenarios {
+  with_server(() => {
+    People { admin, engineer, operator } = open_lab(2)
+    id = queue(engineer, "a")
+    work(operator, ["BENCH-1"])
+    expect engineer.get("/tests/{id}").int_at("runs.size") == 8
+    _ = queue(engineer, "b")
+    expect rig_in(run_once(operator, "fail"), "runs.0.").bench == "BENCH-2"
+    _ = register(admin, "BENCH-3", "bench")
+    work(operator, ["BENCH-2"])
+
+    for tag in ["BENCH-1", "BENCH-2"] {
+      expect engineer.get("/components/{tag}").text_at("standing") == "withdrawn"
+    }
+
+    expect engineer.get("/components/BENCH-1").int_at("evidence.size") == 7
+    shown = engineer.get("/tests/{id}")
+    for i in 0..8 {
+      expect shown.text_at("runs.{i}.discarded_for") == rig_in(shown, "runs.{i}.").bench
+    }
+
+    expect shown.text_at("status") == "passed" and shown.int_at("runs.size") == 9
+    expect rig_in(shown, "runs.8.").bench == "BENCH-3"
+
+    expect return_to_service(admin, "BENCH-1").status() == 200
+    expect not engineer.get("/components/BENCH-1").contains("evidence")
+    expect engineer.get("/tests/{id}").body == shown.body
   })
 }
 
