@@ -6,7 +6,7 @@ import server/http { Anyone, Created, NoLimit, Reply, Request, Response, SignedI
 import server/members
 import server/verbs { Verbs }
 import ./access { Admin, Role }
-import ./paging { Listing, PageSize }
+import ./paging { Listing, Paging }
 import ./state { database }
 
 pub fn add_routes(edit router: http.Router<Text>) {
@@ -59,10 +59,8 @@ fn add(caller: Admin, request: Request, new: NewMember) -> Response {
   })
 }
 
-data Wanted is http.Query { from: Text = "", limit: PageSize = paging.default_size }
-
-fn list(_: Admin, wanted: Wanted) -> Listing<MemberView> {
-  page = database.members().list(wanted.from, wanted.limit)
+fn list(_: Admin, paging: Paging) -> Listing<MemberView> {
+  page = database.members().list(paging.from, paging.limit)
   Listing { items: page.items.map(member => view(member)), next: page.next }
 }
 

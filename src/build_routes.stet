@@ -6,7 +6,7 @@ import ./access { Engineer }
 import ./camera_test { Title }
 import ./inputs { OfBuild }
 import ./lab
-import ./paging { Listing, PageSize }
+import ./paging { Listing, Paging }
 import ./state { database, Priority, State }
 import ./views { BuildView }
 
@@ -15,16 +15,14 @@ pub fn add_routes(edit router: http.Router<Text>) {
   router.write("POST /builds/priority", set_priority)
 }
 
-data Wanted is http.Query { from: Text = "", limit: PageSize = paging.default_size }
-
 // A build has no row of its own, so its first test stands for it.
 fn list(
   _: SignedIn<Text>,
   request: Request,
   of_build: OfBuild,
-  wanted: Wanted,
+  paging: Paging,
 ) -> Listing<BuildView> {
-  Wanted { from, limit, .. } = wanted
+  Paging { from, limit } = paging
   database.read(request, state => {
     var seen = Set<Text>()
     page = if of_build.firmware is some(firmware) {

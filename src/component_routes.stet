@@ -9,7 +9,7 @@ import ./component { Component }
 import ./equipment { Kind, Tag }
 import ./inputs { NewModel }
 import ./lab
-import ./paging { Listing, PageSize }
+import ./paging { Listing, Paging }
 import ./state { database }
 import ./views { ComponentView, StandingName }
 
@@ -38,15 +38,16 @@ fn register(caller: Admin, request: Request, new: NewComponent) -> Response {
   })
 }
 
-data Wanted is http.Query {
-  standing: StandingName? = none,
-  from: Text = "",
-  limit: PageSize = paging.default_size,
-}
+data WithStanding is http.Query { standing: StandingName? = none }
 
-fn list(_: SignedIn<Text>, request: Request, wanted: Wanted) -> Listing<ComponentView> {
+fn list(
+  _: SignedIn<Text>,
+  request: Request,
+  wanted: WithStanding,
+  paging: Paging,
+) -> Listing<ComponentView> {
   database.read(request, state => {
-    page = state.components.all().page(wanted.from, wanted.limit, (tag, _) => {
+    page = state.components.all().page(paging.from, paging.limit, (tag, _) => {
       view = views.of_component(state, tag)
       if wanted.standing is none or wanted.standing == view.standing { view } else { none }
     })

@@ -7,7 +7,7 @@ import ./camera_test { Remarks, Report, Status }
 import ./diagnosis { Outcome }
 import ./equipment { Tag }
 import ./lab
-import ./paging { Listing, PageSize }
+import ./paging { Listing, Paging }
 import ./state { database }
 import ./views { RunView }
 
@@ -30,12 +30,10 @@ fn claim_next(caller: Operator, request: Request) -> Response {
   })
 }
 
-data Wanted is http.Query { from: Text = "", limit: PageSize = paging.default_size }
-
-fn list_running(_: SignedIn<Text>, request: Request, wanted: Wanted) -> Listing<RunView> {
+fn list_running(_: SignedIn<Text>, request: Request, paging: Paging) -> Listing<RunView> {
   database.read(request, state => {
     running = state.tests.all_with_key(it => it.status, Status.running.name)
-    page = running.page(wanted.from, wanted.limit, (id, test) => views.of_running(id, test))
+    page = running.page(paging.from, paging.limit, (id, test) => views.of_running(id, test))
     Listing { items: page.items, next: page.next }
   })
 }

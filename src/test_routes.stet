@@ -8,7 +8,7 @@ import ./access { Engineer }
 import ./camera_test { Status, Test }
 import ./inputs { NewModels, NewTitle, OfBuild }
 import ./lab
-import ./paging { Listing, PageSize }
+import ./paging { Listing, Paging }
 import ./state { database, State }
 import ./views { FaultView, TestView }
 
@@ -52,21 +52,18 @@ fn queue_suite(engineer: Engineer, request: Request, new: NewSuite) -> Response 
   })
 }
 
-data Wanted is http.Query {
-  status: Status? = none,
-  from: Text = "",
-  limit: PageSize = paging.default_size,
-}
+data WithStatus is http.Query { status: Status? = none }
 
 fn list(
   _: SignedIn<Text>,
   request: Request,
   of_build: OfBuild,
-  wanted: Wanted,
+  wanted: WithStatus,
+  paging: Paging,
 ) -> Listing<TestView> {
   database.read(request, state => {
     stock = lab.stock(state)
-    page_of(state, of_build, wanted, (id, test) => {
+    page_of(state, of_build.firmware, wanted.status, paging, (id, test) => {
       // The indexes have a test that may owe a pass as both passed and inconclusive.
       if wanted.status is some(status) and status != state.status_of(test) { return none }
       views.of_test_in_stock(state, stock, id, test)
@@ -74,28 +71,32 @@ fn list(
   })
 }
 
-data WantedFaults is http.Query { from: Text = "", limit: PageSize = paging.default_size }
-
 fn list_faults(
   _: SignedIn<Text>,
   request: Request,
   of_build: OfBuild,
-  faults: WantedFaults,
+  paging: Paging,
 ) -> Listing<FaultView> {
-  wanted = Wanted { status: :firmware_fault, from: faults.from, limit: faults.limit }
   database.read(request, state => {
-    page_of(state, of_build, wanted, (id, test) => views.of_fault(id, test))
+    page_of(
+      state,
+      of_build.firmware,
+      :firmware_fault,
+      paging,
+      (id, test) => views.of_fault(id, test),
+    )
   })
 }
 
 fn page_of<T: Owned>(
   state: State,
-  of_build: OfBuild,
-  wanted: Wanted,
+  of_build: Text?,
+  with_status: Status?,
+  paging: Paging,
   view: fn(Text, Test) -> T?,
 ) -> Listing<T> {
-  Wanted { from, limit, .. } = wanted
-  page = match (of_build.firmware, wanted.status) {
+  Paging { from, limit } = paging
+  page = match (of_build, with_status) {
     (none, none) => state.tests.all().page(from, limit, view)
     (some(firmware), none) =>
       state.tests.all_with_key(it => it.firmware, firmware).page(from, limit, view)
