@@ -27,8 +27,9 @@ pub fn check_is_operator(tx: Tx, run: Assignment) {
   if run.operator.id != tx.user_id { fail not_yours() }
 }
 
-// An admin can release anyone's run, since its equipment is tied up until someone does.
-pub fn check_may_release(tx: Tx, run: Assignment) {
+// A run's operator may release or abandon it. So may an admin, since its equipment is tied up until
+// someone does.
+pub fn check_may_give_up(tx: Tx, run: Assignment) {
   if tx.role < Role.admin.rank and run.operator.id != tx.user_id { fail not_yours() }
 }
 

@@ -161,7 +161,7 @@ fn names_at_least(named: Models, wanted: Models) -> Bool {
   Kind.all.all(kind => wanted.of_kind(kind) is none or named.of_kind(kind) == wanted.of_kind(kind))
 }
 
-// The ticket's rules, in terms that share no helper with the code above.
+// README.md's rules for builds, in terms that share no helper with the code above.
 
 spec fn test_of(state: State, firmware: Text, id: Text) -> Test? {
   test = try state.tests.row(id)

@@ -18,7 +18,7 @@ pub table purpose_of(step: Step) -> Purpose {
   :put_back(_)        => :put_back
 }
 
-// A run that an operator has claimed, with the equipment that was prescribed for it.
+// A run that an operator has claimed. `rig` is the set that it's on, after any substitutions.
 pub data Assignment { id: Text, rig: Rig, purpose: Purpose, operator: Person, claimed_at: Moment }
 
 pub data Report { outcome: Outcome, remarks: Remarks, at: Moment }

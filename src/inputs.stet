@@ -18,7 +18,7 @@ pub fn NewModels.models(self) -> Models {
   Models { bench: @bench, body: @body, lens: @lens, card: @card }
 }
 
-// Narrows a list to one build. Unlike a list's other parameters, this is refused if it's empty, or
-// a script with an unset variable would read another build's verdict.
+// Narrows a list to one build. An empty `firmware` is refused rather than ignored, or a script with
+// an unset variable would read another build's verdict.
 pub data OfBuild { firmware: Title? = none }
 pub OfBuild is http.Query { null_is_none = false }

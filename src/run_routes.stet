@@ -69,7 +69,7 @@ fn report(caller: Operator, request: Request, id: Str, new: NewReport) -> Respon
 fn release(caller: Operator, request: Request, id: Str) -> Response {
   database.write(request, caller, (state, tx) => {
     (test_id, run) = lab.find_run(state, id)
-    access.check_may_release(tx, run)
+    access.check_may_give_up(tx, run)
     lab.release(edit state, test_id)
     http.empty(204)
   })
@@ -78,7 +78,7 @@ fn release(caller: Operator, request: Request, id: Str) -> Response {
 fn abandon(caller: Operator, request: Request, id: Str) -> Response {
   database.write(request, caller, (state, tx) => {
     (test_id, run) = lab.find_run(state, id)
-    access.check_may_release(tx, run)
+    access.check_may_give_up(tx, run)
     lab.abandon(edit state, test_id)
     http.json_of(200, views.of_test(state, test_id))
   })
