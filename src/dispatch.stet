@@ -3,6 +3,7 @@ import ./camera_test { Purpose }
 import ./diagnosis { Step }
 import ./equipment { Kind, Model, Models, Owed, Rig, Tag, allows_model, tag_of }
 
+// A component is busy if it's in a running test, or if a waiting test is keeping it.
 pub type Availability = free | busy | out_of_service
 
 pub data Item {
@@ -118,11 +119,6 @@ spec fn Stock.is_in_service(self, owed: Owed) -> Bool {
   }
 }
 
-pub type Offer =
-  | ready(Rig)
-  | wait               // Some of what it needs is in a running test.
-  | lacks(List<Kind>)  // It can't run until equipment of these kinds is put into service.
-
 // What a run needs of one kind.
 type Want = exactly(Tag) | any_of(model: Model?, except: Tag?)
 
@@ -132,6 +128,17 @@ fn Want.is_met_by(self, item: Item) -> Bool {
     :any_of(model, except) => (model is none or model == item.model) and except != item.tag
   }
 }
+
+// What a test's next run needs of each kind, given what's in service. `lacks` has the kinds that it
+// can't get.
+pub type Plan { purpose: Purpose, wants: List<Want>, lacks: List<Kind> }
+
+fn Plan.want(self, kind: Kind) -> read Want { @wants[Int(kind)] }
+
+pub type Offer =
+  | ready(Rig)
+  | wait(Plan)         // Some of what it needs is busy.
+  | lacks(List<Kind>)  // It can't run until equipment of these kinds is put into service.
 
 pub fn Stock.offer(self, step: Step, models: Models) -> Offer {
   // Only free components are prescribed, each as the kind that it is.
@@ -170,32 +177,15 @@ pub fn Stock.offer(self, step: Step, models: Models) -> Offer {
   // It offers a set whenever the equipment for one is free.
   claim if @can_equip(step, models) { result is :ready(_) }
 
-  missing = @lacks(step, models)
-  if not missing.is_empty() { return :lacks(missing) }
-
-  next = @redirected(step, models)
-  prove if step is :exchange_all(failed, failed_since) {
-    next is :exchange_all(avoided, _) and (avoided == failed or failed_since.has(avoided))
-  } else {
-    next == step
-  }
-
-  wants = @wants(next, models)
-  if Kind.all.any(kind => @supply(kind, wants[Int(kind)]) is :busy) { return :wait }
-  picked = Rig {
-    bench: @pick(:bench, wants[Int(Kind.bench)], step),
-    body: @pick(:body, wants[Int(Kind.body)], step),
-    lens: @pick(:lens, wants[Int(Kind.lens)], step),
-    card: @pick(:card, wants[Int(Kind.card)], step),
-  }
-
-  prove if next is :exchange_all(avoided, _) {
-    every kind in Kind.all {
-      if @has_spare(kind, avoided, models) { tag_of(picked, kind) != tag_of(avoided, kind) }
-    }
-  }
-
-  :ready(picked)
+  plan = @plan(step, models)
+  if not plan.lacks.is_empty() { return :lacks(plan.lacks) }
+  if Kind.all.any(kind => @supply(kind, plan.want(kind)) is :busy) { return :wait(plan) }
+  :ready(Rig {
+    bench: @pick(:bench, plan),
+    body: @pick(:body, plan),
+    lens: @pick(:lens, plan),
+    card: @pick(:card, plan),
+  })
 }
 
 // The kinds of equipment that a run can't get, however long it waits.
@@ -205,22 +195,83 @@ pub fn Stock.lacks(self, step: Step, models: Models) -> List<Kind> {
       and every later in failed_since { not @has_spares(later, models) }
   }
 
-  @lacks_for(@redirected(step, models), models)
+  @plan(step, models).lacks
 }
 
-// Any two failures that share nothing blame the firmware. So an `exchange_all` that lacks equipment
-// for the first failure turns to the earliest later one that has a spare for every component.
-fn Stock.redirected(self, step: Step, models: Models) -> Step {
-  claim if @can_equip(step, models) { result == step }
-  claim result == step
-    or (step is :exchange_all(failed, failed_since)
-      and @is_stuck(failed, failed_since, models)
-      and result is :exchange_all(later, _)
-      and @is_earliest_with_spares(later, failed_since, models))
+fn Stock.plan(self, step: Step, models: Models) -> Plan {
+  purpose = camera_test.purpose_of(step)
+  match step {
+    :first_run => @plan_with(purpose, Kind.all.map(kind => Want.any_of(models.of_kind(kind), none)))
+    :exchange_one(rig) | :put_back(rig) =>
+      @plan_with(purpose, Kind.all.map(kind => Want.exactly(rig.part(kind))))
+    :exchange_all(failed, failed_since) => @plan_exchange_all(failed, failed_since, models)
+  }
+}
 
-  :exchange_all(_, failed_since) = step else return step
-  later = failed_since.first_where(rig => @can_exchange_all(rig, models)) else return step
-  if @lacks_for(step, models).is_empty() { step } else { :exchange_all(later, []) }
+fn Stock.plan_with(self, purpose: Purpose, take wants: List<Want>) -> Plan {
+  lacks = Kind.all.filter(kind => @supply(kind, wants[Int(kind)]) is :out_of_service)
+  Plan { purpose, wants, lacks }
+}
+
+// Any two failures that share nothing blame the firmware. So a test that lacks the equipment to
+// exchange its first failure turns to the earliest later one that has a spare for every component.
+fn Stock.plan_exchange_all(self, failed: Rig, failed_since: List<Rig>, models: Models) -> Plan {
+  claim if @can_equip(:exchange_all(failed, failed_since), models) {
+    result.lacks.is_empty() and @exchanges(result.wants, failed, models)
+  }
+
+  claim @exchanges(result.wants, failed, models)
+    or (@is_stuck(failed, failed_since, models) and any later in failed_since {
+      @is_earliest_with_spares(later, failed_since, models)
+        and @exchanges(result.wants, later, models)
+    })
+
+  plan = @plan_for_first_failure(failed, failed_since, models)
+  if plan.lacks.is_empty() { return plan }
+  later = failed_since.first_where(rig => @can_exchange_all(rig, models)) else return plan
+  @plan_with(:exchange_all, @stand_ins(later, models))
+}
+
+fn Stock.plan_for_first_failure(
+  self,
+  failed: Rig,
+  failed_since: List<Rig>,
+  models: Models,
+) -> Plan {
+  claim if @can_equip(:exchange_all(failed, failed_since), models) { result.lacks.is_empty() }
+  claim if not result.lacks.is_empty() { @is_stuck(failed, failed_since, models) }
+
+  var plan = @plan_with(:exchange_all, @stand_ins(failed, models))
+  if not plan.lacks.is_empty() { return plan }
+
+  // With no spare of some kind, one retry exchanges the rest.
+  kept = Kind.all.filter(kind => plan.want(kind) is :exactly(_))
+  prove every kind in Kind.all {
+    if kept.has(kind) { not @has_spare(kind, failed, models) }
+  }
+
+  prove kept.is_empty() or any kind in Kind.all { kept.has(kind) }
+  prove if @can_equip(:exchange_all(failed, failed_since), models) {
+    every kind in Kind.all { not kept.has(kind) }
+  }
+
+  if shows_nothing_new(kept, failed, failed_since) { plan.lacks = kept }
+  plan
+}
+
+// A retry that keeps these kinds would exchange nothing, or only what a later failure already has.
+fn shows_nothing_new(kept: [Kind], failed: Rig, failed_since: [Rig]) -> Bool {
+  claim if result {
+    (every kind in Kind.all { kept.has(kind) }) or any later in failed_since {
+      every kind in Kind.all {
+        kept.has(kind) or tag_of(later, kind) != tag_of(failed, kind)
+      }
+    }
+  }
+
+  Kind.all.all(kind => kept.has(kind)) or failed_since.any(rig => {
+    Kind.all.all(kind => kept.has(kind) or rig.part(kind) != failed.part(kind))
+  })
 }
 
 fn Stock.can_exchange_all(self, failed: Rig, models: Models) -> Bool {
@@ -231,34 +282,115 @@ fn Stock.can_exchange_all(self, failed: Rig, models: Models) -> Bool {
   })
 }
 
-fn Stock.lacks_for(self, step: Step, models: Models) -> List<Kind> {
-  claim if @can_equip(step, models) { result.is_empty() }
-  claim if step is :exchange_all(failed, failed_since) and not result.is_empty() {
-    @is_stuck(failed, failed_since, models)
-  }
+fn Stock.stand_ins(self, failed: Rig, models: Models) -> List<Want> {
+  claim @exchanges(result, failed, models)
 
-  wants = @wants(step, models)
-  missing = Kind.all.filter(kind => @supply(kind, wants[Int(kind)]) is :out_of_service)
-  if not missing.is_empty() { return missing }
-
-  // With no spare of some kind, one retry exchanges the rest. A second would show nothing new.
-  :exchange_all(failed, failed_since) = step else return []
-  kept = Kind.all.filter(kind => wants[Int(kind)] is :exactly(_))
-  prove every kind in Kind.all {
-    if kept.has(kind) { not @has_spare(kind, failed, models) }
-  }
-
-  prove kept.is_empty() or any kind in Kind.all { kept.has(kind) }
-  prove if @can_equip(step, models) {
-    every kind in Kind.all { not kept.has(kind) }
-  }
-
-  is_tried = Kind.all.all(kind => kept.has(kind)) or failed_since.any(rig => {
-    Kind.all.all(kind => kept.has(kind) or rig.part(kind) != failed.part(kind))
-  })
-
-  if is_tried { kept } else { [] }
+  Kind.all.map(kind => @stand_in(kind, failed.part(kind), models.of_kind(kind)))
 }
+
+// A spare of the same model comes first. With another model, a firmware fault that only shows on
+// the first one would look like a faulty component.
+fn Stock.stand_in(self, kind: Kind, tag: Tag, required: Model?) -> Want {
+  for model in [some(@item(tag).model), required] {
+    spare = Want.any_of(model, tag)
+    if @supply(kind, spare) is not :out_of_service { return spare }
+  }
+
+  :exactly(tag)
+}
+
+// Keeps the free part of what a waiting test needs from the tests behind it, which could otherwise
+// take turns with its components for ever.
+pub fn Stock.hold(edit self, plan: Plan) {
+  claim @is_held_from(old self)
+
+  for kind in Kind.all {
+    // The run that it's waiting for will free one of every kind, so any at all is easily had.
+    want = plan.want(kind)
+    if want is :any_of(none, none) or @supply(kind, want) is not :free { continue }
+    @put(Item { ..@item(@pick(kind, plan)), availability: :busy })
+  }
+}
+
+// The busy equipment that tests in line are keeping the rest of a set for. Wants that differ only
+// in the component that they leave out are under one key.
+pub type Awaited { wants: Map<(Purpose, Kind, Want), Set<Want>> }
+
+pub fn Awaited.new() -> Awaited { Awaited { wants: Map() } }
+
+// Adds what a test is waiting for, unless some of that is already awaited for the same purpose.
+// Returns whether it did.
+pub fn Awaited.add(edit self, stock: Stock, plan: Plan) -> Bool {
+  busy = Kind.all.filter(kind => stock.supply(kind, plan.want(kind)) is :busy)
+  if busy.any(kind => @has(plan.purpose, kind, plan.want(kind))) { return false }
+  for kind in busy {
+    want = plan.want(kind)
+    @wants.get_or_insert((plan.purpose, kind, want.widened()), Set()).add(want)
+  }
+
+  true
+}
+
+// Returns whether every component that would do for this want is already awaited.
+fn Awaited.has(self, purpose: Purpose, kind: Kind, want: Want) -> Bool {
+  // The wants under one key accept the same components, except that each may leave one out. No two
+  // leave out the same one, so any two cover them all, and with them every other want of that key.
+  // "Any body but BODY-1" and "any body but BODY-2" together cover "any body but BODY-3".
+  @wants.get((purpose, kind, want.widened())) is some(alike) and (alike.has(want) or alike.size > 1)
+}
+
+fn Want.widened(self) -> Want {
+  if self is :any_of(model, _) { :any_of(model, none) } else { self }
+}
+
+// How available the most available component that would do is.
+fn Stock.supply(self, kind: Kind, want: Want) -> Availability {
+  claim if want is :exactly(tag) { @items.get(tag)?.availability == result }
+  claim if want is :any_of(_, _) {
+    result
+      == if @has_any(kind, want, :free) {
+        Availability.free
+      } else if @has_any(kind, want, :busy) {
+        Availability.busy
+      } else {
+        Availability.out_of_service
+      }
+  }
+
+  match want {
+    :exactly(tag) => @item(tag).availability
+    :any_of(model, except) => {
+      for availability in [Availability.free, Availability.busy] {
+        shelf = @shelves.tags.get((kind, model, availability)) else continue
+        if shelf.any(tag => except != tag) { return availability }
+      }
+
+      :out_of_service
+    }
+  }
+}
+
+// First runs rotate through the equipment, and retries take what passed most recently. Two faulty
+// sets would otherwise keep confirming each other's failures, and the firmware would get the blame.
+fn Stock.pick(self, kind: Kind, plan: Plan) -> Tag {
+  claim @has_free(kind, result) and plan.want(kind).is_met_by(@items[result])
+
+  want = plan.want(kind)
+  var best: Tag? = none, best_rank = (0, 0)
+  for tag, item in @items {
+    if item.kind != kind or item.availability is not :free or not want.is_met_by(item) { continue }
+    rank =
+      (if plan.purpose is :first_run { 0 } else { -item.last_passed.ms() }, item.last_used.ms())
+    if best is none or rank < best_rank {
+      best = tag
+      best_rank = rank
+    }
+  }
+
+  best else panic("the caller has checked the supply")
+}
+
+// The terms of the claims above.
 
 spec fn Stock.has_free(self, kind: Kind, tag: Tag) -> Bool {
   @items.get(tag) is some(item) and item.kind == kind and item.availability is :free
@@ -274,6 +406,12 @@ pub spec fn Stock.has_models(self, rig: Rig, models: Models) -> Bool {
   }
 }
 
+spec fn Stock.has_any(self, kind: Kind, want: Want, availability: Availability) -> Bool {
+  any _, item in @items {
+    item.kind == kind and item.availability == availability and want.is_met_by(item)
+  }
+}
+
 spec fn Item.is_spare(self, failed: Rig, models: Models) -> Bool {
   @tag != tag_of(failed, @kind)
     and @availability is not :out_of_service
@@ -286,6 +424,16 @@ spec fn Stock.has_spare(self, kind: Kind, failed: Rig, models: Models) -> Bool {
 
 spec fn Stock.has_spares(self, failed: Rig, models: Models) -> Bool {
   every kind in Kind.all { @has_spare(kind, failed, models) }
+}
+
+// Each want leaves out this failure's component, unless that has no spare.
+spec fn Stock.exchanges(self, wants: [Want], failed: Rig, models: Models) -> Bool {
+  wants.size == Kind.all.size and every kind in Kind.all {
+    match wants[Int(kind)] {
+      :any_of(_, except) => except == tag_of(failed, kind)
+      :exactly(tag) => tag == tag_of(failed, kind) and not @has_spare(kind, failed, models)
+    }
+  }
 }
 
 spec fn Stock.is_earliest_with_spares(self, failed: Rig, among: [Rig], models: Models) -> Bool {
@@ -331,20 +479,6 @@ pub spec fn Stock.can_equip(self, step: Step, models: Models) -> Bool {
   }
 }
 
-// Keeps the free part of what a waiting test needs from the tests behind it, which could otherwise
-// take turns with its components for ever.
-pub fn Stock.hold(edit self, step: Step, models: Models) {
-  claim @is_held_from(old self)
-
-  wants = @wants(@redirected(step, models), models)
-  for kind in Kind.all {
-    // The run that it's waiting for will free one of every kind, so any at all is easily had.
-    want = wants[Int(kind)]
-    if want is :any_of(none, none) or @supply(kind, want) is not :free { continue }
-    @put(Item { ..@item(@pick(kind, want, step)), availability: :busy })
-  }
-}
-
 // These are the same items as before, though some free ones may have been marked busy.
 pub spec fn Stock.is_held_from(self, before: Stock) -> Bool {
   every tag: Tag {
@@ -354,105 +488,4 @@ pub spec fn Stock.is_held_from(self, before: Stock) -> Bool {
       (was, item) => was is none and item is none
     }
   }
-}
-
-// The busy equipment that tests in line are keeping the rest of a set for. Wants that differ only
-// in the component that they leave out are under one key.
-pub type Awaited { wants: Map<(Purpose, Kind, Want), Set<Want>> }
-
-pub fn Awaited.new() -> Awaited { Awaited { wants: Map() } }
-
-// Adds what a test is waiting for, unless some of that is already awaited for the same purpose.
-// Returns whether it did.
-pub fn Awaited.add(edit self, stock: Stock, step: Step, models: Models) -> Bool {
-  purpose = camera_test.purpose_of(step)
-  wants = stock.wants(stock.redirected(step, models), models)
-  busy = Kind.all.filter(kind => stock.supply(kind, wants[Int(kind)]) is :busy)
-  if busy.any(kind => @has(purpose, kind, wants[Int(kind)])) { return false }
-  for kind in busy {
-    want = wants[Int(kind)]
-    @wants.get_or_insert((purpose, kind, want.widened()), Set()).add(want)
-  }
-
-  true
-}
-
-// Every component that would do is awaited.
-fn Awaited.has(self, purpose: Purpose, kind: Kind, want: Want) -> Bool {
-  // Each of two wants takes the component that the other leaves out.
-  @wants.get((purpose, kind, want.widened())) is some(alike) and (alike.has(want) or alike.size > 1)
-}
-
-fn Want.widened(self) -> Want {
-  if self is :any_of(model, _) { :any_of(model, none) } else { self }
-}
-
-fn Stock.wants(self, step: Step, models: Models) -> List<Want> {
-  Kind.all.map(kind => match step {
-    :first_run => Want.any_of(models.of_kind(kind), none)
-    :exchange_all(failed, _) => @stand_in(kind, failed.part(kind), models.of_kind(kind))
-    :exchange_one(rig) | :put_back(rig) => Want.exactly(rig.part(kind))
-  })
-}
-
-// A spare of the same model comes first. With another model, a firmware fault that only shows on
-// the first one would look like a faulty component.
-fn Stock.stand_in(self, kind: Kind, tag: Tag, required: Model?) -> Want {
-  for model in [some(@item(tag).model), required] {
-    spare = Want.any_of(model, tag)
-    if @supply(kind, spare) is not :out_of_service { return spare }
-  }
-
-  :exactly(tag)
-}
-
-// How available the most available component that would do is.
-fn Stock.supply(self, kind: Kind, want: Want) -> Availability {
-  claim if want is :exactly(tag) { @items.get(tag)?.availability == result }
-  claim if want is :any_of(_, _) {
-    result
-      == if @has_any(kind, want, :free) {
-        Availability.free
-      } else if @has_any(kind, want, :busy) {
-        Availability.busy
-      } else {
-        Availability.out_of_service
-      }
-  }
-
-  match want {
-    :exactly(tag) => @item(tag).availability
-    :any_of(model, except) => {
-      for availability in [Availability.free, Availability.busy] {
-        shelf = @shelves.tags.get((kind, model, availability)) else continue
-        if shelf.any(tag => except != tag) { return availability }
-      }
-
-      :out_of_service
-    }
-  }
-}
-
-spec fn Stock.has_any(self, kind: Kind, want: Want, availability: Availability) -> Bool {
-  any _, item in @items {
-    item.kind == kind and item.availability == availability and want.is_met_by(item)
-  }
-}
-
-// First runs rotate through the equipment, and retries take what passed most recently. Two faulty
-// sets would otherwise keep confirming each other's failures, and the firmware would get the blame.
-fn Stock.pick(self, kind: Kind, want: Want, step: Step) -> Tag {
-  claim @has_free(kind, result) and want.is_met_by(@items[result])
-
-  var best: Tag? = none, best_rank = (0, 0)
-  for tag, item in @items {
-    if item.kind != kind or item.availability is not :free or not want.is_met_by(item) { continue }
-    rank = (if step is :first_run { 0 } else { -item.last_passed.ms() }, item.last_used.ms())
-    if best is none or rank < best_rank {
-      best = tag
-      best_rank = rank
-    }
-  }
-
-  best else panic("the caller has checked the supply")
 }

@@ -52,7 +52,7 @@ test "a retry waits for a spare of the same model, and takes another only if the
     if item.tag == "LENS-3" { item.availability = :busy }
   })
 
-  expect stock.offer(:exchange_all(rig("1111"), []), anything) == :wait
+  expect stock.offer(:exchange_all(rig("1111"), []), anything) is :wait(_)
   expect stock.offer(:exchange_all(rig("1121"), []), anything) == :ready(rig("2212"))
   expect stock.offer(:exchange_all(rig("1121"), []), Models { lens: "B" }) == :ready(rig("2222"))
 }
@@ -66,15 +66,15 @@ test "with one bench, the rest is exchanged once, and then the test needs anothe
 test "an exact set is never varied" {
   step = each(Step.exchange_one(rig("1232")), Step.put_back(rig("1232")))
   expect with_only([], :busy).offer(step, anything) == :ready(rig("1232"))
-  expect with_only(["LENS-3"], :busy).offer(step, anything) == :wait
+  expect with_only(["LENS-3"], :busy).offer(step, anything) is :wait(_)
   expect with_only(["LENS-3"], :out_of_service).offer(step, anything) == :lacks([:lens])
 }
 
 test "a waiting test holds just the components that it's particular about" {
   var stock = with_only(["LENS-1"], :busy)
-  stock.hold(:first_run, anything)
+  stock.hold(stock.plan(:first_run, anything))
   expect stock.offer(:first_run, anything) == :ready(rig("1121"))
-  stock.hold(:put_back(rig("1111")), anything)
+  stock.hold(stock.plan(:put_back(rig("1111")), anything))
   expect stock.offer(:first_run, anything) == :ready(rig("2222"))
 }
 
@@ -82,11 +82,11 @@ test "a retry only waits behind others if they await every spare that would do f
   stock = with_only(["BODY-1", "BODY-2", "BODY-3"], :busy)
   var awaited = Awaited()
   for (failed, is_added) in [("1111", true), ("2122", false), ("1211", true), ("1311", false)] {
-    expect awaited.add(stock, :exchange_all(rig(failed), []), anything) == is_added
+    expect awaited.add(stock, stock.plan(:exchange_all(rig(failed), []), anything)) == is_added
   }
 
   for is_added in [true, false] {
-    expect awaited.add(stock, :first_run, Models { body: "A" }) == is_added
+    expect awaited.add(stock, stock.plan(:first_run, Models { body: "A" })) == is_added
   }
 }
 
@@ -136,7 +136,7 @@ test "a retry waits for the set that's apart from a later failure, and holds it"
   })
 
   step = Step.exchange_all(rig("1111"), [rig("1222"), rig("2212")])
-  expect stock.offer(step, anything) == :wait and stock.offer(:first_run, anything) is :ready(_)
-  stock.hold(step, anything)
+  expect stock.offer(step, anything) is :wait(_) and stock.offer(:first_run, anything) is :ready(_)
+  stock.hold(stock.plan(step, anything))
   expect stock.item("LENS-1").availability is :busy
 }

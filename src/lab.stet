@@ -269,8 +269,8 @@ fn take_turn(
     // An exact set is always held. Other runs could each hold a different set, and a backlog of
     // them would idle the whole lab, so of those that wait for the same equipment, only the first
     // holds one. The others couldn't start before it has that equipment anyway.
-    :wait => if purpose is :exchange_one | :put_back or awaited.add(available, step, models) {
-      available.hold(step, models)
+    :wait(plan) => if purpose is :exchange_one | :put_back or awaited.add(available, plan) {
+      available.hold(plan)
     }
   }
 

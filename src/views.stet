@@ -87,7 +87,8 @@ pub fn of_test(state: State, id: Str) -> TestView {
 pub fn of_test_in_stock(state: State, stock: Stock, id: Str, test: Test) -> TestView {
   var view = of_test(state, id)
   if view.status is :queued and test.finding() is :unsettled(step) {
-    if stock.offer(step, test.models) is :lacks(kinds) { view.lacks = kinds }
+    kinds = stock.lacks(step, test.models)
+    if not kinds.is_empty() { view.lacks = kinds }
   }
 
   view
