@@ -1,149 +1,11 @@
 import random
 import tasks
-import server/saved_state
-import ./build { Verdict }
+import ./build
 import ./camera_test { Title }
 import ./diagnosis { Outcome }
-import ./equipment { Model, Models }
-import ./fixtures { ito, lab_by, lab_of, lab_of_sets, numbered, reported_run, rig, test_with }
-
-// A lab without the server. Each change has to pass the store's rules, and takes a second.
-type World { state: State, ticks: Int = 0 }
-
-fn World.new(take state: State) -> World { World { state } }
-
-fn World.change(edit self, make: fn(edit State, Text, Moment)) {
-  @ticks += 1
-  now = Moment.from_seconds(@ticks)
-  var before = copy @state, tx = saved_state.fake_tx(ito.id, now)
-  make(edit @state, @ticks.zero_pad(6), now)
-  saved_state.run_rules(before, @state, edit tx)
-  expect tx.broken_rule is none
-}
-
-fn World.queue(edit self, name: Str, models: Models = Models {}, firmware: Title = "1.0") {
-  @change((state, id, now) => {
-    queue(edit state, [(id, Test { name, firmware, models, queued_by: ito, queued_at: now })])
-  })
-}
-
-// Returns the id of the test that was started.
-fn World.start(edit self) -> Text? {
-  var started: Text? = none
-  @change((state, id, now) => { started = start_run(edit state, id, ito, now) })
-  started
-}
-
-fn World.report(edit self, id: Str, outcome: Outcome) {
-  @change((state, _, now) => record(edit state, id, Report { outcome, remarks: "", at: now }))
-}
-
-// Returns whether it was accepted.
-fn World.substitute(edit self, id: Str, tag: Tag) -> Bool {
-  var is_accepted = true
-  @change((state, run_id, now) => {
-    substitute(edit state, id, tag, run_id, now) catch error.Error { status: 409, .. } {
-      is_accepted = false
-    }
-  })
-
-  is_accepted
-}
-
-fn World.release(edit self, id: Str) { @change((state, _, _) => release(edit state, id)) }
-
-fn World.register(edit self, kind: Kind, number: Int, model: Model) {
-  @state.components.insert(numbered(kind, number), Component { kind, model })
-}
-
-fn World.park(edit self, tag: Tag) { @change((state, _, _) => park(edit state, tag)) }
-
-fn World.return_to_service(edit self, tag: Tag) {
-  @change((state, _, _) => return_to_service(edit state, tag))
-}
-
-fn World.requeue_some(edit self, tag: Tag) {
-  @change((state, _, now) => requeue_some(edit state, tag, now))
-}
-
-fn World.test(self, id: Str) -> Test { @state.tests.get(id) else panic("no such test") }
-
-fn World.status(self, id: Str) -> Status { @state.status_of(@test(id)) }
-
-fn World.running(self) -> List<Text> {
-  @state.tests.all().keys().filter(id => @test(id).running is not none)
-}
-
-fn World.withdrawn(self) -> List<Tag> {
-  @state.components.all().to_list().filter_map(((tag, part)) => {
-    if part.standing is :withdrawn(_) { tag } else { none }
-  })
-}
-
-fn parts(set: Rig) -> Set<Tag> { Set.of([set.bench, set.body, set.lens, set.card]) }
-
-fn World.are_alike(self, one: Tag, other: Tag) -> Bool {
-  (a, b) = (@state.components.get(one), @state.components.get(other))
-  a?.kind == b?.kind and a?.model == b?.model
-}
-
-// The rules in NOTES.md about verdicts and equipment, by brute force over everything that's stored.
-fn World.expect_rules_hold(self) {
-  tests = @state.tests.all().values()
-  in_use = tests.filter_map(test => test.running).flat_map(run => parts(run.rig).keys())
-  expect Set.of(in_use).size == in_use.size
-
-  for test in tests {
-    counted = test.runs.filter(run => run.discarded_for is none)
-    failed =
-      counted.filter(run => run.report.outcome is :fail).map(run => parts(run.assignment.rig))
-    if @state.status_of(test) is :firmware_fault {
-      expect failed.any(a => failed.any(b => not a.has_any(b)))
-    }
-
-    for run in test.runs {
-      model = @state.components.get(run.assignment.rig.body)?.model
-      expect test.models.body is none or test.models.body == model
-    }
-
-    if @state.status_of(test) is :passed {
-      expect failed.is_empty() and not counted.is_empty()
-      for run in test.runs {
-        if run.report.outcome is :fail and run.discarded_for is some(tag) {
-          expect counted.any(pass => parts(pass.assignment.rig).any(used => @are_alike(used, tag)))
-        }
-      }
-    }
-
-    for tag in @withdrawn() {
-      expect not counted.any(run => parts(run.assignment.rig).has(tag))
-    }
-  }
-
-  for tag in @withdrawn() {
-    expect not in_use.has(tag)
-    expect tests.any(test => was_cured_three_times_without(tag, test.runs))
-  }
-}
-
-fn was_cured_three_times_without(tag: Tag, runs: [Run]) -> Bool {
-  rigs = runs.map(run => run.assignment.rig)
-  rigs.any(failing => rigs.any(passing => {
-    parts(failing).difference(parts(passing)).keys() == [tag]
-      and count_turns(runs, failing, passing) >= 7
-  }))
-}
-
-// How far the runs go through a failure on one set, a pass on the other, a failure again and so on.
-fn count_turns(runs: [Run], failing: Rig, passing: Rig) -> Int {
-  var turns = 0
-  for run in runs {
-    due = if turns % 2 == 0 { (failing, Outcome.fail) } else { (passing, Outcome.pass) }
-    if (run.assignment.rig, run.report.outcome) == due { turns += 1 }
-  }
-
-  turns
-}
+import ./equipment { Model }
+import ./fixtures { lab_by, lab_of, lab_of_sets, numbered, reported_run, rig, test_with }
+import ./world { World, parts }
 
 // The queue's room is used up by the tests that engineers have added, and nobody has run or
 // shelved, and by nothing that the service does itself.
@@ -562,8 +424,8 @@ test "whatever else they need, tests that wait for one body keep no more than th
   world.queue("soak", Models { body: "C" })
   _ = world.start_named("soak")
   for _ in 0..20 {
-    lens: equipment.Model = "{1 + rng.below(4)}"
-    card: equipment.Model = "{1 + rng.below(4)}"
+    lens: Model = "{1 + rng.below(4)}"
+    card: Model = "{1 + rng.below(4)}"
     world.queue("backlog", Models { body: "C", lens, card })
     if have_failed { world.report(world.start_named("backlog"), :fail) }
   }
@@ -706,8 +568,6 @@ test "a requeued test waits for the models that it owes, and later tests don't t
     and run.rig.card == "CARD-2"
 }
 
-fn World.verdict(self, firmware: Text) -> Verdict { build.judge(@state, firmware).verdict }
-
 test "a build is incomplete from the moment of a withdrawal, before its tests are requeued" {
   var world = World(lab_of_sets("A"))
   for _ in 0..300 { world.queue("old") }
@@ -728,16 +588,6 @@ test "a build is incomplete from the moment of a withdrawal, before its tests ar
   expect world.verdict("1.1") is :incomplete and build.judge(world.state, "1.1").counts.passed == 1
   world.requeue_some("LENS-1")
   expect world.verdict("1.1") is :incomplete and build.judge(world.state, "1.1").counts.queued == 1
-}
-
-fn World.set_priority(edit self, firmware: Text, priority: Priority) {
-  @change((state, _, _) => set_priority(edit state, firmware, priority))
-}
-
-fn World.start_named(edit self, name: Str) -> Text {
-  id = @start() else panic("nothing has started")
-  expect @test(id).name == name
-  id
 }
 
 test "a waiting urgent test keeps equipment from older normal tests" {
@@ -817,7 +667,7 @@ test "jumping over other priorities' tests misses none of the line" (
   // The builds' tests come in stretches, of which many need a lens that's scarce or missing.
   for _ in 0..1 + rng.below(12) {
     firmware: Title = "{rng.below(4)}"
-    lens: equipment.Model = ["A", "B", "C", "C"][rng.below(4)]
+    lens: Model = ["A", "B", "C", "C"][rng.below(4)]
     for _ in 0..[1, 2, 30][rng.below(3)] { world.queue("then", Models { lens }, firmware) }
   }
 
@@ -891,7 +741,7 @@ test "a claim is quick behind 100,000 tests of a retired camera, which resume wh
   expect world.quickly_find_next() == "old 0"
 }
 
-fn models_by(model_of: fn(Kind) -> equipment.Model?) -> Models {
+fn models_by(model_of: fn(Kind) -> Model?) -> Models {
   Models {
     bench: model_of(:bench),
     body: model_of(:body),
@@ -913,7 +763,7 @@ test "a claim is quick behind any tests that lack the same equipment" {
   for i in 0..count {
     models = models_by(kind => match lack {
       :a_spare | :a_part_of_its_set => none
-      else => if kind == lacked { "A" } else { equipment.Model(["A", "B", "C"][rng.below(3)]) }
+      else => if kind == lacked { "A" } else { Model(["A", "B", "C"][rng.below(3)]) }
     })
 
     runs: List<Run> = match lack {
@@ -981,7 +831,7 @@ test "trying just the first test of each need misses none of the line" (
     (runs, build) = (histories[rng.below(histories.size)], rng.below(4))
     models = models_by(_ => {
       if runs.is_empty() and rng.below(3) == 0 {
-        equipment.Model(["A", "B", "0"][rng.below(3)])
+        Model(["A", "B", "0"][rng.below(3)])
       } else {
         none
       }
