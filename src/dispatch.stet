@@ -120,7 +120,7 @@ spec fn Stock.is_in_service(self, owed: Owed) -> Bool {
 }
 
 // What a run needs of one kind.
-type Want = exactly(Tag) | any_of(model: Model?, except: Tag?)
+pub type Want = exactly(Tag) | any_of(model: Model?, except: Tag?)
 
 fn Want.is_met_by(self, item: Item) -> Bool {
   match self {
@@ -131,7 +131,7 @@ fn Want.is_met_by(self, item: Item) -> Bool {
 
 // What a test's next run needs of each kind, given what's in service. `lacks` has the kinds that it
 // can't get.
-pub type Plan { purpose: Purpose, wants: List<Want>, lacks: List<Kind> }
+pub type Plan { pub readonly purpose: Purpose, wants: List<Want>, lacks: List<Kind> }
 
 fn Plan.want(self, kind: Kind) -> read Want { @wants[Int(kind)] }
 
@@ -299,6 +299,13 @@ fn Stock.stand_in(self, kind: Kind, tag: Tag, required: Model?) -> Want {
   :exactly(tag)
 }
 
+// What a waiting test is waiting for.
+pub fn Stock.busy_wants(self, plan: Plan) -> List<(Kind, Want)> {
+  Kind.all.filter_map(kind => {
+    if @supply(kind, plan.want(kind)) is :busy { (kind, copy plan.want(kind)) } else { none }
+  })
+}
+
 // Keeps the free part of what a waiting test needs from the tests behind it, which could otherwise
 // take turns with its components for ever.
 pub fn Stock.hold(edit self, plan: Plan) {
@@ -310,37 +317,6 @@ pub fn Stock.hold(edit self, plan: Plan) {
     if want is :any_of(none, none) or @supply(kind, want) is not :free { continue }
     @put(Item { ..@item(@pick(kind, plan)), availability: :busy })
   }
-}
-
-// The busy equipment that tests in line are keeping the rest of a set for. Wants that differ only
-// in the component that they leave out are under one key.
-pub type Awaited { wants: Map<(Purpose, Kind, Want), Set<Want>> }
-
-pub fn Awaited.new() -> Awaited { Awaited { wants: Map() } }
-
-// Adds what a test is waiting for, unless some of that is already awaited for the same purpose.
-// Returns whether it did.
-pub fn Awaited.add(edit self, stock: Stock, plan: Plan) -> Bool {
-  busy = Kind.all.filter(kind => stock.supply(kind, plan.want(kind)) is :busy)
-  if busy.any(kind => @has(plan.purpose, kind, plan.want(kind))) { return false }
-  for kind in busy {
-    want = plan.want(kind)
-    @wants.get_or_insert((plan.purpose, kind, want.widened()), Set()).add(want)
-  }
-
-  true
-}
-
-// Returns whether every component that would do for this want is already awaited.
-fn Awaited.has(self, purpose: Purpose, kind: Kind, want: Want) -> Bool {
-  // The wants under one key accept the same components, except that each may leave one out. No two
-  // leave out the same one, so any two cover them all, and with them every other want of that key.
-  // "Any body but BODY-1" and "any body but BODY-2" together cover "any body but BODY-3".
-  @wants.get((purpose, kind, want.widened())) is some(alike) and (alike.has(want) or alike.size > 1)
-}
-
-fn Want.widened(self) -> Want {
-  if self is :any_of(model, _) { :any_of(model, none) } else { self }
 }
 
 // How available the most available component that would do is.

@@ -15,7 +15,7 @@ fn three_sets(adjust: fn(edit Item)) -> Stock {
   stock
 }
 
-fn with_only(tags: [Str], availability: Availability) -> Stock {
+pub fn with_only(tags: [Str], availability: Availability) -> Stock {
   three_sets(item => if tags.has(item.tag) { item.availability = availability })
 }
 
@@ -76,18 +76,6 @@ test "a waiting test holds just the components that it's particular about" {
   expect stock.offer(:first_run, anything) == :ready(rig("1121"))
   stock.hold(stock.plan(:put_back(rig("1111")), anything))
   expect stock.offer(:first_run, anything) == :ready(rig("2222"))
-}
-
-test "a retry only waits behind others if they await every spare that would do for it" {
-  stock = with_only(["BODY-1", "BODY-2", "BODY-3"], :busy)
-  var awaited = Awaited()
-  for (failed, is_added) in [("1111", true), ("2122", false), ("1211", true), ("1311", false)] {
-    expect awaited.add(stock, stock.plan(:exchange_all(rig(failed), []), anything)) == is_added
-  }
-
-  for is_added in [true, false] {
-    expect awaited.add(stock, stock.plan(:first_run, Models { body: "A" })) == is_added
-  }
 }
 
 test "a retry that lacks equipment gets a set apart from the earliest later failure that has one" (

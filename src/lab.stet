@@ -2,12 +2,14 @@
 import error
 import ./camera_test { Assignment, Person, Purpose, Report, Run, Status, Test }
 import ./component { Component, Withdrawal }
-import ./diagnosis { Step, Swap, Trial }
-import ./dispatch { Awaited, Item, Stock }
-import ./equipment { Kind, Models, Owed, Rig, Tag }
+import ./diagnosis { Swap, Trial }
+import ./dispatch { Stock }
+import ./equipment { Kind, Rig, Tag }
+import ./inventory { is_held_stock, stock }
 import ./line
 import ./needs
 import ./state { Priority, State, convicts, is_history_kept, is_on_record, last_seven }
+import ./turn { Awaited, is_fit_for, is_ready, take_turn }
 
 // This only limits and counts new tests, since one withdrawal can requeue any number of others.
 // Shelved tests aren't counted either.
@@ -106,7 +108,7 @@ pub fn start_run(edit state: State, run_id: Str, operator: Person, now: Moment) 
   claim if result is some(id)
       and state.tests.row(id)?.running is some(run)
       and run.purpose is :first_run {
-    (old state).tests.row(id) is some(test) and has_owed_models(old state, test, run.rig)
+    (old state).tests.row(id) is some(test) and turn.has_owed_models(old state, test, run.rig)
   }
 
   // The first test in line always starts if its equipment is free.
@@ -243,79 +245,6 @@ fn first_among(
   none
 }
 
-// Returns a queued test's next run if it can start now. Otherwise, it may keep equipment from the
-// tests behind it. `awaited` has what the tests ahead of it are waiting for.
-fn take_turn(
-  state: State,
-  edit available: Stock,
-  edit awaited: Awaited,
-  test: Test,
-) -> (Rig, Purpose)? {
-  proved require is_held_stock(state, available)
-  claim is_held_stock(state, available)
-  claim if result is some((rig, purpose)) and test.provisional_status() is :queued {
-    is_fit_for(state, test, rig, purpose)
-  }
-
-  claim if is_ready(state, old available, test) { result is not none }
-
-  :unsettled(step) = test.finding() else panic("a queued test is unsettled")
-  proof retry_has_models(state, test, step)
-  purpose = camera_test.purpose_of(step)
-  models = models_for(state, available, test, step)
-  match available.offer(step, models) {
-    :ready(rig) => return (rig, purpose)
-    :lacks(_) => {}
-    // An exact set is always held. Other runs could each hold a different set, and a backlog of
-    // them would idle the whole lab, so of those that wait for the same equipment, only the first
-    // holds one. The others couldn't start before it has that equipment anyway.
-    :wait(plan) => if purpose is :exchange_one | :put_back or awaited.add(available, plan) {
-      available.hold(plan)
-    }
-  }
-
-  none
-}
-
-fn models_for(state: State, available: Stock, test: Test, step: Step) -> Models {
-  if step is :first_run {
-    available.with_owed(test.models, state.owed_by(test))
-  } else {
-    test.models
-  }
-}
-
-// Of each kind where the test names no model, and owes one that's in service, the set has one that
-// it owes.
-spec fn has_owed_models(state: State, test: Test, rig: Rig) -> Bool {
-  every tag: Tag {
-    if state.components.row(tag) is some(spare)
-        and spare.standing is :in_service
-        and state.owes(test, Owed { kind: spare.kind, model: spare.model })
-        and test.models.of_kind(spare.kind) is none {
-      state.components.row(equipment.tag_of(rig, spare.kind)) is some(given)
-        and state.owes(test, Owed { kind: spare.kind, model: given.model })
-    }
-  }
-}
-
-// This is the run that the test needs next, on equipment that's free and of the right models.
-spec fn is_fit_for(state: State, test: Test, rig: Rig, purpose: Purpose) -> Bool {
-  opaque
-
-  state.is_free(rig)
-    and test.calls_for(rig, purpose)
-    and (if state.has_run_on_its_models(test) { state.has_models(rig, test.models) })
-    and if purpose is :first_run { has_owed_models(state, test, rig) }
-}
-
-spec fn is_ready(state: State, available: Stock, test: Test) -> Bool {
-  opaque
-
-  test.finding() is :unsettled(step)
-    and available.can_equip(step, models_for(state, available, test, step))
-}
-
 spec fn is_ready_and_oldest(state: State, available: Stock, priority: Priority, id: Text) -> Bool {
   line.has(state, priority, id)
     and state.tests.row(id) is some(test)
@@ -329,79 +258,6 @@ spec fn is_ready_and_first(state: State, id: Text) -> Bool {
   is_ready_and_oldest(state, stock(state), :urgent, id)
     or (is_ready_and_oldest(state, stock(state), :normal, id)
       and every other: Text { not line.has(state, :urgent, other) })
-}
-
-// A retry names only components from earlier runs, so it has the right models if those had.
-proof fn retry_has_models(state: State, test: Test, step: Step) {
-  require test.finding() == :unsettled(step)
-  claim if state.has_run_on_its_models(test)
-      and step is :exchange_all(rig, _) | :exchange_one(rig) | :put_back(rig) {
-    state.has_models(rig, test.models)
-  }
-
-  claim if state.has_run_on_its_models(test) and step is :exchange_all(_, failed_since) {
-    every rig in failed_since { state.has_models(rig, test.models) }
-  }
-
-  if state.has_run_on_its_models(test) {
-    prove every trial in test.trials() { state.has_models(trial.rig, test.models) }
-  }
-}
-
-pub fn stock(state: State) -> Stock {
-  // It has just the lab's components, each as it really stands.
-  claim every tag: Tag { is_listed_truly(state, tag, result.items.get(tag)) }
-
-  var all = Stock()
-  for row in state.components.all() {
-    invariant every tag: Tag {
-      _rest.rows_left().has(tag) or is_listed_truly(state, tag, all.items.get(tag))
-    }
-
-    (tag, part) = (row.key(), row.value())
-    is_busy = state.tests.count_by(it => it.running_with, tag) > 0
-    all.put(Item {
-      tag,
-      kind: part.kind,
-      model: part.model,
-      availability: if part.standing is not :in_service {
-        :out_of_service
-      } else if is_busy {
-        :busy
-      } else {
-        :free
-      },
-      last_used: part.last_used,
-      last_passed: part.last_passed,
-    })
-  }
-
-  all
-}
-
-spec fn is_listed_truly(state: State, tag: Tag, listed: Item?) -> Bool {
-  part = state.components.row(tag) else return listed is none
-  listed is some(item)
-    and item.kind == part.kind
-    and item.model == part.model
-    and match item.availability {
-      :free => part.standing is :in_service and not state.is_in_use(tag)
-      :busy => part.standing is :in_service and state.is_in_use(tag)
-      :out_of_service => part.standing is not :in_service
-    }
-}
-
-// The stock is as the lab's components really stand, except that free ones may be held as busy.
-spec fn is_held_stock(state: State, available: Stock) -> Bool {
-  opaque
-
-  every tag: Tag {
-    listed = available.items.get(tag)
-    is_listed_truly(state, tag, listed)
-      or (listed is some(item)
-        and item.availability is :busy
-        and is_listed_truly(state, tag, Item { ..item, availability: :free }))
-  }
 }
 
 // Returns a running run, and the id of its test.

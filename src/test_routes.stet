@@ -7,6 +7,7 @@ import server/verbs { Verbs }
 import ./access { Engineer }
 import ./camera_test { Status, Test }
 import ./inputs { NewModels, NewTitle, OfBuild }
+import ./inventory
 import ./lab
 import ./paging { Listing, Paging }
 import ./state { database, State }
@@ -62,7 +63,7 @@ fn list(
   paging: Paging,
 ) -> Listing<TestView> {
   database.read(request, state => {
-    stock = lab.stock(state)
+    stock = inventory.stock(state)
     page_of(state, of_build.firmware, wanted.status, paging, (id, test) => {
       // The indexes have a test that may owe a pass as both passed and inconclusive.
       if wanted.status is some(status) and status != state.status_of(test) { return none }
@@ -112,7 +113,7 @@ fn page_of<T: Owned>(
 
 fn show(_: SignedIn<Text>, request: Request, id: Str) -> TestView {
   database.read(request, state => {
-    views.of_test_in_stock(state, lab.stock(state), id, error.found(state.tests.get(id)))
+    views.of_test_in_stock(state, inventory.stock(state), id, error.found(state.tests.get(id)))
   })
 }
 

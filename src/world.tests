@@ -10,6 +10,9 @@ import ./fixtures { ito, numbered }
 import ./lab
 import ./state { Priority, State }
 
+// For a test to draw one of four sets, builds or the like.
+pub type OneToFour = Int where 1 <= it <= 4
+
 // Each change has to pass the store's rules, and takes a second.
 pub data World { state: State, ticks: Int = 0 }
 
