@@ -1,14 +1,15 @@
 // The routes for bench operators.
+import error
 import json { Json }
 import server/http { Created, Reply, Request, Response, SignedIn }
 import server/verbs { Verbs }
 import ./access { Operator }
-import ./camera_test { Remarks, Report, Status }
+import ./camera_test { Assignment, Remarks, Report, Status }
 import ./diagnosis { Outcome }
 import ./equipment { Tag }
 import ./lab
 import ./paging { Listing, Paging }
-import ./state { database }
+import ./state { State, database }
 import ./views { RunView }
 
 pub fn add_routes(edit router: http.Router<Text>) {
@@ -38,11 +39,19 @@ fn list_running(_: SignedIn<Text>, request: Request, paging: Paging) -> Listing<
   })
 }
 
+// Returns a running run, and the id of its test.
+fn find_run(state: State, run_id: Str) -> (Text, Assignment) {
+  (id, test) = state.tests.find(it => it.running_run, run_id)
+    else fail error.not_found("No such run is running.")
+
+  (id, test.running else panic("only a running test is in this index"))
+}
+
 data Substitute is Json { tag: Tag }
 
 fn substitute(caller: Operator, request: Request, id: Str, new: Substitute) -> Response {
   database.write(request, caller, (state, tx) => {
-    (test_id, claimed) = lab.find_run(state, id)
+    (test_id, claimed) = find_run(state, id)
     access.check_is_operator(tx, claimed)
     lab.substitute(edit state, test_id, new.tag, tx.new_id(), tx.now)
     run = views.of_test(state, test_id).running else panic("the test is still running")
@@ -54,7 +63,7 @@ data NewReport is Json { outcome: Outcome, remarks: Remarks = "" }
 
 fn report(caller: Operator, request: Request, id: Str, new: NewReport) -> Response {
   database.write(request, caller, (state, tx) => {
-    (test_id, run) = lab.find_run(state, id)
+    (test_id, run) = find_run(state, id)
     access.check_is_operator(tx, run)
     lab.record(edit state, test_id, Report {
       outcome: new.outcome,
@@ -68,7 +77,7 @@ fn report(caller: Operator, request: Request, id: Str, new: NewReport) -> Respon
 
 fn release(caller: Operator, request: Request, id: Str) -> Response {
   database.write(request, caller, (state, tx) => {
-    (test_id, run) = lab.find_run(state, id)
+    (test_id, run) = find_run(state, id)
     access.check_may_give_up(tx, run)
     lab.release(edit state, test_id)
     http.empty(204)
@@ -77,7 +86,7 @@ fn release(caller: Operator, request: Request, id: Str) -> Response {
 
 fn abandon(caller: Operator, request: Request, id: Str) -> Response {
   database.write(request, caller, (state, tx) => {
-    (test_id, run) = lab.find_run(state, id)
+    (test_id, run) = find_run(state, id)
     access.check_may_give_up(tx, run)
     lab.abandon(edit state, test_id)
     http.json_of(200, views.of_test(state, test_id))
