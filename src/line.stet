@@ -1,22 +1,85 @@
-// Finds the queued tests of one priority among the others. A priority belongs to a build, so the
-// index of queued tests can't be split by it, and any number of shelved tests may be in the way.
+// Walks through the queued tests of one priority, oldest first. A priority belongs to a build, so
+// the index of queued tests can't be split by it, and any number of shelved tests may be in the
+// way. The walk steps over a few of those, and jumps over a long stretch.
+import server/store
 import ./camera_test { Status, Test }
 import ./state { Priority, State }
 
 // Looking up a build costs as much as reading several tests, so smaller builds aren't worth it.
 const min_tests_per_build = 10
 
-// Returns the builds that may have queued tests of this priority, or none if it's quicker to go
+// The builds that may have queued tests of a priority. If there are too many, it's quicker to go
 // through the whole queue.
-pub fn builds_with(state: State, priority: Priority) -> List<Text>? {
-  claim if result is some(builds) { is_within(state, priority, builds) }
+type Builds = not_listed_yet | listed(List<Text>) | too_many
 
-  if priority is not :normal {
-    return state.priorities.all_with_key(it => it.priority, priority.name).keys()
+pub type Line {
+  state: read State,
+  priority: Priority,
+  queued: store.Iter<Text, Test, store.InMemory, store.ByIndex<Text>>,
+  builds: Builds = :not_listed_yet,
+  steps_since_jump: Int = 0,
+}
+
+pub fn Line.new(state: State, priority: Priority) -> Line {
+  claim result.walks(state, priority)
+  claim every id: Text {
+    if has(state, priority, id) { result.has_left(id) }
   }
 
-  builds = try builds_in_queue(state)
-  builds.filter(firmware => state.priority_of(firmware) is :normal)
+  proof walk_has_the_rest(state, "")
+  Line {
+    state,
+    priority,
+    queued: state.tests.all_with_key(it => it.status, Status.queued.name).from(""),
+  }
+}
+
+// Returns the next test in line, and its id.
+pub fn Line.next(edit self) -> (Text, Test)? {
+  proved require @walks(@state, @priority)
+  claim @walks(old @state, old @priority)
+  claim if result is some((id, test)) {
+    has(@state, @priority, id) and identical(@state.tests.row(id), some(test))
+  }
+
+  // It's the oldest that was left, and no jump loses any of the others.
+  claim every id: Text {
+    if (old self).has_left(id) {
+      result is some((oldest, _)) and (oldest == id or (oldest < id and @has_left(id)))
+    }
+  }
+
+  loop {
+    invariant @walks(old @state, old @priority)
+    invariant every id: Text {
+      if (old self).has_left(id) { @has_left(id) }
+    }
+
+    row = try @queued.next()
+    (id, test) = (row.key(), row.value())
+    if @state.priority_of(test.firmware) == @priority { return (id, test) }
+
+    // A jump takes a lookup for each build, so it's only worth it after as many steps.
+    if @builds is :not_listed_yet { @builds = builds_with(@state, @priority) }
+    @steps_since_jump += 1
+    if @builds is :listed(builds) and @steps_since_jump > builds.size {
+      landing = try next_of(@state, builds, after: id)
+      proof walk_has_the_rest(@state, landing)
+      @queued = @state.tests.all_with_key(it => it.status, Status.queued.name).from(landing)
+      @steps_since_jump = 0
+    }
+  }
+}
+
+fn builds_with(state: State, priority: Priority) -> Builds {
+  claim if result is :listed(builds) { is_within(state, priority, builds) }
+
+  if priority is not :normal {
+    return :listed(state.priorities.all_with_key(it => it.priority, priority.name).keys())
+  }
+
+  builds = builds_in_queue(state) else return :too_many
+  :listed(builds.filter(firmware => state.priority_of(firmware) is :normal))
 }
 
 fn builds_in_queue(state: State) -> List<Text>? {
@@ -61,7 +124,7 @@ spec fn without_all(all: SpecMap<Text, Test>, part: SpecMap<Text, Test>) -> Spec
 }
 
 // Returns the id of these builds' oldest queued test after this one.
-pub fn next_of(state: State, builds: [Text], after: Text) -> Text? {
+fn next_of(state: State, builds: [Text], after: Text) -> Text? {
   claim every id: Text {
     if id > after and queued_build(state, id) is some(firmware) and builds.has(firmware) {
       result is some(next) and next <= id
@@ -97,7 +160,7 @@ pub spec fn has(state: State, priority: Priority, id: Text) -> Bool {
 }
 
 // These builds have all of the queued tests of this priority.
-pub spec fn is_within(state: State, priority: Priority, builds: [Text]) -> Bool {
+spec fn is_within(state: State, priority: Priority, builds: [Text]) -> Bool {
   every id: Text {
     if has(state, priority, id) {
       queued_build(state, id) is some(firmware) and builds.has(firmware)
@@ -105,8 +168,27 @@ pub spec fn is_within(state: State, priority: Priority, builds: [Text]) -> Bool 
   }
 }
 
-// The prover loses track of this inside the dispatcher's loops.
-pub proof fn walk_has_the_rest(state: State, start: Text) {
+// This is a walk through that lab's queue, in order, for that priority.
+pub spec fn Line.walks(self, state: State, priority: Priority) -> Bool {
+  identical(@state, state)
+    and @priority == priority
+    and @queued.plan.is_exact
+    and not @queued.plan.is_reversed
+    and not @queued.plan.is_limited
+    and (every id: Text {
+      if @queued.plan.rows.get(id) is some(test) {
+        identical(state.tests.row(id), some(test)) and test.provisional_status() is :queued
+      }
+    })
+    and if @builds is :listed(builds) { is_within(state, priority, builds) }
+}
+
+pub spec fn Line.has_left(self, id: Text) -> Bool {
+  has(@state, @priority, id) and @queued.rows_left().has(id)
+}
+
+// The prover loses track of this inside the walk's loop.
+proof fn walk_has_the_rest(state: State, start: Text) {
   claim every id: Text {
     state.tests.all_with_key(it => it.status, Status.queued.name).from(start).rows_left().has(id)
       == (start <= id and queued_build(state, id) is not none)

@@ -9,6 +9,9 @@ import ./state { Priority, State }
 // An index's key has a limit, and a test's runs have none.
 const max_history_bytes = 8_000
 
+// Looking up a need costs several tests' turns, and is wasted if their needs all differ.
+const turns_per_lookup = 8
+
 // A queued test's need has all that the dispatcher reads of it. The models that it names come
 // first.
 pub fn of_test(id: Text, test: Test) -> Text {
@@ -26,6 +29,14 @@ fn models_through(models: Models, last: Kind) -> Text {
   }
 
   text
+}
+
+// Returns the only tests that have to have a turn, once a claim has passed over enough to make
+// listing them worthwhile. It tries each time that their number has doubled, and spends a part of
+// what their turns have cost.
+pub fn shortlist(state: State, stock: Stock, priority: Priority, passed_over: Int) -> List<Text>? {
+  if not passed_over.is_power_of_two() { return none }
+  first_of_each(state, stock, priority, passed_over / turns_per_lookup)
 }
 
 // Returns the id of each need's oldest test of this priority, oldest first, apart from the needs

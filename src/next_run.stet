@@ -11,13 +11,10 @@ import ./camera_test { Purpose, Status }
 import ./dispatch { Stock }
 import ./equipment { Rig }
 import ./inventory { is_held_stock, stock }
-import ./line
+import ./line { Line }
 import ./needs
 import ./state { Priority, State }
 import ./turn { Awaited, is_fit_for, is_ready, take_turn }
-
-// Looking up a need costs several tests' turns, and is wasted if their needs all differ.
-const turns_per_lookup = 8
 
 pub fn next_to_run(state: State) -> (Text, Rig, Purpose)? {
   claim if result is some((id, rig, purpose)) {
@@ -58,56 +55,25 @@ fn first_to_run(
   }
 
   spec at_first = available
-  var from = "", builds: List<Text>? = none, passed_over = 0
+  var in_line = Line(state, priority), passed_over = 0
   loop {
-    invariant if builds is some(known) { line.is_within(state, priority, known) }
+    invariant in_line.walks(state, priority)
     invariant every id: Text {
       if is_ready_and_oldest(state, at_first, priority, id) {
-        from <= id and identical(available, at_first)
+        in_line.has_left(id) and identical(available, at_first)
       }
     }
 
-    var skipped = 0, jump: Text? = none
-    proof line.walk_has_the_rest(state, from)
-    for row in state.tests.all_with_key(it => it.status, Status.queued.name).from(from) {
-      invariant every id: Text {
-        if is_ready_and_oldest(state, at_first, priority, id) {
-          _rest.rows_left().has(id) and identical(available, at_first)
-        }
-      }
-
-      test = row.value()
-      prove identical(state.tests.row(row.key()), some(test))
-        and test.provisional_status() is :queued
-
-      if state.priority_of(test.firmware) == priority {
-        prove line.has(state, priority, row.key())
-        if take_turn(state, edit available, edit awaited, test) is some((rig, purpose)) {
-          return (row.key(), rig, purpose)
-        }
-
-        // Each time that the walk has doubled, it tries to list the needs for a part of what it has
-        // cost. If it can, only the first test of each has to have a turn.
-        passed_over += 1
-        if not passed_over.is_power_of_two() { continue }
-        firsts = needs.first_of_each(state, available, priority, passed_over / turns_per_lookup)
-          else continue
-
-        behind = firsts.filter(id => id > row.key())
-        return first_among(state, priority, behind, edit available, edit awaited)
-      }
-
-      // The builds are only listed once another priority's test is in the way. Jumping ahead takes
-      // a lookup for each, so it's only worth it after as many skips.
-      if from == "" and skipped == 0 { builds = line.builds_with(state, priority) }
-      skipped += 1
-      if builds is some(known) and skipped > known.size {
-        jump = line.next_of(state, known, after: row.key())
-        break
-      }
+    (id, test) = try in_line.next()
+    if take_turn(state, edit available, edit awaited, test) is some((rig, purpose)) {
+      return (id, rig, purpose)
     }
 
-    from = try jump
+    passed_over += 1
+    if needs.shortlist(state, available, priority, passed_over) is some(firsts) {
+      behind = firsts.filter(first => first > id)
+      return first_among(state, priority, behind, edit available, edit awaited)
+    }
   }
 }
 
