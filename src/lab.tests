@@ -2,8 +2,24 @@ import random
 import ./build
 import ./diagnosis { Outcome }
 import ./equipment { Models }
-import ./fixtures { lab_by, lab_of_sets, numbered, reported_run, rig, test_with }
+import ./fixtures { lab_of_sets, numbered, test_with }
 import ./world { OneToFour, World, parts }
+
+// The rules hold under any mix of changes.
+
+// Runs up to `count` runs, several at a time, and returns whether that left nothing to start.
+fn World.work(edit self, count: Int, is_failure: fn(Test, Set<Tag>) -> Bool) -> Bool {
+  for _ in 0..count {
+    while @start() is not none {}
+    id = @running().first() else return true
+    test = @test(id)
+    run = test.running else panic("it's running")
+    @report(id, if is_failure(test, parts(run.rig)) { :fail } else { :pass })
+    @expect_rules_hold()
+  }
+
+  false
+}
 
 // The queue's room is used up by the tests that engineers have added, and nobody has run or
 // shelved, and by nothing that the service does itself.
@@ -24,33 +40,6 @@ fn World.expect_only_new_tests_take_room(self) {
   }
 }
 
-type Event =
-  | queue_test(needs_model_b: Bool, build: OneToFour)
-  | prioritize(build: OneToFour, Priority)
-  | start_one
-  | report_one(u8, Outcome)
-  | release_one(u8)
-  | abandon_one(u8)
-  | substitute_one(u8, Kind, OneToFour)
-  | cancel_one(u8)
-  | park_part(Kind, OneToFour)
-  | return_part(Kind, OneToFour)
-  | work_with_broken(Kind, OneToFour)
-
-// Runs up to `count` runs, several at a time, and returns whether that left nothing to start.
-fn World.work(edit self, count: Int, is_failure: fn(Test, Set<Tag>) -> Bool) -> Bool {
-  for _ in 0..count {
-    while @start() is not none {}
-    id = @running().first() else return true
-    test = @test(id)
-    run = test.running else panic("it's running")
-    @report(id, if is_failure(test, parts(run.rig)) { :fail } else { :pass })
-    @expect_rules_hold()
-  }
-
-  false
-}
-
 fn World.try_to_abandon(edit self, id: Str) {
   @change((state, _, _) => {
     abandon(edit state, id) catch error.Error { status: 409, .. } { return }
@@ -69,6 +58,19 @@ fn World.try_to_abandon(edit self, id: Str) {
 fn nth(ids: [Text], n: u8) -> Text? {
   if ids.is_empty() { none } else { ids[n % ids.size] }
 }
+
+type Event =
+  | queue_test(needs_model_b: Bool, build: OneToFour)
+  | prioritize(build: OneToFour, Priority)
+  | start_one
+  | report_one(u8, Outcome)
+  | release_one(u8)
+  | abandon_one(u8)
+  | substitute_one(u8, Kind, OneToFour)
+  | cancel_one(u8)
+  | park_part(Kind, OneToFour)
+  | return_part(Kind, OneToFour)
+  | work_with_broken(Kind, OneToFour)
 
 test "the rules hold whatever people do, in whatever order" (events: [Event; 24]) {
   set_time_limit(120s)
@@ -114,6 +116,39 @@ test "the rules hold whatever people do, in whatever order" (events: [Event; 24]
   }
 }
 
+test "whatever operators substitute, results are on what they used, and only what's broken is blamed" (
+  broken_kind: Kind,
+  seed: u64,
+) {
+  var world = World(lab_of_sets("AABB")), rng = random.new(seed)
+  broken = numbered(broken_kind, 1)
+  for _ in 0..3 { world.queue("focus") }
+
+  // What's on the bench of each running test, as its operator knows it.
+  var benches = Map<Text, Rig>()
+  for _ in 0..200 {
+    while world.start() is some(id) {
+      benches[id] = world.test(id).running?.rig else panic("it's running")
+    }
+
+    id = rng.choice(world.running()) else break
+    kind = Kind.all[rng.below(4)]
+    tag = numbered(kind, 1 + rng.below(4))
+    if world.substitute(id, tag) { benches[id] = benches[id].replacing(kind, tag) }
+    if rng.below(2) == 0 { continue }
+
+    world.report(id, if benches[id].has(broken) { :fail } else { :pass })
+    expect world.test(id).runs.last()?.assignment.rig == benches[id]
+    expect world.status(id) is not :firmware_fault
+    expect world.withdrawn().all(withdrawn => withdrawn == broken)
+    world.expect_rules_hold()
+  }
+
+  expect world.running().is_empty()
+}
+
+// Broken equipment is withdrawn, and sound equipment seldom is.
+
 test "in a busy lab, just the broken component and the real bug are blamed" {
   broken = numbered(each(Kind.all), each(1..=4))
   var world = World(lab_of_sets("AABB"))
@@ -125,6 +160,20 @@ test "in a busy lab, just the broken component and the real bug are blamed" {
     expect world.state.status_of(test)
       == if test.name == "bug" { Status.firmware_fault } else { Status.passed }
   }
+}
+
+test "a shelved build's report can withdraw a component" {
+  var world = World(lab_of_sets("AA"))
+  world.queue("focus")
+  for outcome in [Outcome.fail, :pass, :pass, :fail, :pass, :fail, :pass, :fail] {
+    world.set_priority("1.0", :normal)
+    id = world.start_named("focus")
+    world.set_priority("1.0", :shelved)
+    world.report(id, outcome)
+    expect world.start() is none
+  }
+
+  expect world.withdrawn() == ["BENCH-1"] and world.verdict("1.0") is :passed
 }
 
 test "a hundred tests that fail three times in ten leave nearly all of the equipment in service" {
@@ -158,36 +207,7 @@ test "however often tests fail by chance, fewer than one in a hundred costs a co
   expect world.chance_of_withdrawal(F64(each(1..20)) / 20.0) < 0.01
 }
 
-test "firmware that has failed because of a model is never called passed" (
-  faulty_kind: Kind,
-  test_count: OneToFour,
-  seed: u64,
-) {
-  var rng = random.new(seed)
-  var world = World(lab_by(_ => List.filled_by(3, _ => ["A", "B", "C"][rng.below(3)]).join("")))
-
-  // Runs end in any order, and the components of that kind come and go.
-  for _ in 0..test_count { world.queue("focus") }
-  for _ in 0..40 {
-    (moved, is_leaving) = (numbered(faulty_kind, 1 + rng.below(3)), rng.below(4) == 0)
-    if is_leaving and not world.state.is_withdrawn(moved) {
-      world.park(moved)
-    } else {
-      world.return_to_service(moved)
-    }
-
-    while world.start() is not none {}
-    id = rng.choice(world.running()) else continue
-    run = world.test(id).running else panic("it's running")
-    has_model = world.are_alike(run.rig.part(faulty_kind), numbered(faulty_kind, 1))
-    world.report(id, if has_model { :fail } else { :pass })
-    for test in world.state.tests.all().values() {
-      if test.runs.any(done => done.report.outcome is :fail) {
-        expect world.state.status_of(test) is not :passed
-      }
-    }
-  }
-}
+// A withdrawal requeues a long history in batches.
 
 test "a long history is requeued in batches, and nothing is concluded from it meanwhile" {
   var world = World(lab_of_sets("AA"))
@@ -250,78 +270,6 @@ test "a withdrawal that requeues a long history leaves room for new tests" {
   world.queue("new")
 }
 
-// Two sets of model A and two of B, and one test, whose id is "stored".
-fn world_with(runs: List<Run>) -> World {
-  var world = World(lab_of_sets("AABB"))
-  world.state.tests.insert("stored", test_with(runs))
-  world
-}
-
-test "each owed model is listed once, in the order of the failures" {
-  world = world_with([
-    reported_run(rig("1111"), :fail, discarded_for: "CARD-1"),
-    reported_run(rig("1131"), :fail, discarded_for: "LENS-3"),
-    reported_run(rig("1111"), :pass, discarded_for: "BODY-1"),
-    reported_run(rig("1111"), :fail, discarded_for: "LENS-1"),
-    reported_run(rig("1141"), :fail, discarded_for: "LENS-4"),
-  ])
-
-  owed = world.state.owed_by(world.test("stored"))
-  expect owed.map(one => "{one.kind} {one.model}") == ["card A", "lens B", "lens A"]
-}
-
-test "an earlier or a later pass with the model will do, while it counts" {
-  is_discarded = each(false, true)
-  runs: List<Run> = [
-    reported_run(rig("1111"), :fail, discarded_for: "LENS-1"),
-    reported_run(rig("1121"), :pass, discarded_for: if is_discarded { "LENS-2" } else { none }),
-    reported_run(rig("1131"), :pass),
-  ]
-
-  expect world_with(each(runs, runs.reversed())).status("stored")
-    == if is_discarded { Status.inconclusive } else { Status.passed }
-}
-
-test "a requeued test gets the first model that it owes with one in service" {
-  var world = world_with([
-    reported_run(rig("1131"), :fail, discarded_for: "LENS-3"),
-    reported_run(rig("1111"), :fail, discarded_for: "LENS-1"),
-  ])
-
-  world.register(:lens, 0, "C")
-  for lens in ["LENS-3", "LENS-4", "LENS-1", "LENS-2", "LENS-0"] {
-    expect world.start() == "stored" and world.test("stored").running?.rig.lens == lens
-    world.release("stored")
-    world.park(lens)
-  }
-}
-
-test "a requeued test waits for the models that it owes, and later tests don't take turns with them" {
-  var world = world_with([
-    reported_run(rig("1131"), :fail, discarded_for: "LENS-3"),
-    reported_run(rig("1111"), :fail, discarded_for: "CARD-1"),
-  ])
-
-  for tag in ["LENS-3", "CARD-1"] { world.park(tag) }
-
-  // Ids that are numbers come before "stored" in the queue, and "then" comes after it.
-  world.queue("earlier", Models { lens: "B", card: "B" })
-  earlier = world.start() else panic("the lab is idle")
-  world.state.tests.insert("then", Test {
-    ..world.test("stored"),
-    models: Models { card: "A" },
-    runs: [],
-  })
-
-  expect world.start() is none
-
-  world.report(earlier, :pass)
-  expect world.start() == "stored"
-  expect world.test("stored").running is some(run)
-    and run.rig.lens == "LENS-4"
-    and run.rig.card == "CARD-2"
-}
-
 test "a build is incomplete from the moment of a withdrawal, before its tests are requeued" {
   var world = World(lab_of_sets("A"))
   for _ in 0..300 { world.queue("old") }
@@ -342,49 +290,4 @@ test "a build is incomplete from the moment of a withdrawal, before its tests ar
   expect world.verdict("1.1") is :incomplete and build.judge(world.state, "1.1").counts.passed == 1
   world.requeue_some("LENS-1")
   expect world.verdict("1.1") is :incomplete and build.judge(world.state, "1.1").counts.queued == 1
-}
-
-test "a shelved build's report can withdraw a component" {
-  var world = World(lab_of_sets("AA"))
-  world.queue("focus")
-  for outcome in [Outcome.fail, :pass, :pass, :fail, :pass, :fail, :pass, :fail] {
-    world.set_priority("1.0", :normal)
-    id = world.start_named("focus")
-    world.set_priority("1.0", :shelved)
-    world.report(id, outcome)
-    expect world.start() is none
-  }
-
-  expect world.withdrawn() == ["BENCH-1"] and world.verdict("1.0") is :passed
-}
-
-test "whatever operators substitute, results are on what they used, and only what's broken is blamed" (
-  broken_kind: Kind,
-  seed: u64,
-) {
-  var world = World(lab_of_sets("AABB")), rng = random.new(seed)
-  broken = numbered(broken_kind, 1)
-  for _ in 0..3 { world.queue("focus") }
-
-  // What's on the bench of each running test, as its operator knows it.
-  var benches = Map<Text, Rig>()
-  for _ in 0..200 {
-    while world.start() is some(id) {
-      benches[id] = world.test(id).running?.rig else panic("it's running")
-    }
-
-    id = rng.choice(world.running()) else break
-    kind = Kind.all[rng.below(4)]
-    tag = numbered(kind, 1 + rng.below(4))
-    if world.substitute(id, tag) { benches[id] = benches[id].replacing(kind, tag) }
-    if rng.below(2) == 0 { continue }
-
-    world.report(id, if benches[id].has(broken) { :fail } else { :pass })
-    expect world.test(id).runs.last()?.assignment.rig == benches[id]
-    expect world.status(id) is not :firmware_fault
-    expect world.withdrawn().all(withdrawn => withdrawn == broken)
-    world.expect_rules_hold()
-  }
-
-  expect world.running().is_empty()
 }

@@ -1,4 +1,6 @@
 // The stored data, and the rules that every change to it has to pass.
+part state/evidence, state/indexes, state/owed
+
 import server/saved_state { Tx }
 import server/store
 import ./camera_test { Assignment, Report, Run, Status, Test }
@@ -11,111 +13,7 @@ import ./needs
 
 pub const max_components = 2_000
 
-pub data TestIndexes {
-  status: store.Index<Text>,
-  status_if_new: store.Index<Text>,  // A test is new until a run of it is reported.
-  firmware: store.Index<Text>,
-  firmware_if_queued: store.Index<Text>,
-  firmware_if_new_and_queued: store.Index<Text>,
-  firmware_and_status: store.Index<(Text, Text)>,
-  need: store.Index<Text>,  // Only a queued test has one.
-  need_and_firmware: store.Index<(Text, Text)>,
-  running_run: store.Index<Text>,
-  running_with: store.Index<Text>,
-  relies_on: store.Index<Text>,
-}
-
-pub TestIndexes is store.Indexes<Text, Test> {
-  fn add_keys(edit self, test_id: Text, test: Test) {
-    claim every key: Text {
-      @status.has(key) == ((old self).status.has(key) or is_indexed_as(test, key))
-    }
-
-    claim every key: Text {
-      @firmware.has(key) == ((old self).firmware.has(key) or test.firmware == key)
-    }
-
-    claim every key: Text {
-      @firmware_if_queued.has(key)
-        == ((old self).firmware_if_queued.has(key)
-          or (test.firmware == key and test.provisional_status() is :queued))
-    }
-
-    claim every id: Text {
-      @running_run.has(id) == ((old self).running_run.has(id) or test.running?.id == id)
-    }
-
-    claim every tag: Text {
-      @running_with.has(tag) == ((old self).running_with.has(tag) or test.is_running_with(tag))
-    }
-
-    claim every tag: Tag {
-      @relies_on.has(tag) == ((old self).relies_on.has(tag) or test.counts_on(tag))
-    }
-
-    status = test.provisional_status()
-    @status.add(status.name)
-    if test.runs.is_empty() { @status_if_new.add(status.name) }
-    @firmware.add(test.firmware)
-    if status is :queued {
-      @firmware_if_queued.add(test.firmware)
-      if test.runs.is_empty() { @firmware_if_new_and_queued.add(test.firmware) }
-      need = needs.of_test(test_id, test)
-      @need.add(need)
-      @need_and_firmware.add((need, test.firmware))
-    }
-
-    @firmware_and_status.add((test.firmware, status.name))
-
-    // An index can't read the components' models. So a test that may owe a pass is under both of
-    // the statuses that it could have, and a list has to check which is right.
-    if status is :passed and test.runs.any(run => run.excused_by() is not none) {
-      @status.add(Status.inconclusive.name)
-      @firmware_and_status.add((test.firmware, Status.inconclusive.name))
-    }
-
-    relied_on = test.relies_on()
-    for tag in relied_on {
-      invariant every other: Tag {
-        @relies_on.has(other)
-          == ((old self).relies_on.has(other) or (relied_on.has(other) and not _rest.has(other)))
-      }
-
-      @relies_on.add(tag)
-    }
-
-    if test.running is some(run) {
-      @running_run.add_unique(run.id)
-      prove every tag: Text {
-        (any part in run.rig.tags() { part == tag }) == test.is_running_with(tag)
-      }
-
-      // So the store refuses any change that would assign a component to two running tests.
-      for tag in run.rig.tags() { @running_with.add_unique(tag) }
-    }
-  }
-}
-
-spec fn is_indexed_as(test: Test, status: Text) -> Bool {
-  status == test.provisional_status().name
-    or (status == Status.inconclusive.name
-      and test.provisional_status() is :passed
-      and any run in test.runs { run.excused_by() is not none })
-}
-
-pub data ComponentIndexes { requeues: store.Due }
-
-pub ComponentIndexes is store.Indexes<Tag, Component> {
-  fn add_keys(edit self, _tag: Tag, part: Component) { @requeues.add(part.requeue_at) }
-}
-
 pub type Priority = urgent | normal | shelved
-
-pub data PriorityIndexes { priority: store.Index<Text> }
-
-pub PriorityIndexes is store.Indexes<Text, Priority> {
-  fn add_keys(edit self, _firmware: Text, priority: Priority) { @priority.add(priority.name) }
-}
 
 // Components are kept by tag. Tests are kept by id, which is the order that they were queued in.
 // Priorities are kept by firmware, so changing one rewrites no tests. A normal build has no row.
@@ -155,54 +53,6 @@ pub fn State.status_of(self, test: Test) -> Status {
 
   status = test.provisional_status()
   if status is :passed and not @owed_by(test).is_empty() { :inconclusive } else { status }
-}
-
-// A failure that was put down to a component may have been the firmware's, with that model. So the
-// test owes a pass with it. Each model is listed once, in the order of the failures.
-pub fn State.owed_by(self, test: Test) -> List<Owed> {
-  claim every owed: Owed { result.has(owed) == @owes(test, owed) }
-
-  var unpaid = List<Owed>()
-  for at, run in test.runs {
-    invariant every owed: Owed {
-      unpaid.has(owed)
-        == (@has_failed_for(test.runs[..at], owed) and not @has_passed_with(test, owed))
-    }
-
-    tag = run.excused_by() else continue
-    part = @components.get(tag) else panic("a component is never removed")
-    owed = Owed { kind: part.kind, model: part.model }
-    if not @has_passed_with(test, owed) { unpaid.push_unique(owed) }
-  }
-
-  unpaid
-}
-
-fn State.has_passed_with(self, test: Test, owed: Owed) -> Bool {
-  test.runs.any(run => {
-    run.report.outcome is :pass
-      and run.discarded_for is none
-      and @components.get(run.assignment.rig.part(owed.kind))?.model == owed.model
-  })
-}
-
-// A failure was discarded for a component of this kind and model, and no pass with one counts.
-pub spec fn State.owes(self, test: Test, owed: Owed) -> Bool {
-  @has_failed_for(test.runs, owed) and every run in test.runs {
-    if run.report.outcome is :pass and run.discarded_for is none {
-      @components.row(tag_of(run.assignment.rig, owed.kind))?.model != owed.model
-    }
-  }
-}
-
-spec fn State.has_failed_for(self, runs: [Run], owed: Owed) -> Bool {
-  any run in runs {
-    run.report.outcome is :fail
-      and run.discarded_for is some(tag)
-      and @components.row(tag) is some(part)
-      and part.kind == owed.kind
-      and part.model == owed.model
-  }
 }
 
 pub spec fn State.is_in_use(self, tag: Text) -> Bool {
@@ -313,56 +163,6 @@ pub fn State.can_assemble(self, rig: Rig) -> Bool {
       and part.kind == kind
       and part.standing is :in_service
   })
-}
-
-// The runs that anything may be concluded from. A withdrawal may not have discarded the others yet.
-pub fn State.trusted_runs(self, test: Test) -> List<Run> { test.runs.filter(run => @trusts(run)) }
-
-pub fn State.trusts(self, run: Run) -> Bool {
-  run.discarded_for is none
-    and Kind.all.all(kind => not @is_withdrawn(run.assignment.rig.part(kind)))
-}
-
-// Checks a withdrawal's evidence without help from src/diagnosis.
-pub fn convicts(evidence: Withdrawal, tag: Tag) -> Bool {
-  if evidence.runs.size != 7 { return false }
-  (failing, passing) = (evidence.runs[0].assignment.rig, evidence.runs[1].assignment.rig)
-  takes_turns = every at, run in evidence.runs {
-    if at % 2 == 0 {
-      run.assignment.rig == failing and run.report.outcome is :fail
-    } else {
-      run.assignment.rig == passing and run.report.outcome is :pass
-    }
-  }
-
-  takes_turns and Kind.all.any(replaced => {
-    failing.part(replaced) == tag
-      and Kind.all.all(kind => (failing.part(kind) != passing.part(kind)) == (kind == replaced))
-  })
-}
-
-// The evidence is the test's latest runs on its two sets, and this change reports the last of them.
-pub fn is_on_record(evidence: Withdrawal, before: State, after: State) -> Bool {
-  test = before.tests.get(evidence.test_id) else return false
-  runs = after.tests.get(evidence.test_id)?.runs else return false
-  added = runs.get(test.runs.size) else return false
-  [failure, pass, ..] = evidence.runs else return false
-  evidence.runs == last_seven(
-    before.trusted_runs(test),
-    Run { ..added, discarded_for: none },
-    failure.assignment.rig,
-    pass.assignment.rig,
-  )
-}
-
-// The last six of the earlier runs on two sets, and then the latest.
-pub fn last_seven(earlier: [Run], latest: Run, one: Rig, other: Rig) -> List<Run> {
-  // The rules and the code both call this, so only this claim would notice a slip in it.
-  spec on_record = earlier.filter(run => run.assignment.rig == one or run.assignment.rig == other)
-  claim result == on_record[max(on_record.size - 6, 0)..] + [latest]
-
-  on_either = earlier.filter(run => run.assignment.rig == one or run.assignment.rig == other)
-  on_either.last_items(6) + [latest]
 }
 
 pub State is saved_state.Stored {
