@@ -1,8 +1,8 @@
 // These tests break each rule on purpose. The routes never do, so nothing else would notice if a
 // rule were weakened.
-import ./camera_test { Person, Purpose }
-import ./equipment { Models }
-import ./fixtures { claimed_run, lab_of_sets, reported_run, rig, test_with }
+import ../camera_test { Person, Purpose }
+import ../equipment { Models }
+import ../fixtures { claimed_run, lab_of_sets, reported_run, rig, test_with }
 
 const first_set = rig("1111")
 const second_set = rig("2222")
