@@ -1,8 +1,8 @@
 // Judges a build, which is all of the tests with one firmware. Like a test's status, a verdict is
 // never stored, so it can't lag behind the tests or the equipment.
-import ./camera_test { Run, Status, Test }
+import ./camera_test { Run, Test }
 import ./equipment { Kind, Models, Owed, Tag }
-import ./state { State }
+import ./state { State, Status }
 
 pub type Verdict = faulty | incomplete | inconclusive | passed
 

@@ -86,40 +86,6 @@ pub spec fn Test.calls_for(self, rig: Rig, purpose: Purpose) -> Bool {
   }
 }
 
-pub type Status = queued | running | passed | firmware_fault | inconclusive | canceled
-
-// A verdict is never stored, so it can't disagree with the runs. This one leaves out what the test
-// owes, which depends on the lab's components. `State.status_of` gives the status that people see.
-pub fn Test.provisional_status(self) -> Status {
-  claim if result is :firmware_fault { @fault_evidence() is not none }
-
-  // A test has passed only if some run of it counts, and no failure does.
-  claim if result is :passed {
-    (any run in @runs { run.discarded_for is none })
-      and every run in @runs { not @has_counted_failure(run) }
-  }
-
-  // A fault is never hidden behind another verdict.
-  claim if @running is none and not @is_canceled and @has_failed_apart() {
-    result is :firmware_fault
-  }
-
-  claim if result is :inconclusive { @finding() is :inconclusive }
-  claim if result is :canceled { @is_canceled }
-  claim (result is :running) == (@running is not none)
-  claim (result is :queued)
-    == (@running is none and not @is_canceled and @finding() is :unsettled(_))
-
-  if @running is not none { return :running }
-  if @is_canceled { return :canceled }
-  match @finding() {
-    :unsettled(_) => :queued
-    :passed => :passed
-    :firmware_fault(_, _) => :firmware_fault
-    :inconclusive => :inconclusive
-  }
-}
-
 // Returns the two failures for which the firmware is blamed, if it is.
 pub fn Test.fault_evidence(self) -> (Run, Run)? {
   claim if result is some((one, other)) {
@@ -133,11 +99,11 @@ pub fn Test.fault_evidence(self) -> (Run, Run)? {
   (counted[first], counted[second])
 }
 
-spec fn Test.has_counted_failure(self, run: Run) -> Bool {
+pub spec fn Test.has_counted_failure(self, run: Run) -> Bool {
   @runs.has(run) and run.discarded_for is none and run.report.outcome is :fail
 }
 
-spec fn Test.has_failed_apart(self) -> Bool {
+pub spec fn Test.has_failed_apart(self) -> Bool {
   any one in @runs {
     @has_counted_failure(one) and any other in @runs {
       @has_counted_failure(other) and are_apart(one.assignment.rig, other.assignment.rig)

@@ -1,11 +1,11 @@
 // What people do in the lab. Each public function here is the whole of one change.
 import error
-import ./camera_test { Assignment, Person, Report, Run, Status, Test }
+import ./camera_test { Assignment, Person, Report, Run, Test }
 import ./component { Component, Withdrawal }
 import ./diagnosis { Swap, Trial }
 import ./equipment { Kind, Rig, Tag }
 import ./next_run { is_ready_and_first, next_to_run }
-import ./state { Priority, State, convicts, is_history_kept, is_on_record, last_seven }
+import ./state { Priority, State, Status, convicts, is_history_kept, is_on_record, last_seven }
 import ./turn
 
 // This only limits and counts new tests, since one withdrawal can requeue any number of others.

@@ -2,8 +2,8 @@
 // the index of queued tests can't be split by it, and any number of shelved tests may be in the
 // way. The walk steps over a few of those, and jumps over a long stretch.
 import server/store
-import ./camera_test { Status, Test }
-import ./state { Priority, State }
+import ./camera_test { Test }
+import ./state { Priority, State, Status, provisional_status }
 
 // Looking up a build costs as much as reading several tests, so smaller builds aren't worth it.
 const min_tests_per_build = 10
@@ -151,7 +151,7 @@ fn next_of(state: State, builds: [Text], after: Text) -> Text? {
 // The test's firmware, if it's queued.
 spec fn queued_build(state: State, id: Text) -> Text? {
   test = try state.tests.row(id)
-  if test.provisional_status() is :queued { test.firmware } else { none }
+  if provisional_status(test) is :queued { test.firmware } else { none }
 }
 
 // The test is queued, and its build has this priority.
@@ -177,7 +177,7 @@ pub spec fn Line.walks(self, state: State, priority: Priority) -> Bool {
     and not @queued.plan.is_limited
     and (every id: Text {
       if @queued.plan.rows.get(id) is some(test) {
-        identical(state.tests.row(id), some(test)) and test.provisional_status() is :queued
+        identical(state.tests.row(id), some(test)) and provisional_status(test) is :queued
       }
     })
     and if @builds is :listed(builds) { is_within(state, priority, builds) }

@@ -7,13 +7,13 @@
 // - turn.stet gives a test its turn, in which it starts, or may keep equipment while it waits.
 // - dispatch.stet works out which components a run needs, and picks them from the `Stock`.
 // - needs.stet is a shortcut past the tests whose turns would change nothing.
-import ./camera_test { Purpose, Status }
+import ./camera_test { Purpose }
 import ./dispatch { Stock }
 import ./equipment { Rig }
 import ./inventory { is_held_stock, stock }
 import ./line { Line }
 import ./needs
-import ./state { Priority, State }
+import ./state { Priority, State, Status, provisional_status }
 import ./turn { Awaited, is_fit_for, is_ready, take_turn }
 
 pub fn next_to_run(state: State) -> (Text, Rig, Purpose)? {
@@ -95,7 +95,7 @@ fn first_among(
 
   for id in ids {
     test = state.tests.get(id) else panic("an index has found this test")
-    if test.provisional_status() is not :queued or state.priority_of(test.firmware) != priority {
+    if provisional_status(test) is not :queued or state.priority_of(test.firmware) != priority {
       panic("these are queued tests of this priority")
     }
 

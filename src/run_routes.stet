@@ -4,12 +4,12 @@ import json { Json }
 import server/http { Created, Reply, Request, Response, SignedIn }
 import server/verbs { Verbs }
 import ./access { Operator }
-import ./camera_test { Assignment, Remarks, Report, Status }
+import ./camera_test { Assignment, Remarks, Report }
 import ./diagnosis { Outcome }
 import ./equipment { Tag }
 import ./lab
 import ./paging { Listing, Paging }
-import ./state { State, database }
+import ./state { State, Status, database }
 import ./views { RunView }
 
 pub fn add_routes(edit router: http.Router<Text>) {

@@ -1,15 +1,16 @@
 // The stored data. Its parts in state/ have what's worked out from it, and its rules.
-part state/evidence, state/indexes, state/owed, state/rules
+part state/evidence, state/indexes, state/owed, state/rules, state/status
 
 import server/saved_state { Tx }
 import server/store
-import ./camera_test { Assignment, Report, Run, Status, Test }
+import ./camera_test { Assignment, Report, Run, Test }
 import ./component { Component, Withdrawal }
 import ./equipment { Kind, Models, Owed, Rig, Tag, allows_model, is_part_of, tag_of }
 import ./invariants {
   models_are_respected, nothing_is_shared, withdrawn_is_idle, withdrawn_is_requeued,
 }
 import ./needs
+import ./paging { Listing, Paging }
 
 pub type Priority = urgent | normal | shelved
 
@@ -37,20 +38,6 @@ pub fn State.priority_of(self, firmware: Text) -> Priority {
   claim result == (@priorities.row(firmware) else :normal)
 
   @priorities.get(firmware) else :normal
-}
-
-pub fn State.status_of(self, test: Test) -> Status {
-  // A test is never passed while it owes a pass with a model. Owing changes no other status.
-  claim if test.provisional_status() is :passed and any owed: Owed { @owes(test, owed) } {
-    result is :inconclusive
-  } else {
-    result == test.provisional_status()
-  }
-
-  claim is_indexed_as(test, result.name)
-
-  status = test.provisional_status()
-  if status is :passed and not @owed_by(test).is_empty() { :inconclusive } else { status }
 }
 
 pub spec fn State.is_in_use(self, tag: Text) -> Bool {

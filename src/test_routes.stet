@@ -5,12 +5,12 @@ import server/http { Created, Reply, Request, Response, SignedIn }
 import server/saved_state { Tx }
 import server/verbs { Verbs }
 import ./access { Engineer }
-import ./camera_test { Status, Test }
+import ./camera_test { Test }
 import ./inputs { NewModels, NewTitle, OfBuild }
 import ./inventory
 import ./lab
 import ./paging { Listing, Paging }
-import ./state { database, State }
+import ./state { Status, database }
 import ./views { FaultView, TestView }
 
 pub fn add_routes(edit router: http.Router<Text>) {
@@ -64,9 +64,7 @@ fn list(
 ) -> Listing<TestView> {
   database.read(request, state => {
     stock = inventory.stock(state)
-    page_of(state, of_build.firmware, wanted.status, paging, (id, test) => {
-      // The indexes have a test that may owe a pass as both passed and inconclusive.
-      if wanted.status is some(status) and status != state.status_of(test) { return none }
+    state.page_of_tests(of_build.firmware, wanted.status, paging, (id, test) => {
       views.of_test_in_stock(state, stock, id, test)
     })
   })
@@ -79,36 +77,10 @@ fn list_faults(
   paging: Paging,
 ) -> Listing<FaultView> {
   database.read(request, state => {
-    page_of(
-      state,
-      of_build.firmware,
-      :firmware_fault,
-      paging,
-      (id, test) => views.of_fault(id, test),
-    )
+    state.page_of_tests(of_build.firmware, :firmware_fault, paging, (id, test) => {
+      views.of_fault(id, test)
+    })
   })
-}
-
-fn page_of<T: Owned>(
-  state: State,
-  of_build: Text?,
-  with_status: Status?,
-  paging: Paging,
-  view: fn(Text, Test) -> T?,
-) -> Listing<T> {
-  Paging { from, limit } = paging
-  page = match (of_build, with_status) {
-    (none, none) => state.tests.all().page(from, limit, view)
-    (some(firmware), none) =>
-      state.tests.all_with_key(it => it.firmware, firmware).page(from, limit, view)
-    (none, some(status)) =>
-      state.tests.all_with_key(it => it.status, status.name).page(from, limit, view)
-    (some(firmware), some(status)) => state.tests
-      .all_with_key(it => it.firmware_and_status, (firmware, status.name))
-      .page(from, limit, view)
-  }
-
-  Listing { items: page.items, next: page.next }
 }
 
 fn show(_: SignedIn<Text>, request: Request, id: Str) -> TestView {

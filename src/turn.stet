@@ -5,7 +5,7 @@ import ./diagnosis { Step }
 import ./dispatch { Plan, Stock, Want }
 import ./equipment { Kind, Models, Owed, Rig, Tag }
 import ./inventory { is_held_stock }
-import ./state { State }
+import ./state { State, provisional_status }
 
 // Returns a queued test's next run if it can start now. Otherwise, it may keep equipment from the
 // tests behind it. `awaited` has what the tests ahead of it are waiting for.
@@ -17,7 +17,7 @@ pub fn take_turn(
 ) -> (Rig, Purpose)? {
   proved require is_held_stock(state, available)
   claim is_held_stock(state, available)
-  claim if result is some((rig, purpose)) and test.provisional_status() is :queued {
+  claim if result is some((rig, purpose)) and provisional_status(test) is :queued {
     is_fit_for(state, test, rig, purpose)
   }
 

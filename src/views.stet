@@ -1,12 +1,12 @@
 // What clients are sent. These are apart from the stored types, so that either can change alone.
 import json { Json }
 import ./build { Counts, Verdict }
-import ./camera_test { Assignment, Purpose, Run, Status, Test }
+import ./camera_test { Assignment, Purpose, Run, Test }
 import ./component { Withdrawal }
 import ./diagnosis { Outcome }
 import ./dispatch { Stock }
 import ./equipment { Kind, Models, Owed, Rig, Tag }
-import ./state { Priority, State }
+import ./state { Priority, ShownStatus, State, Status }
 
 pub data RunView is Json {
   id: Text,
@@ -67,8 +67,7 @@ pub data TestView is Json {
 
 pub fn of_test(state: State, id: Str) -> TestView {
   test = state.tests.get(id) else panic("the caller has found this test")
-  status = state.status_of(test)
-  is_unverified = status is :inconclusive and test.finding() is :passed
+  ShownStatus { status, unverified } = state.shown_status(test)
   TestView {
     id,
     name: test.name,
@@ -79,7 +78,7 @@ pub fn of_test(state: State, id: Str) -> TestView {
     status,
     running: of_running(id, test),
     runs: test.runs.map(run => of_run(id, test, run)),
-    unverified: if is_unverified { state.owed_by(test) } else { none },
+    unverified,
   }
 }
 

@@ -2,13 +2,13 @@
 import error
 import server/saved_state
 import ./build { Verdict }
-import ./camera_test { Report, Run, Status, Test, Title }
+import ./camera_test { Report, Run, Test, Title }
 import ./component { Component }
 import ./diagnosis { Outcome }
 import ./equipment { Kind, Model, Models, Rig, Tag }
 import ./fixtures { ito, numbered }
 import ./lab
-import ./state { Priority, State }
+import ./state { Priority, State, Status }
 
 // For a test to draw one of four sets, builds or the like.
 pub type OneToFour = Int where 1 <= it <= 4

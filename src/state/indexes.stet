@@ -43,7 +43,7 @@ pub TestIndexes is store.Indexes<Text, Test> {
     claim every key: Text {
       @firmware_if_queued.has(key)
         == ((old self).firmware_if_queued.has(key)
-          or (test.firmware == key and test.provisional_status() is :queued))
+          or (test.firmware == key and provisional_status(test) is :queued))
     }
 
     claim every id: Text {
@@ -58,8 +58,8 @@ pub TestIndexes is store.Indexes<Text, Test> {
       @relies_on.has(tag) == ((old self).relies_on.has(tag) or test.counts_on(tag))
     }
 
-    status = test.provisional_status()
-    @status.add(status.name)
+    status = provisional_status(test)
+    @add_statuses(test, status)
     if test.runs.is_empty() { @status_if_new.add(status.name) }
     @firmware.add(test.firmware)
     if status is :queued {
@@ -68,15 +68,6 @@ pub TestIndexes is store.Indexes<Text, Test> {
       need = needs.of_test(test_id, test)
       @need.add(need)
       @need_and_firmware.add((need, test.firmware))
-    }
-
-    @firmware_and_status.add((test.firmware, status.name))
-
-    // An index can't read the components' models. So a test that may owe a pass is under both of
-    // the statuses that it could have, and a list has to check which is right.
-    if status is :passed and test.runs.any(run => run.excused_by() is not none) {
-      @status.add(Status.inconclusive.name)
-      @firmware_and_status.add((test.firmware, Status.inconclusive.name))
     }
 
     relied_on = test.relies_on()
@@ -99,13 +90,6 @@ pub TestIndexes is store.Indexes<Text, Test> {
       for tag in run.rig.tags() { @running_with.add_unique(tag) }
     }
   }
-}
-
-spec fn is_indexed_as(test: Test, status: Text) -> Bool {
-  status == test.provisional_status().name
-    or (status == Status.inconclusive.name
-      and test.provisional_status() is :passed
-      and any run in test.runs { run.excused_by() is not none })
 }
 
 // For the job that requeues the rest of a withdrawal's tests.
