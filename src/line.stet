@@ -56,14 +56,14 @@ pub fn Line.next(edit self) -> (Text, Test)? {
     }
 
     row = try @queued.next()
-    (id, test) = (row.key(), row.value())
-    if @state.priority_of(test.firmware) == @priority { return (id, test) }
+    test = row.value()
+    if @state.priority_of(test.firmware) == @priority { return (row.key(), test) }
 
     // A jump takes a lookup for each build, so it's only worth it after as many steps.
     if @builds is :not_listed_yet { @builds = builds_with(@state, @priority) }
     @steps_since_jump += 1
     if @builds is :listed(builds) and @steps_since_jump > builds.size {
-      landing = try next_of(@state, builds, after: id)
+      landing = try next_of(@state, builds, after: row.key())
       proof walk_has_the_rest(@state, landing)
       @queued = @state.tests.all_with_key(it => it.status, Status.queued.name).from(landing)
       @steps_since_jump = 0
