@@ -1,5 +1,6 @@
 // The routes for the lab's equipment.
 import error
+import format
 import json { Json }
 import server/http { Created, Reply, Request, Response, SignedIn }
 import server/jobs
@@ -38,16 +39,12 @@ fn register(caller: Admin, request: Request, new: NewComponent) -> Response {
   })
 }
 
-data WithStanding is http.Query { standing: StandingName? = none }
+data Wanted is http.Query { standing: StandingName? = none, paging: format.Flat<Paging> }
 
-fn list(
-  _: SignedIn<Text>,
-  request: Request,
-  wanted: WithStanding,
-  paging: Paging,
-) -> Listing<ComponentView> {
+fn list(_: SignedIn<Text>, request: Request, wanted: Wanted) -> Listing<ComponentView> {
+  Paging { from, limit } = wanted.paging.value
   database.read(request, state => {
-    page = state.components.all().page(paging.from, paging.limit, (tag, _) => {
+    page = state.components.all().page(from, limit, (tag, _) => {
       view = views.of_component(state, tag)
       if wanted.standing is none or wanted.standing == view.standing { view } else { none }
     })

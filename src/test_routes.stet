@@ -1,5 +1,6 @@
 // The routes for queueing tests and reading their results.
 import error
+import format
 import json { Json }
 import server/http { Created, Reply, Request, Response, SignedIn }
 import server/saved_state { Tx }
@@ -53,18 +54,17 @@ fn queue_suite(engineer: Engineer, request: Request, new: NewSuite) -> Response 
   })
 }
 
-data WithStatus is http.Query { status: Status? = none }
+data Wanted is http.Query { status: Status? = none, paging: format.Flat<Paging> }
 
 fn list(
   _: SignedIn<Text>,
   request: Request,
   of_build: OfBuild,
-  wanted: WithStatus,
-  paging: Paging,
+  wanted: Wanted,
 ) -> Listing<TestView> {
   database.read(request, state => {
     stock = inventory.stock(state)
-    state.page_of_tests(of_build.firmware, wanted.status, paging, (id, test) => {
+    state.page_of_tests(of_build.firmware, wanted.status, wanted.paging.value, (id, test) => {
       views.of_test_in_stock(state, stock, id, test)
     })
   })

@@ -33,6 +33,14 @@ test "every list is sent in pages, of 50 unless its limit says otherwise" with s
   })
 }
 
+test "a parameter that can't be decoded is reported ahead of a filter's wrong value"
+    with scenarios {
+  with_server(() => {
+    path = each("/components?standing=lost&from=%ff", "/tests?status=lost&from=%ff")
+    expect log_in("admin").get(path).text_at("field") == "from"
+  })
+}
+
 test "an empty firmware is refused, and isn't taken for every build" with scenarios {
   with_server(() => {
     People { engineer, operator, .. } = open_lab(1)
