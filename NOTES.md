@@ -45,8 +45,8 @@
   `is_requeueing`.
 
 ### The line
-- A retry and a requeued test keep their places in the queue, so requeued history goes ahead of new
-  tests of the same priority.
+- A retry, a released test and a requeued test all keep their places in the queue, so requeued
+  history goes ahead of new tests of the same priority.
 - A test that can't run is passed over. Equipment may stand idle for one that's waiting, so a
   forgotten claim can idle several sets until an admin releases it.
 - Urgent tests can keep normal ones waiting for ever, since a priority stays until it's changed.
