@@ -1,7 +1,7 @@
 // Judges a build, which is all of the tests with one firmware. Like a test's status, a verdict is
 // never stored, so it can't lag behind the tests or the equipment.
 import ./camera_test { Run, Test }
-import ./equipment { Kind, Models, Owed, Tag }
+import ./equipment { Kind, Models, Owed }
 import ./state { State, Status }
 
 pub type Verdict = faulty | incomplete | inconclusive | passed

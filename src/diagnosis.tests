@@ -99,10 +99,10 @@ test "whichever of a set's components are broken, one of them is convicted" {
   expect culprit is some(tag) and broken.has(tag)
 }
 
-type Number = Int where 1 <= it <= 3
+type OneToThree = Int where 1 <= it <= 3
 
 test "from any runs, and whatever the outcomes, eleven more settle it" (
-  start: List<(Number, Number, Number, Number, Outcome)>,
+  start: List<(OneToThree, OneToThree, OneToThree, OneToThree, Outcome)>,
   outcomes: [Bool; 11],
 ) {
   var trials = start.map(((a, b, c, d, outcome)) => Trial { rig: rig("{a}{b}{c}{d}"), outcome })

@@ -13,7 +13,7 @@ import ./equipment { Rig }
 import ./inventory { is_held_stock, stock }
 import ./line { Line }
 import ./needs
-import ./state { Priority, State, Status, provisional_status }
+import ./state { Priority, State, provisional_status }
 import ./turn { Awaited, is_fit_for, is_ready, take_turn }
 
 pub fn next_to_run(state: State) -> (Text, Rig, Purpose)? {

@@ -5,7 +5,7 @@ import server/saved_state { Tx }
 import server/store
 import ./camera_test { Assignment, Report, Run, Test }
 import ./component { Component, Withdrawal }
-import ./equipment { Kind, Models, Owed, Rig, Tag, allows_model, is_part_of, tag_of }
+import ./equipment { Kind, Models, Owed, Rig, Tag, allows_model, tag_of }
 import ./invariants {
   models_are_respected, nothing_is_shared, withdrawn_is_idle, withdrawn_is_requeued,
 }

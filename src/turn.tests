@@ -1,12 +1,12 @@
 import random
 import ./camera_test { Assignment }
-import ./dispatch { Item }
+import ./dispatch { Item, with_only }
 import ./equipment { Model }
 import ./fixtures { lab_by, lab_of, lab_of_sets, numbered, rig }
 import ./inventory { stock }
 import ./world { OneToFour, World, parts }
-import ./dispatch { with_only }
 
+// Eight components of model A.
 const eight = "AAAAAAAA"
 
 // Later tests can't keep a test waiting by taking turns with its equipment.
@@ -266,7 +266,7 @@ test "whatever else they need, tests that wait for one body keep no more than th
   expect world.running().size >= 7
 }
 
-fn awaited_plan(available: Stock, step: Step, models: Models = Models {}) -> Plan {
+fn waiting_plan(available: Stock, step: Step, models: Models = Models {}) -> Plan {
   :wait(plan) = available.offer(step, models) else panic("it has to wait")
   plan
 }
@@ -275,12 +275,12 @@ test "a retry only waits behind others if they await every spare that would do f
   available = with_only(["BODY-1", "BODY-2", "BODY-3"], :busy)
   var awaited = Awaited()
   for (failed, is_added) in [("1111", true), ("2122", false), ("1211", true), ("1311", false)] {
-    expect awaited.add(available, awaited_plan(available, :exchange_all(rig(failed), [])))
+    expect awaited.add(available, waiting_plan(available, :exchange_all(rig(failed), [])))
       == is_added
   }
 
   for is_added in [true, false] {
-    expect awaited.add(available, awaited_plan(available, :first_run, Models { body: "A" }))
+    expect awaited.add(available, waiting_plan(available, :first_run, Models { body: "A" }))
       == is_added
   }
 }
