@@ -217,7 +217,9 @@ fn Stock.plan_with(self, purpose: Purpose, take wants: List<Want>) -> Plan {
 // exchange its first failure turns to the earliest later one that has a spare for every component.
 fn Stock.plan_exchange_all(self, failed: Rig, failed_since: List<Rig>, models: Models) -> Plan {
   claim if @can_equip(:exchange_all(failed, failed_since), models) {
-    result.lacks.is_empty() and @exchanges(result.wants, failed, models)
+    result.lacks.is_empty()
+      and @exchanges(result.wants, failed, models)
+      and @has_free_spares(result.wants)
   }
 
   claim @exchanges(result.wants, failed, models)
@@ -226,10 +228,15 @@ fn Stock.plan_exchange_all(self, failed: Rig, failed_since: List<Rig>, models: M
         and @exchanges(result.wants, later, models)
     })
 
+  claim if not result.lacks.is_empty() {
+    not @has_spares(failed, models)
+      and every later in failed_since { not @has_spares(later, models) }
+  }
+
   plan = @plan_for_first_failure(failed, failed_since, models)
   if plan.lacks.is_empty() { return plan }
   later = failed_since.first_where(rig => @can_exchange_all(rig, models)) else return plan
-  @plan_with(:exchange_all, @stand_ins(later, models))
+  Plan { purpose: :exchange_all, wants: @stand_ins(later, models), lacks: [] }
 }
 
 fn Stock.plan_for_first_failure(
@@ -284,6 +291,7 @@ fn Stock.can_exchange_all(self, failed: Rig, models: Models) -> Bool {
 
 fn Stock.stand_ins(self, failed: Rig, models: Models) -> List<Want> {
   claim @exchanges(result, failed, models)
+  claim if @can_equip(:exchange_all(failed, []), models) { @has_free_spares(result) }
 
   Kind.all.map(kind => @stand_in(kind, failed.part(kind), models.of_kind(kind)))
 }
@@ -402,13 +410,21 @@ spec fn Stock.has_spares(self, failed: Rig, models: Models) -> Bool {
   every kind in Kind.all { @has_spare(kind, failed, models) }
 }
 
-// Each want leaves out this failure's component, unless that has no spare.
+// Each want leaves out this failure's component, unless that has no spare. It asks for a twin, or
+// for what the test names.
 spec fn Stock.exchanges(self, wants: [Want], failed: Rig, models: Models) -> Bool {
   wants.size == Kind.all.size and every kind in Kind.all {
     match wants[Int(kind)] {
-      :any_of(_, except) => except == tag_of(failed, kind)
+      :any_of(model, except) => except == tag_of(failed, kind)
+        and (model == @items.get(tag_of(failed, kind))?.model or model == models.of_kind(kind))
       :exactly(tag) => tag == tag_of(failed, kind) and not @has_spare(kind, failed, models)
     }
+  }
+}
+
+spec fn Stock.has_free_spares(self, wants: [Want]) -> Bool {
+  wants.size == Kind.all.size and every kind in Kind.all {
+    wants[Int(kind)] is :any_of(_, _) and @has_any(kind, wants[Int(kind)], :free)
   }
 }
 

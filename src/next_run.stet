@@ -57,7 +57,6 @@ fn first_to_run(
   spec at_first = available
   var in_line = Line(state, priority), passed_over = 0
   loop {
-    invariant in_line.walks(state, priority)
     invariant every id: Text {
       if is_ready_and_oldest(state, at_first, priority, id) {
         in_line.has_left(id) and identical(available, at_first)
